@@ -1,0 +1,37 @@
+// Most tests use records of eight bytes, each of which holds one number.
+
+import snaptable { Draft, Writer }
+
+pub fn encode(numbers: [Int]) -> List<u8> {
+  var bytes = List<u8>()
+  for number in numbers { bytes.put_le64(u64(number)) }
+  bytes
+}
+
+pub fn decode(bytes: [u8]) -> List<Int> { bytes.load_le64s(number => Int(number)) }
+
+pub fn write(ids: [Int], numbers: [Int]) {
+  var writer = Writer.new()
+  writer.write(ids, encode(numbers))
+}
+
+pub fn read(ids: [Int]) -> List<Int> {
+  var writer = Writer.new()
+  decode(writer.read(ids))
+}
+
+pub fn read_all(records: Size) -> List<Int> { read(List.filled_by(records, id => id)) }
+
+// Moves an amount from the first record to the second, and returns false if it has too little. It
+// pays in first, so that a refusal has something to roll back.
+pub fn transfer(edit draft: Draft, amount: u64) -> Bool {
+  draft.record(1).store_le64(0, draft.record(1).load_le64(0) + amount)
+  balance = draft.record(0).load_le64(0)
+  if balance < amount {
+    draft.roll_back()
+    return false
+  }
+
+  draft.record(0).store_le64(0, balance - amount)
+  true
+}

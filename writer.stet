@@ -1,0 +1,110 @@
+// Transactions. Each one holds the locks of all its records' stripes from its first read to its
+// last write.
+
+part of snaptable
+
+// Up to this many ids, comparing every pair is the quickest way to find a repeat.
+const few_ids = 16
+
+// A repeated id is refused because the transaction would have two copies of one record. A transfer
+// from an account to itself would then make money.
+pub type BadId = out_of_range(Int) | repeated(Int)
+
+BadId is Shown {
+  fn text(self) -> Text {
+    match self {
+      :out_of_range(id) => "the table has no record {id}"
+      :repeated(id) => "the transaction names record {id} twice"
+    }
+  }
+}
+
+// A transaction's working copy of its records, in the order of its ids.
+pub unique type Draft { pub readonly size: Size, record_size: Size, bytes: List<u8>, is_kept: Bool }
+
+// Returns the record for `ids[index]`, which can be changed in place.
+pub fn Draft.record(self, index: Int) -> edit [u8] {
+  require 0 <= index < @size
+
+  @bytes.chunk(index, @record_size)
+}
+
+// Has the transaction change nothing, whatever is written to the draft.
+pub fn Draft.roll_back(edit self) { @is_kept = false }
+
+fn Draft.reset(edit self, size: Size) {
+  @size = size
+  @bytes.grow_to(size * @record_size, 0)
+  @is_kept = true
+}
+
+// One thread's way into the table that it was made in. It keeps its buffer from one transaction to
+// the next, so make one for each thread and reuse it.
+pub type Writer { records: Size, draft: Draft }
+
+pub fn Writer.new() -> Writer uses Gate {
+  layout = Gate.layout()
+  draft = Draft { size: 0, record_size: layout.record_size, bytes: [], is_kept: true }
+  Writer { records: layout.records, draft }
+}
+
+// Lets `change` edit the records `ids` as one transaction, and returns its result. Pass a named
+// function, with `_` for the draft, as in `writer.commit([from, to], transfer(_, cents))`.
+//
+// `change` runs once, with locks held. So keep it short, and know that a panic in it ends the
+// process.
+pub fn Writer.commit<R: Owned>(edit self, ids: [Int], take change: fn(edit Draft) -> R) -> R
+    fails BadId uses Stripes {
+  @transact(ids, (edit draft) => change(edit draft))
+}
+
+// Replaces the records `ids` as one transaction. `bytes` has the new values, back to back.
+pub fn Writer.write(edit self, ids: [Int], bytes: [u8]) fails BadId uses Stripes {
+  require bytes.size == ids.size * @record_size()
+
+  @transact(ids, (edit draft) => draft.bytes[..bytes.size].copy_from(bytes))
+}
+
+// Returns the records `ids`, back to back, as they all were at one moment.
+pub fn Writer.read(edit self, ids: [Int]) -> List<u8> fails BadId uses Stripes {
+  @transact(ids, (edit draft) => draft.roll_back())
+  copy @draft.bytes[..ids.size * @record_size()]
+}
+
+pub fn Writer.record_size(self) -> Size { @draft.record_size }
+
+fn Writer.transact<R: Owned>(edit self, ids: [Int], change: fn(edit Draft) -> R) -> R {
+  if find_bad_id(ids, @records) is some(bad) { fail bad }
+  edit draft = @draft
+  draft.reset(ids.size)
+
+  atomic Stripes[..ids] {
+    for index, id in ids { Stripes.load(id, edit draft.record(index)) }
+    outcome = change(edit draft)
+    if draft.is_kept {
+      for index, id in ids { Stripes.store(id, draft.record(index)) }
+    }
+
+    outcome
+  }
+}
+
+fn find_bad_id(ids: [Int], records: Size) -> BadId? {
+  for id in ids {
+    if not (0 <= id < records) { return :out_of_range(id) }
+  }
+
+  if ids.size <= few_ids {
+    for index, id in ids {
+      if ids[..index].has(id) { return :repeated(id) }
+    }
+  } else {
+    var seen = Set<Int>()
+    for id in ids {
+      if seen.has(id) { return :repeated(id) }
+      seen.add(id)
+    }
+  }
+
+  none
+}
