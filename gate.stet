@@ -1,10 +1,31 @@
-// What the whole table agrees on. All threads share its one lock, so a transaction stays away from
-// it whenever it can.
+// What the whole table agrees on: which snapshot is running, and whether its line has been drawn.
+// All threads share its one lock, so a transaction stays away from it whenever it can.
 
 import ./snaptable { Layout }
 
-internal port type Coordinator { shape: Layout }
+// Snapshots are numbered from 1, and each one's dividing line has its number.
+internal port type Coordinator { shape: Layout, newest: Int, is_open: Bool, drawn: Int }
 
-internal fn Coordinator.new(shape: Layout) -> Coordinator { Coordinator { shape } }
+internal fn Coordinator.new(shape: Layout) -> Coordinator {
+  Coordinator { shape, newest: 0, is_open: false, drawn: 0 }
+}
 
 internal fn Coordinator.layout(self) -> Layout { @shape }
+
+// Returns a new snapshot's number, or none if one is running.
+internal fn Coordinator.open(edit self) -> Int? {
+  if @is_open { return none }
+  @is_open = true
+  @newest += 1
+  @newest
+}
+
+// This is the moment that the running snapshot is a copy of.
+internal fn Coordinator.draw_line(edit self) { @drawn = @newest }
+
+internal fn Coordinator.latest_line(self) -> Int { @drawn }
+
+// A late or repeated call leaves a newer snapshot alone.
+internal fn Coordinator.close(edit self, number: Int) {
+  if number == @newest { @is_open = false }
+}

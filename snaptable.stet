@@ -3,16 +3,23 @@
 
 pub module
 
-part writer
+part snapshot, writer
 
+import tasks
 import ./gate { Coordinator }
 import ./stripe { Stripe }
 
 // The shape of a table. Its records have the ids `0..records`, and start as zeros.
 // - `stripes`: how many separately locked parts it has. Record `id` is in part `id % stripes`. Past
 //   128, the runtime has parts share locks.
-pub data Layout { records: Size, record_size: Size, stripes: Size = 128 }
-  where record_size >= 1 and stripes.is_power_of_two()
+// - `batch_bytes`: how much the copier reads while it holds a stripe's lock, and so how long it can
+//   hold a writer up. A batch has at least one record.
+pub data Layout {
+  records: Size,
+  record_size: Size,
+  stripes: Size = 128,
+  batch_bytes: Size = 16 << 10,
+} where record_size >= 1 and stripes.is_power_of_two()
 
 // `with Table = Layout { … } { … }` makes a table that lasts for the block. Put that around the
 // call that starts the threads.

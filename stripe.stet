@@ -1,25 +1,125 @@
-// One separately locked part of the table.
+// One separately locked part of the table, and its share of a snapshot.
 //
 // The first parameter of each operation picks the stripe, modulo the number of stripes. So a
 // record's id picks the stripe that holds it, and the id's higher bits are its *slot* there.
 
+import bitset { BitSet }
 import ./snaptable { Layout }
 
-internal port type Stripe { record_size: Size, id_shift: Int, bytes: List<u8> }
+// - `rest`: no snapshot needs anything from this stripe.
+// - `prepare`: a line is about to be drawn, or just has been. Only the gate knows which.
+// - `capture`: the stripe has crossed the line, so whoever changes it now comes after the snapshot.
+type Phase = rest | prepare | capture
+
+// - `snapshot`: the number of the latest snapshot that the stripe has been told of.
+// - `line`: the number of the latest line that it has crossed.
+// - `owed`: in capture, the slots whose values the copier still needs. A slot leaves the set before
+//   its value changes, so these all still have the values that they had at the line.
+// - `cursor`: no slot below it is owed.
+// - `saved_ids`, `saved_bytes`: old values that writers have set aside for the copier.
+internal port type Stripe {
+  index: Size,
+  id_shift: Int,
+  slots: Size,
+  record_size: Size,
+  bytes: List<u8>,
+  phase: Phase = :rest,
+  snapshot: Int = 0,
+  line: Int = 0,
+  owed: BitSet,
+  cursor: Size = 0,
+  saved_ids: List<Int> = [],
+  saved_bytes: List<u8> = [],
+}
 
 internal fn Stripe.new(layout: Layout, index: Size) -> Stripe {
   slots = (layout.records + layout.stripes - 1 - index) / layout.stripes
   Stripe {
-    record_size: layout.record_size,
+    index,
     id_shift: layout.stripes.trailing_zeros(),
+    slots,
+    record_size: layout.record_size,
     bytes: List.filled(slots * layout.record_size, u8(0)),
+    owed: empty_set(slots),
   }
 }
 
-internal fn Stripe.load(self, id: Int, edit value: [u8]) {
-  value.copy_from(@bytes.chunk(id >> @id_shift, @record_size))
+// Returns a set that already has room for every slot, so that it never grows under the lock.
+fn empty_set(slots: Size) -> BitSet {
+  var set = BitSet.new().complement(slots)
+  set.clear()
+  set
 }
 
+// What writers call.
+
+// Copies a record out, and returns whether the stripe is preparing for a line.
+internal fn Stripe.load(self, id: Int, edit value: [u8]) -> Bool {
+  value.copy_from(@bytes.chunk(id >> @id_shift, @record_size))
+  @phase is :prepare
+}
+
+// Replaces a record, and first saves its old value if the copier still needs that.
 internal fn Stripe.store(edit self, id: Int, value: [u8]) {
-  @bytes.chunk(id >> @id_shift, @record_size).copy_from(value)
+  slot = id >> @id_shift
+  edit record = @bytes.chunk(slot, @record_size)
+  if record == value { return }
+
+  if @phase is :capture and @owed.remove(slot) {
+    @saved_ids.push(id)
+    @saved_bytes.extend(record)
+  }
+
+  record.copy_from(value)
+}
+
+internal fn Stripe.latest_line(self, _key: Int) -> Int { @line }
+
+// Moves on to capture, if `drawn` shows that the line it's preparing for has been drawn. A writer
+// may get here before the copier does.
+internal fn Stripe.cross(edit self, _key: Int, drawn: Int) {
+  if @phase is not :prepare or drawn < @snapshot { return }
+  @owed.clear()
+  _ = @owed.add_range(0, @slots)
+  @cursor = 0
+  @line = @snapshot
+  @phase = :capture
+}
+
+// What the copier calls.
+
+internal fn Stripe.prepare(edit self, _key: Int, snapshot: Int) {
+  @snapshot = snapshot
+  @phase = :prepare
+}
+
+// Fills the buffers with records as they were at the line, and returns how many. That's fewer than
+// `ids.size` only if none are left. Saved values go first, to free their space.
+internal fn Stripe.collect(edit self, _key: Int, edit ids: [Int], edit bytes: [u8]) -> Size {
+  require bytes.size == ids.size * @record_size
+
+  var count = min(ids.size, @saved_ids.size)
+  left = @saved_ids.size - count
+  ids[..count].copy_from(@saved_ids[left..])
+  bytes[..count * @record_size].copy_from(@saved_bytes[left * @record_size..])
+  @saved_ids.truncate(left)
+  @saved_bytes.truncate(left * @record_size)
+
+  while count < ids.size and @owed.first_from(@cursor) is some(slot) {
+    ids[count] = (slot << @id_shift) + @index
+    bytes.chunk(count, @record_size).copy_from(@bytes.chunk(slot, @record_size))
+    @owed.remove(slot)
+    @cursor = slot + 1
+    count += 1
+  }
+
+  count
+}
+
+// Ends a snapshot, in any phase. A late or repeated call leaves a newer snapshot alone.
+internal fn Stripe.release(edit self, _key: Int, snapshot: Int) {
+  if snapshot != @snapshot { return }
+  @phase = :rest
+  @saved_ids.clear()
+  @saved_bytes.clear()
 }

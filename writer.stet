@@ -54,19 +54,19 @@ pub fn Writer.new() -> Writer uses Gate {
 // `change` runs once, with locks held. So keep it short, and know that a panic in it ends the
 // process.
 pub fn Writer.commit<R: Owned>(edit self, ids: [Int], take change: fn(edit Draft) -> R) -> R
-    fails BadId uses Stripes {
+    fails BadId uses Stripes, Gate {
   @transact(ids, (edit draft) => change(edit draft))
 }
 
 // Replaces the records `ids` as one transaction. `bytes` has the new values, back to back.
-pub fn Writer.write(edit self, ids: [Int], bytes: [u8]) fails BadId uses Stripes {
+pub fn Writer.write(edit self, ids: [Int], bytes: [u8]) fails BadId uses Stripes, Gate {
   require bytes.size == ids.size * @record_size()
 
   @transact(ids, (edit draft) => draft.bytes[..bytes.size].copy_from(bytes))
 }
 
 // Returns the records `ids`, back to back, as they all were at one moment.
-pub fn Writer.read(edit self, ids: [Int]) -> List<u8> fails BadId uses Stripes {
+pub fn Writer.read(edit self, ids: [Int]) -> List<u8> fails BadId uses Stripes, Gate {
   @transact(ids, (edit draft) => draft.roll_back())
   copy @draft.bytes[..ids.size * @record_size()]
 }
@@ -75,18 +75,50 @@ pub fn Writer.record_size(self) -> Size { @draft.record_size }
 
 fn Writer.transact<R: Owned>(edit self, ids: [Int], change: fn(edit Draft) -> R) -> R {
   if find_bad_id(ids, @records) is some(bad) { fail bad }
-  edit draft = @draft
-  draft.reset(ids.size)
+  @draft.reset(ids.size)
 
+  // The gate can't be asked while stripes are held. So this goes round again, once at most.
+  var drawn: Int? = none
+  loop {
+    if attempt(ids, edit @draft, drawn, change) is some(outcome) { return outcome }
+    drawn = Gate.latest_line()
+  }
+}
+
+// Runs a transaction. `drawn` is the gate's latest line, if the transaction has asked for it.
+// Returns none, having done nothing, if it hasn't and needs to.
+fn attempt<R: Owned>(
+  ids: [Int],
+  edit draft: Draft,
+  drawn: Int?,
+  change: fn(edit Draft) -> R,
+) -> R? {
   atomic Stripes[..ids] {
-    for index, id in ids { Stripes.load(id, edit draft.record(index)) }
+    var is_preparing = false
+    for index, id in ids {
+      if Stripes.load(id, edit draft.record(index)) { is_preparing = true }
+    }
+
+    if is_preparing { take_side(ids, try drawn) }
     outcome = change(edit draft)
     if draft.is_kept {
       for index, id in ids { Stripes.store(id, draft.record(index)) }
     }
 
-    outcome
+    some(outcome)
   }
+}
+
+// Puts all of a transaction's stripes on the same side of the line. It's after the line if the gate
+// said that the line was drawn, or if one of its stripes has crossed since. Otherwise it began
+// before the line and has seen nothing from after it, so it belongs in the snapshot.
+//
+// Stripes that it only reads cross too. If they didn't, a slower transaction could still change
+// them before the line, and so be in the snapshot although this one never saw it.
+fn take_side(ids: [Int], drawn: Int) {
+  var line = drawn
+  for id in ids { line = max(line, Stripes.latest_line(id)) }
+  for id in ids { Stripes.cross(id, line) }
 }
 
 fn find_bad_id(ids: [Int], records: Size) -> BadId? {

@@ -1,6 +1,6 @@
 // Most tests use records of eight bytes, each of which holds one number.
 
-import snaptable { Draft, Writer }
+import snaptable { Draft, Header, Sink, Summary, Writer }
 
 pub fn encode(numbers: [Int]) -> List<u8> {
   var bytes = List<u8>()
@@ -34,4 +34,34 @@ pub fn transfer(edit draft: Draft, amount: u64) -> Bool {
 
   draft.record(0).store_le64(0, balance - amount)
   true
+}
+
+// A sink that keeps the latest snapshot's numbers, and fails the test if it's misused.
+pub locked type Recorder { pub numbers: Map<Int, Int> = Map(), pub is_open: Bool = false }
+
+pub Recorder is Sink {
+  fn start(edit self, _header: Header) {
+    @numbers.clear()
+    @is_open = true
+  }
+
+  fn put(edit self, ids: [Int], bytes: [u8]) {
+    expect @is_open and ids.size > 0 and bytes.size == ids.size * 8
+
+    for index, number in decode(bytes) {
+      expect not @numbers.has(ids[index])
+      @numbers[ids[index]] = number
+    }
+  }
+
+  fn finish(edit self, summary: Summary) {
+    expect @is_open and summary.records == @numbers.size
+
+    @is_open = false
+  }
+}
+
+// Returns the numbers of a snapshot that has every record, in order.
+pub fn in_order(numbers: Map<Int, Int>) -> List<Int> {
+  List.filled_by(numbers.size, id => numbers.get(id) else panic("record {id} is missing"))
 }

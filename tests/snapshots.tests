@@ -1,0 +1,60 @@
+import snaptable { Layout, Sink, Snapshot, Table }
+import tasks
+import ./helpers { Recorder, in_order, read_all, write }
+
+// The copier reads two records at a time: 0 and 2 first, and then 1 and 3.
+with Table = Layout { records: 6, record_size: 8, stripes: 2, batch_bytes: 16 }, Sink = Recorder {}
+
+const ids = [0, 1, 2, 3, 4, 5]
+
+test "a snapshot of a quiet table has every record, whatever the layout" {
+  records = each(0, 1, 5, 64, 131)
+  with Table = Layout { records, record_size: 8, stripes: each(1, 8), batch_bytes: each(0, 512) } {
+    for id in 0..records { write([id], [id + 100]) }
+    expect Snapshot.begin().finish().records == records
+    expect in_order(Sink.numbers) == read_all(records)
+  }
+}
+
+test "a snapshot leaves out what's written after its line, wherever the copier has got to" {
+  write(ids, [10, 11, 12, 13, 14, 15])
+  var snapshot = Snapshot.begin()
+  for _ in 0..each(0..6) { _ = snapshot.copy_some() }
+  write([0, 5], [20, 25])
+  write([5, 3, 4], [35, 33, 34])
+  _ = snapshot.finish()
+  expect in_order(Sink.numbers) == [10, 11, 12, 13, 14, 15]
+  expect read_all(6) == [20, 11, 12, 33, 34, 35]
+}
+
+test "one snapshot runs at a time" {
+  first = Snapshot.begin()
+  expect Snapshot.begin() fails :busy
+  expect first.finish().header.number == 1
+  expect Snapshot.begin().finish().header.number == 2
+}
+
+test "abandoning a snapshot leaves the table alone, and leaves nothing in the next one" {
+  write(ids, [10, 11, 12, 13, 14, 15])
+  var snapshot = Snapshot.begin()
+  for _ in 0..each(0..6) { _ = snapshot.copy_some() }
+  write([0, 5], [20, 25])
+  snapshot.abandon()
+  expect Sink.finish never called
+  expect read_all(6) == [20, 11, 12, 13, 14, 25]
+
+  write([1], [21])
+  _ = Snapshot.begin().finish()
+  expect in_order(Sink.numbers) == [20, 21, 12, 13, 14, 25]
+}
+
+test "a snapshot that's canceled is abandoned" {
+  _ = tasks.within(1ms, () => {
+    snapshot = Snapshot.begin()
+    _ = tasks.sleep(1s)
+    expect snapshot.finish() fails :canceled
+  })
+
+  expect Sink.finish never called
+  expect Snapshot.begin().finish().records == 6
+}
