@@ -4,11 +4,16 @@
 import ./snaptable { Layout }
 
 // Snapshots are numbered from 1, and each one's dividing line has its number.
-internal port type Coordinator { shape: Layout, newest: Int, is_open: Bool, drawn: Int }
-
-internal fn Coordinator.new(shape: Layout) -> Coordinator {
-  Coordinator { shape, newest: 0, is_open: false, drawn: 0 }
+// `settled` counts the handed-over values that writers have finished with, since the table began.
+internal port type Coordinator {
+  shape: Layout,
+  newest: Int = 0,
+  is_open: Bool = false,
+  drawn: Int = 0,
+  settled: Int = 0,
 }
+
+internal fn Coordinator.new(shape: Layout) -> Coordinator { Coordinator { shape } }
 
 internal fn Coordinator.layout(self) -> Layout { @shape }
 
@@ -24,6 +29,10 @@ internal fn Coordinator.open(edit self) -> Int? {
 internal fn Coordinator.draw_line(edit self) { @drawn = @newest }
 
 internal fn Coordinator.latest_line(self) -> Int { @drawn }
+
+internal fn Coordinator.settle(edit self, count: Size) { @settled += count }
+
+internal fn Coordinator.settled_count(self) -> Int { @settled }
 
 // A late or repeated call leaves a newer snapshot alone.
 internal fn Coordinator.close(edit self, number: Int) {

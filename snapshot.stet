@@ -8,17 +8,25 @@
 
 part of snaptable
 
+// How often the copier looks to see whether writers have finished handing values over. Waking it
+// instead would add to every handover's cost.
+const settle_interval = 50us
+
 // Snapshots are numbered from 1, in the order that they begin.
 pub data Header { number: Int }
 
-// `records` counts all that the sink was given.
-pub data Summary { header: Header, records: Size }
+// `records` counts all that the sink was given. Of those, writers `saved` some for the copier, and
+// `handed_over` others themselves.
+pub data Summary { header: Header, records: Int, saved: Int, handed_over: Int }
 
 // Where snapshots go. Provide it beside the Table, with a `locked type`.
 //
 // A snapshot is one `start`, then `put`s that have each of its records once, in no particular
 // order, and then `finish`. One that's abandoned has no `finish`, so `start` should drop whatever
 // an unfinished one left.
+//
+// Writers call `put` too, on their own threads, so keep it quick. Such a call may arrive just after
+// a snapshot was abandoned, but never after `finish` or the next `start`.
 pub port Sink {
   start(header: Header)
   put(ids: [Int], bytes: [u8])  // `bytes` has the records' values, back to back.
@@ -45,6 +53,8 @@ pub unique type Snapshot {
   unfinished_stripes: Deque<Int>,
   batch_ids: List<Int>,
   batch_bytes: List<u8>,
+  tally_at_start: Tally,
+  tally_at_end: Tally = Tally {},
   copied: Size = 0,
 }
 
@@ -57,12 +67,32 @@ fn end_snapshot(number: Int, stripes: Size) {
   Gate.close(number)
 }
 
+// Waits until the sink has all that writers have set out to hand over, and returns the table's
+// tally. No stripe may still owe a record, so that the tally can't grow meanwhile.
+fn wait_for_handovers(stripes: Size) -> Tally {
+  var total = Tally {}
+  for stripe in 0..stripes {
+    tally = Stripes.tally(stripe)
+    total.saved += tally.saved
+    total.handed_over += tally.handed_over
+  }
+
+  while Gate.settled_count() < total.handed_over {
+    if tasks.sleep(settle_interval) is not :woke { fail SnapshotError.canceled }
+  }
+
+  total
+}
+
 // Draws a dividing line. The snapshot will have every transaction that returned before this call,
 // and none that starts after it returns. One that overlaps it is wholly in or wholly out.
-pub fn Snapshot.begin() -> Snapshot fails SnapshotError uses Stripes, Gate, Sink {
+pub fn Snapshot.begin() -> Snapshot fails SnapshotError uses Stripes, Gate, Sink, tasks {
   layout = Gate.layout()
   number = Gate.open() else fail :busy
   lease = Lease { number, stripes: layout.stripes }
+
+  // Values from an abandoned snapshot may still be on their way to the sink.
+  tally_at_start = wait_for_handovers(layout.stripes)
   header = Header { number }
   Sink.start(header)
 
@@ -77,6 +107,7 @@ pub fn Snapshot.begin() -> Snapshot fails SnapshotError uses Stripes, Gate, Sink
     header,
     lease,
     record_size: layout.record_size,
+    tally_at_start,
     unfinished_stripes,
     batch_ids: List.filled(batch_size, 0),
     batch_bytes: List.filled(batch_size * layout.record_size, u8(0)),
@@ -85,8 +116,12 @@ pub fn Snapshot.begin() -> Snapshot fails SnapshotError uses Stripes, Gate, Sink
 
 // Copies one batch, and returns false once the sink has every record. Call it yourself to set the
 // copier's pace.
-pub fn Snapshot.copy_some(edit self) -> Bool uses Stripes, Sink {
-  stripe = @unfinished_stripes.pop_front() else return false
+pub fn Snapshot.copy_some(edit self) -> Bool fails SnapshotError uses Stripes, Gate, Sink, tasks {
+  stripe = @unfinished_stripes.pop_front() else {
+    @tally_at_end = wait_for_handovers(@lease.stripes)
+    return false
+  }
+
   count = Stripes.collect(stripe, edit @batch_ids, edit @batch_bytes)
 
   // The stripes take turns, so that each one's saved values are collected soon.
@@ -105,7 +140,9 @@ pub fn Snapshot.finish(take self) -> Summary fails SnapshotError uses Stripes, G
     if not tasks.yield_now() { fail :canceled }
   }
 
-  summary = Summary { header: @header, records: @copied }
+  saved = @tally_at_end.saved - @tally_at_start.saved
+  handed_over = @tally_at_end.handed_over - @tally_at_start.handed_over
+  summary = Summary { header: @header, records: @copied + handed_over, saved, handed_over }
   Sink.finish(summary)
   summary
 }

@@ -7,17 +7,20 @@ part snapshot, writer
 
 import tasks
 import ./gate { Coordinator }
-import ./stripe { Stripe }
+import ./stripe { Stripe, Tally }
 
 // The shape of a table. Its records have the ids `0..records`, and start as zeros.
 // - `stripes`: how many separately locked parts it has. Record `id` is in part `id % stripes`. Past
 //   128, the runtime has parts share locks.
+// - `spare_bytes`: the most that saved values may take, counting 8 bytes for each one's id. Each
+//   stripe has an equal share. A writer that finds it full hands the value to the sink instead.
 // - `batch_bytes`: how much the copier reads while it holds a stripe's lock, and so how long it can
 //   hold a writer up. A batch has at least one record.
 pub data Layout {
   records: Size,
   record_size: Size,
   stripes: Size = 128,
+  spare_bytes: Size = 4 << 20,
   batch_bytes: Size = 16 << 10,
 } where record_size >= 1 and stripes.is_power_of_two()
 

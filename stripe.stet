@@ -6,6 +6,11 @@
 import bitset { BitSet }
 import ./snaptable { Layout }
 
+const id_size = 8
+
+// How many old values writers have saved, and how many they've handed over, since the table began.
+internal data Tally { saved: Int = 0, handed_over: Int = 0 }
+
 // - `rest`: no snapshot needs anything from this stripe.
 // - `prepare`: a line is about to be drawn, or just has been. Only the gate knows which.
 // - `capture`: the stripe has crossed the line, so whoever changes it now comes after the snapshot.
@@ -16,7 +21,8 @@ type Phase = rest | prepare | capture
 // - `owed`: in capture, the slots whose values the copier still needs. A slot leaves the set before
 //   its value changes, so these all still have the values that they had at the line.
 // - `cursor`: no slot below it is owed.
-// - `saved_ids`, `saved_bytes`: old values that writers have set aside for the copier.
+// - `saved_ids`, `saved_bytes`: old values that writers have set aside for the copier. There's room
+//   for `max_saved` of them.
 internal port type Stripe {
   index: Size,
   id_shift: Int,
@@ -28,12 +34,18 @@ internal port type Stripe {
   line: Int = 0,
   owed: BitSet,
   cursor: Size = 0,
-  saved_ids: List<Int> = [],
-  saved_bytes: List<u8> = [],
+  max_saved: Size,
+  saved_ids: List<Int>,
+  saved_bytes: List<u8>,
+  counts: Tally = Tally {},
 }
 
 internal fn Stripe.new(layout: Layout, index: Size) -> Stripe {
   slots = (layout.records + layout.stripes - 1 - index) / layout.stripes
+  max_saved = min(slots, layout.spare_bytes / layout.stripes / (layout.record_size + id_size))
+  var saved_ids = List<Int>(), saved_bytes = List<u8>()
+  saved_ids.reserve_exact(max_saved)
+  saved_bytes.reserve_exact(max_saved * layout.record_size)
   Stripe {
     index,
     id_shift: layout.stripes.trailing_zeros(),
@@ -41,6 +53,9 @@ internal fn Stripe.new(layout: Layout, index: Size) -> Stripe {
     record_size: layout.record_size,
     bytes: List.filled(slots * layout.record_size, u8(0)),
     owed: empty_set(slots),
+    max_saved,
+    saved_ids,
+    saved_bytes,
   }
 }
 
@@ -59,18 +74,33 @@ internal fn Stripe.load(self, id: Int, edit value: [u8]) -> Bool {
   @phase is :prepare
 }
 
-// Replaces a record, and first saves its old value if the copier still needs that.
-internal fn Stripe.store(edit self, id: Int, value: [u8]) {
+// Replaces a record, and first saves its old value if the copier still needs that. If there's no
+// room for it, this returns true and leaves it in `value`, for the caller to hand over.
+internal fn Stripe.store(edit self, id: Int, edit value: [u8]) -> Bool {
   slot = id >> @id_shift
   edit record = @bytes.chunk(slot, @record_size)
-  if record == value { return }
+  if record == value { return false }
 
   if @phase is :capture and @owed.remove(slot) {
+    if @saved_ids.size == @max_saved {
+      exchange(edit record, edit value)
+      @counts.handed_over += 1
+      return true
+    }
+
     @saved_ids.push(id)
     @saved_bytes.extend(record)
+    @counts.saved += 1
   }
 
   record.copy_from(value)
+  false
+}
+
+fn exchange(edit left: [u8], edit right: [u8]) {
+  require left.size == right.size
+
+  for at in 0..left.size { swap(edit left[at], edit right[at]) }
 }
 
 internal fn Stripe.latest_line(self, _key: Int) -> Int { @line }
@@ -115,6 +145,8 @@ internal fn Stripe.collect(edit self, _key: Int, edit ids: [Int], edit bytes: [u
 
   count
 }
+
+internal fn Stripe.tally(self, _key: Int) -> Tally { @counts }
 
 // Ends a snapshot, in any phase. A late or repeated call leaves a newer snapshot alone.
 internal fn Stripe.release(edit self, _key: Int, snapshot: Int) {

@@ -20,7 +20,15 @@ BadId is Shown {
 }
 
 // A transaction's working copy of its records, in the order of its ids.
-pub unique type Draft { pub readonly size: Size, record_size: Size, bytes: List<u8>, is_kept: Bool }
+pub unique type Draft {
+  pub readonly size: Size = 0,
+  record_size: Size,
+  bytes: List<u8> = [],
+  is_kept: Bool = true,
+  // After a commit, the records whose old values the writer has to hand over. Those values are then
+  // at the start of `bytes`.
+  handover_ids: List<Int> = [],
+}
 
 // Returns the record for `ids[index]`, which can be changed in place.
 pub fn Draft.record(self, index: Int) -> edit [u8] {
@@ -36,6 +44,23 @@ fn Draft.reset(edit self, size: Size) {
   @size = size
   @bytes.grow_to(size * @record_size, 0)
   @is_kept = true
+  @handover_ids.clear()
+}
+
+fn Draft.store(edit self, ids: [Int]) {
+  for index, id in ids {
+    if Stripes.store(id, edit @record(index)) {
+      @bytes.copy_items(index * @record_size, @handover_ids.size * @record_size, @record_size)
+      @handover_ids.push(id)
+    }
+  }
+}
+
+// This runs once the stripes are unlocked, so a slow sink holds up only the writer that calls it.
+fn Draft.hand_over(self) {
+  count = @handover_ids.size
+  Sink.put(@handover_ids, @bytes[..count * @record_size])
+  Gate.settle(count)
 }
 
 // One thread's way into the table that it was made in. It keeps its buffer from one transaction to
@@ -44,8 +69,7 @@ pub type Writer { records: Size, draft: Draft }
 
 pub fn Writer.new() -> Writer uses Gate {
   layout = Gate.layout()
-  draft = Draft { size: 0, record_size: layout.record_size, bytes: [], is_kept: true }
-  Writer { records: layout.records, draft }
+  Writer { records: layout.records, draft: Draft { record_size: layout.record_size } }
 }
 
 // Lets `change` edit the records `ids` as one transaction, and returns its result. Pass a named
@@ -54,19 +78,19 @@ pub fn Writer.new() -> Writer uses Gate {
 // `change` runs once, with locks held. So keep it short, and know that a panic in it ends the
 // process.
 pub fn Writer.commit<R: Owned>(edit self, ids: [Int], take change: fn(edit Draft) -> R) -> R
-    fails BadId uses Stripes, Gate {
+    fails BadId uses Stripes, Gate, Sink {
   @transact(ids, (edit draft) => change(edit draft))
 }
 
 // Replaces the records `ids` as one transaction. `bytes` has the new values, back to back.
-pub fn Writer.write(edit self, ids: [Int], bytes: [u8]) fails BadId uses Stripes, Gate {
+pub fn Writer.write(edit self, ids: [Int], bytes: [u8]) fails BadId uses Stripes, Gate, Sink {
   require bytes.size == ids.size * @record_size()
 
   @transact(ids, (edit draft) => draft.bytes[..bytes.size].copy_from(bytes))
 }
 
 // Returns the records `ids`, back to back, as they all were at one moment.
-pub fn Writer.read(edit self, ids: [Int]) -> List<u8> fails BadId uses Stripes, Gate {
+pub fn Writer.read(edit self, ids: [Int]) -> List<u8> fails BadId uses Stripes, Gate, Sink {
   @transact(ids, (edit draft) => draft.roll_back())
   copy @draft.bytes[..ids.size * @record_size()]
 }
@@ -80,7 +104,11 @@ fn Writer.transact<R: Owned>(edit self, ids: [Int], change: fn(edit Draft) -> R)
   // The gate can't be asked while stripes are held. So this goes round again, once at most.
   var drawn: Int? = none
   loop {
-    if attempt(ids, edit @draft, drawn, change) is some(outcome) { return outcome }
+    if attempt(ids, edit @draft, drawn, change) is some(outcome) {
+      if not @draft.handover_ids.is_empty() { @draft.hand_over() }
+      return outcome
+    }
+
     drawn = Gate.latest_line()
   }
 }
@@ -101,10 +129,7 @@ fn attempt<R: Owned>(
 
     if is_preparing { take_side(ids, try drawn) }
     outcome = change(edit draft)
-    if draft.is_kept {
-      for index, id in ids { Stripes.store(id, draft.record(index)) }
-    }
-
+    if draft.is_kept { draft.store(ids) }
     some(outcome)
   }
 }

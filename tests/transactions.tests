@@ -1,8 +1,8 @@
 import cores
-import snaptable { Layout, Table, Writer }
-import ./helpers { read, read_all, transfer, write }
+import snaptable { Layout, Sink, Table, Writer }
+import ./helpers { Recorder, read, read_all, transfer, write }
 
-with Table = Layout { records: 40, record_size: 8, stripes: 4 }
+with Table = Layout { records: 40, record_size: 8, stripes: 4 }, Sink = Recorder {}
 
 test "each record starts as zeros and keeps its own value, whatever the layout" {
   records = each(0, 1, 7, 8, 9, 130)
