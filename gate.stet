@@ -4,13 +4,15 @@
 import ./snaptable { Layout }
 
 // Snapshots are numbered from 1, and each one's dividing line has its number.
-// `settled` counts the handed-over values that writers have finished with, since the table began.
+// - `settled`: how many handed-over values writers have finished with, since the table began.
+// - `loss`: why the running snapshot can't be whole, if a record didn't reach the sink.
 internal port type Coordinator {
   shape: Layout,
   newest: Int = 0,
   is_open: Bool = false,
   drawn: Int = 0,
   settled: Int = 0,
+  loss: Text? = none,
 }
 
 internal fn Coordinator.new(shape: Layout) -> Coordinator { Coordinator { shape } }
@@ -26,13 +28,23 @@ internal fn Coordinator.open(edit self) -> Int? {
 }
 
 // This is the moment that the running snapshot is a copy of.
-internal fn Coordinator.draw_line(edit self) { @drawn = @newest }
+internal fn Coordinator.draw_line(edit self) {
+  @drawn = @newest
+  @loss = none
+}
 
 internal fn Coordinator.latest_line(self) -> Int { @drawn }
 
 internal fn Coordinator.settle(edit self, count: Size) { @settled += count }
 
 internal fn Coordinator.settled_count(self) -> Int { @settled }
+
+// Keeps the first reason, since later ones tend to follow from it.
+internal fn Coordinator.report_loss(edit self, reason: Str) {
+  if @loss is none { @loss = Text(reason) }
+}
+
+internal fn Coordinator.first_loss(self) -> Text? { @loss }
 
 // A late or repeated call leaves a newer snapshot alone.
 internal fn Coordinator.close(edit self, number: Int) {

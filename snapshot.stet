@@ -28,18 +28,26 @@ pub data Summary { header: Header, records: Int, saved: Int, handed_over: Int }
 // Writers call `put` too, on their own threads, so keep it quick. Such a call may arrive just after
 // a snapshot was abandoned, but never after `finish` or the next `start`.
 pub port Sink {
-  start(header: Header)
-  put(ids: [Int], bytes: [u8])  // `bytes` has the records' values, back to back.
-  finish(summary: Summary)
+  start(header: Header) fails SinkError
+  put(ids: [Int], bytes: [u8]) fails SinkError  // `bytes` has the records' values, back to back.
+  finish(summary: Summary) fails SinkError
 }
 
-pub type SnapshotError = busy | canceled
+// This fails the snapshot. It never fails a writer's commit.
+pub data SinkError { reason: Text }
+
+SinkError is Shown {
+  fn text(self) -> Text { @reason }
+}
+
+pub type SnapshotError = busy | canceled | not_delivered(Text)
 
 SnapshotError is Shown {
   fn text(self) -> Text {
     match self {
       :busy => "another snapshot is running"
       :canceled => "the snapshot was canceled, or ran out of time"
+      :not_delivered(reason) => "the snapshot didn't reach its sink: {reason}"
     }
   }
 }
@@ -94,7 +102,7 @@ pub fn Snapshot.begin() -> Snapshot fails SnapshotError uses Stripes, Gate, Sink
   // Values from an abandoned snapshot may still be on their way to the sink.
   tally_at_start = wait_for_handovers(layout.stripes)
   header = Header { number }
-  Sink.start(header)
+  Sink.start(header) catch e { fail :not_delivered(e.reason) }
 
   for stripe in 0..layout.stripes { Stripes.prepare(stripe, number) }
   Gate.draw_line()
@@ -115,23 +123,29 @@ pub fn Snapshot.begin() -> Snapshot fails SnapshotError uses Stripes, Gate, Sink
 }
 
 // Copies one batch, and returns false once the sink has every record. Call it yourself to set the
-// copier's pace.
+// copier's pace. Once a record has failed to reach the sink, every later call fails too.
 pub fn Snapshot.copy_some(edit self) -> Bool fails SnapshotError uses Stripes, Gate, Sink, tasks {
-  stripe = @unfinished_stripes.pop_front() else {
+  next = @unfinished_stripes.pop_front()
+  if next is some(stripe) {
+    @copy_batch(stripe)
+  } else {
     @tally_at_end = wait_for_handovers(@lease.stripes)
-    return false
   }
 
+  if Gate.first_loss() is some(reason) { fail :not_delivered(reason) }
+  next is not none
+}
+
+fn Snapshot.copy_batch(edit self, stripe: Int) {
   count = Stripes.collect(stripe, edit @batch_ids, edit @batch_bytes)
+  if count == 0 { return }
 
   // The stripes take turns, so that each one's saved values are collected soon.
   if count == @batch_ids.size { @unfinished_stripes.push_back(stripe) }
-  if count > 0 {
-    Sink.put(@batch_ids[..count], @batch_bytes[..count * @record_size])
-  }
-
   @copied += count
-  true
+  Sink.put(@batch_ids[..count], @batch_bytes[..count * @record_size]) catch e {
+    Gate.report_loss(e.reason)
+  }
 }
 
 // Copies whatever is left, and tells the sink that the snapshot is whole.
@@ -143,7 +157,7 @@ pub fn Snapshot.finish(take self) -> Summary fails SnapshotError uses Stripes, G
   saved = @tally_at_end.saved - @tally_at_start.saved
   handed_over = @tally_at_end.handed_over - @tally_at_start.handed_over
   summary = Summary { header: @header, records: @copied + handed_over, saved, handed_over }
-  Sink.finish(summary)
+  Sink.finish(summary) catch e { fail :not_delivered(e.reason) }
   summary
 }
 

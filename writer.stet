@@ -57,9 +57,21 @@ fn Draft.store(edit self, ids: [Int]) {
 }
 
 // This runs once the stripes are unlocked, so a slow sink holds up only the writer that calls it.
+// The transaction is already committed, so a failure here is only the snapshot's.
 fn Draft.hand_over(self) {
   count = @handover_ids.size
-  Sink.put(@handover_ids, @bytes[..count * @record_size])
+  handover = Handover { count }
+  Sink.put(@handover_ids, @bytes[..count * @record_size]) catch e { Gate.report_loss(e.reason) }
+  Gate.settle(count)
+  handover.cancel_cleanup()
+}
+
+// Old values that only this writer has. If a panic or a limit stops its task, the copier has to
+// hear of it, or it would wait for them forever.
+unique type Handover { count: Size } cleanup lose_handover(count)
+
+fn lose_handover(count: Size) {
+  Gate.report_loss("a writer was stopped while it was handing records over")
   Gate.settle(count)
 }
 

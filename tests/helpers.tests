@@ -1,6 +1,6 @@
 // Most tests use records of eight bytes, each of which holds one number.
 
-import snaptable { Draft, Header, Sink, Summary, Writer }
+import snaptable { Draft, Header, Sink, SinkError, Summary, Writer }
 
 pub fn encode(numbers: [Int]) -> List<u8> {
   var bytes = List<u8>()
@@ -37,26 +37,37 @@ pub fn transfer(edit draft: Draft, amount: u64) -> Bool {
 }
 
 // A sink that keeps the latest snapshot's numbers, and fails the test if it's misused.
-pub locked type Recorder { pub numbers: Map<Int, Int> = Map(), pub is_open: Bool = false }
+pub locked type Recorder {
+  pub numbers: Map<Int, Int> = Map(),
+  pub is_open: Bool = false,
+  pub is_full: Bool = false,
+}
+
+pub fn Recorder.set_full(edit self, is_full: Bool) { @is_full = is_full }
+
+fn Recorder.check_room(self) {
+  if @is_full { fail SinkError { reason: "no room" } }
+}
 
 pub Recorder is Sink {
-  fn start(edit self, _header: Header) {
+  fn start(edit self, _header: Header) fails SinkError {
+    @check_room()
     @numbers.clear()
     @is_open = true
   }
 
-  fn put(edit self, ids: [Int], bytes: [u8]) {
+  fn put(edit self, ids: [Int], bytes: [u8]) fails SinkError {
     expect @is_open and ids.size > 0 and bytes.size == ids.size * 8
-
+    @check_room()
     for index, number in decode(bytes) {
       expect not @numbers.has(ids[index])
       @numbers[ids[index]] = number
     }
   }
 
-  fn finish(edit self, summary: Summary) {
+  fn finish(edit self, summary: Summary) fails SinkError {
     expect @is_open and summary.records == @numbers.size
-
+    @check_room()
     @is_open = false
   }
 }

@@ -1,0 +1,87 @@
+import sim
+import snaptable { Header, Layout, Sink, SinkError, Snapshot, Summary, Table }
+import tasks
+import ./helpers { Recorder, in_order, read_all, write }
+
+// With no spare space, every old value is handed over.
+with Table = Layout { records: 3, record_size: 8, stripes: 2, spare_bytes: 0 }, Sink = Recorder {}
+
+fn expect_a_new_snapshot(numbers: [Int]) {
+  _ = Snapshot.begin().finish()
+  expect in_order(Sink.numbers) == numbers
+}
+
+test "a sink that can't start leaves the table free for another snapshot" {
+  Sink.set_full(true)
+  expect Snapshot.begin() fails :not_delivered("no room")
+  write([1], [11])
+  Sink.set_full(false)
+  expect_a_new_snapshot([0, 11, 0])
+}
+
+test "a sink that refuses a writer fails the snapshot, and not the commit" {
+  snapshot = Snapshot.begin()
+  Sink.set_full(true)
+  write([0, 1], [10, 11])
+  expect read_all(3) == [10, 11, 0]
+
+  Sink.set_full(false)
+  expect snapshot.finish() fails :not_delivered("no room")
+  expect Sink.finish never called
+  expect_a_new_snapshot([10, 11, 0])
+}
+
+test "a snapshot that lost a batch can't be finished by carrying on" {
+  var snapshot = Snapshot.begin()
+  Sink.set_full(true)
+  expect snapshot.copy_some() fails :not_delivered("no room")
+  Sink.set_full(false)
+  for _ in 0..each(0..4) { expect snapshot.copy_some() fails :not_delivered("no room") }
+  expect snapshot.finish() fails :not_delivered("no room")
+  expect Sink.finish never called
+}
+
+test "a sink that can't finish fails the snapshot" {
+  var snapshot = Snapshot.begin()
+  while snapshot.copy_some() {}
+  Sink.set_full(true)
+  expect snapshot.finish() fails :not_delivered("no room")
+  Sink.set_full(false)
+  expect_a_new_snapshot([0, 0, 0])
+}
+
+type PanickingSink {}
+
+PanickingSink is Sink {
+  forward start, finish
+
+  fn put(self, _ids: [Int], _bytes: [u8]) fails SinkError { panic("a bug in the sink") }
+}
+
+fn is_stopped(work: concurrent fn()) -> Bool {
+  tasks.isolated(work) catch tasks.StopReport(_) { return true }
+  false
+}
+
+test "a writer that's stopped in a handover keeps its commit, and doesn't hang the snapshot" {
+  sim.allow_panics(1)
+  snapshot = Snapshot.begin()
+  with Sink = PanickingSink {} {
+    expect is_stopped(() => write([0, 1], [10, 11]) catch e { panic("{e}") })
+  }
+
+  expect snapshot.finish() fails :not_delivered(_)
+  expect_a_new_snapshot([10, 11, 0])
+}
+
+test "a copier that's stopped abandons its snapshot" {
+  sim.allow_panics(1)
+  with Sink = PanickingSink {} {
+    expect is_stopped(() => {
+      _ = Snapshot.begin().finish() catch e { panic("{e}") }
+    })
+  }
+
+  write([2], [12])
+  expect_a_new_snapshot([0, 0, 12])
+}
