@@ -12,8 +12,13 @@ part of snaptable
 // instead would add to every handover's cost.
 const settle_interval = 50us
 
-// Snapshots are numbered from 1, in the order that they begin.
-pub data Header { number: Int }
+// - `full`: every record.
+// - `changes`: only the records that have changed since the line of the snapshot's base.
+pub type Kind = full | changes
+
+// - `number`: snapshots are numbered from 1, in the order that they begin.
+// - `base`: the last snapshot that finished. If none has, it's 0, and stands for a table of zeros.
+pub data Header { number: Int, kind: Kind, base: Int }
 
 // `records` counts all that the sink was given. Of those, writers `saved` some for the copier, and
 // `handed_over` others themselves.
@@ -94,19 +99,18 @@ fn wait_for_handovers(stripes: Size) -> Tally {
 
 // Draws a dividing line. The snapshot will have every transaction that returned before this call,
 // and none that starts after it returns. One that overlaps it is wholly in or wholly out.
-pub fn Snapshot.begin() -> Snapshot fails SnapshotError uses Stripes, Gate, Sink, tasks {
+pub fn Snapshot.begin(kind: Kind) -> Snapshot fails SnapshotError uses Stripes, Gate, Sink, tasks {
   layout = Gate.layout()
-  number = Gate.open() else fail :busy
-  lease = Lease { number, stripes: layout.stripes }
+  header = Gate.open(kind) else fail :busy
+  lease = Lease { number: header.number, stripes: layout.stripes }
 
   // Values from an abandoned snapshot may still be on their way to the sink.
   tally_at_start = wait_for_handovers(layout.stripes)
-  header = Header { number }
   Sink.start(header) catch e { fail :not_delivered(e.reason) }
 
-  for stripe in 0..layout.stripes { Stripes.prepare(stripe, number) }
+  for stripe in 0..layout.stripes { Stripes.prepare(stripe, header) }
   Gate.draw_line()
-  for stripe in 0..layout.stripes { Stripes.cross(stripe, number) }
+  for stripe in 0..layout.stripes { Stripes.cross(stripe, header.number) }
 
   var unfinished_stripes = Deque<Int>()
   for stripe in 0..layout.stripes { unfinished_stripes.push_back(stripe) }
@@ -148,7 +152,9 @@ fn Snapshot.copy_batch(edit self, stripe: Int) {
   }
 }
 
-// Copies whatever is left, and tells the sink that the snapshot is whole.
+// Copies whatever is left, and tells the sink that the snapshot is whole. It's then the base of
+// later ones. If the sink has to be synced first, call `copy_some` until it returns false, sync,
+// and then call this.
 pub fn Snapshot.finish(take self) -> Summary fails SnapshotError uses Stripes, Gate, Sink, tasks {
   while @copy_some() {
     if not tasks.yield_now() { fail :canceled }
@@ -158,6 +164,7 @@ pub fn Snapshot.finish(take self) -> Summary fails SnapshotError uses Stripes, G
   handed_over = @tally_at_end.handed_over - @tally_at_start.handed_over
   summary = Summary { header: @header, records: @copied + handed_over, saved, handed_over }
   Sink.finish(summary) catch e { fail :not_delivered(e.reason) }
+  Gate.mark_finished()
   summary
 }
 

@@ -4,7 +4,7 @@
 // record's id picks the stripe that holds it, and the id's higher bits are its *slot* there.
 
 import bitset { BitSet }
-import ./snaptable { Layout }
+import ./snaptable { Header, Layout }
 
 const id_size = 8
 
@@ -16,8 +16,10 @@ internal data Tally { saved: Int = 0, handed_over: Int = 0 }
 // - `capture`: the stripe has crossed the line, so whoever changes it now comes after the snapshot.
 type Phase = rest | prepare | capture
 
-// - `snapshot`: the number of the latest snapshot that the stripe has been told of.
+// - `snapshot`: the latest snapshot that the stripe has been told of.
 // - `line`: the number of the latest line that it has crossed.
+// - `changed`: the slots that have changed since that line.
+// - `unsent`: the slots that changed before it, and after the line of its snapshot's base.
 // - `owed`: in capture, the slots whose values the copier still needs. A slot leaves the set before
 //   its value changes, so these all still have the values that they had at the line.
 // - `cursor`: no slot below it is owed.
@@ -30,8 +32,10 @@ internal port type Stripe {
   record_size: Size,
   bytes: List<u8>,
   phase: Phase = :rest,
-  snapshot: Int = 0,
+  snapshot: Header = Header { number: 0, kind: :full, base: 0 },
   line: Int = 0,
+  changed: BitSet,
+  unsent: BitSet,
   owed: BitSet,
   cursor: Size = 0,
   max_saved: Size,
@@ -52,6 +56,8 @@ internal fn Stripe.new(layout: Layout, index: Size) -> Stripe {
     slots,
     record_size: layout.record_size,
     bytes: List.filled(slots * layout.record_size, u8(0)),
+    changed: empty_set(slots),
+    unsent: empty_set(slots),
     owed: empty_set(slots),
     max_saved,
     saved_ids,
@@ -81,6 +87,7 @@ internal fn Stripe.store(edit self, id: Int, edit value: [u8]) -> Bool {
   edit record = @bytes.chunk(slot, @record_size)
   if record == value { return false }
 
+  @changed.add(slot)
   if @phase is :capture and @owed.remove(slot) {
     if @saved_ids.size == @max_saved {
       exchange(edit record, edit value)
@@ -108,17 +115,27 @@ internal fn Stripe.latest_line(self, _key: Int) -> Int { @line }
 // Moves on to capture, if `drawn` shows that the line it's preparing for has been drawn. A writer
 // may get here before the copier does.
 internal fn Stripe.cross(edit self, _key: Int, drawn: Int) {
-  if @phase is not :prepare or drawn < @snapshot { return }
+  if @phase is not :prepare or drawn < @snapshot.number { return }
+
+  // If the last line's snapshot was abandoned, its changes are still to be sent.
+  if @line == @snapshot.base { @unsent.clear() }
+  @unsent.add_all(@changed)
+  @changed.clear()
+
   @owed.clear()
-  _ = @owed.add_range(0, @slots)
+  match @snapshot.kind {
+    :full => _ = @owed.add_range(0, @slots)
+    :changes => @owed.add_all(@unsent)
+  }
+
   @cursor = 0
-  @line = @snapshot
+  @line = @snapshot.number
   @phase = :capture
 }
 
 // What the copier calls.
 
-internal fn Stripe.prepare(edit self, _key: Int, snapshot: Int) {
+internal fn Stripe.prepare(edit self, _key: Int, snapshot: Header) {
   @snapshot = snapshot
   @phase = :prepare
 }
@@ -149,8 +166,8 @@ internal fn Stripe.collect(edit self, _key: Int, edit ids: [Int], edit bytes: [u
 internal fn Stripe.tally(self, _key: Int) -> Tally { @counts }
 
 // Ends a snapshot, in any phase. A late or repeated call leaves a newer snapshot alone.
-internal fn Stripe.release(edit self, _key: Int, snapshot: Int) {
-  if snapshot != @snapshot { return }
+internal fn Stripe.release(edit self, _key: Int, number: Int) {
+  if number != @snapshot.number { return }
   @phase = :rest
   @saved_ids.clear()
   @saved_bytes.clear()

@@ -7,20 +7,20 @@ import ./helpers { Recorder, in_order, read_all, write }
 with Table = Layout { records: 3, record_size: 8, stripes: 2, spare_bytes: 0 }, Sink = Recorder {}
 
 fn expect_a_new_snapshot(numbers: [Int]) {
-  _ = Snapshot.begin().finish()
+  _ = Snapshot.begin(:full).finish()
   expect in_order(Sink.numbers) == numbers
 }
 
 test "a sink that can't start leaves the table free for another snapshot" {
   Sink.set_full(true)
-  expect Snapshot.begin() fails :not_delivered("no room")
+  expect Snapshot.begin(:full) fails :not_delivered("no room")
   write([1], [11])
   Sink.set_full(false)
   expect_a_new_snapshot([0, 11, 0])
 }
 
 test "a sink that refuses a writer fails the snapshot, and not the commit" {
-  snapshot = Snapshot.begin()
+  snapshot = Snapshot.begin(:full)
   Sink.set_full(true)
   write([0, 1], [10, 11])
   expect read_all(3) == [10, 11, 0]
@@ -32,7 +32,7 @@ test "a sink that refuses a writer fails the snapshot, and not the commit" {
 }
 
 test "a snapshot that lost a batch can't be finished by carrying on" {
-  var snapshot = Snapshot.begin()
+  var snapshot = Snapshot.begin(:full)
   Sink.set_full(true)
   expect snapshot.copy_some() fails :not_delivered("no room")
   Sink.set_full(false)
@@ -42,7 +42,7 @@ test "a snapshot that lost a batch can't be finished by carrying on" {
 }
 
 test "a sink that can't finish fails the snapshot" {
-  var snapshot = Snapshot.begin()
+  var snapshot = Snapshot.begin(:full)
   while snapshot.copy_some() {}
   Sink.set_full(true)
   expect snapshot.finish() fails :not_delivered("no room")
@@ -65,7 +65,7 @@ fn is_stopped(work: concurrent fn()) -> Bool {
 
 test "a writer that's stopped in a handover keeps its commit, and doesn't hang the snapshot" {
   sim.allow_panics(1)
-  snapshot = Snapshot.begin()
+  snapshot = Snapshot.begin(:full)
   with Sink = PanickingSink {} {
     expect is_stopped(() => write([0, 1], [10, 11]) catch e { panic("{e}") })
   }
@@ -78,7 +78,7 @@ test "a copier that's stopped abandons its snapshot" {
   sim.allow_panics(1)
   with Sink = PanickingSink {} {
     expect is_stopped(() => {
-      _ = Snapshot.begin().finish() catch e { panic("{e}") }
+      _ = Snapshot.begin(:full).finish() catch e { panic("{e}") }
     })
   }
 

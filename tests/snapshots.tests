@@ -11,14 +11,14 @@ test "a snapshot of a quiet table has every record, whatever the layout" {
   records = each(0, 1, 5, 64, 131)
   with Table = Layout { records, record_size: 8, stripes: each(1, 8), batch_bytes: each(0, 512) } {
     for id in 0..records { write([id], [id + 100]) }
-    expect Snapshot.begin().finish().records == records
+    expect Snapshot.begin(:full).finish().records == records
     expect in_order(Sink.numbers) == read_all(records)
   }
 }
 
 test "a snapshot leaves out what's written after its line, wherever the copier has got to" {
   write(ids, [10, 11, 12, 13, 14, 15])
-  var snapshot = Snapshot.begin()
+  var snapshot = Snapshot.begin(:full)
   for _ in 0..each(0..6) { _ = snapshot.copy_some() }
   write([0, 5], [20, 25])
   write([5, 3, 4], [35, 33, 34])
@@ -28,15 +28,15 @@ test "a snapshot leaves out what's written after its line, wherever the copier h
 }
 
 test "one snapshot runs at a time" {
-  first = Snapshot.begin()
-  expect Snapshot.begin() fails :busy
+  first = Snapshot.begin(:full)
+  expect Snapshot.begin(:full) fails :busy
   expect first.finish().header.number == 1
-  expect Snapshot.begin().finish().header.number == 2
+  expect Snapshot.begin(:full).finish().header.number == 2
 }
 
 test "abandoning a snapshot leaves the table alone, and leaves nothing in the next one" {
   write(ids, [10, 11, 12, 13, 14, 15])
-  var snapshot = Snapshot.begin()
+  var snapshot = Snapshot.begin(:full)
   for _ in 0..each(0..6) { _ = snapshot.copy_some() }
   write([0, 5], [20, 25])
   snapshot.abandon()
@@ -44,17 +44,17 @@ test "abandoning a snapshot leaves the table alone, and leaves nothing in the ne
   expect read_all(6) == [20, 11, 12, 13, 14, 25]
 
   write([1], [21])
-  _ = Snapshot.begin().finish()
+  _ = Snapshot.begin(:full).finish()
   expect in_order(Sink.numbers) == [20, 21, 12, 13, 14, 25]
 }
 
 test "a snapshot that's canceled is abandoned" {
   _ = tasks.within(1ms, () => {
-    snapshot = Snapshot.begin()
+    snapshot = Snapshot.begin(:full)
     _ = tasks.sleep(1s)
     expect snapshot.finish() fails :canceled
   })
 
   expect Sink.finish never called
-  expect Snapshot.begin().finish().records == 6
+  expect Snapshot.begin(:full).finish().records == 6
 }

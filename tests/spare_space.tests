@@ -7,7 +7,7 @@ with Sink = Recorder {}
 
 fn begin() -> Snapshot {
   write([0, 1, 2, 3, 4, 5], [10, 11, 12, 13, 14, 15])
-  Snapshot.begin()
+  Snapshot.begin(:full)
 }
 
 test "only the first writer saves a record" {
