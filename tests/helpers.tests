@@ -39,6 +39,7 @@ pub fn transfer(edit draft: Draft, amount: u64) -> Bool {
 // A sink that keeps the latest snapshot's numbers, and fails the test if it's misused.
 pub locked type Recorder {
   pub numbers: Map<Int, Int> = Map(),
+  pub last_finished: Map<Int, Int> = Map(),
   pub is_open: Bool = false,
   pub is_full: Bool = false,
 }
@@ -68,6 +69,7 @@ pub Recorder is Sink {
   fn finish(edit self, summary: Summary) fails SinkError {
     expect @is_open and summary.records == @numbers.size
     @check_room()
+    @last_finished = @numbers
     @is_open = false
   }
 }
