@@ -1,0 +1,65 @@
+import snaptable { Kind, Layout, Sink, Snapshot, Table }
+import snaptable/replica { Backup, Image, Replica }
+import ./helpers { Recorder, decode, write }
+
+const layout = Layout { records: 3, record_size: 8, stripes: 2, spare_bytes: 0 }
+
+with Table = layout, Sink, Backup = Replica.new(layout)
+
+fn numbers(image: Image) -> List<Int> {
+  List.filled_by(image.records, id => decode(image.record(id))[0])
+}
+
+test "a replica follows the table through snapshots of either kind" {
+  expect Backup.latest().number == 0 and numbers(Backup.latest()) == [0, 0, 0]
+  write([0, 1], [10, 11])
+  _ = Snapshot.begin(each(Kind.all)).finish()
+  first = Backup.latest()
+
+  write([1, 2], [0, 22])
+  second = Snapshot.begin(each(Kind.all))
+  write([2], [32])
+  _ = second.finish()
+  expect Backup.latest().number == 2 and numbers(Backup.latest()) == [10, 0, 22]
+  expect first.number == 1 and numbers(first) == [10, 11, 0]
+}
+
+test "an abandoned snapshot leaves the replica as it was" {
+  write([0, 1], [10, 11])
+  var snapshot = Snapshot.begin(:full)
+  while snapshot.copy_some() {}
+  snapshot.abandon()
+  expect numbers(Backup.latest()) == [0, 0, 0]
+
+  write([0], [20])
+  _ = Snapshot.begin(:changes).finish()
+  expect numbers(Backup.latest()) == [20, 11, 0]
+}
+
+test "a replica that missed a snapshot refuses changes until it has had a full one" {
+  write([0], [10])
+  with Sink = Recorder {} { _ = Snapshot.begin(:changes).finish() }
+  expect Snapshot.begin(:changes) fails :not_delivered(
+    "changes since snapshot 1 don't apply to snapshot 0"
+  )
+
+  _ = Snapshot.begin(:full).finish()
+  write([1], [11])
+  _ = Snapshot.begin(:changes).finish()
+  expect numbers(Backup.latest()) == [10, 11, 0]
+}
+
+test "a replica notices that a writer was given another sink" {
+  snapshot = Snapshot.begin(:full)
+  with Sink = Recorder { is_open: true } { write([0], [10]) }
+  expect snapshot.finish() fails :not_delivered("some records went to another sink")
+}
+
+test "a replica refuses a table of another shape" {
+  (records, record_size) = each((2, 8), (4, 8), (3, 4))
+  with Table = Layout { records, record_size } {
+    expect Snapshot.begin(:full).finish() fails :not_delivered("the replica has another layout")
+  }
+
+  expect Backup.latest().number == 0
+}
