@@ -74,8 +74,10 @@ pub unique type Snapshot {
 // The right to be the table's one running snapshot.
 unique type Lease { number: Int, stripes: Size } cleanup end_snapshot(number, stripes)
 
-// The gate closes last, so that the next snapshot finds every stripe at rest.
 fn end_snapshot(number: Int, stripes: Size) {
+  // The gate closes last, so that the next snapshot finds every stripe at rest.
+  claim before Stripes.release(_, _) { Gate.close never called }
+
   for stripe in 0..stripes { Stripes.release(stripe, number) }
   Gate.close(number)
 }

@@ -43,8 +43,29 @@ internal port type Stripe {
   saved_bytes: List<u8>,
   counts: Tally = Tally {},
 }
+  // Saved values stay within the spare space.
+  claim @saved_ids.size <= @max_saved and @saved_bytes.size == @saved_ids.size * @record_size
+  claim every method {
+    @max_saved == old @max_saved and @record_size == old @record_size
+  }
+
+  // Nothing that a snapshot does, abandoning it included, changes a live record.
+  claim every method except [store] { @bytes == old @bytes }
+
+  // Only crossing a line makes a record needed. So one that's been saved, handed over or collected
+  // isn't needed again by the same snapshot.
+  claim every method except [cross] {
+    every slot: Int {
+      if @needs(slot) { (old self).needs(slot) }
+    }
+  }
+
+// Whether the copier has yet to get the value that this slot had at the line.
+spec fn Stripe.needs(self, slot: Int) -> Bool { @phase is :capture and @owed.has(slot) }
 
 internal fn Stripe.new(layout: Layout, index: Size) -> Stripe {
+  claim result.max_saved * (layout.record_size + 8) * layout.stripes <= layout.spare_bytes
+
   slots = (layout.records + layout.stripes - 1 - index) / layout.stripes
   max_saved = min(slots, layout.spare_bytes / layout.stripes / (layout.record_size + id_size))
   var saved_ids = List<Int>(), saved_bytes = List<u8>()
@@ -83,6 +104,34 @@ internal fn Stripe.load(self, id: Int, edit value: [u8]) -> Bool {
 // Replaces a record, and first saves its old value if the copier still needs that. If there's no
 // room for it, this returns true and leaves it in `value`, for the caller to hand over.
 internal fn Stripe.store(edit self, id: Int, edit value: [u8]) -> Bool {
+  spec place = id >> old @id_shift
+  spec start = place * old @record_size
+  spec end = start + old @record_size
+  spec before = (old @bytes)[start..end]
+  spec is_change = before != old value
+  spec must_keep = is_change and (old self).needs(place)
+
+  // The record gets its new value, whatever the snapshot is doing, and no other record changes.
+  claim @bytes == (old @bytes)[..start] + old value + (old @bytes)[end..]
+
+  // The old value is kept exactly when the copier needs it, in one way or the other.
+  claim result == (must_keep and old @saved_ids.size == @max_saved)
+  claim if result { value == before }
+  claim if must_keep and not result {
+    @saved_ids == old @saved_ids + [id] and @saved_bytes == old @saved_bytes + before
+  } else {
+    @saved_ids == old @saved_ids and @saved_bytes == old @saved_bytes
+  }
+
+  // A record that changes is no longer needed, and is marked for the next snapshot of changes.
+  claim every other: Int {
+    @needs(other) == ((old self).needs(other) and not (is_change and other == place))
+  }
+
+  claim every other: Int {
+    @changed.has(other) == ((old @changed).has(other) or (is_change and other == place))
+  }
+
   slot = id >> @id_shift
   edit record = @bytes.chunk(slot, @record_size)
   if record == value { return false }
@@ -106,6 +155,7 @@ internal fn Stripe.store(edit self, id: Int, edit value: [u8]) -> Bool {
 
 fn exchange(edit left: [u8], edit right: [u8]) {
   require left.size == right.size
+  claim left == old right and right == old left
 
   for at in 0..left.size { swap(edit left[at], edit right[at]) }
 }
