@@ -52,6 +52,16 @@ internal port type Stripe {
   // Nothing that a snapshot does, abandoning it included, changes a live record.
   claim every method except [store] { @bytes == old @bytes }
 
+  // No mark of a change is lost between one line and the next.
+  claim every method except [store, cross] {
+    identical(@changed, old @changed) and identical(@unsent, old @unsent) and @line == old @line
+  }
+
+  // The copier never passes a record that it needs.
+  claim every slot: Int {
+    if @needs(slot) { slot >= @cursor }
+  }
+
   // Only crossing a line makes a record needed. So one that's been saved, handed over or collected
   // isn't needed again by the same snapshot.
   claim every method except [cross] {
@@ -165,6 +175,27 @@ internal fn Stripe.latest_line(self, _key: Int) -> Int { @line }
 // Moves on to capture, if `drawn` shows that the line it's preparing for has been drawn. A writer
 // may get here before the copier does.
 internal fn Stripe.cross(edit self, _key: Int, drawn: Int) {
+  spec is_due = old @phase is :prepare and drawn >= old @snapshot.number
+  spec was_abandoned = old @line != old @snapshot.base
+
+  claim if is_due {
+    @phase is :capture and @line == @snapshot.number
+  } else {
+    identical(self, old self)
+  }
+
+  // A full snapshot needs every record. One of changes needs those that have changed since the last
+  // line, and those that abandoned snapshots were to send.
+  claim if is_due {
+    every slot: Int {
+      not @changed.has(slot)
+        and @unsent.has(slot)
+          == ((old @changed).has(slot) or (was_abandoned and (old @unsent).has(slot)))
+        and @needs(slot)
+          == if @snapshot.kind is :full { 0 <= slot < @slots } else { @unsent.has(slot) }
+    }
+  }
+
   if @phase is not :prepare or drawn < @snapshot.number { return }
 
   // If the last line's snapshot was abandoned, its changes are still to be sent.
@@ -194,6 +225,9 @@ internal fn Stripe.prepare(edit self, _key: Int, snapshot: Header) {
 // `ids.size` only if none are left. Saved values go first, to free their space.
 internal fn Stripe.collect(edit self, _key: Int, edit ids: [Int], edit bytes: [u8]) -> Size {
   require bytes.size == ids.size * @record_size
+  claim if result < ids.size {
+    @saved_ids.is_empty() and every slot: Int { not @needs(slot) }
+  }
 
   var count = min(ids.size, @saved_ids.size)
   left = @saved_ids.size - count
@@ -217,6 +251,8 @@ internal fn Stripe.tally(self, _key: Int) -> Tally { @counts }
 
 // Ends a snapshot, in any phase. A late or repeated call leaves a newer snapshot alone.
 internal fn Stripe.release(edit self, _key: Int, number: Int) {
+  claim if number == @snapshot.number { @phase is :rest and @saved_ids.is_empty() }
+
   if number != @snapshot.number { return }
   @phase = :rest
   @saved_ids.clear()
