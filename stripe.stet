@@ -25,6 +25,7 @@ type Phase = rest | prepare | capture
 // - `cursor`: no slot below it is owed.
 // - `saved_ids`, `saved_bytes`: old values that writers have set aside for the copier. There's room
 //   for `max_saved` of them.
+// - `at_line`: `bytes` as it was at the line. Only the proofs have this copy.
 internal port type Stripe {
   index: Size,
   id_shift: Int,
@@ -42,7 +43,24 @@ internal port type Stripe {
   saved_ids: List<Int>,
   saved_bytes: List<u8>,
   counts: Tally = Tally {},
+  at_line: ProofOnly<List<u8>> = proof_only([]),
 }
+  claim 0 <= @id_shift <= 56 and @index < 1 << @id_shift and @bytes.size == @slots * @record_size
+  claim every slot: Int {
+    if @changed.has(slot) or @unsent.has(slot) { 0 <= slot < @slots }
+  }
+
+  // Whatever the copier has yet to collect still has the value that it had at the line.
+  claim every method except [cross] { @at_line == old @at_line }
+  claim every slot: Int {
+    if @needs(slot) { is_record_of(@at_line, slot, @bytes, slot, @record_size) }
+  }
+
+  claim @phase is :capture or @saved_ids.is_empty()
+  claim every place, id in @saved_ids {
+    is_record_of(@at_line, id >> @id_shift, @saved_bytes, place, @record_size)
+  }
+
   // Saved values stay within the spare space.
   claim @saved_ids.size <= @max_saved and @saved_bytes.size == @saved_ids.size * @record_size
   claim every method {
@@ -70,10 +88,21 @@ internal port type Stripe {
     }
   }
 
+// Whether the record at `place` in `values` equals the one at `slot` in `source`.
+spec fn is_record_of(source: [u8], slot: Int, values: [u8], place: Int, size: Int) -> Bool {
+  size >= 0
+    and slot >= 0
+    and place >= 0
+    and slot * size + size <= source.size
+    and place * size + size <= values.size
+    and source[slot * size..slot * size + size] == values[place * size..place * size + size]
+}
+
 // Whether the copier has yet to get the value that this slot had at the line.
 spec fn Stripe.needs(self, slot: Int) -> Bool { @phase is :capture and @owed.has(slot) }
 
 internal fn Stripe.new(layout: Layout, index: Size) -> Stripe {
+  require index < layout.stripes
   claim result.max_saved * (layout.record_size + 8) * layout.stripes <= layout.spare_bytes
 
   slots = (layout.records + layout.stripes - 1 - index) / layout.stripes
@@ -107,6 +136,8 @@ fn empty_set(slots: Size) -> BitSet {
 
 // Copies a record out, and returns whether the stripe is preparing for a line.
 internal fn Stripe.load(self, id: Int, edit value: [u8]) -> Bool {
+  claim is_record_of(@bytes, id >> @id_shift, value, 0, @record_size)
+
   value.copy_from(@bytes.chunk(id >> @id_shift, @record_size))
   @phase is :prepare
 }
@@ -126,7 +157,10 @@ internal fn Stripe.store(edit self, id: Int, edit value: [u8]) -> Bool {
 
   // The old value is kept exactly when the copier needs it, in one way or the other.
   claim result == (must_keep and old @saved_ids.size == @max_saved)
-  claim if result { value == before }
+  claim if result {
+    value == before and is_record_of(@at_line, place, value, 0, @record_size)
+  }
+
   claim if must_keep and not result {
     @saved_ids == old @saved_ids + [id] and @saved_bytes == old @saved_bytes + before
   } else {
@@ -184,6 +218,8 @@ internal fn Stripe.cross(edit self, _key: Int, drawn: Int) {
     identical(self, old self)
   }
 
+  claim if is_due { @at_line == @bytes }
+
   // A full snapshot needs every record. One of changes needs those that have changed since the last
   // line, and those that abandoned snapshots were to send.
   claim if is_due {
@@ -210,6 +246,7 @@ internal fn Stripe.cross(edit self, _key: Int, drawn: Int) {
   }
 
   @cursor = 0
+  @at_line = proof_only(@bytes)
   @line = @snapshot.number
   @phase = :capture
 }
@@ -217,6 +254,8 @@ internal fn Stripe.cross(edit self, _key: Int, drawn: Int) {
 // What the copier calls.
 
 internal fn Stripe.prepare(edit self, _key: Int, snapshot: Header) {
+  require @phase is :rest
+
   @snapshot = snapshot
   @phase = :prepare
 }
@@ -224,7 +263,22 @@ internal fn Stripe.prepare(edit self, _key: Int, snapshot: Header) {
 // Fills the buffers with records as they were at the line, and returns how many. That's fewer than
 // `ids.size` only if none are left. Saved values go first, to free their space.
 internal fn Stripe.collect(edit self, _key: Int, edit ids: [Int], edit bytes: [u8]) -> Size {
-  require bytes.size == ids.size * @record_size
+  require @phase is :capture, bytes.size == ids.size * @record_size
+
+  // Each record is given as it was at the line.
+  claim result <= ids.size and every place in 0..result {
+    is_record_of(@at_line, ids[place] >> @id_shift, bytes, place, @record_size)
+  }
+
+  // None is dropped: each one that was waiting is either given, or still waiting.
+  claim old @saved_ids == @saved_ids + ids[..min(ids.size, old @saved_ids.size)]
+  claim result >= min(ids.size, old @saved_ids.size)
+  claim every slot: Int {
+    if (old self).needs(slot) and not @needs(slot) {
+      ids[..result].has((slot << @id_shift) + @index)
+    }
+  }
+
   claim if result < ids.size {
     @saved_ids.is_empty() and every slot: Int { not @needs(slot) }
   }
