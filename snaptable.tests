@@ -5,11 +5,12 @@ import ./tests/helpers { Recorder, encode, in_order }
 
 with Table = Layout { records: 2, record_size: 8, stripes: 2, spare_bytes: 0 }, Sink = Recorder {}
 
-// Commits `number` to the records, but doesn't hand their old values over yet.
+// Commits `number` to the records, but doesn't hand their old values over yet. Each record has
+// a stripe to itself, so the ids are also the stripes.
 fn commit_only(ids: [Int], number: u64, drawn: Int?) -> Draft? {
-  var draft = Draft { record_size: 8 }
+  var draft = Draft.new(Gate.layout())
   draft.reset(ids.size)
-  _ = try attempt(ids, edit draft, drawn, (edit it) => {
+  _ = try attempt(ids, ids, edit draft, drawn, (edit it) => {
     for index in 0..it.size { it.record(index).store_le64(0, number) }
     true
   })

@@ -1,7 +1,7 @@
 // One separately locked part of the table, and its share of a snapshot.
 //
-// The first parameter of each operation picks the stripe, modulo the number of stripes. So a
-// record's id picks the stripe that holds it, and the id's higher bits are its *slot* there.
+// The first parameter of each operation is the stripe's index, which the port uses to pick it. A
+// record's id has that index in its low bits, and the record's *slot* in the rest.
 
 import bitset { BitSet }
 import ./snaptable { Header, Layout }
@@ -135,7 +135,7 @@ fn empty_set(slots: Size) -> BitSet {
 // What writers call.
 
 // Copies a record out, and returns whether the stripe is preparing for a line.
-internal fn Stripe.load(self, id: Int, edit value: [u8]) -> Bool {
+internal fn Stripe.load(self, _key: Int, id: Int, edit value: [u8]) -> Bool {
   claim is_record_of(@bytes, id >> @id_shift, value, 0, @record_size)
 
   value.copy_from(@bytes.chunk(id >> @id_shift, @record_size))
@@ -144,7 +144,7 @@ internal fn Stripe.load(self, id: Int, edit value: [u8]) -> Bool {
 
 // Replaces a record, and first saves its old value if the copier still needs that. If there's no
 // room for it, this returns true and leaves it in `value`, for the caller to hand over.
-internal fn Stripe.store(edit self, id: Int, edit value: [u8]) -> Bool {
+internal fn Stripe.store(edit self, _key: Int, id: Int, edit value: [u8]) -> Bool {
   spec place = id >> old @id_shift
   spec start = place * old @record_size
   spec end = start + old @record_size

@@ -25,6 +25,7 @@ pub unique type Draft {
   record_size: Size,
   bytes: List<u8> = [],
   is_kept: Bool = true,
+  stripe_mask: Int,
   // After a commit, the records whose old values the writer has to hand over. Those values are then
   // at the start of `bytes`.
   handover_ids: List<Int> = [],
@@ -40,6 +41,12 @@ pub fn Draft.record(self, index: Int) -> edit [u8] {
 // Has the transaction change nothing, whatever is written to the draft.
 pub fn Draft.roll_back(edit self) { @is_kept = false }
 
+fn Draft.new(layout: Layout) -> Draft {
+  Draft { record_size: layout.record_size, stripe_mask: layout.stripes - 1 }
+}
+
+fn Draft.stripe_of(self, id: Int) -> Int { id & @stripe_mask }
+
 fn Draft.reset(edit self, size: Size) {
   @size = size
   @bytes.grow_to(size * @record_size, 0)
@@ -47,9 +54,19 @@ fn Draft.reset(edit self, size: Size) {
   @handover_ids.clear()
 }
 
+// Returns whether any of the stripes is preparing for a line.
+fn Draft.load(edit self, ids: [Int]) -> Bool {
+  var is_preparing = false
+  for index, id in ids {
+    if Stripes.load(@stripe_of(id), id, edit @record(index)) { is_preparing = true }
+  }
+
+  is_preparing
+}
+
 fn Draft.store(edit self, ids: [Int]) {
   for index, id in ids {
-    if Stripes.store(id, edit @record(index)) {
+    if Stripes.store(@stripe_of(id), id, edit @record(index)) {
       @bytes.copy_items(index * @record_size, @handover_ids.size * @record_size, @record_size)
       @handover_ids.push(id)
     }
@@ -77,11 +94,11 @@ fn lose_handover(count: Size) {
 
 // One thread's way into the table that it was made in. It keeps its buffer from one transaction to
 // the next, so make one for each thread and reuse it.
-pub type Writer { records: Size, draft: Draft }
+pub type Writer { records: Size, draft: Draft, stripes: List<Int> = [] }
 
 pub fn Writer.new() -> Writer uses Gate {
   layout = Gate.layout()
-  Writer { records: layout.records, draft: Draft { record_size: layout.record_size } }
+  Writer { records: layout.records, draft: Draft.new(layout) }
 }
 
 // Lets `change` edit the records `ids` as one transaction, and returns its result. Pass a named
@@ -113,10 +130,15 @@ fn Writer.transact<R: Owned>(edit self, ids: [Int], change: fn(edit Draft) -> R)
   if find_bad_id(ids, @records) is some(bad) { fail bad }
   @draft.reset(ids.size)
 
+  // The ids would do as an `atomic` block's keys. But every call in the block searches its keys, so
+  // a long transaction would take quadratic time.
+  @stripes.clear()
+  for id in ids { @stripes.push_unique(@draft.stripe_of(id)) }
+
   // The gate can't be asked while stripes are held. So this goes round again, once at most.
   var drawn: Int? = none
   loop {
-    if attempt(ids, edit @draft, drawn, change) is some(outcome) {
+    if attempt(ids, @stripes, edit @draft, drawn, change) is some(outcome) {
       if not @draft.handover_ids.is_empty() { @draft.hand_over() }
       return outcome
     }
@@ -129,17 +151,13 @@ fn Writer.transact<R: Owned>(edit self, ids: [Int], change: fn(edit Draft) -> R)
 // Returns none, having done nothing, if it hasn't and needs to.
 fn attempt<R: Owned>(
   ids: [Int],
+  stripes: [Int],
   edit draft: Draft,
   drawn: Int?,
   change: fn(edit Draft) -> R,
 ) -> R? {
-  atomic Stripes[..ids] {
-    var is_preparing = false
-    for index, id in ids {
-      if Stripes.load(id, edit draft.record(index)) { is_preparing = true }
-    }
-
-    if is_preparing { take_side(ids, try drawn) }
+  atomic Stripes[..stripes] {
+    if draft.load(ids) { take_side(stripes, try drawn) }
     outcome = change(edit draft)
     if draft.is_kept { draft.store(ids) }
     some(outcome)
@@ -152,10 +170,10 @@ fn attempt<R: Owned>(
 //
 // Stripes that it only reads cross too. If they didn't, a slower transaction could still change
 // them before the line, and so be in the snapshot although this one never saw it.
-fn take_side(ids: [Int], drawn: Int) {
+fn take_side(stripes: [Int], drawn: Int) {
   var line = drawn
-  for id in ids { line = max(line, Stripes.latest_line(id)) }
-  for id in ids { Stripes.cross(id, line) }
+  for stripe in stripes { line = max(line, Stripes.latest_line(stripe)) }
+  for stripe in stripes { Stripes.cross(stripe, line) }
 }
 
 fn find_bad_id(ids: [Int], records: Size) -> BadId? {
