@@ -3,6 +3,7 @@
 ## Open questions
 - **Who takes an old value that a writer "hands over directly"?** SPEC.md doesn't say. Here the writer gives it to the snapshot's destination itself, once it has let go of its locks. So a writer never waits for the copier, even one that has stalled, but a slow destination does slow that writer.
 - **Changes since when?** Here a snapshot of changes is since the last snapshot that *finished*, so an abandoned one loses nothing.
+- **May importers be asked to trust the package?** Stet only lets a trusted package use `atomic`. Locks of our own would avoid that, but a limit could then stop a task halfway through a commit, and they were three times slower on busy records. So this uses `atomic`.
 
 ## Rules that must always hold
 1. A snapshot has every transaction from before its dividing line, and no part of any after it.
@@ -12,3 +13,14 @@
 5. Saved values never take more than the spare space, and no writer waits for the copier to make room.
 6. A snapshot of changes misses no change since the last finished snapshot, and has no record that didn't change.
 7. A snapshot that lost a record is never reported as finished.
+
+## Other rules
+- One snapshot runs at a time. Another `begin` fails with `:busy`, and doesn't wait.
+- Writing the bytes that a record already has isn't a change. A record that changes and then changes back has changed.
+- Before any snapshot has finished, changes are from a table of zeros.
+- A snapshot's records come in no particular order. An abandoned snapshot uses up its number.
+- A sink that fails, or a writer that's stopped partway through a handover, fails the snapshot with `:not_delivered`. The commit stands.
+- A cancel or a deadline fails `finish` with `:canceled`, which abandons the snapshot.
+- Each stripe has an equal share of the spare space, so a busy one hands values over even while others have room. If a share is smaller than one record, every needed value is handed over.
+- Code sees one table at a time, the one in the nearest `with`. A `Writer` or a `Snapshot` is only for the table that it was made in.
+- A `Replica` holds a snapshot's records beside its image until that finishes, or the next one starts. It refuses changes if it missed their base.

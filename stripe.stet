@@ -81,7 +81,7 @@ internal port type Stripe {
   }
 
   // Only crossing a line makes a record needed. So one that's been saved, handed over or collected
-  // isn't needed again by the same snapshot.
+  // isn't needed again until the next line.
   claim every method except [cross] {
     every slot: Int {
       if @needs(slot) { (old self).needs(slot) }
