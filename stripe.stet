@@ -4,6 +4,7 @@
 // record's id has that index in its low bits, and the record's *slot* in the rest.
 
 import bitset { BitSet }
+import ./records { Prefetcher, Records }
 import ./snaptable { Header, Layout }
 
 const id_size = 8
@@ -31,7 +32,8 @@ internal port type Stripe {
   id_shift: Int,
   slots: Size,
   record_size: Size,
-  bytes: List<u8>,
+  records: Records,
+  prefetcher: Frozen<Prefetcher>,
   phase: Phase = :rest,
   snapshot: Header = Header { number: 0, kind: :full, base: 0 },
   line: Int = 0,
@@ -45,30 +47,34 @@ internal port type Stripe {
   counts: Tally = Tally {},
   at_line: ProofOnly<List<u8>> = proof_only([]),
 }
-  claim 0 <= @id_shift <= 56 and @index < 1 << @id_shift and @bytes.size == @slots * @record_size
-  claim every slot: Int {
+  tested claim 0 <= @id_shift <= 56
+    and @index < 1 << @id_shift
+    and @records.bytes().size == @slots * @record_size
+  tested claim every slot: Int {
     if @changed.has(slot) or @unsent.has(slot) { 0 <= slot < @slots }
   }
 
   // Whatever the copier has yet to collect still has the value that it had at the line.
   claim every method except [cross] { @at_line == old @at_line }
-  claim every slot: Int {
-    if @needs(slot) { is_record_of(@at_line, slot, @bytes, slot, @record_size) }
+  tested claim every slot: Int {
+    if @needs(slot) {
+      is_record_of(@at_line, slot, @records.bytes(), slot, @record_size)
+    }
   }
 
-  claim @phase is :capture or @saved_ids.is_empty()
-  claim every place, id in @saved_ids {
+  tested claim @phase is :capture or @saved_ids.is_empty()
+  tested claim every place, id in @saved_ids {
     is_record_of(@at_line, id >> @id_shift, @saved_bytes, place, @record_size)
   }
 
   // Saved values stay within the spare space.
-  claim @saved_ids.size <= @max_saved and @saved_bytes.size == @saved_ids.size * @record_size
+  tested claim @saved_ids.size <= @max_saved and @saved_bytes.size == @saved_ids.size * @record_size
   claim every method {
     @max_saved == old @max_saved and @record_size == old @record_size
   }
 
   // Nothing that a snapshot does, abandoning it included, changes a live record.
-  claim every method except [store] { @bytes == old @bytes }
+  claim every method except [store] { @records.bytes() == old @records.bytes() }
 
   // No mark of a change is lost between one line and the next.
   claim every method except [store, cross] {
@@ -76,7 +82,7 @@ internal port type Stripe {
   }
 
   // The copier never passes a record that it needs.
-  claim every slot: Int {
+  tested claim every slot: Int {
     if @needs(slot) { slot >= @cursor }
   }
 
@@ -103,19 +109,22 @@ spec fn Stripe.needs(self, slot: Int) -> Bool { @phase is :capture and @owed.has
 
 internal fn Stripe.new(layout: Layout, index: Size) -> Stripe {
   require index < layout.stripes
-  claim result.max_saved * (layout.record_size + 8) * layout.stripes <= layout.spare_bytes
+  tested claim result.max_saved * (layout.record_size + 8) * layout.stripes <= layout.spare_bytes
 
   slots = (layout.records + layout.stripes - 1 - index) / layout.stripes
   max_saved = min(slots, layout.spare_bytes / layout.stripes / (layout.record_size + id_size))
   var saved_ids = List<Int>(), saved_bytes = List<u8>()
   saved_ids.reserve_exact(max_saved)
   saved_bytes.reserve_exact(max_saved * layout.record_size)
+  var records = Records.new(slots, layout.record_size)
+  prefetcher = Frozen.of(records.prefetcher())
   Stripe {
     index,
     id_shift: layout.stripes.trailing_zeros(),
     slots,
     record_size: layout.record_size,
-    bytes: List.filled(slots * layout.record_size, u8(0)),
+    records,
+    prefetcher,
     changed: empty_set(slots),
     unsent: empty_set(slots),
     owed: empty_set(slots),
@@ -134,11 +143,13 @@ fn empty_set(slots: Size) -> BitSet {
 
 // What writers call.
 
+internal fn Stripe.share_prefetcher(self, _key: Int) -> Frozen<Prefetcher> { @prefetcher }
+
 // Copies a record out, and returns whether the stripe is preparing for a line.
 internal fn Stripe.load(self, _key: Int, id: Int, edit value: [u8]) -> Bool {
-  claim is_record_of(@bytes, id >> @id_shift, value, 0, @record_size)
+  tested claim is_record_of(@records.bytes(), id >> @id_shift, value, 0, @record_size)
 
-  value.copy_from(@bytes.chunk(id >> @id_shift, @record_size))
+  value.copy_from(@records.record(id >> @id_shift))
   @phase is :prepare
 }
 
@@ -148,36 +159,37 @@ internal fn Stripe.store(edit self, _key: Int, id: Int, edit value: [u8]) -> Boo
   spec place = id >> old @id_shift
   spec start = place * old @record_size
   spec end = start + old @record_size
-  spec before = (old @bytes)[start..end]
+  spec before = (old @records.bytes())[start..end]
   spec is_change = before != old value
   spec must_keep = is_change and (old self).needs(place)
 
   // The record gets its new value, whatever the snapshot is doing, and no other record changes.
-  claim @bytes == (old @bytes)[..start] + old value + (old @bytes)[end..]
+  tested claim @records.bytes()
+    == (old @records.bytes())[..start] + old value + (old @records.bytes())[end..]
 
   // The old value is kept exactly when the copier needs it, in one way or the other.
-  claim result == (must_keep and old @saved_ids.size == @max_saved)
-  claim if result {
+  tested claim result == (must_keep and old @saved_ids.size == @max_saved)
+  tested claim if result {
     value == before and is_record_of(@at_line, place, value, 0, @record_size)
   }
 
-  claim if must_keep and not result {
+  tested claim if must_keep and not result {
     @saved_ids == old @saved_ids + [id] and @saved_bytes == old @saved_bytes + before
   } else {
     @saved_ids == old @saved_ids and @saved_bytes == old @saved_bytes
   }
 
   // A record that changes is no longer needed, and is marked for the next snapshot of changes.
-  claim every other: Int {
+  tested claim every other: Int {
     @needs(other) == ((old self).needs(other) and not (is_change and other == place))
   }
 
-  claim every other: Int {
+  tested claim every other: Int {
     @changed.has(other) == ((old @changed).has(other) or (is_change and other == place))
   }
 
   slot = id >> @id_shift
-  edit record = @bytes.chunk(slot, @record_size)
+  edit record = @records.record(slot)
   if record == value { return false }
 
   @changed.add(slot)
@@ -199,7 +211,7 @@ internal fn Stripe.store(edit self, _key: Int, id: Int, edit value: [u8]) -> Boo
 
 fn exchange(edit left: [u8], edit right: [u8]) {
   require left.size == right.size
-  claim left == old right and right == old left
+  tested claim left == old right and right == old left
 
   for at in 0..left.size { swap(edit left[at], edit right[at]) }
 }
@@ -212,17 +224,17 @@ internal fn Stripe.cross(edit self, _key: Int, drawn: Int) {
   spec is_due = old @phase is :prepare and drawn >= old @snapshot.number
   spec was_abandoned = old @line != old @snapshot.base
 
-  claim if is_due {
+  tested claim if is_due {
     @phase is :capture and @line == @snapshot.number
   } else {
     identical(self, old self)
   }
 
-  claim if is_due { @at_line == @bytes }
+  tested claim if is_due { @at_line == @records.bytes() }
 
   // A full snapshot needs every record. One of changes needs those that have changed since the last
   // line, and those that abandoned snapshots were to send.
-  claim if is_due {
+  tested claim if is_due {
     every slot: Int {
       not @changed.has(slot)
         and @unsent.has(slot)
@@ -246,7 +258,7 @@ internal fn Stripe.cross(edit self, _key: Int, drawn: Int) {
   }
 
   @cursor = 0
-  @at_line = proof_only(@bytes)
+  @at_line = proof_only(@records.bytes())
   @line = @snapshot.number
   @phase = :capture
 }
@@ -266,20 +278,20 @@ internal fn Stripe.collect(edit self, _key: Int, edit ids: [Int], edit bytes: [u
   require @phase is :capture, bytes.size == ids.size * @record_size
 
   // Each record is given as it was at the line.
-  claim result <= ids.size and every place in 0..result {
+  tested claim result <= ids.size and every place in 0..result {
     is_record_of(@at_line, ids[place] >> @id_shift, bytes, place, @record_size)
   }
 
   // None is dropped: each one that was waiting is either given, or still waiting.
-  claim old @saved_ids == @saved_ids + ids[..min(ids.size, old @saved_ids.size)]
-  claim result >= min(ids.size, old @saved_ids.size)
-  claim every slot: Int {
+  tested claim old @saved_ids == @saved_ids + ids[..min(ids.size, old @saved_ids.size)]
+  tested claim result >= min(ids.size, old @saved_ids.size)
+  tested claim every slot: Int {
     if (old self).needs(slot) and not @needs(slot) {
       ids[..result].has((slot << @id_shift) + @index)
     }
   }
 
-  claim if result < ids.size {
+  tested claim if result < ids.size {
     @saved_ids.is_empty() and every slot: Int { not @needs(slot) }
   }
 
@@ -292,7 +304,7 @@ internal fn Stripe.collect(edit self, _key: Int, edit ids: [Int], edit bytes: [u
 
   while count < ids.size and @owed.first_from(@cursor) is some(slot) {
     ids[count] = (slot << @id_shift) + @index
-    bytes.chunk(count, @record_size).copy_from(@bytes.chunk(slot, @record_size))
+    bytes.chunk(count, @record_size).copy_from(@records.record(slot))
     @owed.remove(slot)
     @cursor = slot + 1
     count += 1
@@ -305,7 +317,7 @@ internal fn Stripe.tally(self, _key: Int) -> Tally { @counts }
 
 // Ends a snapshot, in any phase. A late or repeated call leaves a newer snapshot alone.
 internal fn Stripe.release(edit self, _key: Int, number: Int) {
-  claim if number == @snapshot.number { @phase is :rest and @saved_ids.is_empty() }
+  tested claim if number == @snapshot.number { @phase is :rest and @saved_ids.is_empty() }
 
   if number != @snapshot.number { return }
   @phase = :rest

@@ -94,11 +94,21 @@ fn lose_handover(count: Size) {
 
 // One thread's way into the table that it was made in. It keeps its buffer from one transaction to
 // the next, so make one for each thread and reuse it.
-pub type Writer { records: Size, draft: Draft, stripes: List<Int> = [] }
+pub type Writer {
+  records: Size,
+  draft: Draft,
+  stripes: List<Int> = [],
+  prefetchers: List<Frozen<Prefetcher>> = [],
+  id_shift: Int,
+}
 
 pub fn Writer.new() -> Writer uses Gate {
   layout = Gate.layout()
-  Writer { records: layout.records, draft: Draft.new(layout) }
+  Writer {
+    records: layout.records,
+    draft: Draft.new(layout),
+    id_shift: layout.stripes.trailing_zeros(),
+  }
 }
 
 // Lets `change` edit the records `ids` as one transaction, and returns its result. Pass a named
@@ -128,6 +138,7 @@ pub fn Writer.record_size(self) -> Size { @draft.record_size }
 
 fn Writer.transact<R: Owned>(edit self, ids: [Int], change: fn(edit Draft) -> R) -> R {
   if find_bad_id(ids, @records) is some(bad) { fail bad }
+  @prefetch(ids)
   @draft.reset(ids.size)
 
   // The ids would do as an `atomic` block's keys. But every call in the block searches its keys, so
@@ -145,6 +156,18 @@ fn Writer.transact<R: Owned>(edit self, ids: [Int], change: fn(edit Draft) -> R)
 
     drawn = Gate.latest_line()
   }
+}
+
+// Sends for the records before their stripes are locked, so that all the waits overlap.
+fn Writer.prefetch(edit self, ids: [Int]) {
+  // Getting a stripe's prefetcher takes its lock. Taking one for each transaction keeps a writer
+  // cheap to make.
+  if @prefetchers.size <= @draft.stripe_mask {
+    @prefetchers.push(Stripes.share_prefetcher(@prefetchers.size))
+    return
+  }
+
+  for id in ids { @prefetchers[@draft.stripe_of(id)].fetch(id >> @id_shift) }
 }
 
 // Runs a transaction. `drawn` is the gate's latest line, if the transaction has asked for it.
