@@ -3,14 +3,14 @@
 
 import parallel { Settling }
 
-const cache_line = 64
 const huge_page = 2 << 20
 
-// Past this much of a record, the processor reads ahead by itself.
-const max_prefetch = 512
-
 // The records follow `padding` bytes that are never touched, and so take no memory.
-internal type Records { record_size: Size, padding: Size, memory: Settling<u8> }
+internal type Records {
+  pub readonly record_size: Size,
+  pub readonly padding: Size,
+  memory: Settling<u8>,
+}
 
 // Returns a list of zeros.
 internal fn Records.new(count: Size, record_size: Size) -> Records {
@@ -31,20 +31,5 @@ internal inline fn Records.record(self, slot: Int) -> edit [u8] {
   @memory.part(start, start + @record_size)
 }
 
-// Starts to bring records into the cache, and needs no lock to do so, since it can't read them.
-//
-// `origin` is an empty list that starts where the records' memory does. A prefetch may be out of
-// range, and is only a hint. So if the two ever stopped sharing an address, only speed would
-// suffer.
-internal type Prefetcher { record_size: Size, padding: Size, origin: Settling<u8> }
-
-internal fn Records.prefetcher(edit self) -> Prefetcher {
-  Prefetcher { record_size: @record_size, padding: @padding, origin: @memory.settle(0) }
-}
-
-internal inline fn Prefetcher.fetch(self, slot: Int) {
-  start = @padding + slot * @record_size
-  last = start + min(@record_size, max_prefetch) - 1
-  for at in start..last by cache_line { @origin.items().prefetch(at) }
-  @origin.items().prefetch(last)
-}
+// Returns an empty list that starts where the padding does, for a Prefetcher.
+internal fn Records.origin(edit self) -> Settling<u8> { @memory.settle(0) }

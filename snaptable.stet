@@ -7,7 +7,7 @@ part snapshot, writer
 
 import tasks
 import ./gate { Coordinator }
-import ./records { Prefetcher }
+import ./prefetcher { Prefetcher }
 import ./stripe { Stripe, Tally }
 
 // The shape of a table. Its records have the ids `0..records`, and start as zeros.

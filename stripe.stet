@@ -3,8 +3,9 @@
 // The first parameter of each operation is the stripe's index, which the port uses to pick it. A
 // record's id has that index in its low bits, and the record's *slot* in the rest.
 
-import bitset { BitSet }
-import ./records { Prefetcher, Records }
+import ./marks { Marks }
+import ./prefetcher { Prefetcher }
+import ./records { Records }
 import ./snaptable { Header, Layout }
 
 const id_size = 8
@@ -19,11 +20,8 @@ type Phase = rest | prepare | capture
 
 // - `snapshot`: the latest snapshot that the stripe has been told of.
 // - `line`: the number of the latest line that it has crossed.
-// - `changed`: the slots that have changed since that line.
-// - `unsent`: the slots that changed before it, and after the line of its snapshot's base.
-// - `owed`: in capture, the slots whose values the copier still needs. A slot leaves the set before
-//   its value changes, so these all still have the values that they had at the line.
-// - `cursor`: no slot below it is owed.
+// - `marks`: which slots have changed since that line, and which before it.
+// - `cursor`: in capture, the copier has passed the slots below this.
 // - `saved_ids`, `saved_bytes`: old values that writers have set aside for the copier. There's room
 //   for `max_saved` of them.
 // - `at_line`: `bytes` as it was at the line. Only the proofs have this copy.
@@ -37,9 +35,7 @@ internal port type Stripe {
   phase: Phase = :rest,
   snapshot: Header = Header { number: 0, kind: :full, base: 0 },
   line: Int = 0,
-  changed: BitSet,
-  unsent: BitSet,
-  owed: BitSet,
+  marks: Marks,
   cursor: Size = 0,
   max_saved: Size,
   saved_ids: List<Int>,
@@ -50,13 +46,10 @@ internal port type Stripe {
   tested claim 0 <= @id_shift <= 56
     and @index < 1 << @id_shift
     and @records.bytes().size == @slots * @record_size
-  tested claim every slot: Int {
-    if @changed.has(slot) or @unsent.has(slot) { 0 <= slot < @slots }
-  }
 
   // Whatever the copier has yet to collect still has the value that it had at the line.
   claim every method except [cross] { @at_line == old @at_line }
-  tested claim every slot: Int {
+  tested claim every slot in 0..@slots {
     if @needs(slot) {
       is_record_of(@at_line, slot, @records.bytes(), slot, @record_size)
     }
@@ -76,20 +69,19 @@ internal port type Stripe {
   // Nothing that a snapshot does, abandoning it included, changes a live record.
   claim every method except [store] { @records.bytes() == old @records.bytes() }
 
-  // No mark of a change is lost between one line and the next.
-  claim every method except [store, cross] {
-    identical(@changed, old @changed) and identical(@unsent, old @unsent) and @line == old @line
+  // A stripe that's preparing has no earlier marks, so it has no recent ones once it has crossed.
+  tested claim if @phase is :prepare {
+    every slot in 0..@slots { not @marks.is_earlier(slot) }
   }
 
-  // The copier never passes a record that it needs.
-  tested claim every slot: Int {
-    if @needs(slot) { slot >= @cursor }
-  }
+  // No mark of a change is lost between one line and the next.
+  claim every method except [store, prepare, cross] { identical(@marks, old @marks) }
+  claim every method except [cross] { @line == old @line }
 
   // Only crossing a line makes a record needed. So one that's been saved, handed over or collected
   // isn't needed again until the next line.
   claim every method except [cross] {
-    every slot: Int {
+    every slot in 0..@slots {
       if @needs(slot) { (old self).needs(slot) }
     }
   }
@@ -105,7 +97,13 @@ spec fn is_record_of(source: [u8], slot: Int, values: [u8], place: Int, size: In
 }
 
 // Whether the copier has yet to get the value that this slot had at the line.
-spec fn Stripe.needs(self, slot: Int) -> Bool { @phase is :capture and @owed.has(slot) }
+// A slot that has changed since then had its old value kept, if that was needed.
+spec fn Stripe.needs(self, slot: Int) -> Bool {
+  @phase is :capture
+    and @cursor <= slot < @slots
+    and not @marks.is_recent(slot)
+    and (@snapshot.kind is :full or @marks.is_earlier(slot))
+}
 
 internal fn Stripe.new(layout: Layout, index: Size) -> Stripe {
   require index < layout.stripes
@@ -116,8 +114,8 @@ internal fn Stripe.new(layout: Layout, index: Size) -> Stripe {
   var saved_ids = List<Int>(), saved_bytes = List<u8>()
   saved_ids.reserve_exact(max_saved)
   saved_bytes.reserve_exact(max_saved * layout.record_size)
-  var records = Records.new(slots, layout.record_size)
-  prefetcher = Frozen.of(records.prefetcher())
+  var records = Records.new(slots, layout.record_size), marks = Marks.new(slots)
+  prefetcher = Frozen.of(Prefetcher.new(edit records, edit marks))
   Stripe {
     index,
     id_shift: layout.stripes.trailing_zeros(),
@@ -125,20 +123,11 @@ internal fn Stripe.new(layout: Layout, index: Size) -> Stripe {
     record_size: layout.record_size,
     records,
     prefetcher,
-    changed: empty_set(slots),
-    unsent: empty_set(slots),
-    owed: empty_set(slots),
+    marks,
     max_saved,
     saved_ids,
     saved_bytes,
   }
-}
-
-// Returns a set that already has room for every slot, so that it never grows under the lock.
-fn empty_set(slots: Size) -> BitSet {
-  var set = BitSet.new().complement(slots)
-  set.clear()
-  set
 }
 
 // What writers call.
@@ -180,29 +169,34 @@ internal fn Stripe.store(edit self, _key: Int, id: Int, edit value: [u8]) -> Boo
   }
 
   // A record that changes is no longer needed, and is marked for the next snapshot of changes.
-  tested claim every other: Int {
+  tested claim every other in 0..@slots {
     @needs(other) == ((old self).needs(other) and not (is_change and other == place))
   }
 
-  tested claim every other: Int {
-    @changed.has(other) == ((old @changed).has(other) or (is_change and other == place))
+  tested claim every other in 0..@slots {
+    @marks.is_recent(other) == ((old @marks).is_recent(other) or (is_change and other == place))
+      and @marks.is_earlier(other) == (old @marks).is_earlier(other)
   }
 
   slot = id >> @id_shift
   edit record = @records.record(slot)
   if record == value { return false }
 
-  @changed.add(slot)
-  if @phase is :capture and @owed.remove(slot) {
-    if @saved_ids.size == @max_saved {
-      exchange(edit record, edit value)
-      @counts.handed_over += 1
-      return true
-    }
+  if not @marks.is_recent(slot) {
+    @marks.mark_recent(slot)
+    if @phase is :capture
+        and slot >= @cursor
+        and (@snapshot.kind is :full or @marks.is_earlier(slot)) {
+      if @saved_ids.size == @max_saved {
+        exchange(edit record, edit value)
+        @counts.handed_over += 1
+        return true
+      }
 
-    @saved_ids.push(id)
-    @saved_bytes.extend(record)
-    @counts.saved += 1
+      @saved_ids.push(id)
+      @saved_bytes.extend(record)
+      @counts.saved += 1
+    }
   }
 
   record.copy_from(value)
@@ -222,7 +216,6 @@ internal fn Stripe.latest_line(self, _key: Int) -> Int { @line }
 // may get here before the copier does.
 internal fn Stripe.cross(edit self, _key: Int, drawn: Int) {
   spec is_due = old @phase is :prepare and drawn >= old @snapshot.number
-  spec was_abandoned = old @line != old @snapshot.base
 
   tested claim if is_due {
     @phase is :capture and @line == @snapshot.number
@@ -232,31 +225,17 @@ internal fn Stripe.cross(edit self, _key: Int, drawn: Int) {
 
   tested claim if is_due { @at_line == @records.bytes() }
 
-  // A full snapshot needs every record. One of changes needs those that have changed since the last
-  // line, and those that abandoned snapshots were to send.
+  // A full snapshot needs every record. One of changes needs those that were marked as changed.
   tested claim if is_due {
-    every slot: Int {
-      not @changed.has(slot)
-        and @unsent.has(slot)
-          == ((old @changed).has(slot) or (was_abandoned and (old @unsent).has(slot)))
-        and @needs(slot)
-          == if @snapshot.kind is :full { 0 <= slot < @slots } else { @unsent.has(slot) }
+    every slot in 0..@slots {
+      not @marks.is_recent(slot)
+        and @marks.is_earlier(slot) == (old @marks).is_recent(slot)
+        and @needs(slot) == (@snapshot.kind is :full or (old @marks).is_recent(slot))
     }
   }
 
   if @phase is not :prepare or drawn < @snapshot.number { return }
-
-  // If the last line's snapshot was abandoned, its changes are still to be sent.
-  if @line == @snapshot.base { @unsent.clear() }
-  @unsent.add_all(@changed)
-  @changed.clear()
-
-  @owed.clear()
-  match @snapshot.kind {
-    :full => _ = @owed.add_range(0, @slots)
-    :changes => @owed.add_all(@unsent)
-  }
-
+  @marks.turn()
   @cursor = 0
   @at_line = proof_only(@records.bytes())
   @line = @snapshot.number
@@ -268,6 +247,14 @@ internal fn Stripe.cross(edit self, _key: Int, drawn: Int) {
 internal fn Stripe.prepare(edit self, _key: Int, snapshot: Header) {
   require @phase is :rest
 
+  // If the last line's snapshot was abandoned, its changes are still to be sent.
+  tested claim every slot in 0..@slots {
+    @marks.is_recent(slot)
+      == ((old @marks).is_recent(slot)
+        or (@line != snapshot.base and (old @marks).is_earlier(slot)))
+  }
+
+  @marks.clear_earlier(as_recent: @line != snapshot.base)
   @snapshot = snapshot
   @phase = :prepare
 }
@@ -285,32 +272,37 @@ internal fn Stripe.collect(edit self, _key: Int, edit ids: [Int], edit bytes: [u
   // None is dropped: each one that was waiting is either given, or still waiting.
   tested claim old @saved_ids == @saved_ids + ids[..min(ids.size, old @saved_ids.size)]
   tested claim result >= min(ids.size, old @saved_ids.size)
-  tested claim every slot: Int {
+  tested claim every slot in 0..@slots {
     if (old self).needs(slot) and not @needs(slot) {
       ids[..result].has((slot << @id_shift) + @index)
     }
   }
 
   tested claim if result < ids.size {
-    @saved_ids.is_empty() and every slot: Int { not @needs(slot) }
+    @saved_ids.is_empty() and every slot in 0..@slots { not @needs(slot) }
   }
 
-  var count = min(ids.size, @saved_ids.size)
+  count = min(ids.size, @saved_ids.size)
   left = @saved_ids.size - count
   ids[..count].copy_from(@saved_ids[left..])
   bytes[..count * @record_size].copy_from(@saved_bytes[left * @record_size..])
   @saved_ids.truncate(left)
   @saved_bytes.truncate(left * @record_size)
 
-  while count < ids.size and @owed.first_from(@cursor) is some(slot) {
-    ids[count] = (slot << @id_shift) + @index
-    bytes.chunk(count, @record_size).copy_from(@records.record(slot))
-    @owed.remove(slot)
+  found = @find_needed(edit ids[count..])
+  for place in count..count + found {
+    slot = ids[place]
+    bytes.chunk(place, @record_size).copy_from(@records.record(slot))
+    ids[place] = (slot << @id_shift) + @index
     @cursor = slot + 1
-    count += 1
   }
 
-  count
+  count + found
+}
+
+// Fills `slots` with the next ones that the copier needs, and returns how many.
+fn Stripe.find_needed(self, edit slots: [Int]) -> Size {
+  @marks.find_unchanged(@cursor, @slots, @snapshot.kind is :changes, edit slots)
 }
 
 internal fn Stripe.tally(self, _key: Int) -> Tally { @counts }

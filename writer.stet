@@ -167,7 +167,11 @@ fn Writer.prefetch(edit self, ids: [Int]) {
     return
   }
 
-  for id in ids { @prefetchers[@draft.stripe_of(id)].fetch(id >> @id_shift) }
+  for id in ids {
+    prefetcher = @prefetchers[@draft.stripe_of(id)]
+    prefetcher.fetch_record(id >> @id_shift)
+    prefetcher.fetch_marks(id >> @id_shift)
+  }
 }
 
 // Runs a transaction. `drawn` is the gate's latest line, if the transaction has asked for it.
