@@ -31,5 +31,20 @@ internal inline fn Records.record(self, slot: Int) -> edit [u8] {
   @memory.part(start, start + @record_size)
 }
 
+// Copies the records at `slots` into `values`, back to back. Neighbors are copied together.
+internal fn Records.gather(self, slots: [Int], edit values: [u8]) {
+  require values.size == slots.size * @record_size
+
+  bytes = @bytes()
+  var start = 0
+  for end in 1..=slots.size {
+    if end < slots.size and slots[end] == slots[end - 1] + 1 { continue }
+    from = slots[start] * @record_size
+    size = (end - start) * @record_size
+    values[start * @record_size..][..size].copy_from(bytes[from..from + size])
+    start = end
+  }
+}
+
 // Returns an empty list that starts where the padding does, for a Prefetcher.
 internal fn Records.origin(edit self) -> Settling<u8> { @memory.settle(0) }

@@ -143,6 +143,11 @@ pub fn Snapshot.copy_some(edit self) -> Bool fails SnapshotError uses Stripes, G
 }
 
 fn Snapshot.copy_batch(edit self, stripe: Int) {
+  // The wait for memory happens here, with the stripe unlocked.
+  prefetcher = Stripes.share_prefetcher(stripe)
+  needed = Stripes.find_needed(stripe, edit @batch_ids)
+  for slot in @batch_ids[..needed] { prefetcher.fetch_record(slot) }
+
   count = Stripes.collect(stripe, edit @batch_ids, edit @batch_bytes)
   if count == 0 { return }
 

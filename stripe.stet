@@ -261,7 +261,7 @@ internal fn Stripe.prepare(edit self, _key: Int, snapshot: Header) {
 
 // Fills the buffers with records as they were at the line, and returns how many. That's fewer than
 // `ids.size` only if none are left. Saved values go first, to free their space.
-internal fn Stripe.collect(edit self, _key: Int, edit ids: [Int], edit bytes: [u8]) -> Size {
+internal fn Stripe.collect(edit self, key: Int, edit ids: [Int], edit bytes: [u8]) -> Size {
   require @phase is :capture, bytes.size == ids.size * @record_size
 
   // Each record is given as it was at the line.
@@ -289,19 +289,18 @@ internal fn Stripe.collect(edit self, _key: Int, edit ids: [Int], edit bytes: [u
   @saved_ids.truncate(left)
   @saved_bytes.truncate(left * @record_size)
 
-  found = @find_needed(edit ids[count..])
-  for place in count..count + found {
-    slot = ids[place]
-    bytes.chunk(place, @record_size).copy_from(@records.record(slot))
-    ids[place] = (slot << @id_shift) + @index
-    @cursor = slot + 1
-  }
+  found = @find_needed(key, edit ids[count..])
+  if found == 0 { return count }
 
+  edit slots = ids[count..count + found]
+  @records.gather(slots, edit bytes[count * @record_size..(count + found) * @record_size])
+  @cursor = slots[found - 1] + 1
+  for edit slot in slots { slot = (slot << @id_shift) + @index }
   count + found
 }
 
 // Fills `slots` with the next ones that the copier needs, and returns how many.
-fn Stripe.find_needed(self, edit slots: [Int]) -> Size {
+internal fn Stripe.find_needed(self, _key: Int, edit slots: [Int]) -> Size {
   @marks.find_unchanged(@cursor, @slots, @snapshot.kind is :changes, edit slots)
 }
 

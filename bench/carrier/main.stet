@@ -77,6 +77,11 @@ fn sign_up(edit draft: Draft, phone_number: u64) {
   draft.record(0).store_le64(cents_at, opening_cents)
 }
 
+fn sign_everyone_up(records: Size) {
+  var writer = Writer.new()
+  for id in 0..records { writer.commit([id], sign_up(_, u64(5_550_000_000 + id))) }
+}
+
 fn log_call(edit draft: Draft, seconds: u64) {
   edit record = draft.record(0)
   record.store_le64(seconds_used_at, record.load_le64(seconds_used_at) + seconds)
@@ -179,8 +184,7 @@ fn take_snapshots(load: Load) {
 fn run(load: Load) {
   start = Clock.monotonic()
   with Table = Layout { records: load.records, record_size }, Progress = Counter {} {
-    var writer = Writer.new()
-    for id in 0..load.records { writer.commit([id], sign_up(_, u64(5_550_000_000 + id))) }
+    sign_everyone_up(load.records)
     filled = Clock.monotonic()
 
     threads = List.filled_by(writers + 1, index => index)
