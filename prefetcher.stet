@@ -31,8 +31,11 @@ internal fn Prefetcher.new(edit records: Records, edit marks: Marks) -> Prefetch
 internal inline fn Prefetcher.fetch_record(self, slot: Int) {
   start = @padding + slot * @record_size
   last = start + min(@record_size, max_prefetch) - 1
-  for at in start..last by cache_line { @records.items().prefetch(at) }
+  @records.items().prefetch(start)
   @records.items().prefetch(last)
+  if @record_size > cache_line {
+    for at in start + cache_line..last by cache_line { @records.items().prefetch(at) }
+  }
 }
 
 internal inline fn Prefetcher.fetch_marks(self, slot: Size) {

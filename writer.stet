@@ -6,6 +6,10 @@ part of snaptable
 // Up to this many ids, comparing every pair is the quickest way to find a repeat.
 const few_ids = 16
 
+// How far ahead to prefetch for a writer that's going through the records in order, as when it
+// fills the table. Those records are in different stripes, so the processor sees no pattern.
+const read_ahead = 8
+
 // A repeated id is refused because the transaction would have two copies of one record. A transfer
 // from an account to itself would then make money.
 pub type BadId = out_of_range(Int) | repeated(Int)
@@ -47,7 +51,7 @@ fn Draft.new(layout: Layout) -> Draft {
 
 fn Draft.stripe_of(self, id: Int) -> Int { id & @stripe_mask }
 
-fn Draft.reset(edit self, size: Size) {
+inline fn Draft.reset(edit self, size: Size) {
   @size = size
   @bytes.grow_to(size * @record_size, 0)
   @is_kept = true
@@ -55,7 +59,7 @@ fn Draft.reset(edit self, size: Size) {
 }
 
 // Returns whether any of the stripes is preparing for a line.
-fn Draft.load(edit self, ids: [Int]) -> Bool {
+inline fn Draft.load(edit self, ids: [Int]) -> Bool {
   var is_preparing = false
   for index, id in ids {
     if Stripes.load(@stripe_of(id), id, edit @record(index)) { is_preparing = true }
@@ -64,13 +68,17 @@ fn Draft.load(edit self, ids: [Int]) -> Bool {
   is_preparing
 }
 
-fn Draft.store(edit self, ids: [Int]) {
+inline fn Draft.store(edit self, ids: [Int]) {
   for index, id in ids {
     if Stripes.store(@stripe_of(id), id, edit @record(index)) {
       @bytes.copy_items(index * @record_size, @handover_ids.size * @record_size, @record_size)
       @handover_ids.push(id)
     }
   }
+}
+
+inline fn Draft.hand_over_any(self) {
+  if not @handover_ids.is_empty() { @hand_over() }
 }
 
 // This runs once the stripes are unlocked, so a slow sink holds up only the writer that calls it.
@@ -100,6 +108,7 @@ pub type Writer {
   stripes: List<Int> = [],
   prefetchers: List<Frozen<Prefetcher>> = [],
   id_shift: Int,
+  last_id: Int = 0,
 }
 
 pub fn Writer.new() -> Writer uses Gate {
@@ -137,6 +146,16 @@ pub fn Writer.read(edit self, ids: [Int]) -> List<u8> fails BadId uses Stripes, 
 pub fn Writer.record_size(self) -> Size { @draft.record_size }
 
 fn Writer.transact<R: Owned>(edit self, ids: [Int], change: fn(edit Draft) -> R) -> R {
+  if ids is [id] and 0 <= id < @records {
+    if id == @last_id + 1 { @prefetch([id + read_ahead]) }
+    @last_id = id
+    @prefetch([id])
+    if attempt_one(id, edit @draft, change) is some(outcome) {
+      @draft.hand_over_any()
+      return outcome
+    }
+  }
+
   if find_bad_id(ids, @records) is some(bad) { fail bad }
   @prefetch(ids)
   @draft.reset(ids.size)
@@ -150,7 +169,7 @@ fn Writer.transact<R: Owned>(edit self, ids: [Int], change: fn(edit Draft) -> R)
   var drawn: Int? = none
   loop {
     if attempt(ids, @stripes, edit @draft, drawn, change) is some(outcome) {
-      if not @draft.handover_ids.is_empty() { @draft.hand_over() }
+      @draft.hand_over_any()
       return outcome
     }
 
@@ -159,7 +178,7 @@ fn Writer.transact<R: Owned>(edit self, ids: [Int], change: fn(edit Draft) -> R)
 }
 
 // Sends for the records before their stripes are locked, so that all the waits overlap.
-fn Writer.prefetch(edit self, ids: [Int]) {
+inline fn Writer.prefetch(edit self, ids: [Int]) {
   // Getting a stripe's prefetcher takes its lock. Taking one for each transaction keeps a writer
   // cheap to make.
   if @prefetchers.size <= @draft.stripe_mask {
@@ -187,6 +206,22 @@ fn attempt<R: Owned>(
     if draft.load(ids) { take_side(stripes, try drawn) }
     outcome = change(edit draft)
     if draft.is_kept { draft.store(ids) }
+    some(outcome)
+  }
+}
+
+// The same for a single record, which is the usual case and needs no lists. If its stripe is
+// preparing, this returns none and leaves the transaction to `attempt`.
+fn attempt_one<R: Owned>(id: Int, edit draft: Draft, change: fn(edit Draft) -> R) -> R? {
+  draft.reset(1)
+  stripe = draft.stripe_of(id)
+  atomic Stripes[stripe] {
+    if Stripes.load(stripe, id, edit draft.record(0)) { return none }
+    outcome = change(edit draft)
+    if draft.is_kept and Stripes.store(stripe, id, edit draft.record(0)) {
+      draft.handover_ids.push(id)
+    }
+
     some(outcome)
   }
 }
