@@ -6,6 +6,7 @@ import ./marks { Marks, pair_of }
 import ./records { Records }
 
 const cache_line = 64
+const page = 4096
 
 // Past this much of a record, the processor reads ahead by itself.
 const max_prefetch = 512
@@ -30,11 +31,21 @@ internal fn Prefetcher.new(edit records: Records, edit marks: Marks) -> Prefetch
 
 internal inline fn Prefetcher.fetch_record(self, slot: Int) {
   start = @padding + slot * @record_size
-  last = start + min(@record_size, max_prefetch) - 1
+  end = start + min(@record_size, max_prefetch)
   @records.items().prefetch(start)
-  @records.items().prefetch(last)
-  if @record_size > cache_line {
-    for at in start + cache_line..last by cache_line { @records.items().prefetch(at) }
+  var at = (start | (cache_line - 1)) + 1
+  while at < end {
+    @records.items().prefetch(at)
+    at += cache_line
+  }
+}
+
+// Takes a line from each page in turn, so that the processor looks the pages up side by side.
+internal fn Prefetcher.fetch_range(self, from: Size, to: Size) {
+  start = @padding + from * @record_size
+  end = @padding + to * @record_size
+  for first in start..min(end, start + page) by cache_line {
+    for at in first..end by page { @records.items().prefetch(at) }
   }
 }
 

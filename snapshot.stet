@@ -143,11 +143,7 @@ pub fn Snapshot.copy_some(edit self) -> Bool fails SnapshotError uses Stripes, G
 }
 
 fn Snapshot.copy_batch(edit self, stripe: Int) {
-  // The wait for memory happens here, with the stripe unlocked.
-  prefetcher = Stripes.share_prefetcher(stripe)
-  needed = Stripes.find_needed(stripe, edit @batch_ids)
-  for slot in @batch_ids[..needed] { prefetcher.fetch_record(slot) }
-
+  @prefetch_batch(stripe)
   count = Stripes.collect(stripe, edit @batch_ids, edit @batch_bytes)
   if count == 0 { return }
 
@@ -156,6 +152,21 @@ fn Snapshot.copy_batch(edit self, stripe: Int) {
   @copied += count
   Sink.put(@batch_ids[..count], @batch_bytes[..count * @record_size]) catch e {
     Gate.report_loss(e.reason)
+  }
+}
+
+// Waits for the next batch's memory with the stripe unlocked, so that no writer has to wait too.
+fn Snapshot.prefetch_batch(edit self, stripe: Int) {
+  prefetcher = Stripes.share_prefetcher(stripe)
+  match @header.kind {
+    :full => {
+      (from, to) = Stripes.slots_left(stripe)
+      prefetcher.fetch_range(from, min(to, from + @batch_ids.size))
+    }
+    :changes => {
+      count = Stripes.find_needed(stripe, edit @batch_ids)
+      for slot in @batch_ids[..count] { prefetcher.fetch_record(slot) }
+    }
   }
 }
 

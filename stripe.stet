@@ -304,6 +304,9 @@ internal fn Stripe.find_needed(self, _key: Int, edit slots: [Int]) -> Size {
   @marks.find_unchanged(@cursor, @slots, @snapshot.kind is :changes, edit slots)
 }
 
+// The range of slots that the copier has yet to pass.
+internal fn Stripe.slots_left(self, _key: Int) -> (Size, Size) { (@cursor, @slots) }
+
 internal fn Stripe.tally(self, _key: Int) -> Tally { @counts }
 
 // Ends a snapshot, in any phase. A late or repeated call leaves a newer snapshot alone.
