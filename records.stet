@@ -5,6 +5,9 @@ import parallel { Settling }
 
 const huge_page = 2 << 20
 
+// The runtime starts a large list a little over this far before a huge page's boundary.
+const lead = 60 << 10
+
 // The records follow `padding` bytes that are never touched, and so take no memory.
 internal type Records {
   pub readonly record_size: Size,
@@ -16,9 +19,9 @@ internal type Records {
 internal fn Records.new(count: Size, record_size: Size) -> Records {
   size = count * record_size
 
-  // The runtime gives a list huge pages, except for its first 2 MiB and any part of one at its end.
-  // The padding moves that part into the first 2 MiB.
-  padding = if size < huge_page { 0 } else { huge_page - size % huge_page }
+  // The runtime gives a list huge pages, except for the first one and any part of one at its end.
+  // The padding moves that part into the first one.
+  padding = if size < huge_page { 0 } else { lead + huge_page - size % huge_page }
   Records { record_size, padding, memory: Settling.of(List.filled(padding + size, u8(0))) }
 }
 
