@@ -9,18 +9,55 @@ pub module
 
 import ./snaptable { Header, Layout, Sink, SinkError, Summary }
 
+const cache_line = 64
+
+// How many records ahead to prefetch, when a full snapshot is compared with the image.
+const read_ahead = 24
+
 // The whole table at the line of snapshot `number`. Number 0 is a table of zeros.
 pub type Image {
   pub readonly number: Int,
   pub readonly records: Size,
-  record_size: Size,
+  shape: Shape,
   bytes: List<u8>,
 }
 
 pub fn Image.record(self, id: Int) -> [u8] {
   require 0 <= id < @records
 
-  @bytes.chunk(id, @record_size)
+  @bytes[@shape.start_of(id)..][..@shape.record_size]
+}
+
+// Where an image has its records. It keeps each stripe's together, since that's how they arrive.
+// The first `longer` stripes have one record more than `slots`.
+data Shape { record_size: Size, stripes: Size, id_shift: Int, slots: Size, longer: Size }
+
+fn Shape.new(layout: Layout) -> Shape {
+  Shape {
+    record_size: layout.record_size,
+    stripes: layout.stripes,
+    id_shift: layout.stripes.trailing_zeros(),
+    slots: layout.records / layout.stripes,
+    longer: layout.records % layout.stripes,
+  }
+}
+
+// A gap follows each stripe, or else neighboring ids could all compete for one place in the cache.
+inline fn Shape.start_of_stripe(self, stripe: Int) -> Int {
+  (stripe * @slots + min(stripe, @longer)) * @record_size + stripe * cache_line
+}
+
+inline fn Shape.start_of(self, id: Int) -> Int {
+  @start_of_stripe(id & (@stripes - 1)) + (id >> @id_shift) * @record_size
+}
+
+fn Shape.zeros(self) -> List<u8> { List.filled(@start_of_stripe(@stripes), u8(0)) }
+
+// Copies records into an image's bytes.
+fn scatter(edit bytes: [u8], starts: [Int], values: [u8], record_size: Size) {
+  for index, start in starts {
+    bytes[start..start + record_size].copy_from(values.chunk(index, record_size))
+  }
 }
 
 pub port Backup {
@@ -29,56 +66,113 @@ pub port Backup {
   latest() readonly -> Frozen<Image>
 }
 
-// What one `put` was given.
-type Piece { ids: List<Int>, bytes: List<u8> }
+// What a snapshot has brought so far. It's set aside until the snapshot finishes, so an abandoned
+// one leaves the image alone.
+// - `count`: how many records have arrived.
+// - `starts`, `values`: where they go in the image, and their values. A full snapshot's records are
+//   left out if the image has them already.
+// - `first_image`: while the image is still blank, records go straight to their places in this
+//   instead, which then replaces it. So the blank one never takes any memory.
+type Pending {
+  is_full: Bool = false,
+  count: Size = 0,
+  starts: List<Int> = [],
+  values: List<u8> = [],
+  first_image: List<u8>? = none,
+}
 
-// A snapshot's pieces are set aside until it finishes, so an abandoned one leaves the image alone.
-pub locked type Replica { image: Frozen<Image>, pieces: List<Piece> }
+fn Pending.add(edit self, image: Image, starts: [Int], values: [u8]) {
+  record_size = image.shape.record_size
+  @count += starts.size
+  if edit @first_image is some(bytes) {
+    scatter(edit bytes, starts, values, record_size)
+  } else if @is_full {
+    for start in starts.first_items(read_ahead) { image.bytes.prefetch(start) }
+    for index, start in starts {
+      if starts.get(index + read_ahead) is some(later) { image.bytes.prefetch(later) }
+      value = values.chunk(index, record_size)
+      if value != image.bytes[start..start + record_size] {
+        @starts.push(start)
+        @values.extend(value)
+      }
+    }
+  } else {
+    @starts.extend(starts)
+    @values.extend(values)
+  }
+}
+
+// Fresh memory is slow to fill, so this keeps the lists' room unless that's large beside the image.
+fn Pending.clear(edit self, image: Image) {
+  if @values.size + 8 * @starts.size > image.bytes.size / 4 { (@starts, @values) = ([], []) }
+  @starts.clear()
+  @values.clear()
+  (@is_full, @count, @first_image) = (false, 0, none)
+}
+
+pub locked type Replica {
+  image: Frozen<Image>,
+  is_blank: Bool = true,
+  pending: Pending = Pending {},
+}
 
 pub fn Replica.new(layout: Layout) -> Replica {
-  bytes = List.filled(layout.records * layout.record_size, u8(0))
-  image = Image { number: 0, records: layout.records, record_size: layout.record_size, bytes }
-  Replica { image: Frozen.of(image), pieces: [] }
+  shape = Shape.new(layout)
+  image = Image { number: 0, records: layout.records, shape, bytes: shape.zeros() }
+  Replica { image: Frozen.of(image) }
+}
+
+fn Replica.apply_pending(edit self, summary: Summary) fails SinkError {
+  if @pending.count != summary.records {
+    fail SinkError { reason: "some records went to another sink" }
+  }
+
+  if summary.header.kind is :full and summary.records != @image.records { fail other_layout() }
+  number = summary.header.number
+  @is_blank = false
+  if @pending.first_image.take() is some(bytes) {
+    @image = Frozen.of(Image { number, records: @image.records, shape: @image.shape, bytes })
+    return
+  }
+
+  @image.edit_value((edit image) => {
+    scatter(edit image.bytes, @pending.starts, @pending.values, image.shape.record_size)
+    image.number = number
+  })
 }
 
 pub Replica is Sink {
   fn start(edit self, header: Header) fails SinkError {
-    @pieces.clear()
+    @pending.clear(@image)
     if header.kind is :changes and not (header.base <= @image.number < header.number) {
       fail SinkError {
         reason: "changes since snapshot {header.base} don't apply to snapshot {@image.number}",
       }
     }
+
+    @pending.is_full = header.kind is :full
+    if @is_blank { @pending.first_image = @image.shape.zeros() }
   }
 
   fn put(edit self, ids: [Int], bytes: [u8]) fails SinkError {
-    fits = bytes.size == ids.size * @image.record_size and ids.all(id => 0 <= id < @image.records)
+    shape = @image.shape
+    fits = bytes.size == ids.size * shape.record_size and ids.all(id => 0 <= id < @image.records)
     if not fits { fail other_layout() }
-    @pieces.push(Piece { ids: copy ids, bytes: copy bytes })
+    @pending.add(@image, ids.map(id => shape.start_of(id)), bytes)
   }
 
   fn finish(edit self, summary: Summary) fails SinkError {
-    pieces = @pieces.take()
-    if pieces.sum(piece => piece.ids.size) != summary.records {
-      fail SinkError { reason: "some records went to another sink" }
+    @apply_pending(summary) catch e {
+      @pending.clear(@image)
+      fail e
     }
 
-    if summary.header.kind is :full and summary.records != @image.records { fail other_layout() }
-    @image.edit_value((edit image) => {
-      for piece in pieces { image.apply(piece) }
-      image.number = summary.header.number
-    })
+    @pending.clear(@image)
   }
 }
 
 pub Replica is Backup {
   fn latest(self) -> Frozen<Image> { @image }
-}
-
-fn Image.apply(edit self, piece: Piece) {
-  for index, id in piece.ids {
-    @bytes.chunk(id, @record_size).copy_from(piece.bytes.chunk(index, @record_size))
-  }
 }
 
 fn other_layout() -> SinkError { SinkError { reason: "the replica has another layout" } }
