@@ -9,8 +9,14 @@ const word_bits = 64
 // Words come in pairs, so that a slot's two marks share a cache line. `side` says which word of a
 // pair has the recent marks, so a stripe crosses a line without visiting any.
 internal type Marks { words: Settling<u64>, side: Int where 0 <= it <= 1 = 0 }
+  claim @words.items().size % 2 == 0
+
+// How many slots there are marks for.
+internal spec fn Marks.size(self) -> Int { @words.items().size / 2 * word_bits }
 
 internal fn Marks.new(slots: Size) -> Marks {
+  claim result.size() >= slots
+
   Marks { words: Settling.of(List.filled(2 * slots.ceil_div(word_bits), u64(0))) }
 }
 
@@ -28,15 +34,35 @@ internal inline fn Marks.is_earlier(self, slot: Size) -> Bool {
 }
 
 internal inline fn Marks.mark_recent(edit self, slot: Size) {
+  claim @size() == (old self).size() and every other in 0..@size() {
+    @is_recent(other) == ((old self).is_recent(other) or other == slot)
+      and @is_earlier(other) == (old self).is_earlier(other)
+  }
+
   at = pair_of(slot) + @side
   @words.part(at, at + 1)[0] |= bit_of(slot)
 }
 
 // Removes the earlier marks. With `as_recent`, each one becomes a recent mark.
 internal fn Marks.clear_earlier(edit self, as_recent: Bool) {
+  claim @size() == (old self).size() and every slot in 0..@size() {
+    not @is_earlier(slot)
+      and @is_recent(slot)
+        == ((old self).is_recent(slot) or (as_recent and (old self).is_earlier(slot)))
+  }
+
   side = @side
   edit words = @words.part(0, @words.items().size)
-  for pair in 0..words.size by 2 {
+  spec before = words
+  for index in 0..words.size / 2 {
+    invariant every at in 2 * index..words.size { words[at] == before[at] }
+    invariant every done in 0..index {
+      words[2 * done + 1 - side] == 0
+        and words[2 * done + side]
+          == before[2 * done + side] | (if as_recent { before[2 * done + 1 - side] } else { 0 })
+    }
+
+    pair = 2 * index
     if as_recent { words[pair + side] |= words[pair + 1 - side] }
     words[pair + 1 - side] = 0
   }
@@ -45,8 +71,12 @@ internal fn Marks.clear_earlier(edit self, as_recent: Bool) {
 // Exchanges the recent marks with the earlier ones.
 internal fn Marks.turn(edit self) { @side = 1 - @side }
 
-// Fills `found` with the first slots in `from..to` that have no recent mark, and returns how many.
-// With `only_earlier`, they must also have an earlier mark.
+// Whether a slot has no recent mark. With `only_earlier`, it must also have an earlier mark.
+internal spec fn Marks.is_unchanged(self, slot: Int, only_earlier: Bool) -> Bool {
+  0 <= slot < @size() and not @is_recent(slot) and (not only_earlier or @is_earlier(slot))
+}
+
+// Fills `found` with the first unchanged slots in `from..to`, and returns how many.
 internal fn Marks.find_unchanged(
   self,
   from: Size,
@@ -54,18 +84,64 @@ internal fn Marks.find_unchanged(
   only_earlier: Bool,
   edit found: [Int],
 ) -> Size {
+  claim result <= found.size and every place in 0..result {
+    from <= found[place] <= found[result - 1] < to and @is_unchanged(found[place], only_earlier)
+  }
+
+  claim every slot in from..to {
+    if @is_unchanged(slot, only_earlier) and not found[..result].has(slot) {
+      result == found.size and (result == 0 or slot > found[result - 1])
+    }
+  }
+
   words = @words.items()
   var count: Size = 0, at = from
   while at < to {
+    invariant from <= at and count <= found.size
+    invariant every place in 0..count {
+      from <= found[place] <= found[count - 1] < min(at, to)
+        and @is_unchanged(found[place], only_earlier)
+    }
+
+    invariant every slot in from..min(at, to) {
+      if @is_unchanged(slot, only_earlier) { found[..count].has(slot) }
+    }
+
     start = at - at % word_bits
     var bits = ~words[pair_of(at) + @side] & ~(bit_of(at) - 1)
     if only_earlier { bits &= words[pair_of(at) + 1 - @side] }
+    spec var next = at
     while bits != 0 {
+      invariant at <= next <= start + word_bits and count <= found.size
+      invariant every bit in 0..word_bits {
+        has_bit(bits, bit) == (start + bit >= next and @is_unchanged(start + bit, only_earlier))
+      }
+
+      invariant every place in 0..count {
+        from <= found[place] <= found[count - 1] < min(next, to)
+          and @is_unchanged(found[place], only_earlier)
+      }
+
+      invariant every other in from..next {
+        if @is_unchanged(other, only_earlier) { found[..count].has(other) }
+      }
+
       slot = start + bits.trailing_zeros()
+      prove has_bit(bits, slot - start)
+      prove every other in next..slot { not has_bit(bits, other - start) }
+      prove every other in next..slot { not @is_unchanged(other, only_earlier) } by {
+        prove not has_bit(bits, other - start)
+      }
+
       if slot >= to or count == found.size { return count }
       found[count] = slot
       count += 1
       bits &= bits - 1
+      spec next = slot + 1
+    }
+
+    prove every other in next..start + word_bits { not @is_unchanged(other, only_earlier) } by {
+      prove not has_bit(bits, other - start)
     }
 
     at = start + word_bits

@@ -14,6 +14,7 @@ internal type Records {
   pub readonly padding: Size,
   memory: Settling<u8>,
 }
+  claim @padding <= @memory.items().size
 
 // Returns a list of zeros.
 internal fn Records.new(count: Size, record_size: Size) -> Records {
@@ -34,13 +35,43 @@ internal inline fn Records.record(self, slot: Int) -> edit [u8] {
   @memory.part(start, start + @record_size)
 }
 
+// Whether the record at `place` in `values` equals the one at `slot` in `source`.
+internal spec fn is_record_of(
+  source: [u8],
+  slot: Int,
+  values: [u8],
+  place: Int,
+  size: Int,
+) -> Bool {
+  size >= 0
+    and slot >= 0
+    and place >= 0
+    and slot * size + size <= source.size
+    and place * size + size <= values.size
+    and source[slot * size..slot * size + size] == values[place * size..place * size + size]
+}
+
 // Copies the records at `slots` into `values`, back to back. Neighbors are copied together.
 internal fn Records.gather(self, slots: [Int], edit values: [u8]) {
   require values.size == slots.size * @record_size
+  claim if @record_size > 0 {
+    every place, slot in slots { is_record_of(@bytes(), slot, values, place, @record_size) }
+  }
 
   bytes = @bytes()
   var start = 0
-  for end in 1..=slots.size {
+  for end in 1..slots.size + 1 {
+    invariant 0 <= start < end and (end <= slots.size or start == slots.size)
+    invariant every place in start..min(end, slots.size) {
+      slots[place] == slots[start] + place - start
+    }
+
+    invariant if @record_size > 0 {
+      every place in 0..start {
+        is_record_of(bytes, slots[place], values, place, @record_size)
+      }
+    }
+
     if end < slots.size and slots[end] == slots[end - 1] + 1 { continue }
     from = slots[start] * @record_size
     size = (end - start) * @record_size

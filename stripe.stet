@@ -5,7 +5,7 @@
 
 import ./marks { Marks }
 import ./prefetcher { Prefetcher }
-import ./records { Records }
+import ./records { Records, is_record_of }
 import ./snaptable { Header, Layout }
 
 const id_size = 8
@@ -43,25 +43,27 @@ internal port type Stripe {
   counts: Tally = Tally {},
   at_line: ProofOnly<List<u8>> = proof_only([]),
 }
-  tested claim 0 <= @id_shift <= 56
+  claim 0 <= @id_shift <= 56
     and @index < 1 << @id_shift
     and @records.bytes().size == @slots * @record_size
+    and @records.record_size == @record_size
+    and @marks.size() >= @slots
 
   // Whatever the copier has yet to collect still has the value that it had at the line.
   claim every method except [cross] { @at_line == old @at_line }
-  tested claim every slot in 0..@slots {
+  claim every slot in 0..@slots {
     if @needs(slot) {
       is_record_of(@at_line, slot, @records.bytes(), slot, @record_size)
     }
   }
 
-  tested claim @phase is :capture or @saved_ids.is_empty()
-  tested claim every place, id in @saved_ids {
+  claim @phase is :capture or @saved_ids.is_empty()
+  claim every place, id in @saved_ids {
     is_record_of(@at_line, id >> @id_shift, @saved_bytes, place, @record_size)
   }
 
   // Saved values stay within the spare space.
-  tested claim @saved_ids.size <= @max_saved and @saved_bytes.size == @saved_ids.size * @record_size
+  claim @saved_ids.size <= @max_saved and @saved_bytes.size == @saved_ids.size * @record_size
   claim every method {
     @max_saved == old @max_saved and @record_size == old @record_size
   }
@@ -70,7 +72,7 @@ internal port type Stripe {
   claim every method except [store] { @records.bytes() == old @records.bytes() }
 
   // A stripe that's preparing has no earlier marks, so it has no recent ones once it has crossed.
-  tested claim if @phase is :prepare {
+  claim if @phase is :prepare {
     every slot in 0..@slots { not @marks.is_earlier(slot) }
   }
 
@@ -86,16 +88,6 @@ internal port type Stripe {
     }
   }
 
-// Whether the record at `place` in `values` equals the one at `slot` in `source`.
-spec fn is_record_of(source: [u8], slot: Int, values: [u8], place: Int, size: Int) -> Bool {
-  size >= 0
-    and slot >= 0
-    and place >= 0
-    and slot * size + size <= source.size
-    and place * size + size <= values.size
-    and source[slot * size..slot * size + size] == values[place * size..place * size + size]
-}
-
 // Whether the copier has yet to get the value that this slot had at the line.
 // A slot that has changed since then had its old value kept, if that was needed.
 spec fn Stripe.needs(self, slot: Int) -> Bool {
@@ -107,7 +99,7 @@ spec fn Stripe.needs(self, slot: Int) -> Bool {
 
 internal fn Stripe.new(layout: Layout, index: Size) -> Stripe {
   require index < layout.stripes
-  tested claim result.max_saved * (layout.record_size + 8) * layout.stripes <= layout.spare_bytes
+  claim result.max_saved * (layout.record_size + 8) * layout.stripes <= layout.spare_bytes
 
   slots = (layout.records + layout.stripes - 1 - index) / layout.stripes
   max_saved = min(slots, layout.spare_bytes / layout.stripes / (layout.record_size + id_size))
@@ -136,7 +128,7 @@ internal fn Stripe.share_prefetcher(self, _key: Int) -> Frozen<Prefetcher> { @pr
 
 // Copies a record out, and returns whether the stripe is preparing for a line.
 internal fn Stripe.load(self, _key: Int, id: Int, edit value: [u8]) -> Bool {
-  tested claim is_record_of(@records.bytes(), id >> @id_shift, value, 0, @record_size)
+  claim is_record_of(@records.bytes(), id >> @id_shift, value, 0, @record_size)
 
   value.copy_from(@records.record(id >> @id_shift))
   @phase is :prepare
@@ -153,27 +145,27 @@ internal fn Stripe.store(edit self, _key: Int, id: Int, edit value: [u8]) -> Boo
   spec must_keep = is_change and (old self).needs(place)
 
   // The record gets its new value, whatever the snapshot is doing, and no other record changes.
-  tested claim @records.bytes()
+  claim @records.bytes()
     == (old @records.bytes())[..start] + old value + (old @records.bytes())[end..]
 
   // The old value is kept exactly when the copier needs it, in one way or the other.
-  tested claim result == (must_keep and old @saved_ids.size == @max_saved)
-  tested claim if result {
+  claim result == (must_keep and old @saved_ids.size == @max_saved)
+  claim if result {
     value == before and is_record_of(@at_line, place, value, 0, @record_size)
   }
 
-  tested claim if must_keep and not result {
+  claim if must_keep and not result {
     @saved_ids == old @saved_ids + [id] and @saved_bytes == old @saved_bytes + before
   } else {
     @saved_ids == old @saved_ids and @saved_bytes == old @saved_bytes
   }
 
   // A record that changes is no longer needed, and is marked for the next snapshot of changes.
-  tested claim every other in 0..@slots {
+  claim every other in 0..@slots {
     @needs(other) == ((old self).needs(other) and not (is_change and other == place))
   }
 
-  tested claim every other in 0..@slots {
+  claim every other in 0..@slots {
     @marks.is_recent(other) == ((old @marks).is_recent(other) or (is_change and other == place))
       and @marks.is_earlier(other) == (old @marks).is_earlier(other)
   }
@@ -205,7 +197,7 @@ internal fn Stripe.store(edit self, _key: Int, id: Int, edit value: [u8]) -> Boo
 
 fn exchange(edit left: [u8], edit right: [u8]) {
   require left.size == right.size
-  tested claim left == old right and right == old left
+  claim left == old right and right == old left
 
   for at in 0..left.size { swap(edit left[at], edit right[at]) }
 }
@@ -217,16 +209,16 @@ internal fn Stripe.latest_line(self, _key: Int) -> Int { @line }
 internal fn Stripe.cross(edit self, _key: Int, drawn: Int) {
   spec is_due = old @phase is :prepare and drawn >= old @snapshot.number
 
-  tested claim if is_due {
+  claim if is_due {
     @phase is :capture and @line == @snapshot.number
   } else {
     identical(self, old self)
   }
 
-  tested claim if is_due { @at_line == @records.bytes() }
+  claim if is_due { @at_line == @records.bytes() }
 
   // A full snapshot needs every record. One of changes needs those that were marked as changed.
-  tested claim if is_due {
+  claim if is_due {
     every slot in 0..@slots {
       not @marks.is_recent(slot)
         and @marks.is_earlier(slot) == (old @marks).is_recent(slot)
@@ -248,7 +240,7 @@ internal fn Stripe.prepare(edit self, _key: Int, snapshot: Header) {
   require @phase is :rest
 
   // If the last line's snapshot was abandoned, its changes are still to be sent.
-  tested claim every slot in 0..@slots {
+  claim every slot in 0..@slots {
     @marks.is_recent(slot)
       == ((old @marks).is_recent(slot)
         or (@line != snapshot.base and (old @marks).is_earlier(slot)))
@@ -265,20 +257,20 @@ internal fn Stripe.collect(edit self, key: Int, edit ids: [Int], edit bytes: [u8
   require @phase is :capture, bytes.size == ids.size * @record_size
 
   // Each record is given as it was at the line.
-  tested claim result <= ids.size and every place in 0..result {
+  claim result <= ids.size and every place in 0..result {
     is_record_of(@at_line, ids[place] >> @id_shift, bytes, place, @record_size)
   }
 
   // None is dropped: each one that was waiting is either given, or still waiting.
-  tested claim old @saved_ids == @saved_ids + ids[..min(ids.size, old @saved_ids.size)]
-  tested claim result >= min(ids.size, old @saved_ids.size)
-  tested claim every slot in 0..@slots {
+  claim old @saved_ids == @saved_ids + ids[..min(ids.size, old @saved_ids.size)]
+  claim result >= min(ids.size, old @saved_ids.size)
+  claim every slot in 0..@slots {
     if (old self).needs(slot) and not @needs(slot) {
       ids[..result].has((slot << @id_shift) + @index)
     }
   }
 
-  tested claim if result < ids.size {
+  claim if result < ids.size {
     @saved_ids.is_empty() and every slot in 0..@slots { not @needs(slot) }
   }
 
@@ -311,7 +303,7 @@ internal fn Stripe.tally(self, _key: Int) -> Tally { @counts }
 
 // Ends a snapshot, in any phase. A late or repeated call leaves a newer snapshot alone.
 internal fn Stripe.release(edit self, _key: Int, number: Int) {
-  tested claim if number == @snapshot.number { @phase is :rest and @saved_ids.is_empty() }
+  claim if number == @snapshot.number { @phase is :rest and @saved_ids.is_empty() }
 
   if number != @snapshot.number { return }
   @phase = :rest
