@@ -84,10 +84,12 @@ internal fn Marks.find_unchanged(
   only_earlier: Bool,
   edit found: [Int],
 ) -> Size {
+  // Each slot that's found is unchanged, and the last is the highest.
   claim result <= found.size and every place in 0..result {
     from <= found[place] <= found[result - 1] < to and @is_unchanged(found[place], only_earlier)
   }
 
+  // One is left out only for want of room, and then it's after all that were found.
   claim every slot in from..to {
     if @is_unchanged(slot, only_earlier) and not found[..result].has(slot) {
       result == found.size and (result == 0 or slot > found[result - 1])
@@ -97,7 +99,6 @@ internal fn Marks.find_unchanged(
   words = @words.items()
   var count: Size = 0, at = from
   while at < to {
-    invariant from <= at and count <= found.size
     invariant every place in 0..count {
       from <= found[place] <= found[count - 1] < min(at, to)
         and @is_unchanged(found[place], only_earlier)
@@ -110,6 +111,8 @@ internal fn Marks.find_unchanged(
     start = at - at % word_bits
     var bits = ~words[pair_of(at) + @side] & ~(bit_of(at) - 1)
     if only_earlier { bits &= words[pair_of(at) + 1 - @side] }
+
+    // `bits` has the word's unchanged slots from `next` on, and `found` has those before it.
     spec var next = at
     while bits != 0 {
       invariant at <= next <= start + word_bits and count <= found.size
@@ -127,21 +130,13 @@ internal fn Marks.find_unchanged(
       }
 
       slot = start + bits.trailing_zeros()
-      prove has_bit(bits, slot - start)
       prove every other in next..slot { not has_bit(bits, other - start) }
-      prove every other in next..slot { not @is_unchanged(other, only_earlier) } by {
-        prove not has_bit(bits, other - start)
-      }
 
       if slot >= to or count == found.size { return count }
       found[count] = slot
       count += 1
       bits &= bits - 1
       spec next = slot + 1
-    }
-
-    prove every other in next..start + word_bits { not @is_unchanged(other, only_earlier) } by {
-      prove not has_bit(bits, other - start)
     }
 
     at = start + word_bits

@@ -61,7 +61,6 @@ internal fn Records.gather(self, slots: [Int], edit values: [u8]) {
   bytes = @bytes()
   var start = 0
   for end in 1..slots.size + 1 {
-    invariant 0 <= start < end and (end <= slots.size or start == slots.size)
     invariant every place in start..min(end, slots.size) {
       slots[place] == slots[start] + place - start
     }

@@ -24,7 +24,7 @@ type Phase = rest | prepare | capture
 // - `cursor`: in capture, the copier has passed the slots below this.
 // - `saved_ids`, `saved_bytes`: old values that writers have set aside for the copier. There's room
 //   for `max_saved` of them.
-// - `at_line`: `bytes` as it was at the line. Only the proofs have this copy.
+// - `at_line`: the records as they were at the line. Only the proofs have this copy.
 internal port type Stripe {
   index: Size,
   id_shift: Int,
