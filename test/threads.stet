@@ -120,4 +120,7 @@ fn main() {
   run(Layout { records: 2_000, record_size, spare_bytes: 8_192 }, 500)
   run(Layout { records: 2_000, record_size, stripes: 512, spare_bytes: 0 }, 100)
   run(Layout { records: 300_000, record_size, spare_bytes: 64 << 10 }, 6)
+
+  // These stripes are large enough to be padded for huge pages.
+  run(Layout { records: 300_000, record_size, stripes: 2 }, 6)
 }
