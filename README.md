@@ -52,19 +52,27 @@ Snapshots go to the `Sink` that you provide beside the table. `Replica` keeps th
 ## How it works
 Each stripe goes from *rest* to *prepare*, one at a time. The line is then drawn by a single write, and each stripe moves on to *capture*. Only a transaction that meets a stripe in *prepare* has to ask which side of the line it's on. Nothing stops all the writers at once.
 
-In *capture*, the first writer to change a record that the copier still needs saves the old value in the stripe's spare space. If that's full, the writer gives the value to the sink itself, after it has unlocked. Beyond the records, the table takes three bits for each, the spare space, and one batch.
+In *capture*, the first writer to change a record that the copier still needs saves the old value in the stripe's spare space. If that's full, the writer gives the value to the sink itself, after it has unlocked. Beyond the records, the table takes two bits for each, the spare space, and one batch.
+
+In a large table, most of a commit's time goes in waiting for memory. So writers and the copier prefetch their records before they lock a stripe, and a large stripe is padded so that most of it is in huge pages. The prefetching uses `parallel.Settling`, which Stet marks as experimental.
 
 ## Speed
-bench/main.stet has three writers change two random records at a time, among ten million of 64 bytes, with a sink that only counts. On a virtual machine with four cores, it gave roughly:
+bench/carrier/main.stet fills ten million records of 64 bytes. Three threads then run 30 million transactions, while a fourth takes a snapshot for each million. These are the medians of seven runs on a virtual machine with four cores, whose speed drifts by up to two times:
 
-| The fourth core is taking | Commits a second | A commit's median | 99% | 99.9% |
-|-|-:|-:|-:|-:|
-| No snapshot | 4.1 to 4.4 million | 0.6 µs | 2 µs | 8 µs |
-| Full snapshots, at 185 ms each | 3.0 million | 0.8 µs | 5 µs | 12 µs |
-| Snapshots of changes, at 1 to 1.5 ms each | 3.0 to 3.4 million | 0.7 µs | 7 µs | 19 µs |
-| One snapshot, and has stalled | 2.0 to 2.9 million | 1.2 µs | 4 µs | 15 µs |
+| | A sink that checksums | `Replica` |
+|-|-:|-:|
+| The whole run | 5.5 s | 5.3 s |
+| A full snapshot | 150 ms | 300 ms |
+| A snapshot of about 800,000 changes | 28 ms | 57 ms |
+| A commit's median | 0.4 µs | 0.4 µs |
+| 99% of commits | 2 µs | 2 µs |
+| 99.9% | 7 µs | 6 µs |
+| 99.999% | 41 µs | 52 µs |
+| The process's peak | 644 MiB | 1,372 MiB |
 
-The whole process peaked at 639 MiB, of which the records are 610.
+The records are 610 MiB of that. A replica has as much again, and sets aside the records that a running snapshot will change.
+
+bench/main.stet has three writers change two random records at a time, in a table of the same size. They make 7 to 8 million commits a second with no snapshot, about 6 million while snapshots run back to back, and 3 to 5 million when the copier has stalled.
 
 ## What's proved, and what's tested
 These are proved of each stripe, for the calls that return:
