@@ -101,6 +101,11 @@ internal fn Stripe.new(layout: Layout, index: Size) -> Stripe {
   require index < layout.stripes
   claim result.max_saved * (layout.record_size + 8) * layout.stripes <= layout.spare_bytes
 
+  // Nothing has changed yet, so the first snapshot of changes has only what's written from now on.
+  claim every slot in 0..result.slots {
+    not result.marks.is_recent(slot) and not result.marks.is_earlier(slot)
+  }
+
   slots = (layout.records + layout.stripes - 1 - index) / layout.stripes
   max_saved = min(slots, layout.spare_bytes / layout.stripes / (layout.record_size + id_size))
   var saved_ids = List<Int>(), saved_bytes = List<u8>()
