@@ -76,6 +76,12 @@ internal spec fn Marks.is_unchanged(self, slot: Int, only_earlier: Bool) -> Bool
   0 <= slot < @size() and not @is_recent(slot) and (not only_earlier or @is_earlier(slot))
 }
 
+spec fn is_rising(slots: [Int]) -> Bool {
+  every place, slot in slots {
+    every other in 0..place { slots[other] < slot }
+  }
+}
+
 // Fills `found` with the first unchanged slots in `from..to`, and returns how many.
 internal fn Marks.find_unchanged(
   self,
@@ -89,6 +95,9 @@ internal fn Marks.find_unchanged(
     from <= found[place] <= found[result - 1] < to and @is_unchanged(found[place], only_earlier)
   }
 
+  // They're in order, so none is found twice.
+  claim is_rising(found[..result])
+
   // One is left out only for want of room, and then it's after all that were found.
   claim every slot in from..to {
     if @is_unchanged(slot, only_earlier) and not found[..result].has(slot) {
@@ -99,6 +108,7 @@ internal fn Marks.find_unchanged(
   words = @words.items()
   var count: Size = 0, at = from
   while at < to {
+    invariant is_rising(found[..count])
     invariant every place in 0..count {
       from <= found[place] <= found[count - 1] < min(at, to)
         and @is_unchanged(found[place], only_earlier)
@@ -116,6 +126,7 @@ internal fn Marks.find_unchanged(
     spec var next = at
     while bits != 0 {
       invariant at <= next <= start + word_bits and count <= found.size
+      invariant is_rising(found[..count])
       invariant every bit in 0..word_bits {
         has_bit(bits, bit) == (start + bit >= next and @is_unchanged(start + bit, only_earlier))
       }

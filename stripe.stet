@@ -88,6 +88,20 @@ internal port type Stripe {
     }
   }
 
+  // No record is waiting twice, either as two saved values or as one that's also still needed.
+  claim every place, id in @saved_ids {
+    0 <= id >> @id_shift < @slots
+      and not @needs(id >> @id_shift)
+      and every other in 0..place { @saved_ids[other] >> @id_shift != id >> @id_shift }
+  }
+
+  // Only crossing a line makes a record owed. So none is given out twice for one snapshot.
+  claim every method except [cross] {
+    every slot in 0..@slots {
+      if @owes(slot) { (old self).owes(slot) }
+    }
+  }
+
 // Whether the copier has yet to get the value that this slot had at the line.
 // A slot that has changed since then had its old value kept, if that was needed.
 spec fn Stripe.needs(self, slot: Int) -> Bool {
@@ -95,6 +109,11 @@ spec fn Stripe.needs(self, slot: Int) -> Bool {
     and @cursor <= slot < @slots
     and not @marks.is_recent(slot)
     and (@snapshot.kind is :full or @marks.is_earlier(slot))
+}
+
+// Whether the stripe has yet to give out the value that this slot had at the line.
+spec fn Stripe.owes(self, slot: Int) -> Bool {
+  @needs(slot) or any id in @saved_ids { id >> @id_shift == slot }
 }
 
 internal fn Stripe.new(layout: Layout, index: Size) -> Stripe {
@@ -170,6 +189,12 @@ internal fn Stripe.store(edit self, _key: Int, id: Int, edit value: [u8]) -> Boo
     @needs(other) == ((old self).needs(other) and not (is_change and other == place))
   }
 
+  // A record that's saved is still owed, and one that's handed over isn't.
+  claim if result { (old self).owes(place) }
+  claim every other in 0..@slots {
+    @owes(other) == ((old self).owes(other) and not (result and other == place))
+  }
+
   claim every other in 0..@slots {
     @marks.is_recent(other) == ((old @marks).is_recent(other) or (is_change and other == place))
       and @marks.is_earlier(other) == (old @marks).is_earlier(other)
@@ -228,6 +253,7 @@ internal fn Stripe.cross(edit self, _key: Int, drawn: Int) {
       not @marks.is_recent(slot)
         and @marks.is_earlier(slot) == (old @marks).is_recent(slot)
         and @needs(slot) == (@snapshot.kind is :full or (old @marks).is_recent(slot))
+        and @owes(slot) == @needs(slot)
     }
   }
 
@@ -264,6 +290,19 @@ internal fn Stripe.collect(edit self, key: Int, edit ids: [Int], edit bytes: [u8
   // Each record is given as it was at the line.
   claim result <= ids.size and every place in 0..result {
     is_record_of(@at_line, ids[place] >> @id_shift, bytes, place, @record_size)
+  }
+
+  // Each one was owed, is given once, and is then no longer owed.
+  claim every place in 0..result {
+    slot = ids[place] >> @id_shift
+    (old self).owes(slot)
+      and not @owes(slot)
+      and every other in 0..place { ids[other] >> @id_shift != slot }
+  }
+
+  // Those that weren't saved have this stripe's ids.
+  claim every place in old @saved_ids.size..result {
+    ids[place] == ((ids[place] >> @id_shift) << @id_shift) + @index
   }
 
   // None is dropped: each one that was waiting is either given, or still waiting.
