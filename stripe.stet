@@ -68,6 +68,11 @@ internal port type Stripe {
     @max_saved == old @max_saved and @record_size == old @record_size
   }
 
+  // A stripe always has the same ids.
+  claim every method {
+    @index == old @index and @id_shift == old @id_shift and @slots == old @slots
+  }
+
   // Nothing that a snapshot does, abandoning it included, changes a live record.
   claim every method except [store] { @records.bytes() == old @records.bytes() }
 
@@ -79,6 +84,13 @@ internal port type Stripe {
   // No mark of a change is lost between one line and the next.
   claim every method except [store, prepare, cross] { identical(@marks, old @marks) }
   claim every method except [cross] { @line == old @line }
+
+  // Only the copier's steps and crossing a line move a stripe from one phase to the next.
+  claim every method except [prepare, cross, release] { @phase == old @phase }
+  claim every method except [prepare] { @snapshot == old @snapshot }
+
+  // Only a write adds to the tally, and nothing takes from it.
+  claim every method except [store] { @counts == old @counts }
 
   // Only crossing a line makes a record needed. So one that's been saved, handed over or collected
   // isn't needed again until the next line.
@@ -120,6 +132,18 @@ internal fn Stripe.new(layout: Layout, index: Size) -> Stripe {
   require index < layout.stripes
   claim result.max_saved * (layout.record_size + 8) * layout.stripes <= layout.spare_bytes
 
+  claim result.phase is :rest and result.line == 0 and result.snapshot.number == 0
+  claim result.counts == Tally {}
+
+  // It has the records whose ids end in its index, and they're zeros.
+  claim result.index == index and 1 << result.id_shift == layout.stripes
+  claim every slot in 0..layout.records {
+    (slot < result.slots) == (slot * layout.stripes + index < layout.records)
+  }
+
+  claim result.record_size == layout.record_size
+    and every byte in result.records.bytes() { byte == 0 }
+
   // Nothing has changed yet, so the first snapshot of changes has only what's written from now on.
   claim every slot in 0..result.slots {
     not result.marks.is_recent(slot) and not result.marks.is_earlier(slot)
@@ -153,6 +177,7 @@ internal fn Stripe.share_prefetcher(self, _key: Int) -> Frozen<Prefetcher> { @pr
 // Copies a record out, and returns whether the stripe is preparing for a line.
 internal fn Stripe.load(self, _key: Int, id: Int, edit value: [u8]) -> Bool {
   claim is_record_of(@records.bytes(), id >> @id_shift, value, 0, @record_size)
+  claim result == (@phase is :prepare)
 
   value.copy_from(@records.record(id >> @id_shift))
   @phase is :prepare
@@ -183,6 +208,10 @@ internal fn Stripe.store(edit self, _key: Int, id: Int, edit value: [u8]) -> Boo
   } else {
     @saved_ids == old @saved_ids and @saved_bytes == old @saved_bytes
   }
+
+  // The tally counts each value that's kept, so the copier knows how many handovers to wait for.
+  claim @counts.handed_over == old @counts.handed_over + Int(result)
+  claim @counts.saved == old @counts.saved + Int(must_keep and not result)
 
   // A record that changes is no longer needed, and is marked for the next snapshot of changes.
   claim every other in 0..@slots {
@@ -269,6 +298,7 @@ internal fn Stripe.cross(edit self, _key: Int, drawn: Int) {
 
 internal fn Stripe.prepare(edit self, _key: Int, snapshot: Header) {
   require @phase is :rest
+  claim @phase is :prepare and @snapshot == snapshot
 
   // If the last line's snapshot was abandoned, its changes are still to be sent.
   claim every slot in 0..@slots {
@@ -347,7 +377,11 @@ internal fn Stripe.tally(self, _key: Int) -> Tally { @counts }
 
 // Ends a snapshot, in any phase. A late or repeated call leaves a newer snapshot alone.
 internal fn Stripe.release(edit self, _key: Int, number: Int) {
-  claim if number == @snapshot.number { @phase is :rest and @saved_ids.is_empty() }
+  claim if number == @snapshot.number {
+    @phase is :rest and @saved_ids.is_empty()
+  } else {
+    identical(self, old self)
+  }
 
   if number != @snapshot.number { return }
   @phase = :rest
