@@ -15,6 +15,18 @@ internal port type Coordinator {
   settled: Int = 0,
   loss: Text? = none,
 }
+  // Each fact has one method that changes it.
+  claim every method except [open] { @newest == old @newest }
+  claim every method except [open, close] { @is_open == old @is_open }
+  claim every method except [draw_line] { @drawn == old @drawn }
+  claim every method except [mark_finished] { @finished == old @finished }
+  claim every method except [settle] { @settled == old @settled }
+  claim every method { @shape == old @shape }
+
+  // A loss is remembered until the next snapshot draws its line.
+  claim every method except [draw_line] {
+    if old @loss is not none { @loss == old @loss }
+  }
 
 internal fn Coordinator.new(shape: Layout) -> Coordinator { Coordinator { shape } }
 
@@ -22,6 +34,15 @@ internal fn Coordinator.layout(self) -> Layout { @shape }
 
 // Returns a new snapshot's header, or none if one is running.
 internal fn Coordinator.open(edit self, kind: Kind) -> Header? {
+  claim @is_open and (result is none) == old @is_open
+
+  // Its number is new, and its base is the last snapshot that finished.
+  claim if result is some(header) {
+    header.number == @newest == old @newest + 1 and header.kind == kind and header.base == @finished
+  } else {
+    identical(self, old self)
+  }
+
   if @is_open { return none }
   @is_open = true
   @newest += 1
@@ -42,6 +63,8 @@ internal fn Coordinator.settled_count(self) -> Int { @settled }
 
 // Keeps the first reason, since later ones tend to follow from it.
 internal fn Coordinator.report_loss(edit self, reason: Str) {
+  claim @first_loss() is not none
+
   if @loss is none { @loss = Text(reason) }
 }
 
@@ -52,5 +75,7 @@ internal fn Coordinator.mark_finished(edit self) { @finished = @newest }
 
 // A late or repeated call leaves a newer snapshot alone.
 internal fn Coordinator.close(edit self, number: Int) {
+  claim @is_open == (old @is_open and number != @newest)
+
   if number == @newest { @is_open = false }
 }

@@ -77,6 +77,11 @@ unique type Lease { number: Int, stripes: Size } cleanup end_snapshot(number, st
 fn end_snapshot(number: Int, stripes: Size) {
   // The gate closes last, so that the next snapshot finds every stripe at rest.
   claim before Stripes.release(_, _) { Gate.close never called }
+  claim before Gate.close(closed) {
+    closed == number and every stripe in 0..stripes { Stripes.release(stripe, number) returned _ }
+  }
+
+  claim Gate.close(number) returned _
 
   for stripe in 0..stripes { Stripes.release(stripe, number) }
   Gate.close(number)
@@ -102,6 +107,52 @@ fn wait_for_handovers(stripes: Size) -> Tally {
 // Draws a dividing line. The snapshot will have every transaction that returned before this call,
 // and none that starts after it returns. One that overlaps it is wholly in or wholly out.
 pub fn Snapshot.begin(kind: Kind) -> Snapshot fails SnapshotError uses Stripes, Gate, Sink, tasks {
+  claim before Gate.open(asked) { asked == kind and Gate.open never called }
+  claim (fails :busy) == (Gate.open returned none)
+
+  // The sink starts once no value of an earlier snapshot can still reach it.
+  claim before Sink.start(header) {
+    Gate.open returned some(header)
+      and any Gate.layout returned layout { wait_for_handovers(layout.stripes) returned _ }
+  }
+
+  // Every stripe is preparing before the line is drawn, and none crosses until it has been.
+  claim before Stripes.prepare(_, header) {
+    Sink.start(header) returned _ and Gate.draw_line never called
+  }
+
+  claim before Gate.draw_line {
+    Gate.draw_line never called
+      and Stripes.release never called
+      and any Gate.layout returned layout {
+        every stripe in 0..layout.stripes { Stripes.prepare(stripe) returned _ }
+      }
+  }
+
+  claim before Stripes.cross(_, number) {
+    Gate.draw_line returned _ and any Sink.start(header) returned _ { number == header.number }
+  }
+
+  // They've all crossed by the time that it returns, and the copier is to visit each.
+  claim if succeeds {
+    Gate.open returned some(result.header)
+      and result.lease.number == result.header.number
+      and Stripes.release never called
+      and any Gate.layout returned layout { result.lease.stripes == layout.stripes }
+  }
+
+  claim if succeeds {
+    every stripe in 0..result.lease.stripes {
+      Stripes.cross(stripe, result.header.number) returned _
+        and result.unfinished_stripes.items().has(stripe)
+    }
+  }
+
+  // If it fails, it leaves the table free for another snapshot.
+  claim if fails and not fails :busy {
+    any Gate.open returned some(header) { Gate.close(header.number) returned _ }
+  }
+
   layout = Gate.layout()
   header = Gate.open(kind) else fail :busy
   lease = Lease { number: header.number, stripes: layout.stripes }
@@ -110,7 +161,12 @@ pub fn Snapshot.begin(kind: Kind) -> Snapshot fails SnapshotError uses Stripes, 
   tally_at_start = wait_for_handovers(layout.stripes)
   Sink.start(header) catch e { fail :not_delivered(e.reason) }
 
-  for stripe in 0..layout.stripes { Stripes.prepare(stripe, header) }
+  for stripe in 0..layout.stripes {
+    invariant every done in 0..stripe { Stripes.prepare(done) returned _ }
+
+    Stripes.prepare(stripe, header)
+  }
+
   Gate.draw_line()
   for stripe in 0..layout.stripes { Stripes.cross(stripe, header.number) }
 
