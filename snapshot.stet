@@ -70,6 +70,26 @@ pub unique type Snapshot {
   tally_at_end: Tally = Tally {},
   copied: Size = 0,
 }
+  claim @batch_ids.size >= 1 and @lease.number == @header.number
+  claim every method { @header == old @header and identical(@lease, old @lease) }
+
+  // The copier keeps coming back to a stripe until it has found it empty.
+  claim every method {
+    every stripe in (old @unfinished_stripes).items() {
+      @unfinished_stripes.items().has(stripe) or is_drained(stripe)
+    }
+  }
+
+// Whether a stripe has given the copier a short batch, which shows that it owes nothing more.
+spec fn is_drained(stripe: Int) -> Bool {
+  any Stripes.collect(key, ids, _) returned count { key == stripe and count < ids.size }
+}
+
+// Whether every handover has ended, and the gate has since said that no record was lost.
+spec fn is_delivered(stripes: Int) -> Bool {
+  wait_for_handovers(stripes) returned _
+    and after wait_for_handovers returned _ { Gate.first_loss returned none }
+}
 
 // The right to be the table's one running snapshot.
 unique type Lease { number: Int, stripes: Size } cleanup end_snapshot(number, stripes)
@@ -90,8 +110,20 @@ fn end_snapshot(number: Int, stripes: Size) {
 // Waits until the sink has all that writers have set out to hand over, and returns the table's
 // tally. No stripe may still owe a record, so that the tally can't grow meanwhile.
 fn wait_for_handovers(stripes: Size) -> Tally {
+  // It adds up each stripe's count once, and returns when the gate has seen that many settled.
+  claim before Stripes.tally(stripe) { stripe == Stripes.tally.calls.size }
+  claim if succeeds {
+    Stripes.tally.calls.size == stripes and result.handed_over == handovers_tallied()
+  }
+
+  claim if succeeds {
+    last Gate.settled_count returned settled and settled >= result.handed_over
+  }
+
   var total = Tally {}
   for stripe in 0..stripes {
+    invariant Stripes.tally.calls.size == stripe and total.handed_over == handovers_tallied()
+
     tally = Stripes.tally(stripe)
     total.saved += tally.saved
     total.handed_over += tally.handed_over
@@ -102,6 +134,10 @@ fn wait_for_handovers(stripes: Size) -> Tally {
   }
 
   total
+}
+
+spec fn handovers_tallied() -> Int {
+  Stripes.tally.calls.sum(call => call.result?.handed_over else 0)
 }
 
 // Draws a dividing line. The snapshot will have every transaction that returned before this call,
@@ -136,7 +172,6 @@ pub fn Snapshot.begin(kind: Kind) -> Snapshot fails SnapshotError uses Stripes, 
   // They've all crossed by the time that it returns, and the copier is to visit each.
   claim if succeeds {
     Gate.open returned some(result.header)
-      and result.lease.number == result.header.number
       and Stripes.release never called
       and any Gate.layout returned layout { result.lease.stripes == layout.stripes }
   }
@@ -187,6 +222,12 @@ pub fn Snapshot.begin(kind: Kind) -> Snapshot fails SnapshotError uses Stripes, 
 // Copies one batch, and returns false once the sink has every record. Call it yourself to set the
 // copier's pace. Once a record has failed to reach the sink, every later call fails too.
 pub fn Snapshot.copy_some(edit self) -> Bool fails SnapshotError uses Stripes, Gate, Sink, tasks {
+  // Until every stripe is drained, a writer could still add to the handovers.
+  claim before wait_for_handovers(_) { (old @unfinished_stripes).is_empty() }
+  claim if succeeds { result == not (old @unfinished_stripes).is_empty() }
+  claim if succeeds and not result { is_delivered(@lease.stripes) }
+  claim (fails :not_delivered(_)) == (Gate.first_loss returned some(_))
+
   next = @unfinished_stripes.pop_front()
   if next is some(stripe) {
     @copy_batch(stripe)
@@ -199,6 +240,23 @@ pub fn Snapshot.copy_some(edit self) -> Bool fails SnapshotError uses Stripes, G
 }
 
 fn Snapshot.copy_batch(edit self, stripe: Int) {
+  claim @unfinished_stripes.items().has(stripe) or is_drained(stripe)
+
+  // The sink is given just what was collected, once. If it refuses that, the gate is told.
+  claim Stripes.collect.calls.size == 1
+  claim before Sink.put(ids, bytes) {
+    Sink.put never called
+      and any Stripes.collect(_, given, values) returned count {
+        count <= given.size
+          and count * old @record_size <= values.size
+          and ids == given[..count]
+          and bytes == values[..count * old @record_size]
+      }
+  }
+
+  claim Stripes.collect returned 0 or Sink.put called
+  claim after Sink.put failed _ { Gate.report_loss returned _ }
+
   @prefetch_batch(stripe)
   count = Stripes.collect(stripe, edit @batch_ids, edit @batch_bytes)
   if count == 0 { return }
@@ -230,6 +288,20 @@ fn Snapshot.prefetch_batch(edit self, stripe: Int) {
 // later ones. If the sink has to be synced first, call `copy_some` until it returns false, sync,
 // and then call this.
 pub fn Snapshot.finish(take self) -> Summary fails SnapshotError uses Stripes, Gate, Sink, tasks {
+  // The sink is only told that it has everything once each stripe is drained, each handover has
+  // ended, and nothing was lost.
+  claim before Sink.finish(summary) {
+    summary.header == @header
+      and is_delivered(@lease.stripes)
+      and Stripes.release never called
+      and every stripe in @unfinished_stripes.items() { is_drained(stripe) }
+  }
+
+  // It becomes the base just when the sink has accepted it, and before another can begin.
+  claim before Gate.mark_finished { Sink.finish returned _ and Stripes.release never called }
+  claim succeeds == (Gate.mark_finished called) and succeeds == (Sink.finish returned _)
+  claim Gate.close(@header.number) returned _
+
   while @copy_some() {
     if not tasks.yield_now() { fail :canceled }
   }

@@ -10,6 +10,17 @@ import ./gate { Coordinator }
 import ./prefetcher { Prefetcher }
 import ./stripe { Stripe, Tally }
 
+// Each step of a snapshot is taken in one place, whose claims say when.
+claim never uses Gate.open except [Snapshot.begin]
+claim never uses Sink.start except [Snapshot.begin]
+claim never uses Stripes.prepare except [Snapshot.begin]
+claim never uses Gate.draw_line except [Snapshot.begin]
+claim never uses Stripes.collect except [Snapshot.copy_batch]
+claim never uses Sink.finish except [Snapshot.finish]
+claim never uses Gate.mark_finished except [Snapshot.finish]
+claim never uses Stripes.release except [end_snapshot]
+claim never uses Gate.close except [end_snapshot]
+
 // The shape of a table. Its records have the ids `0..records`, and start as zeros.
 // - `stripes`: how many separately locked parts it has. Record `id` is in part `id % stripes`. Past
 //   128, the runtime has parts share locks.
