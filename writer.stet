@@ -29,10 +29,6 @@ pub unique type Draft {
   record_size: Size,
   bytes: List<u8> = [],
   is_kept: Bool = true,
-  stripe_mask: Int,
-  // After a commit, the records whose old values the writer has to hand over. Those values are then
-  // at the start of `bytes`.
-  handover_ids: List<Int> = [],
 }
 
 // Returns the record for `ids[index]`, which can be changed in place.
@@ -45,48 +41,57 @@ pub fn Draft.record(self, index: Int) -> edit [u8] {
 // Has the transaction change nothing, whatever is written to the draft.
 pub fn Draft.roll_back(edit self) { @is_kept = false }
 
-fn Draft.new(layout: Layout) -> Draft {
-  Draft { record_size: layout.record_size, stripe_mask: layout.stripes - 1 }
+// A draft, and what it takes to commit it. The caller's function is only lent the draft.
+// - `handover_ids`: after a commit, the records whose old values the writer has to hand over. Those
+//   values are then the draft's first records.
+type Transaction { draft: Draft, stripe_mask: Int, handover_ids: List<Int> = [] }
+
+fn Transaction.new(layout: Layout) -> Transaction {
+  Transaction { draft: Draft { record_size: layout.record_size }, stripe_mask: layout.stripes - 1 }
 }
 
-fn Draft.stripe_of(self, id: Int) -> Int { id & @stripe_mask }
+fn Transaction.stripe_of(self, id: Int) -> Int { id & @stripe_mask }
 
-inline fn Draft.reset(edit self, size: Size) {
-  @size = size
-  @bytes.grow_to(size * @record_size, 0)
-  @is_kept = true
+inline fn Transaction.reset(edit self, size: Size) {
+  @draft.size = size
+  @draft.bytes.grow_to(size * @draft.record_size, 0)
+  @draft.is_kept = true
   @handover_ids.clear()
 }
 
 // Returns whether any of the stripes is preparing for a line.
-inline fn Draft.load(edit self, ids: [Int]) -> Bool {
+inline fn Transaction.load(edit self, ids: [Int]) -> Bool {
   var is_preparing = false
   for index, id in ids {
-    if Stripes.load(@stripe_of(id), id, edit @record(index)) { is_preparing = true }
+    if Stripes.load(@stripe_of(id), id, edit @draft.record(index)) { is_preparing = true }
   }
 
   is_preparing
 }
 
-inline fn Draft.store(edit self, ids: [Int]) {
+inline fn Transaction.store(edit self, ids: [Int]) {
+  size = @draft.record_size
   for index, id in ids {
-    if Stripes.store(@stripe_of(id), id, edit @record(index)) {
-      @bytes.copy_items(index * @record_size, @handover_ids.size * @record_size, @record_size)
+    if Stripes.store(@stripe_of(id), id, edit @draft.record(index)) {
+      @draft.bytes.copy_items(index * size, @handover_ids.size * size, size)
       @handover_ids.push(id)
     }
   }
 }
 
-inline fn Draft.hand_over_any(self) {
+inline fn Transaction.hand_over_any(self) {
   if not @handover_ids.is_empty() { @hand_over() }
 }
 
 // This runs once the stripes are unlocked, so a slow sink holds up only the writer that calls it.
 // The transaction is already committed, so a failure here is only the snapshot's.
-fn Draft.hand_over(self) {
+fn Transaction.hand_over(self) {
   count = @handover_ids.size
   handover = Handover { count }
-  Sink.put(@handover_ids, @bytes[..count * @record_size]) catch e { Gate.report_loss(e.reason) }
+  Sink.put(@handover_ids, @draft.bytes[..count * @draft.record_size]) catch e {
+    Gate.report_loss(e.reason)
+  }
+
   Gate.settle(count)
   handover.cancel_cleanup()
 }
@@ -104,7 +109,7 @@ fn lose_handover(count: Size) {
 // the next, so make one for each thread and reuse it.
 pub type Writer {
   records: Size,
-  draft: Draft,
+  transaction: Transaction,
   stripes: List<Int> = [],
   prefetchers: List<Frozen<Prefetcher>> = [],
   id_shift: Int,
@@ -115,7 +120,7 @@ pub fn Writer.new() -> Writer uses Gate {
   layout = Gate.layout()
   Writer {
     records: layout.records,
-    draft: Draft.new(layout),
+    transaction: Transaction.new(layout),
     id_shift: layout.stripes.trailing_zeros(),
   }
 }
@@ -140,36 +145,36 @@ pub fn Writer.write(edit self, ids: [Int], bytes: [u8]) fails BadId uses Stripes
 // Returns the records `ids`, back to back, as they all were at one moment.
 pub fn Writer.read(edit self, ids: [Int]) -> List<u8> fails BadId uses Stripes, Gate, Sink {
   @transact(ids, (edit draft) => draft.roll_back())
-  copy @draft.bytes[..ids.size * @record_size()]
+  copy @transaction.draft.bytes[..ids.size * @record_size()]
 }
 
-pub fn Writer.record_size(self) -> Size { @draft.record_size }
+pub fn Writer.record_size(self) -> Size { @transaction.draft.record_size }
 
 fn Writer.transact<R: Owned>(edit self, ids: [Int], change: fn(edit Draft) -> R) -> R {
   if ids is [id] and 0 <= id < @records {
     if id == @last_id + 1 { @prefetch([id + read_ahead]) }
     @last_id = id
     @prefetch([id])
-    if attempt_one(id, edit @draft, change) is some(outcome) {
-      @draft.hand_over_any()
+    if @transaction.attempt_one(id, change) is some(outcome) {
+      @transaction.hand_over_any()
       return outcome
     }
   }
 
   if find_bad_id(ids, @records) is some(bad) { fail bad }
   @prefetch(ids)
-  @draft.reset(ids.size)
+  @transaction.reset(ids.size)
 
   // The ids would do as an `atomic` block's keys. But every call in the block searches its keys, so
   // a long transaction would take quadratic time.
   @stripes.clear()
-  for id in ids { @stripes.push_unique(@draft.stripe_of(id)) }
+  for id in ids { @stripes.push_unique(@transaction.stripe_of(id)) }
 
   // The gate can't be asked while stripes are held. So this goes round again, once at most.
   var drawn: Int? = none
   loop {
-    if attempt(ids, @stripes, edit @draft, drawn, change) is some(outcome) {
-      @draft.hand_over_any()
+    if @transaction.attempt(ids, @stripes, drawn, change) is some(outcome) {
+      @transaction.hand_over_any()
       return outcome
     }
 
@@ -181,13 +186,13 @@ fn Writer.transact<R: Owned>(edit self, ids: [Int], change: fn(edit Draft) -> R)
 inline fn Writer.prefetch(edit self, ids: [Int]) {
   // Getting a stripe's prefetcher takes its lock. Taking one for each transaction keeps a writer
   // cheap to make.
-  if @prefetchers.size <= @draft.stripe_mask {
+  if @prefetchers.size <= @transaction.stripe_mask {
     @prefetchers.push(Stripes.share_prefetcher(@prefetchers.size))
     return
   }
 
   for id in ids {
-    prefetcher = @prefetchers[@draft.stripe_of(id)]
+    prefetcher = @prefetchers[@transaction.stripe_of(id)]
     prefetcher.fetch_record(id >> @id_shift)
     prefetcher.fetch_marks(id >> @id_shift)
   }
@@ -195,31 +200,31 @@ inline fn Writer.prefetch(edit self, ids: [Int]) {
 
 // Runs a transaction. `drawn` is the gate's latest line, if the transaction has asked for it.
 // Returns none, having done nothing, if it hasn't and needs to.
-fn attempt<R: Owned>(
+fn Transaction.attempt<R: Owned>(
+  edit self,
   ids: [Int],
   stripes: [Int],
-  edit draft: Draft,
   drawn: Int?,
   change: fn(edit Draft) -> R,
 ) -> R? {
   atomic Stripes[..stripes] {
-    if draft.load(ids) { take_side(stripes, try drawn) }
-    outcome = change(edit draft)
-    if draft.is_kept { draft.store(ids) }
+    if @load(ids) { take_side(stripes, try drawn) }
+    outcome = change(edit @draft)
+    if @draft.is_kept { @store(ids) }
     some(outcome)
   }
 }
 
 // The same for a single record, which is the usual case and needs no lists. If its stripe is
 // preparing, this returns none and leaves the transaction to `attempt`.
-fn attempt_one<R: Owned>(id: Int, edit draft: Draft, change: fn(edit Draft) -> R) -> R? {
-  draft.reset(1)
-  stripe = draft.stripe_of(id)
+fn Transaction.attempt_one<R: Owned>(edit self, id: Int, change: fn(edit Draft) -> R) -> R? {
+  @reset(1)
+  stripe = @stripe_of(id)
   atomic Stripes[stripe] {
-    if Stripes.load(stripe, id, edit draft.record(0)) { return none }
-    outcome = change(edit draft)
-    if draft.is_kept and Stripes.store(stripe, id, edit draft.record(0)) {
-      draft.handover_ids.push(id)
+    if Stripes.load(stripe, id, edit @draft.record(0)) { return none }
+    outcome = change(edit @draft)
+    if @draft.is_kept and Stripes.store(stripe, id, edit @draft.record(0)) {
+      @handover_ids.push(id)
     }
 
     some(outcome)
