@@ -8,6 +8,7 @@ part snapshot, writer
 import tasks
 import ./gate { Coordinator }
 import ./prefetcher { Prefetcher }
+import ./records { is_record_of }
 import ./stripe { Stripe, Tally }
 
 // Each step of a snapshot is taken in one place, whose claims say when.

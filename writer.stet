@@ -41,10 +41,18 @@ pub fn Draft.record(self, index: Int) -> edit [u8] {
 // Has the transaction change nothing, whatever is written to the draft.
 pub fn Draft.roll_back(edit self) { @is_kept = false }
 
+// Claims can't name the calls of a function parameter, so a transaction makes them through this.
+inline fn Draft.apply<R: Owned>(edit self, change: fn(edit Draft) -> R) -> R { change(edit self) }
+
+spec fn Draft.has(self, index: Int, value: [u8]) -> Bool {
+  value.size == @record_size and is_record_of(@bytes, index, value, 0, @record_size)
+}
+
 // A draft, and what it takes to commit it. The caller's function is only lent the draft.
 // - `handover_ids`: after a commit, the records whose old values the writer has to hand over. Those
 //   values are then the draft's first records.
 type Transaction { draft: Draft, stripe_mask: Int, handover_ids: List<Int> = [] }
+  claim every method { @stripe_mask == old @stripe_mask }
 
 fn Transaction.new(layout: Layout) -> Transaction {
   Transaction { draft: Draft { record_size: layout.record_size }, stripe_mask: layout.stripes - 1 }
@@ -61,8 +69,13 @@ inline fn Transaction.reset(edit self, size: Size) {
 
 // Returns whether any of the stripes is preparing for a line.
 inline fn Transaction.load(edit self, ids: [Int]) -> Bool {
+  claim is_loaded(@draft, ids, @stripe_mask) and result == (Stripes.load returned true)
+
   var is_preparing = false
   for index, id in ids {
+    invariant is_loaded(@draft, ids[..index], @stripe_mask)
+    invariant is_preparing == (Stripes.load returned true)
+
     if Stripes.load(@stripe_of(id), id, edit @draft.record(index)) { is_preparing = true }
   }
 
@@ -70,8 +83,18 @@ inline fn Transaction.load(edit self, ids: [Int]) -> Bool {
 }
 
 inline fn Transaction.store(edit self, ids: [Int]) {
+  proved require @handover_ids.is_empty()
+  claim Stripes.store.calls.size == ids.size
+  claim before Stripes.store(key, id, value) {
+    is_next_write(old @draft, ids, old @stripe_mask, key, id, value)
+  }
+
   size = @draft.record_size
   for index, id in ids {
+    invariant Stripes.store.calls.size == index and @handover_ids.size <= index
+    invariant @draft.bytes.size == old @draft.bytes.size
+      and every at in index * size..@draft.bytes.size { @draft.bytes[at] == (old @draft.bytes)[at] }
+
     if Stripes.store(@stripe_of(id), id, edit @draft.record(index)) {
       @draft.bytes.copy_items(index * size, @handover_ids.size * size, size)
       @handover_ids.push(id)
@@ -198,6 +221,39 @@ inline fn Writer.prefetch(edit self, ids: [Int]) {
   }
 }
 
+// The draft has what each record's own stripe gave for it.
+spec fn is_loaded(draft: Draft, ids: [Int], stripe_mask: Int) -> Bool {
+  every index, id in ids {
+    any Stripes.load(key, loaded, value) returned _ {
+      key == id & stripe_mask and loaded == id and draft.has(index, value)
+    }
+  }
+}
+
+// This write takes the draft's next record to its own stripe.
+spec fn is_next_write(
+  draft: Draft,
+  ids: [Int],
+  stripe_mask: Int,
+  key: Int,
+  id: Int,
+  value: [u8],
+) -> Bool {
+  index = Stripes.store.calls.size
+  ids.get(index) == id and key == id & stripe_mask and draft.has(index, value)
+}
+
+// All or nothing: the change ran, and every record was written unless it rolled back.
+spec fn is_committed(records: Int) -> Bool {
+  any Draft.apply(draft, _) returned _ {
+    Stripes.store.calls.size == if draft.is_kept { records } else { 0 }
+  }
+}
+
+spec fn has_done_nothing() -> Bool {
+  Draft.apply never called and Stripes.cross never called and Stripes.store never called
+}
+
 // Runs a transaction. `drawn` is the gate's latest line, if the transaction has asked for it.
 // Returns none, having done nothing, if it hasn't and needs to.
 fn Transaction.attempt<R: Owned>(
@@ -207,9 +263,31 @@ fn Transaction.attempt<R: Owned>(
   drawn: Int?,
   change: fn(edit Draft) -> R,
 ) -> R? {
+  proved require @handover_ids.is_empty()
+
+  // It reads all of its records, takes a side if any stripe is preparing, and then runs the change.
+  claim before Stripes.load(_, _, _) { has_done_nothing() }
+  claim before take_side(keys, line) { keys == stripes and drawn == line and has_done_nothing() }
+
+  claim before Draft.apply(draft, _) {
+    Draft.apply never called
+      and is_loaded(draft, ids, old @stripe_mask)
+      and (take_side returned _) == (Stripes.load returned true)
+  }
+
+  // It writes just what the change left.
+  claim before Stripes.store(key, id, value) {
+    any Draft.apply(draft, _) returned _ {
+      is_next_write(draft, ids, old @stripe_mask, key, id, value)
+    }
+  }
+
+  claim (result is none) == (Stripes.load returned true and drawn is none)
+  claim if result is none { has_done_nothing() } else { is_committed(ids.size) }
+
   atomic Stripes[..stripes] {
     if @load(ids) { take_side(stripes, try drawn) }
-    outcome = change(edit @draft)
+    outcome = @draft.apply(change)
     if @draft.is_kept { @store(ids) }
     some(outcome)
   }
@@ -218,11 +296,29 @@ fn Transaction.attempt<R: Owned>(
 // The same for a single record, which is the usual case and needs no lists. If its stripe is
 // preparing, this returns none and leaves the transaction to `attempt`.
 fn Transaction.attempt_one<R: Owned>(edit self, id: Int, change: fn(edit Draft) -> R) -> R? {
+  // It reads its record, and runs the change only if the stripe isn't preparing.
+  claim before Stripes.load(_, _, _) { has_done_nothing() }
+  claim before Draft.apply(draft, _) {
+    has_done_nothing()
+      and is_loaded(draft, [id], old @stripe_mask)
+      and Stripes.load never returned true
+  }
+
+  // It writes just what the change left.
+  claim before Stripes.store(key, stored, value) {
+    any Draft.apply(draft, _) returned _ {
+      is_next_write(draft, [id], old @stripe_mask, key, stored, value)
+    }
+  }
+
+  claim (result is none) == (Stripes.load returned true)
+  claim if result is none { has_done_nothing() } else { is_committed(1) }
+
   @reset(1)
   stripe = @stripe_of(id)
   atomic Stripes[stripe] {
     if Stripes.load(stripe, id, edit @draft.record(0)) { return none }
-    outcome = change(edit @draft)
+    outcome = @draft.apply(change)
     if @draft.is_kept and Stripes.store(stripe, id, edit @draft.record(0)) {
       @handover_ids.push(id)
     }
@@ -238,9 +334,29 @@ fn Transaction.attempt_one<R: Owned>(edit self, id: Int, change: fn(edit Draft) 
 // Stripes that it only reads cross too. If they didn't, a slower transaction could still change
 // them before the line, and so be in the snapshot although this one never saw it.
 fn take_side(stripes: [Int], drawn: Int) {
+  claim before Stripes.cross(key, line) {
+    stripes.has(key) and is_newest_line(line, stripes, drawn)
+  }
+
+  claim before Stripes.latest_line(key) { stripes.has(key) and Stripes.cross never called }
+  claim every stripe in stripes { Stripes.cross(stripe) returned _ }
+
   var line = drawn
-  for stripe in stripes { line = max(line, Stripes.latest_line(stripe)) }
+  for done, stripe in stripes {
+    invariant is_newest_line(line, stripes[..done], drawn)
+
+    line = max(line, Stripes.latest_line(stripe))
+  }
+
   for stripe in stripes { Stripes.cross(stripe, line) }
+}
+
+// Every stripe has been asked, and `line` is the newest that any of them or the gate knew of.
+spec fn is_newest_line(line: Int, stripes: [Int], drawn: Int) -> Bool {
+  line >= drawn
+    and (line == drawn or Stripes.latest_line returned line)
+    and (every Stripes.latest_line(_) returned crossed { line >= crossed })
+    and every stripe in stripes { Stripes.latest_line(stripe) returned _ }
 }
 
 fn find_bad_id(ids: [Int], records: Size) -> BadId? {
