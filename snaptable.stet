@@ -22,6 +22,14 @@ claim never uses Gate.mark_finished except [Snapshot.finish]
 claim never uses Stripes.release except [end_snapshot]
 claim never uses Gate.close except [end_snapshot]
 
+// So is each step of a transaction.
+claim never uses Stripes.load except [Transaction.attempt, Transaction.attempt_one]
+claim never uses Stripes.store except [Transaction.attempt, Transaction.attempt_one]
+claim never uses Stripes.cross except [take_side, Snapshot.begin]
+claim never uses take_side except [Transaction.attempt]
+claim never uses Transaction.attempt except [Writer.transact]
+claim never uses Transaction.attempt_one except [Writer.transact]
+
 // The shape of a table. Its records have the ids `0..records`, and start as zeros.
 // - `stripes`: how many separately locked parts it has. Record `id` is in part `id % stripes`. Past
 //   128, the runtime has parts share locks.

@@ -140,6 +140,10 @@ pub type Writer {
 }
 
 pub fn Writer.new() -> Writer uses Gate {
+  claim any Gate.layout returned layout {
+    result.records == layout.records and result.transaction.stripe_mask == layout.stripes - 1
+  }
+
   layout = Gate.layout()
   Writer {
     records: layout.records,
@@ -174,6 +178,24 @@ pub fn Writer.read(edit self, ids: [Int]) -> List<u8> fails BadId uses Stripes, 
 pub fn Writer.record_size(self) -> Size { @transaction.draft.record_size }
 
 fn Writer.transact<R: Owned>(edit self, ids: [Int], change: fn(edit Draft) -> R) -> R {
+  spec stripe_mask = old @transaction.stripe_mask
+
+  claim @records == old @records and @transaction.stripe_mask == stripe_mask
+
+  // Only a bad id fails it, whatever a snapshot or its sink does, and then nothing is done.
+  claim succeeds == are_good_ids(ids, @records)
+  claim if succeeds { is_committed(ids.size) } else { has_done_nothing() }
+  claim Draft.apply.calls.size <= 1
+
+  // Either path is given all the records, and the general one is given just their stripes.
+  claim before Transaction.attempt_one(_, id, _) { ids == [id] }
+  claim before Transaction.attempt(_, attempted, stripes, _, _) {
+    attempted == ids and are_stripes_of(stripes, ids, stripe_mask)
+  }
+
+  // It goes by what the gate has told this transaction, and never by an older answer.
+  claim before take_side(_, drawn) { Gate.latest_line returned drawn }
+
   if ids is [id] and 0 <= id < @records {
     if id == @last_id + 1 { @prefetch([id + read_ahead]) }
     @last_id = id
@@ -191,17 +213,33 @@ fn Writer.transact<R: Owned>(edit self, ids: [Int], change: fn(edit Draft) -> R)
   // The ids would do as an `atomic` block's keys. But every call in the block searches its keys, so
   // a long transaction would take quadratic time.
   @stripes.clear()
-  for id in ids { @stripes.push_unique(@transaction.stripe_of(id)) }
+  for done, id in ids {
+    invariant are_stripes_of(@stripes, ids[..done], stripe_mask)
+
+    @stripes.push_unique(@transaction.stripe_of(id))
+  }
 
   // The gate can't be asked while stripes are held. So this goes round again, once at most.
   var drawn: Int? = none
   loop {
+    invariant has_done_nothing() and @transaction.handover_ids.is_empty()
+
     if @transaction.attempt(ids, @stripes, drawn, change) is some(outcome) {
       @transaction.hand_over_any()
       return outcome
     }
 
     drawn = Gate.latest_line()
+  }
+}
+
+spec fn are_good_ids(ids: [Int], records: Int) -> Bool {
+  every index, id in ids { 0 <= id < records and not ids[..index].has(id) }
+}
+
+spec fn are_stripes_of(stripes: [Int], ids: [Int], stripe_mask: Int) -> Bool {
+  (every id in ids { stripes.has(id & stripe_mask) }) and every stripe in stripes {
+    any id in ids { stripe == id & stripe_mask }
   }
 }
 
@@ -283,6 +321,8 @@ fn Transaction.attempt<R: Owned>(
   }
 
   claim (result is none) == (Stripes.load returned true and drawn is none)
+  claim if result is none { @handover_ids.is_empty() }
+  claim Draft.apply.calls.size <= 1
   claim if result is none { has_done_nothing() } else { is_committed(ids.size) }
 
   atomic Stripes[..stripes] {
@@ -313,6 +353,7 @@ fn Transaction.attempt_one<R: Owned>(edit self, id: Int, change: fn(edit Draft) 
 
   claim (result is none) == (Stripes.load returned true)
   claim if result is none { has_done_nothing() } else { is_committed(1) }
+  claim Draft.apply.calls.size <= 1
 
   @reset(1)
   stripe = @stripe_of(id)
@@ -360,6 +401,8 @@ spec fn is_newest_line(line: Int, stripes: [Int], drawn: Int) -> Bool {
 }
 
 fn find_bad_id(ids: [Int], records: Size) -> BadId? {
+  claim (result is none) == are_good_ids(ids, records)
+
   for id in ids {
     if not (0 <= id < records) { return :out_of_range(id) }
   }
@@ -370,7 +413,10 @@ fn find_bad_id(ids: [Int], records: Size) -> BadId? {
     }
   } else {
     var seen = Set<Int>()
-    for id in ids {
+    for index, id in ids {
+      invariant are_good_ids(ids[..index], records)
+      invariant every other: Int { seen.has(other) == ids[..index].has(other) }
+
       if seen.has(id) { return :repeated(id) }
       seen.add(id)
     }
