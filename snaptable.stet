@@ -29,6 +29,9 @@ claim never uses Stripes.cross except [take_side, Snapshot.begin]
 claim never uses take_side except [Transaction.attempt]
 claim never uses Transaction.attempt except [Writer.transact]
 claim never uses Transaction.attempt_one except [Writer.transact]
+claim never uses Transaction.hand_over except [Writer.transact]
+claim never uses Gate.settle except [Transaction.hand_over, lose_handover]
+claim never uses Sink.put except [Transaction.hand_over, Snapshot.copy_batch]
 
 // The shape of a table. Its records have the ids `0..records`, and start as zeros.
 // - `stripes`: how many separately locked parts it has. Record `id` is in part `id % stripes`. Past

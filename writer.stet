@@ -89,8 +89,11 @@ inline fn Transaction.store(edit self, ids: [Int]) {
     is_next_write(old @draft, ids, old @stripe_mask, key, id, value)
   }
 
+  claim @has_handovers()
+
   size = @draft.record_size
   for index, id in ids {
+    invariant @has_handovers()
     invariant Stripes.store.calls.size == index and @handover_ids.size <= index
     invariant @draft.bytes.size == old @draft.bytes.size
       and every at in index * size..@draft.bytes.size { @draft.bytes[at] == (old @draft.bytes)[at] }
@@ -102,6 +105,18 @@ inline fn Transaction.store(edit self, ids: [Int]) {
   }
 }
 
+// The records whose stripes have left it to this writer to hand their old values over.
+spec fn left_to_hand_over() -> [Int] {
+  Stripes.store.calls.filter(call => call.result == true).map(call => call.args.id)
+}
+
+// It lists just those records, and the draft starts with the values that their stripes gave back.
+spec fn Transaction.has_handovers(self) -> Bool {
+  @handover_ids == left_to_hand_over() and every place, id in @handover_ids {
+    any Stripes.store(_, stored, value) returned true { stored == id and @draft.has(place, value) }
+  }
+}
+
 inline fn Transaction.hand_over_any(self) {
   if not @handover_ids.is_empty() { @hand_over() }
 }
@@ -109,6 +124,26 @@ inline fn Transaction.hand_over_any(self) {
 // This runs once the stripes are unlocked, so a slow sink holds up only the writer that calls it.
 // The transaction is already committed, so a failure here is only the snapshot's.
 fn Transaction.hand_over(self) {
+  claim Sink.put.calls.size == 1
+  claim before Sink.put(ids, bytes) {
+    ids == @handover_ids
+      and bytes.size == ids.size * @draft.record_size
+      and bytes.is_prefix_of(@draft.bytes)
+  }
+
+  // The gate counts them once, after they've arrived or it has heard of their loss.
+  claim if succeeds { Gate.settle.calls.size == 1 }
+  claim if succeeds {
+    after Sink.put returned _ { Gate.settle(@handover_ids.size) returned _ }
+  }
+
+  claim if succeeds {
+    after Sink.put failed _ {
+      Gate.report_loss returned _
+        and after Gate.report_loss returned _ { Gate.settle(@handover_ids.size) returned _ }
+    }
+  }
+
   count = @handover_ids.size
   handover = Handover { count }
   Sink.put(@handover_ids, @draft.bytes[..count * @draft.record_size]) catch e {
@@ -124,6 +159,9 @@ fn Transaction.hand_over(self) {
 unique type Handover { count: Size } cleanup lose_handover(count)
 
 fn lose_handover(count: Size) {
+  claim before Gate.settle(_) { Gate.report_loss returned _ and Gate.settle never called }
+  claim Gate.settle(count) returned _
+
   Gate.report_loss("a writer was stopped while it was handing records over")
   Gate.settle(count)
 }
@@ -195,6 +233,13 @@ fn Writer.transact<R: Owned>(edit self, ids: [Int], change: fn(edit Draft) -> R)
 
   // It goes by what the gate has told this transaction, and never by an older answer.
   claim before take_side(_, drawn) { Gate.latest_line returned drawn }
+
+  // If its stripes gave back any old values, it hands just those over, once.
+  claim before Transaction.hand_over(transaction) {
+    Transaction.hand_over never called and transaction.has_handovers()
+  }
+
+  claim (Transaction.hand_over returned _) == (left_to_hand_over().size > 0)
 
   if ids is [id] and 0 <= id < @records {
     if id == @last_id + 1 { @prefetch([id + read_ahead]) }
@@ -321,7 +366,7 @@ fn Transaction.attempt<R: Owned>(
   }
 
   claim (result is none) == (Stripes.load returned true and drawn is none)
-  claim if result is none { @handover_ids.is_empty() }
+  claim @has_handovers()
   claim Draft.apply.calls.size <= 1
   claim if result is none { has_done_nothing() } else { is_committed(ids.size) }
 
@@ -353,6 +398,7 @@ fn Transaction.attempt_one<R: Owned>(edit self, id: Int, change: fn(edit Draft) 
 
   claim (result is none) == (Stripes.load returned true)
   claim if result is none { has_done_nothing() } else { is_committed(1) }
+  claim @has_handovers()
   claim Draft.apply.calls.size <= 1
 
   @reset(1)
