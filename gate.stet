@@ -8,9 +8,9 @@ import ./snaptable { Header, Kind, Layout }
 // - `loss`: why the running snapshot can't be whole, if a record didn't reach the sink.
 internal port type Coordinator {
   shape: Layout,
-  newest: Int = 0,
-  is_open: Bool = false,
-  drawn: Int = 0,
+  pub readonly newest: Int = 0,
+  pub readonly is_open: Bool = false,
+  pub readonly drawn: Int = 0,
   finished: Int = 0,
   settled: Int = 0,
   loss: Text? = none,

@@ -1,21 +1,28 @@
 // Orders of events that are too rare for the races in tests/ to be sure of meeting. These take a
 // transaction's steps one at a time, to hold it up at the worst moment.
 
+import ./proved { System, Write }
 import ./tests/helpers { Recorder, encode, in_order }
 
 with Table = Layout { records: 2, record_size: 8, stripes: 2, spare_bytes: 0 }, Sink = Recorder {}
 
 // Commits `number` to the records, but doesn't hand their old values over yet. Each record has
-// a stripe to itself, so the ids are also the stripes.
+// a stripe to itself, so the ids are also the stripes. One record is tried on both paths.
 fn commit_only(ids: [Int], number: u64, drawn: Int?) -> Transaction? {
   var transaction = Transaction.new(Gate.layout())
-  transaction.reset(ids.size)
-  _ = try transaction.attempt(ids, ids, drawn, (edit it) => {
-    for index in 0..it.size { it.record(index).store_le64(0, number) }
-    true
-  })
+  if ids is [id] and drawn is none and each(false, true) {
+    _ = try transaction.attempt_one(id, (edit draft) => fill(edit draft, number))
+  } else {
+    transaction.reset(ids.size)
+    _ = try transaction.attempt(ids, ids, drawn, (edit draft) => fill(edit draft, number))
+  }
 
   transaction
+}
+
+fn fill(edit draft: Draft, number: u64) -> Bool {
+  for index in 0..draft.size { draft.record(index).store_le64(0, number) }
+  true
 }
 
 fn prepare_both_stripes() {
@@ -80,4 +87,62 @@ test "a slow handover for an abandoned snapshot doesn't get into the next one, o
   )
 
   expect in_order(Sink.last_finished) == [0, 7]
+}
+
+// Where the copier has got to with a stripe.
+type Progress = told | crossed | released
+
+// Takes the copier's steps in both the table and the proof's System.
+fn start_both(edit system: System, is_drawn: Bool, progress: [Progress]) {
+  header = Gate.open(:full) else panic("no snapshot is running")
+  system.open(:full)
+  for stripe in 0..progress.size {
+    Stripes.prepare(stripe, header)
+    system.prepare(stripe)
+  }
+
+  if is_drawn {
+    Gate.draw_line()
+    system.draw_line()
+  }
+
+  for stripe, step in progress {
+    if step is :crossed and is_drawn {
+      Stripes.cross(stripe, header.number)
+      system.cross(stripe)
+    }
+  }
+
+  for stripe, step in progress {
+    if step is :released {
+      Stripes.release(stripe, header.number)
+      system.release(stripe)
+    }
+  }
+}
+
+test "a transaction does what the proof's does, wherever the copier has got to with each stripe" {
+  layout = Layout { records: 4, record_size: 8, stripes: 4, spare_bytes: 0 }
+  with Table = layout {
+    var system = System.new(layout)
+    is_drawn = each(false, true)
+    start_both(edit system, is_drawn, [
+      each(Progress.all),
+      each(Progress.all),
+      each(Progress.all),
+      :told,
+    ])
+
+    ids: List<Int> = each([0], [0, 1], [0, 1, 2])
+    drawn: Int? = each(none, 0, Int(is_drawn))
+    writes = ids.map(id => Write { key: id, id, value: encode([7]) })
+    expect system.transact(ids, writes, drawn) == (commit_only(ids, 7, drawn) is not none)
+    for id in 0..layout.records {
+      var value = encode([0])
+      stripe = system.stripe(id)
+      expect Stripes.load(id, id, edit value) == (stripe.phase is :prepare)
+      expect value == stripe.records.bytes()
+      expect Stripes.latest_line(id) == stripe.line and Stripes.tally(id) == stripe.tally(id)
+    }
+  }
 }

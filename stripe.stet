@@ -16,7 +16,7 @@ internal data Tally { saved: Int = 0, handed_over: Int = 0 }
 // - `rest`: no snapshot needs anything from this stripe.
 // - `prepare`: a line is about to be drawn, or just has been. Only the gate knows which.
 // - `capture`: the stripe has crossed the line, so whoever changes it now comes after the snapshot.
-type Phase = rest | prepare | capture
+internal type Phase = rest | prepare | capture
 
 // - `snapshot`: the latest snapshot that the stripe has been told of.
 // - `line`: the number of the latest line that it has crossed.
@@ -30,18 +30,18 @@ internal port type Stripe {
   id_shift: Int,
   slots: Size,
   record_size: Size,
-  records: Records,
+  pub readonly records: Records,
   prefetcher: Frozen<Prefetcher>,
-  phase: Phase = :rest,
-  snapshot: Header = Header { number: 0, kind: :full, base: 0 },
-  line: Int = 0,
+  pub readonly phase: Phase = :rest,
+  pub readonly snapshot: Header = Header { number: 0, kind: :full, base: 0 },
+  pub readonly line: Int = 0,
   marks: Marks,
   cursor: Size = 0,
   max_saved: Size,
   saved_ids: List<Int>,
   saved_bytes: List<u8>,
   counts: Tally = Tally {},
-  at_line: ProofOnly<List<u8>> = proof_only([]),
+  pub readonly at_line: ProofOnly<List<u8>> = proof_only([]),
 }
   claim 0 <= @id_shift <= 56
     and @index < 1 << @id_shift
