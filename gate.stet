@@ -11,7 +11,7 @@ internal port type Coordinator {
   pub readonly newest: Int = 0,
   pub readonly is_open: Bool = false,
   pub readonly drawn: Int = 0,
-  finished: Int = 0,
+  pub readonly finished: Int = 0,
   settled: Int = 0,
   loss: Text? = none,
 }

@@ -16,11 +16,22 @@ type Stage = idle | preparing | copying | ending
 
 internal data Write { key: Int, id: Int, value: List<u8> }
 
+// The proof follows one record, which may be any. This is a plain account of when it changed.
+// - `is_changed`: since the last finished snapshot's line, and before the newest snapshot's.
+// - `is_changed_later`: since the newest snapshot's line.
+internal data Watched {
+  key: Int,
+  slot: Int,
+  is_changed: Bool = false,
+  is_changed_later: Bool = false,
+}
+
 internal type System {
   gate: Coordinator,
   stripes: List<Stripe>,
   stage: Stage = :idle,
   header: Header,
+  watched: Watched,
 }
   claim @gate.is_open == (@stage is not :idle) and @gate.drawn <= @gate.newest == @header.number
   claim if @is_running() { (@gate.drawn == @header.number) == @is_drawn() }
@@ -33,6 +44,19 @@ internal type System {
         @stage is not :idle and stripe.snapshot == @header and stripe.line < @header.number
       :capture =>
         @stage is not :idle and stripe.snapshot == @header and stripe.line == @header.number
+    }
+  }
+
+  // The base is the last snapshot that finished, and the record's marks match the plain account.
+  claim @gate.finished <= @gate.drawn and every stripe in @stripes { @gate.finished <= stripe.line }
+  claim if @is_running() { @header.base == @gate.finished < @header.number }
+  claim 0 <= @watched.key < @stripes.size and 0 <= @watched.slot < @stripes[@watched.key].slots
+  claim has_right_marks(@stripes[@watched.key], @watched, @header.number, @gate.finished)
+
+  // As its stripe crosses the line, the record is owed just if the snapshot should have it.
+  claim every method except [transact] {
+    if @is_running() and @has_crossed(@watched.key) and not (old self).has_crossed(@watched.key) {
+      @stripes[@watched.key].owes(@watched.slot) == @is_wanted()
     }
   }
 
@@ -67,8 +91,24 @@ spec fn System.image(self, key: Int) -> [u8] {
   if @has_crossed(key) { @stripes[key].at_line } else { @live(key) }
 }
 
-internal fn System.new(layout: Layout) -> System {
+spec fn has_right_marks(stripe: Stripe, watched: Watched, newest: Int, finished: Int) -> Bool {
+  is_recent = stripe.marks.is_recent(watched.slot)
+  is_unsent = stripe.marks.is_earlier(watched.slot) and stripe.line != finished
+  if stripe.line == newest {
+    watched.is_changed == is_unsent and watched.is_changed_later == is_recent
+  } else {
+    watched.is_changed == (is_recent or is_unsent) and not watched.is_changed_later
+  }
+}
+
+// Whether the running snapshot should have the watched record.
+spec fn System.is_wanted(self) -> Bool { @header.kind is :full or @watched.is_changed }
+
+internal fn System.new(layout: Layout, watched_id: Int) -> System {
+  require 0 <= watched_id < layout.records
+
   System {
+    watched: Watched { key: watched_id % layout.stripes, slot: watched_id / layout.stripes },
     gate: Coordinator.new(layout),
     stripes: List.filled_by(layout.stripes, index => Stripe.new(layout, index)),
     header: Header { number: 0, kind: :full, base: 0 },
@@ -165,6 +205,7 @@ fn System.take_side(edit self, keys: [Int], drawn: Int) {
       and @header == old @header
       and @stripes.size == old @stripes.size
       and identical(@gate, old @gate)
+      and @watched == old @watched
     invariant every other in 0..@stripes.size {
       @live(other) == (old self).live(other)
         and @image(other) == (old self).image(other)
@@ -185,7 +226,17 @@ fn System.take_side(edit self, keys: [Int], drawn: Int) {
 
 fn System.store(edit self, write: Write) {
   var value = copy write.value
-  _ = @stripes[write.key].store(write.key, write.id, edit value)
+  edit stripe = @stripes[write.key]
+  slot = write.id >> stripe.id_shift
+  is_change = stripe.records.record(slot) != value
+  _ = stripe.store(write.key, write.id, edit value)
+  if is_change and write.key == @watched.key and slot == @watched.slot {
+    if stripe.line == @header.number {
+      @watched.is_changed_later = true
+    } else {
+      @watched.is_changed = true
+    }
+  }
 }
 
 internal fn System.stripe(self, key: Int) -> read Stripe { @stripes[key] }
@@ -202,6 +253,8 @@ internal fn System.open(edit self, kind: Kind) {
 
   @header = @gate.open(kind) else return
   @stage = :preparing
+  @watched.is_changed = @watched.is_changed or @watched.is_changed_later
+  @watched.is_changed_later = false
 }
 
 internal fn System.prepare(edit self, key: Int) {
@@ -216,6 +269,15 @@ internal fn System.draw_line(edit self) {
 
 internal fn System.cross(edit self, key: Int) {
   if @stage is :copying { @stripes[key].cross(key, @header.number) }
+}
+
+// Its last step in `Snapshot.finish`.
+
+internal fn System.finish(edit self) {
+  if @stage is not :copying or not @stripes.all(it => it.phase is :capture) { return }
+  @gate.mark_finished()
+  @watched.is_changed = false
+  @stage = :ending
 }
 
 // Its steps in `end_snapshot`.

@@ -124,7 +124,7 @@ fn start_both(edit system: System, is_drawn: Bool, progress: [Progress]) {
 test "a transaction does what the proof's does, wherever the copier has got to with each stripe" {
   layout = Layout { records: 4, record_size: 8, stripes: 4, spare_bytes: 0 }
   with Table = layout {
-    var system = System.new(layout)
+    var system = System.new(layout, 0)
     is_drawn = each(false, true)
     start_both(edit system, is_drawn, [
       each(Progress.all),

@@ -27,15 +27,15 @@ internal type Phase = rest | prepare | capture
 // - `at_line`: the records as they were at the line. Only the proofs have this copy.
 internal port type Stripe {
   index: Size,
-  id_shift: Int,
-  slots: Size,
+  pub readonly id_shift: Int,
+  pub readonly slots: Size,
   record_size: Size,
   pub readonly records: Records,
   prefetcher: Frozen<Prefetcher>,
   pub readonly phase: Phase = :rest,
   pub readonly snapshot: Header = Header { number: 0, kind: :full, base: 0 },
   pub readonly line: Int = 0,
-  marks: Marks,
+  pub readonly marks: Marks,
   cursor: Size = 0,
   max_saved: Size,
   saved_ids: List<Int>,
@@ -124,7 +124,7 @@ spec fn Stripe.needs(self, slot: Int) -> Bool {
 }
 
 // Whether the stripe has yet to give out the value that this slot had at the line.
-spec fn Stripe.owes(self, slot: Int) -> Bool {
+internal spec fn Stripe.owes(self, slot: Int) -> Bool {
   @needs(slot) or any id in @saved_ids { id >> @id_shift == slot }
 }
 
