@@ -12,7 +12,7 @@ internal port type Coordinator {
   pub readonly is_open: Bool = false,
   pub readonly drawn: Int = 0,
   pub readonly finished: Int = 0,
-  settled: Int = 0,
+  pub readonly settled: Int = 0,
   loss: Text? = none,
 }
   // Each fact has one method that changes it.

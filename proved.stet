@@ -12,26 +12,37 @@ import ./snaptable { Header, Kind, Layout }
 import ./stripe { Stripe }
 
 // How far the copier has got. A snapshot can go to `ending` from any stage, by being abandoned.
-type Stage = idle | preparing | copying | ending
+// - `waiting`: for the handovers of an earlier snapshot to end.
+// - `settled`: every stripe is drained, and this snapshot's handovers have ended.
+type Stage = idle | waiting | preparing | copying | settled | ending
 
 internal data Write { key: Int, id: Int, value: List<u8> }
 
 // The proof follows one record, which may be any. This is a plain account of when it changed.
 // - `is_changed`: since the last finished snapshot's line, and before the newest snapshot's.
 // - `is_changed_later`: since the newest snapshot's line.
+// - `is_carried`: a writer has its old value, and has yet to give that to the sink.
+// - `arrivals`, `losses`: how often it has reached the sink since that started, or failed to.
 internal data Watched {
   key: Int,
   slot: Int,
   is_changed: Bool = false,
   is_changed_later: Bool = false,
+  is_carried: Bool = false,
+  arrivals: Size = 0,
+  losses: Size = 0,
 }
 
+// - `drained`: the stripes that have given the copier a short batch.
+// - `unsettled`: how many handed-over values writers have yet to report to the gate.
 internal type System {
   gate: Coordinator,
   stripes: List<Stripe>,
   stage: Stage = :idle,
   header: Header,
   watched: Watched,
+  drained: List<Int> = [],
+  unsettled: Size = 0,
 }
   claim @gate.is_open == (@stage is not :idle) and @gate.drawn <= @gate.newest == @header.number
   claim if @is_running() { (@gate.drawn == @header.number) == @is_drawn() }
@@ -53,12 +64,35 @@ internal type System {
   claim 0 <= @watched.key < @stripes.size and 0 <= @watched.slot < @stripes[@watched.key].slots
   claim has_right_marks(@stripes[@watched.key], @watched, @header.number, @gate.finished)
 
-  // As its stripe crosses the line, the record is owed just if the snapshot should have it.
-  claim every method except [transact] {
-    if @is_running() and @has_crossed(@watched.key) and not (old self).has_crossed(@watched.key) {
-      @stripes[@watched.key].owes(@watched.slot) == @is_wanted()
+  // The tallies count what's settled and what isn't, so the copier can tell when nothing is left.
+  claim @stripes.sum(stripe => stripe.counts.handed_over) == @gate.settled + @unsettled
+  claim Int(@watched.is_carried) <= @unsettled
+  claim if @stage is :preparing or @stage is :settled { @unsettled == 0 }
+  claim if @stage is :waiting {
+    every stripe in @stripes { stripe.phase is :rest }
+  }
+  claim if @is_drawn() {
+    every key in @drained { 0 <= key < @stripes.size and is_drained(@stripes[key]) }
+  }
+  claim if @stage is :settled { @has_drained_all() }
+
+  // The copier reads the tallies one at a time. That's as good as at once, since they've stopped.
+  claim every method {
+    if (old self).is_quiet() { has_same_tallies(old self, self) }
+  }
+
+  // Once its stripe has crossed, a record that's wanted is in just one place, and any other is in
+  // none.
+  claim if @stage is :preparing or @is_drawn() {
+    given_out = Int(@watched.is_carried) + @watched.arrivals + @watched.losses
+    if @has_crossed(@watched.key) {
+      Int(@stripes[@watched.key].owes(@watched.slot)) + given_out == Int(@is_wanted())
+    } else {
+      given_out == 0
     }
   }
+
+  claim if @is_drawn() and @watched.losses > 0 { @gate.first_loss() is not none }
 
   claim every method { @stripes.size == old @stripes.size }
   claim every method except [open] { @header == old @header }
@@ -72,7 +106,7 @@ internal type System {
     every key in 0..@stripes.size { @image(key) == (old self).image(key) }
   }
 
-spec fn System.is_drawn(self) -> Bool { @stage is :copying }
+spec fn System.is_drawn(self) -> Bool { @stage is :copying or @stage is :settled }
 
 spec fn System.is_running(self) -> Bool { @stage is not :idle and @stage is not :ending }
 
@@ -98,6 +132,23 @@ spec fn has_right_marks(stripe: Stripe, watched: Watched, newest: Int, finished:
     watched.is_changed == is_unsent and watched.is_changed_later == is_recent
   } else {
     watched.is_changed == (is_recent or is_unsent) and not watched.is_changed_later
+  }
+}
+
+spec fn is_drained(stripe: Stripe) -> Bool {
+  stripe.phase is :capture and every slot in 0..stripe.slots { not stripe.owes(slot) }
+}
+
+spec fn System.has_drained_all(self) -> Bool {
+  every key in 0..@stripes.size { @drained.has(key) }
+}
+
+// Whether the copier may be adding up the tallies.
+spec fn System.is_quiet(self) -> Bool { @stage is :waiting or (@is_drawn() and @has_drained_all()) }
+
+spec fn has_same_tallies(earlier: System, later: System) -> Bool {
+  later.stripes.size == earlier.stripes.size and every key, stripe in later.stripes {
+    stripe.counts.handed_over == earlier.stripes[key].counts.handed_over
   }
 }
 
@@ -148,6 +199,8 @@ internal fn System.transact(edit self, keys: [Int], writes: [Write], drawn: Int?
     invariant @stage == sided.stage
       and @header == sided.header
       and @stripes.size == sided.stripes.size
+      and @drained == sided.drained
+    invariant if sided.is_quiet() { has_same_tallies(sided, self) }
     invariant every key in 0..@stripes.size {
       @has_crossed(key) == sided.has_crossed(key)
         and (if @has_crossed(key) { @image(key) == sided.image(key) })
@@ -182,7 +235,7 @@ fn System.take_side(edit self, keys: [Int], drawn: Int) {
   proved require drawn <= @gate.drawn and every key in keys { 0 <= key < @stripes.size }
   spec is_after = drawn == old @header.number or any key in keys { (old self).has_crossed(key) }
 
-  claim @stage == old @stage
+  claim @stage == old @stage and @drained == old @drained
   claim if @is_running() {
     every key in keys { @has_crossed(key) == is_after }
   }
@@ -206,6 +259,8 @@ fn System.take_side(edit self, keys: [Int], drawn: Int) {
       and @stripes.size == old @stripes.size
       and identical(@gate, old @gate)
       and @watched == old @watched
+      and @drained == old @drained
+      and has_same_tallies(old self, self)
     invariant every other in 0..@stripes.size {
       @live(other) == (old self).live(other)
         and @image(other) == (old self).image(other)
@@ -229,14 +284,42 @@ fn System.store(edit self, write: Write) {
   edit stripe = @stripes[write.key]
   slot = write.id >> stripe.id_shift
   is_change = stripe.records.record(slot) != value
-  _ = stripe.store(write.key, write.id, edit value)
-  if is_change and write.key == @watched.key and slot == @watched.slot {
-    if stripe.line == @header.number {
-      @watched.is_changed_later = true
-    } else {
-      @watched.is_changed = true
-    }
+  is_handover = stripe.store(write.key, write.id, edit value)
+  if is_handover { @unsettled += 1 }
+  if not is_change or write.key != @watched.key or slot != @watched.slot { return }
+
+  if is_handover { @watched.is_carried = true }
+  if stripe.line == @header.number {
+    @watched.is_changed_later = true
+  } else {
+    @watched.is_changed = true
   }
+}
+
+// `Transaction.hand_over`, for the writer that has the watched record.
+internal fn System.hand_over(edit self, is_accepted: Bool) {
+  if not @watched.is_carried { return }
+  @watched.is_carried = false
+  send(edit @watched, edit @gate, is_accepted)
+}
+
+fn send(edit watched: Watched, edit gate: Coordinator, is_accepted: Bool) {
+  if is_accepted {
+    watched.arrivals += 1
+  } else {
+    watched.losses += 1
+    gate.report_loss("the watched record")
+  }
+}
+
+// Some other record doesn't reach the sink.
+internal fn System.lose_another(edit self) { @gate.report_loss("another record") }
+
+// Any writer's last step. It has given its values to the sink, or reported their loss.
+internal fn System.settle(edit self, count: Size) {
+  if count > @unsettled - Int(@watched.is_carried) { return }
+  @gate.settle(count)
+  @unsettled -= count
 }
 
 internal fn System.stripe(self, key: Int) -> read Stripe { @stripes[key] }
@@ -252,9 +335,22 @@ internal fn System.open(edit self, kind: Kind) {
   }
 
   @header = @gate.open(kind) else return
-  @stage = :preparing
+  @stage = :waiting
   @watched.is_changed = @watched.is_changed or @watched.is_changed_later
   @watched.is_changed_later = false
+}
+
+// `wait_for_handovers` returns once this is true.
+fn System.is_settled(self) -> Bool {
+  claim result == (@unsettled == 0)
+
+  @gate.settled_count() >= @stripes.sum(stripe => stripe.tally(0).handed_over)
+}
+
+internal fn System.start_sink(edit self) {
+  if @stage is not :waiting or not @is_settled() { return }
+  (@watched.arrivals, @watched.losses) = (0, 0)
+  @stage = :preparing
 }
 
 internal fn System.prepare(edit self, key: Int) {
@@ -264,6 +360,7 @@ internal fn System.prepare(edit self, key: Int) {
 internal fn System.draw_line(edit self) {
   if @stage is not :preparing or not @stripes.all(it => it.phase is :prepare) { return }
   @gate.draw_line()
+  @drained.clear()
   @stage = :copying
 }
 
@@ -271,13 +368,40 @@ internal fn System.cross(edit self, key: Int) {
   if @stage is :copying { @stripes[key].cross(key, @header.number) }
 }
 
-// Its last step in `Snapshot.finish`.
+// Its steps in `Snapshot.copy_some` and `Snapshot.finish`.
 
-internal fn System.finish(edit self) {
-  if @stage is not :copying or not @stripes.all(it => it.phase is :capture) { return }
+internal fn System.copy_batch(edit self, key: Int, room: Size, is_accepted: Bool) {
+  if @stage is not :copying { return }
+  edit stripe = @stripes[key]
+  var ids = List.filled(room, 0), bytes = List.filled(room * stripe.record_size, u8(0))
+  count = stripe.collect(key, edit ids, edit bytes)
+  if count < room { @drained.push(key) }
+  if key == @watched.key and ids[..count].any(id => id >> stripe.id_shift == @watched.slot) {
+    send(edit @watched, edit @gate, is_accepted)
+  }
+}
+
+internal fn System.end_copying(edit self) {
+  if @stage is :copying
+      and (every key in 0..@stripes.size { @drained.has(key) })
+      and @is_settled() {
+    @stage = :settled
+  }
+}
+
+// Returns whether the snapshot finished.
+internal fn System.finish(edit self) -> Bool {
+  // The sink has had each record that it should have once, and no other. None is lost or still to
+  // come.
+  claim if result {
+    @watched.arrivals == Int((old self).is_wanted()) and @watched.losses == 0 and @unsettled == 0
+  }
+
+  if @stage is not :settled or @gate.first_loss() is not none { return false }
   @gate.mark_finished()
   @watched.is_changed = false
   @stage = :ending
+  true
 }
 
 // Its steps in `end_snapshot`.

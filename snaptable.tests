@@ -96,6 +96,7 @@ type Progress = told | crossed | released
 fn start_both(edit system: System, is_drawn: Bool, progress: [Progress]) {
   header = Gate.open(:full) else panic("no snapshot is running")
   system.open(:full)
+  system.start_sink()
   for stripe in 0..progress.size {
     Stripes.prepare(stripe, header)
     system.prepare(stripe)

@@ -29,7 +29,7 @@ internal port type Stripe {
   index: Size,
   pub readonly id_shift: Int,
   pub readonly slots: Size,
-  record_size: Size,
+  pub readonly record_size: Size,
   pub readonly records: Records,
   prefetcher: Frozen<Prefetcher>,
   pub readonly phase: Phase = :rest,
@@ -40,7 +40,7 @@ internal port type Stripe {
   max_saved: Size,
   saved_ids: List<Int>,
   saved_bytes: List<u8>,
-  counts: Tally = Tally {},
+  pub readonly counts: Tally = Tally {},
   pub readonly at_line: ProofOnly<List<u8>> = proof_only([]),
 }
   claim 0 <= @id_shift <= 56
