@@ -21,9 +21,11 @@ pub type Image {
   shape: Shape,
   bytes: List<u8>,
 }
+  claim @shape.is_for(@records) and @bytes.size == @shape.start(@shape.stripes, 0)
 
 pub fn Image.record(self, id: Int) -> [u8] {
   require 0 <= id < @records
+  claim result == @bytes[@shape.place_of(id)..][..@shape.record_size]
 
   @bytes[@shape.start_of(id)..][..@shape.record_size]
 }
@@ -32,7 +34,35 @@ pub fn Image.record(self, id: Int) -> [u8] {
 // The first `longer` stripes have one record more than `slots`.
 data Shape { record_size: Size, stripes: Size, id_shift: Int, slots: Size, longer: Size }
 
+spec fn Shape.is_for(self, records: Int) -> Bool {
+  @record_size >= 1
+    and 0 <= @id_shift <= 56
+    and @stripes == 1 << @id_shift
+    and @longer < @stripes
+    and @slots * @stripes + @longer == records
+}
+
+spec fn Shape.start(self, stripe: Int, slot: Int) -> Int {
+  (stripe * @slots + min(stripe, @longer) + slot) * @record_size + stripe * cache_line
+}
+
+spec fn Shape.place_of(self, id: Int) -> Int {
+  if @stripes > 0 { @start(id % @stripes, id / @stripes) } else { 0 }
+}
+
+// Each record has a place of its own, inside the image.
+pub proof fn records_are_apart(image: Image, id: Int, other: Int) {
+  require 0 <= id < image.records, 0 <= other < image.records
+
+  spec shape = image.shape
+
+  claim 0 <= shape.place_of(id) <= image.bytes.size - shape.record_size
+  claim id == other or (shape.place_of(id) - shape.place_of(other)).abs() >= shape.record_size
+}
+
 fn Shape.new(layout: Layout) -> Shape {
+  claim result.is_for(layout.records) and result.record_size == layout.record_size
+
   Shape {
     record_size: layout.record_size,
     stripes: layout.stripes,
@@ -48,6 +78,10 @@ inline fn Shape.start_of_stripe(self, stripe: Int) -> Int {
 }
 
 inline fn Shape.start_of(self, id: Int) -> Int {
+  claim if id >= 0 and 0 <= @id_shift <= 56 and @stripes == 1 << @id_shift {
+    result == @place_of(id)
+  }
+
   @start_of_stripe(id & (@stripes - 1)) + (id >> @id_shift) * @record_size
 }
 
@@ -115,6 +149,7 @@ pub locked type Replica {
   is_blank: Bool = true,
   pending: Pending = Pending {},
 }
+  claim if @pending.first_image is some(bytes) { bytes.size == @image.bytes.size }
 
 pub fn Replica.new(layout: Layout) -> Replica {
   shape = Shape.new(layout)
