@@ -7,6 +7,8 @@
 
 pub module
 
+part proofs/replica
+
 import ./snaptable { Header, Layout, Sink, SinkError, Summary }
 
 const cache_line = 64
@@ -25,15 +27,18 @@ pub type Image {
 
 pub fn Image.record(self, id: Int) -> [u8] {
   require 0 <= id < @records
-  claim result == @bytes[@shape.place_of(id)..][..@shape.record_size]
+  claim result == @value(id) and result.size == @shape.record_size
 
   @bytes[@shape.start_of(id)..][..@shape.record_size]
 }
+
+spec fn Image.value(self, id: Int) -> [u8] { part(@bytes, @shape.place_of(id), @shape.record_size) }
 
 // Where an image has its records. It keeps each stripe's together, since that's how they arrive.
 // The first `longer` stripes have one record more than `slots`.
 data Shape { record_size: Size, stripes: Size, id_shift: Int, slots: Size, longer: Size }
 
+// Whether the stripes hold just this many records.
 spec fn Shape.is_for(self, records: Int) -> Bool {
   @record_size >= 1
     and 0 <= @id_shift <= 56
@@ -42,22 +47,13 @@ spec fn Shape.is_for(self, records: Int) -> Bool {
     and @slots * @stripes + @longer == records
 }
 
+// Where a slot of a stripe starts, and so where a record does.
 spec fn Shape.start(self, stripe: Int, slot: Int) -> Int {
   (stripe * @slots + min(stripe, @longer) + slot) * @record_size + stripe * cache_line
 }
 
 spec fn Shape.place_of(self, id: Int) -> Int {
   if @stripes > 0 { @start(id % @stripes, id / @stripes) } else { 0 }
-}
-
-// Each record has a place of its own, inside the image.
-pub proof fn records_are_apart(image: Image, id: Int, other: Int) {
-  require 0 <= id < image.records, 0 <= other < image.records
-
-  spec shape = image.shape
-
-  claim 0 <= shape.place_of(id) <= image.bytes.size - shape.record_size
-  claim id == other or (shape.place_of(id) - shape.place_of(other)).abs() >= shape.record_size
 }
 
 fn Shape.new(layout: Layout) -> Shape {
@@ -89,9 +85,19 @@ fn Shape.zeros(self) -> List<u8> { List.filled(@start_of_stripe(@stripes), u8(0)
 
 // Copies records into an image's bytes.
 fn scatter(edit bytes: [u8], starts: [Int], values: [u8], record_size: Size) {
+  claim bytes.size == old bytes.size
+  claim is_scattered(bytes, old bytes, starts, values, record_size)
+
   for index, start in starts {
+    invariant is_scattered(bytes, old bytes, starts[..index], values, record_size)
+
     bytes[start..start + record_size].copy_from(values.chunk(index, record_size))
   }
+}
+
+// Some of the bytes, or none if that's out of range.
+spec fn part(bytes: [u8], start: Int, size: Int) -> [u8] {
+  if 0 <= start <= start + size <= bytes.size { bytes[start..start + size] } else { [] }
 }
 
 pub port Backup {
@@ -115,7 +121,24 @@ type Pending {
   first_image: List<u8>? = none,
 }
 
+spec fn Pending.value(self, image: Image, id: Int) -> [u8] {
+  (start, size) = (image.shape.place_of(id), image.shape.record_size)
+  if @first_image is some(bytes) { return part(bytes, start, size) }
+  value_for(start, @starts, @values, size) else image.value(id)
+}
+
+spec fn are_distinct(keys: [Int]) -> Bool {
+  every index, key in keys { not keys[..index].has(key) }
+}
+
 fn Pending.add(edit self, image: Image, starts: [Int], values: [u8]) {
+  proved require @is_for(image),
+    image.are_places(starts),
+    values.size == starts.size * image.shape.record_size
+  claim @is_for(image) and @count == old @count + starts.size
+  claim has_added(self, old self, image, starts, values)
+
+  proof places_are_apart(image)
   record_size = image.shape.record_size
   @count += starts.size
   if edit @first_image is some(bytes) {
@@ -123,6 +146,9 @@ fn Pending.add(edit self, image: Image, starts: [Int], values: [u8]) {
   } else if @is_full {
     for start in starts.first_items(read_ahead) { image.bytes.prefetch(start) }
     for index, start in starts {
+      invariant @is_for(image) and @first_image is none and @count == old @count + starts.size
+      invariant has_added(self, old self, image, starts[..index], values)
+
       if starts.get(index + read_ahead) is some(later) { image.bytes.prefetch(later) }
       value = values.chunk(index, record_size)
       if value != image.bytes[start..start + record_size] {
@@ -149,20 +175,35 @@ pub locked type Replica {
   is_blank: Bool = true,
   pending: Pending = Pending {},
 }
-  claim if @pending.first_image is some(bytes) { bytes.size == @image.bytes.size }
+  claim @pending.is_for(@image)
+  claim if @is_blank {
+    every byte in @image.bytes { byte == 0 }
+  }
+
+  // Only a snapshot that finishes changes the image.
+  claim every method except [apply_pending, finish] { identical(@image, old @image) }
+
+// What a record will be if the running snapshot finishes now.
+spec fn Replica.next_value(self, id: Int) -> [u8] { @pending.value(@image, id) }
 
 pub fn Replica.new(layout: Layout) -> Replica {
+  claim result.is_blank and result.image.number == 0 and result.image.records == layout.records
+  claim result.image.shape.record_size == layout.record_size
+
   shape = Shape.new(layout)
   image = Image { number: 0, records: layout.records, shape, bytes: shape.zeros() }
   Replica { image: Frozen.of(image) }
 }
 
 fn Replica.apply_pending(edit self, summary: Summary) fails SinkError {
+  claim if succeeds { @has_applied(old self, summary) } else { identical(@image, old @image) }
+
   if @pending.count != summary.records {
     fail SinkError { reason: "some records went to another sink" }
   }
 
   if summary.header.kind is :full and summary.records != @image.records { fail other_layout() }
+  proof places_are_apart(@image)
   number = summary.header.number
   @is_blank = false
   if @pending.first_image.take() is some(bytes) {
@@ -176,8 +217,23 @@ fn Replica.apply_pending(edit self, summary: Summary) fails SinkError {
   })
 }
 
+// The image is the snapshot's, and has what was set aside.
+spec fn Replica.has_applied(self, earlier: Replica, summary: Summary) -> Bool {
+  @image.number == summary.header.number
+    and @image.records == earlier.image.records
+    and @image.shape == earlier.image.shape
+    and every id in 0..@image.records { @image.value(id) == earlier.next_value(id) }
+}
+
 pub Replica is Sink {
   fn start(edit self, header: Header) fails SinkError {
+    // It refuses just the changes that don't follow from its image.
+    claim succeeds == (header.kind is :full or header.base <= @image.number < header.number)
+
+    // Nothing is left of an unfinished snapshot.
+    claim @pending.count == 0
+      and every id in 0..@image.records { @next_value(id) == @image.value(id) }
+
     @pending.clear(@image)
     if header.kind is :changes and not (header.base <= @image.number < header.number) {
       fail SinkError {
@@ -190,13 +246,53 @@ pub Replica is Sink {
   }
 
   fn put(edit self, ids: [Int], bytes: [u8]) fails SinkError {
+    spec size = old @image.shape.record_size
+
+    claim succeeds
+      == (bytes.size == ids.size * size and every id in ids { 0 <= id < @image.records })
+    claim if succeeds {
+      @pending.count == old @pending.count + ids.size
+    } else {
+      identical(self, old self)
+    }
+
+    // Each record that's new to this snapshot gets its value, and no other record changes.
+    claim if succeeds and are_distinct(ids) {
+      every index, id in ids {
+        if (old self).next_value(id) == @image.value(id) {
+          @next_value(id) == part(bytes, index * size, size)
+        }
+      }
+    }
+
+    claim every id in 0..@image.records {
+      if not ids.has(id) { @next_value(id) == (old self).next_value(id) }
+    }
+
     shape = @image.shape
     fits = bytes.size == ids.size * shape.record_size and ids.all(id => 0 <= id < @image.records)
     if not fits { fail other_layout() }
-    @pending.add(@image, ids.map(id => shape.start_of(id)), bytes)
+    starts = ids.map(id => shape.start_of(id))
+    proof places_are_apart(@image)
+    prove every index, id in ids { starts[index] == shape.place_of(id) }
+    prove every id in 0..@image.records { starts.has(shape.place_of(id)) == ids.has(id) }
+    prove if are_distinct(ids) { are_distinct(starts) }
+    prove if are_distinct(ids) {
+      every index, id in ids {
+        value_for(shape.place_of(id), starts, bytes, size) == part(bytes, index * size, size)
+      }
+    }
+
+    @pending.add(@image, starts, bytes)
   }
 
   fn finish(edit self, summary: Summary) fails SinkError {
+    // It refuses just a snapshot whose count of records is wrong.
+    claim succeeds
+      == (summary.records == old @pending.count
+        and (summary.header.kind is :changes or summary.records == @image.records))
+    claim if succeeds { @has_applied(old self, summary) } else { identical(@image, old @image) }
+
     @apply_pending(summary) catch e {
       @pending.clear(@image)
       fail e
