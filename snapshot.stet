@@ -167,7 +167,7 @@ pub fn Snapshot.begin(kind: Kind) -> Snapshot fails SnapshotError uses Stripes, 
 
   claim before Stripes.cross(_, number) {
     Gate.draw_line returned _ and any Sink.start(header) returned _ { number == header.number }
-  }
+  } except [Sink.start]
 
   // They've all crossed by the time that it returns, and the copier is to visit each.
   claim if succeeds {
@@ -295,11 +295,12 @@ pub fn Snapshot.finish(take self) -> Summary fails SnapshotError uses Stripes, G
       and is_delivered(@lease.stripes)
       and Stripes.release never called
       and every stripe in @unfinished_stripes.items() { is_drained(stripe) }
-  }
+  } except [Sink.put]
 
   // It becomes the base just when the sink has accepted it, and before another can begin.
   claim before Gate.mark_finished { Sink.finish returned _ and Stripes.release never called }
-  claim succeeds == (Gate.mark_finished called) and succeeds == (Sink.finish returned _)
+  claim succeeds == (Gate.mark_finished called)
+  claim succeeds == (Sink.finish returned _) except [Sink.put]
   claim Gate.close(@header.number) returned _
 
   while @copy_some() {

@@ -11,13 +11,12 @@ import ./prefetcher { Prefetcher }
 import ./records { is_record_of }
 import ./stripe { Stripe, Tally }
 
-// Each step of a snapshot is taken in one place, whose claims say when.
+// Each step of a snapshot is taken in one place, whose claims say when. Some of those list a sink's
+// operation after `except`, since a sink may itself call another sink, or write to another table.
 claim never uses Gate.open except [Snapshot.begin]
-claim never uses Sink.start except [Snapshot.begin]
 claim never uses Stripes.prepare except [Snapshot.begin]
 claim never uses Gate.draw_line except [Snapshot.begin]
 claim never uses Stripes.collect except [Snapshot.copy_batch]
-claim never uses Sink.finish except [Snapshot.finish]
 claim never uses Gate.mark_finished except [Snapshot.finish]
 claim never uses Stripes.release except [end_snapshot]
 claim never uses Gate.close except [end_snapshot]
@@ -31,7 +30,6 @@ claim never uses Transaction.attempt except [Writer.transact]
 claim never uses Transaction.attempt_one except [Writer.transact]
 claim never uses Transaction.hand_over except [Writer.transact]
 claim never uses Gate.settle except [Transaction.hand_over, lose_handover]
-claim never uses Sink.put except [Transaction.hand_over, Snapshot.copy_batch]
 
 // The shape of a table. Its records have the ids `0..records`, and start as zeros.
 // - `stripes`: how many separately locked parts it has. Record `id` is in part `id % stripes`. Past

@@ -132,7 +132,7 @@ fn Transaction.hand_over(self) {
   }
 
   // The gate counts them once, after they've arrived or it has heard of their loss.
-  claim if succeeds { Gate.settle.calls.size == 1 }
+  claim if succeeds { Gate.settle.calls.size == 1 } except [Sink.put]
   claim if succeeds {
     after Sink.put returned _ { Gate.settle(@handover_ids.size) returned _ }
   }
@@ -142,7 +142,7 @@ fn Transaction.hand_over(self) {
       Gate.report_loss returned _
         and after Gate.report_loss returned _ { Gate.settle(@handover_ids.size) returned _ }
     }
-  }
+  } except [Sink.put]
 
   count = @handover_ids.size
   handover = Handover { count }
@@ -222,24 +222,24 @@ fn Writer.transact<R: Owned>(edit self, ids: [Int], change: fn(edit Draft) -> R)
 
   // Only a bad id fails it, whatever a snapshot or its sink does, and then nothing is done.
   claim succeeds == are_good_ids(ids, @records)
-  claim if succeeds { is_committed(ids.size) } else { has_done_nothing() }
-  claim Draft.apply.calls.size <= 1
+  claim if succeeds { is_committed(ids.size) } else { has_done_nothing() } except [Sink.put]
+  claim Draft.apply.calls.size <= 1 except [Sink.put]
 
   // Either path is given all the records, and the general one is given just their stripes.
-  claim before Transaction.attempt_one(_, id, _) { ids == [id] }
+  claim before Transaction.attempt_one(_, id, _) { ids == [id] } except [Sink.put]
   claim before Transaction.attempt(_, attempted, stripes, _, _) {
     attempted == ids and are_stripes_of(stripes, ids, stripe_mask)
-  }
+  } except [Sink.put]
 
   // It goes by what the gate has told this transaction, and never by an older answer.
-  claim before take_side(_, drawn) { Gate.latest_line returned drawn }
+  claim before take_side(_, drawn) { Gate.latest_line returned drawn } except [Sink.put]
 
   // If its stripes gave back any old values, it hands just those over, once.
   claim before Transaction.hand_over(transaction) {
     Transaction.hand_over never called and transaction.has_handovers()
-  }
+  } except [Sink.put]
 
-  claim (Transaction.hand_over returned _) == (left_to_hand_over().size > 0)
+  claim (Transaction.hand_over returned _) == (left_to_hand_over().size > 0) except [Sink.put]
 
   if ids is [id] and 0 <= id < @records {
     if id == @last_id + 1 { @prefetch([id + read_ahead]) }
