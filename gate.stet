@@ -10,7 +10,7 @@ internal port type Coordinator {
   shape: Layout,
   pub readonly newest: Int = 0,
   pub readonly is_open: Bool = false,
-  pub readonly drawn: Int = 0,
+  drawn: Int = 0,
   pub readonly finished: Int = 0,
   pub readonly settled: Int = 0,
   loss: Text? = none,
@@ -28,7 +28,11 @@ internal port type Coordinator {
     if old @loss is not none { @loss == old @loss }
   }
 
-internal fn Coordinator.new(shape: Layout) -> Coordinator { Coordinator { shape } }
+internal fn Coordinator.new(shape: Layout) -> Coordinator {
+  claim result.layout() == shape
+
+  Coordinator { shape }
+}
 
 internal fn Coordinator.layout(self) -> Layout { @shape }
 
@@ -51,6 +55,9 @@ internal fn Coordinator.open(edit self, kind: Kind) -> Header? {
 
 // This is the moment that the running snapshot is a copy of.
 internal fn Coordinator.draw_line(edit self) {
+  // What an earlier snapshot lost doesn't fail this one.
+  claim @first_loss() is none
+
   @drawn = @newest
   @loss = none
 }

@@ -44,12 +44,13 @@ internal type System {
   drained: List<Int> = [],
   unsettled: Size = 0,
 }
-  claim @gate.is_open == (@stage is not :idle) and @gate.drawn <= @gate.newest == @header.number
-  claim if @is_running() { (@gate.drawn == @header.number) == @is_drawn() }
+  claim @gate.is_open == (@stage is not :idle)
+    and @gate.latest_line() <= @gate.newest == @header.number
+  claim if @is_running() { (@gate.latest_line() == @header.number) == @is_drawn() }
 
   // No stripe is ahead of the gate, and none is at rest once the line is drawn.
   claim every stripe in @stripes {
-    stripe.line <= @gate.drawn and match stripe.phase {
+    stripe.line <= @gate.latest_line() and match stripe.phase {
       :rest => not @is_drawn()
       :prepare =>
         @stage is not :idle and stripe.snapshot == @header and stripe.line < @header.number
@@ -59,7 +60,8 @@ internal type System {
   }
 
   // The base is the last snapshot that finished, and the record's marks match the plain account.
-  claim @gate.finished <= @gate.drawn and every stripe in @stripes { @gate.finished <= stripe.line }
+  claim @gate.finished <= @gate.latest_line()
+    and every stripe in @stripes { @gate.finished <= stripe.line }
   claim if @is_running() { @header.base == @gate.finished < @header.number }
   claim 0 <= @watched.key < @stripes.size and 0 <= @watched.slot < @stripes[@watched.key].slots
   claim has_right_marks(@stripes[@watched.key], @watched, @header.number, @gate.finished)
@@ -175,7 +177,7 @@ internal fn System.transact(edit self, keys: [Int], writes: [Write], drawn: Int?
   proved require every write in writes { keys.has(write.key) }
 
   // The gate's answer may be out of date.
-  proved require if drawn is some(line) { line <= @gate.drawn }
+  proved require if drawn is some(line) { line <= @gate.latest_line() }
 
   // It's wholly in the snapshot, or wholly out.
   claim if result and @is_running() { is_in(keys, old self, self) or is_out(keys, old self, self) }
@@ -232,7 +234,7 @@ spec fn is_out(keys: [Int], earlier: System, later: System) -> Bool {
 }
 
 fn System.take_side(edit self, keys: [Int], drawn: Int) {
-  proved require drawn <= @gate.drawn and every key in keys { 0 <= key < @stripes.size }
+  proved require drawn <= @gate.latest_line() and every key in keys { 0 <= key < @stripes.size }
   spec is_after = drawn == old @header.number or any key in keys { (old self).has_crossed(key) }
 
   claim @stage == old @stage and @drained == old @drained
@@ -246,7 +248,7 @@ fn System.take_side(edit self, keys: [Int], drawn: Int) {
 
   var line = drawn
   for done, key in keys {
-    invariant line <= @gate.drawn
+    invariant line <= @gate.latest_line()
     invariant (line == @header.number)
       == (drawn == @header.number or any other in keys[..done] { @has_crossed(other) })
 
@@ -416,4 +418,15 @@ internal fn System.close(edit self) {
   if @stage is not :ending or not @stripes.all(it => it.phase is :rest) { return }
   @gate.close(@header.number)
   @stage = :idle
+}
+
+// An id leads to a slot that its stripe has, and the copier gives that slot the same id. So no two
+// ids share a record.
+pub proof fn ids_are_kept(layout: Layout, id: Int) {
+  require 0 <= id < layout.records
+
+  claim if Stripe.new(layout, id & (layout.stripes - 1)) returns stripe {
+    slot = id >> stripe.id_shift
+    0 <= slot < stripe.slots and (slot << stripe.id_shift) + stripe.index == id
+  }
 }

@@ -26,7 +26,7 @@ internal type Phase = rest | prepare | capture
 //   for `max_saved` of them.
 // - `at_line`: the records as they were at the line. Only the proofs have this copy.
 internal port type Stripe {
-  index: Size,
+  pub readonly index: Size,
   pub readonly id_shift: Int,
   pub readonly slots: Size,
   pub readonly record_size: Size,
