@@ -89,6 +89,24 @@ test "a slow handover for an abandoned snapshot doesn't get into the next one, o
   expect in_order(Sink.last_finished) == [0, 7]
 }
 
+test "a copier that's waiting for a handover can be canceled, and a later snapshot is still exact" {
+  var snapshot = Snapshot.begin(:full)
+  transaction = commit_only([1], 7, none) else panic("no stripe is preparing")
+  _ = tasks.within(1ms, () => { expect copy_all(edit snapshot) fails :canceled })
+
+  snapshot.abandon()
+  _ = tasks.within(1ms, () => { expect Snapshot.begin(:full) fails :canceled })
+
+  expect Sink.start.calls.size == 1 and Sink.finish never called
+  transaction.hand_over()
+  expect Snapshot.begin(:changes).finish().header.base == 0
+  expect Sink.last_finished == Map.of_pairs([(1, 7)])
+}
+
+fn copy_all(edit snapshot: Snapshot) {
+  while snapshot.copy_some() {}
+}
+
 // Where the copier has got to with a stripe.
 type Progress = told | crossed | released
 

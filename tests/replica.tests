@@ -1,4 +1,4 @@
-import snaptable { Kind, Layout, Sink, Snapshot, Table }
+import snaptable { Kind, Layout, Sink, SinkError, Snapshot, Summary, Table }
 import snaptable/replica { Backup, Image, Replica }
 import ./helpers { Recorder, decode, write }
 
@@ -47,6 +47,30 @@ test "a replica that missed a snapshot refuses changes until it has had a full o
   write([1], [11])
   _ = Snapshot.begin(:changes).finish()
   expect numbers(Backup.latest()) == [10, 11, 0]
+}
+
+// Like the second of two destinations, this fails after the replica has finished.
+type LateFailure {}
+
+LateFailure is Sink {
+  forward start, put
+
+  fn finish(self, summary: Summary) fails SinkError {
+    Sink.finish(summary)
+    fail SinkError { reason: "too late" }
+  }
+}
+
+test "a replica that's ahead of the base takes the next changes" {
+  write([0, 1], [10, 11])
+  with Sink = LateFailure {} {
+    expect Snapshot.begin(each(Kind.all)).finish() fails :not_delivered("too late")
+  }
+
+  // Record 0 goes back to what it was at the base, which the replica no longer has.
+  write([0, 2], [0, 22])
+  expect Snapshot.begin(:changes).finish().header.base == 0
+  expect numbers(Backup.latest()) == [0, 11, 22]
 }
 
 test "a replica notices that a writer was given another sink" {

@@ -6,7 +6,7 @@ import snaptable { Kind, Layout, Sink, Snapshot, Table, Writer }
 import snaptable/replica { Backup, Image, Replica }
 
 type Records = Int where 1 <= it <= 200
-type Exponent = Int where 0 <= it <= 3
+type Exponent = Int where 0 <= it <= 5
 type Count = Int where 0 <= it <= 12
 
 data Shape {

@@ -1,5 +1,5 @@
 import cores
-import snaptable { Layout, Sink, Table, Writer }
+import snaptable { Draft, Layout, Sink, Snapshot, Table, Writer }
 import ./helpers { Recorder, read, read_all, transfer, write }
 
 with Table = Layout { records: 40, record_size: 8, stripes: 4 }, Sink = Recorder {}
@@ -27,6 +27,21 @@ test "a commit that's rolled back changes nothing, and the next one is kept" {
   expect read([0, 1]) == [50, 0]
   expect writer.commit([0, 1], transfer(_, 50))
   expect read([0, 1]) == [0, 50]
+}
+
+fn write_and_roll_back(edit draft: Draft) {
+  draft.record(0).fill(7)
+  draft.roll_back()
+}
+
+test "a commit of one record can be rolled back too, and isn't then a change" {
+  var writer = Writer.new()
+  writer.commit([3], write_and_roll_back(_))
+  expect read([3]) == [0]
+  expect Snapshot.begin(:changes).finish().records == 0
+
+  writer.write([3], List.filled(8, u8(7)))
+  expect writer.read([3]) == List.filled(8, u8(7))
 }
 
 test "a writer's transactions can have any number of records" {
