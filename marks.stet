@@ -108,6 +108,7 @@ internal fn Marks.find_unchanged(
   words = @words.items()
   var count: Size = 0, at = from
   while at < to {
+    // `found` has just the unchanged slots before `at`, in order.
     invariant is_rising(found[..count])
     invariant every place in 0..count {
       from <= found[place] <= found[count - 1] < min(at, to)

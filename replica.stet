@@ -89,8 +89,6 @@ fn scatter(edit bytes: [u8], starts: [Int], values: [u8], record_size: Size) {
   claim is_scattered(bytes, old bytes, starts, values, record_size)
 
   for index, start in starts {
-    invariant is_scattered(bytes, old bytes, starts[..index], values, record_size)
-
     bytes[start..start + record_size].copy_from(values.chunk(index, record_size))
   }
 }

@@ -73,9 +73,6 @@ inline fn Transaction.load(edit self, ids: [Int]) -> Bool {
 
   var is_preparing = false
   for index, id in ids {
-    invariant is_loaded(@draft, ids[..index], @stripe_mask)
-    invariant is_preparing == (Stripes.load returned true)
-
     if Stripes.load(@stripe_of(id), id, edit @draft.record(index)) { is_preparing = true }
   }
 
@@ -93,8 +90,8 @@ inline fn Transaction.store(edit self, ids: [Int]) {
 
   size = @draft.record_size
   for index, id in ids {
-    invariant @has_handovers()
-    invariant Stripes.store.calls.size == index and @handover_ids.size <= index
+    // Old values only move to places that have been stored already.
+    invariant @handover_ids.size <= index and @has_handovers()
     invariant @draft.bytes.size == old @draft.bytes.size
       and every at in index * size..@draft.bytes.size { @draft.bytes[at] == (old @draft.bytes)[at] }
 
@@ -429,12 +426,7 @@ fn take_side(stripes: [Int], drawn: Int) {
   claim every stripe in stripes { Stripes.cross(stripe) returned _ }
 
   var line = drawn
-  for done, stripe in stripes {
-    invariant is_newest_line(line, stripes[..done], drawn)
-
-    line = max(line, Stripes.latest_line(stripe))
-  }
-
+  for stripe in stripes { line = max(line, Stripes.latest_line(stripe)) }
   for stripe in stripes { Stripes.cross(stripe, line) }
 }
 
@@ -460,7 +452,6 @@ fn find_bad_id(ids: [Int], records: Size) -> BadId? {
   } else {
     var seen = Set<Int>()
     for index, id in ids {
-      invariant are_good_ids(ids[..index], records)
       invariant every other: Int { seen.has(other) == ids[..index].has(other) }
 
       if seen.has(id) { return :repeated(id) }

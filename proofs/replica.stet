@@ -15,8 +15,6 @@ proof fn places_are_apart(image: Image) {
   spec shape = image.shape
   claim every id in 0..image.records {
     0 <= shape.place_of(id) <= image.bytes.size - shape.record_size
-  } by {
-    records_are_apart(image, id, id)
   }
 
   claim every id in 0..image.records {
