@@ -4,8 +4,8 @@
 // while it holds a lock, so its claims hold in whatever order threads take them. A step that isn't
 // allowed yet does nothing.
 //
-// The steps stand for the code in writer.stet and snapshot.stet, whose own claims say that it makes
-// these calls at these times. No proof compares the two, so snaptable.tests does.
+// The steps stand for the code in transaction.stet and snapshot.stet, whose own claims say that it
+// makes these calls at these times. No proof compares the two, so snaptable.tests does.
 
 import ./gate { Coordinator }
 import ./snaptable { Header, Kind, Layout }

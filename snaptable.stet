@@ -3,7 +3,7 @@
 
 pub module
 
-part snapshot, writer
+part snapshot, transaction, writer
 
 import tasks
 import ./gate { Coordinator }
