@@ -147,6 +147,7 @@ pub fn Snapshot.begin(kind: Kind) -> Snapshot fails SnapshotError uses Stripes, 
   claim (fails :busy) == (Gate.open returned none)
 
   // The sink starts once no value of an earlier snapshot can still reach it.
+  claim before wait_for_handovers(_) { Gate.open returned some(_) }
   claim before Sink.start(header) {
     Gate.open returned some(header)
       and any Gate.layout returned layout { wait_for_handovers(layout.stripes) returned _ }

@@ -38,7 +38,11 @@ pub fn Draft.record(self, index: Int) -> edit [u8] {
 }
 
 // Has the transaction change nothing, whatever is written to the draft.
-pub fn Draft.roll_back(edit self) { @is_kept = false }
+pub fn Draft.roll_back(edit self) {
+  claim not @is_kept and @bytes == old @bytes
+
+  @is_kept = false
+}
 
 // One thread's way into the table that it was made in. It keeps its buffer from one transaction to
 // the next, so make one for each thread and reuse it.
@@ -99,6 +103,9 @@ fn Writer.transact<R: Owned>(edit self, ids: [Int], change: fn(edit Draft) -> R)
   claim if succeeds { is_committed(ids.size) } else { has_done_nothing() } except [Sink.put]
   claim Draft.apply.calls.size <= 1 except [Sink.put]
 
+  // Only this transaction's own change can roll it back.
+  claim before Draft.apply(draft, _) { draft.is_kept and draft.size == ids.size } except [Sink.put]
+
   // Either path is given all the records, and the general one is given just their stripes.
   claim before Transaction.attempt_one(_, id, _) { ids == [id] } except [Sink.put]
   claim before Transaction.attempt(_, attempted, stripes, _, _) {
@@ -141,6 +148,7 @@ fn Writer.transact<R: Owned>(edit self, ids: [Int], change: fn(edit Draft) -> R)
   // The gate can't be asked while stripes are held. So this goes round again, once at most.
   var drawn: Int? = none
   loop {
+    invariant @transaction.draft.is_kept and @transaction.draft.size == ids.size
     invariant has_done_nothing() and @transaction.handover_ids.is_empty()
 
     if @transaction.attempt(ids, @stripes, drawn, change) is some(outcome) {
