@@ -20,7 +20,8 @@
 - Before any snapshot has finished, changes are from a table of zeros.
 - A snapshot's records come in no particular order. An abandoned snapshot uses up its number.
 - A sink that fails, or a writer that's stopped partway through a handover, fails the snapshot with `:not_delivered`. The commit stands.
-- A cancel or a deadline fails `finish` with `:canceled`, which abandons the snapshot.
+- A cancel or a deadline fails `finish` with `:canceled`, which abandons the snapshot. It fails `begin` too, if that's waiting for an earlier snapshot's handovers.
+- A sink may call another sink, or write to another table.
 - Each stripe has an equal share of the spare space, so a busy one hands values over even while others have room. If a share is smaller than one record, every needed value is handed over.
 - Code sees one table at a time, the one in the nearest `with`. A `Writer` or a `Snapshot` is only for the table that it was made in.
 - A `Replica` holds a snapshot's records beside its image until that finishes, or the next one starts. It keeps that room for the next, unless it's over a quarter of the image's size. It refuses changes if it missed their base.

@@ -75,13 +75,37 @@ The records are 610 MiB of that. A replica has as much again, and sets aside the
 bench/main.stet has three writers change two random records at a time, in a table of the same size. They make 7 to 8 million commits a second with no snapshot, about 6 million while snapshots run back to back, and 3 to 5 million when the copier has stalled.
 
 ## What's proved, and what's tested
-These are proved of each stripe, for the calls that return:
-- Every value that it gives the copier, or gives a writer to hand over, is the one that the record had when the stripe crossed the line. It doesn't tell the copier that it's done while one is still waiting.
-- A write keeps the old value exactly when it changes a record that the copier still needs. That record isn't needed again until the stripe crosses another line, so it's saved at most once.
-- Saved values stay within the stripe's share of the spare space.
+The proofs are about calls that return. They leave out what your sink does inside its own methods.
+
+**Each stripe** (stripe.stet)
+- Every value that it gives the copier, or gives a writer to hand over, is the one that the record had when the stripe crossed the line. It gives out only the records that it owes, none of them twice, and doesn't tell the copier that it's done while it still owes one.
+- A write keeps the old value exactly when it changes a record that the copier still needs, so that's saved at most once. Saved values stay within the stripe's share of the spare space.
 - A write stores its value, whatever a snapshot is doing. No step of a snapshot, abandoning it included, changes a live record.
-- A full snapshot needs every record. One of changes needs just those that changed since the stripe's last line, along with the earlier changes if that line's snapshot isn't its base.
 
-All that involves more than one stripe is only tested. That includes **that all stripes cross the line between the same transactions,** that a transaction is all or nothing, that handed-over values reach the sink before it's told to finish, that a lost record fails the snapshot, which snapshot is the base, and the replica. The tests compare the package with a plain version, race threads in simulation, and check every byte of thousands of snapshots against real threads.
+**Each transaction,** of one record or many (writer.stet, transaction.stet)
+- It fails just when an id is out of range or repeated, and has then done nothing. Otherwise its function runs once, on what the stripes gave it. Every record is then written as that function left it, or none if it rolled back.
+- If it meets a stripe that's preparing, it takes a side of the line for all of its stripes before it writes to any.
+- It gives the sink just the old values that its stripes had no room for. It counts them as settled once, after the sink has taken them or their loss has been reported.
 
-Ids are checked on every call, and a bad or repeated one fails with `BadId`. Indexes, sizes and the order of a stripe's phases are checked at run time, and panic if they're wrong.
+**The copier** (snapshot.stet)
+- It starts the sink after earlier handovers have ended, draws the line once every stripe is preparing, and passes each batch on as it was collected.
+- It tells the sink to finish only after every stripe is drained, as many values are settled as the stripes counted, and no loss has been reported. The snapshot becomes the base just when the sink accepts that.
+
+**All of them together** (proved.stet). This is proved of the real stripes and gate, with any number of threads taking those steps in any order, and any snapshots abandoned:
+- A transaction is wholly in a snapshot or wholly out, and one that's in has read nothing from one that's out. It's in if it commits before the line is drawn, and out if it begins afterward.
+- When a snapshot finishes, each record that it should have has reached the sink once, and no other has. None was lost, and none is still on its way. A snapshot of changes should have just the records that changed between the last finished snapshot's line and its own.
+
+That proof has its own short copy of the writers' and the copier's steps, written to match the claims above. **That they match isn't proved.** A test compares its transaction with both real ones on up to three stripes, in every phase. The copier's steps were only compared by reading.
+
+**The replica** (replica.stet)
+- Its image changes only when a snapshot finishes. Each record that the snapshot brought then has that value, provided that it came once, and every other record is as it was. Nothing is left of an abandoned snapshot.
+- It refuses changes if its image is older than their base, a batch that doesn't fit, and a snapshot with the wrong count of records.
+
+**Only tested**
+- That a transaction holds its locks from its first read to its last write, so that nobody sees it half done. No claim can cover an `atomic` block, and proved.stet takes this for granted.
+- That a writer or a copier that's stopped partway fails or abandons its snapshot, and that a snapshot ever finishes.
+- How `read` and `write` copy bytes out of and into a draft, how `Table` lines its stripes up, and the counts in a `Summary`.
+
+The tests compare the package with a plain version, race threads in simulation, and check every byte of thousands of snapshots against real threads. Speed and total memory are only measured.
+
+Indexes, sizes, the order of a stripe's phases, and that a transaction only touches stripes that it has locked are checked at run time, and panic if they're wrong.
