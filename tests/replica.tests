@@ -1,6 +1,6 @@
 import snaptable { Kind, Layout, Sink, SinkError, Snapshot, Summary, Table }
 import snaptable/replica { Backup, Image, Replica }
-import ./helpers { Recorder, decode, write }
+import ./helpers { Careless, Recorder, decode, write }
 
 const layout = Layout { records: 3, record_size: 8, stripes: 2, spare_bytes: 0 }
 
@@ -47,6 +47,31 @@ test "a replica that missed a snapshot refuses changes until it has had a full o
   write([1], [11])
   _ = Snapshot.begin(:changes).finish()
   expect numbers(Backup.latest()) == [10, 11, 0]
+}
+
+test "a replica refuses another table's changes, however often they're tried" {
+  write([0], [10])
+  _ = Snapshot.begin(:full).finish()
+  with Table = layout {
+    write([1], [21])
+    for _ in 0..3 { expect Snapshot.begin(:changes) fails :not_delivered(_) }
+
+    _ = Snapshot.begin(:full).finish()
+    write([2], [22])
+    _ = Snapshot.begin(:changes).finish()
+    expect numbers(Backup.latest()) == [0, 21, 22]
+  }
+}
+
+test "a replica that refused to start some changes doesn't finish them" {
+  write([0], [10])
+  with Sink = Recorder {} { _ = Snapshot.begin(:changes).finish() }
+  write([1], [11])
+  with Sink = Careless {} {
+    expect Snapshot.begin(:changes).finish() fails :not_delivered(_)
+  }
+
+  expect Backup.latest().number == 0 and numbers(Backup.latest()) == [0, 0, 0]
 }
 
 // Like the second of two destinations, this fails after the replica has finished.
