@@ -1,6 +1,6 @@
 import snaptable { Kind, Layout, Sink, SinkError, Snapshot, Summary, Table }
 import snaptable/replica { Backup, Image, Replica }
-import ./helpers { Careless, Recorder, decode, write }
+import ./helpers { Careless, Recorder, decode, read_all, write }
 
 const layout = Layout { records: 3, record_size: 8, stripes: 2, spare_bytes: 0 }
 
@@ -111,4 +111,45 @@ test "a replica refuses a table of another shape" {
   }
 
   expect Backup.latest().number == 0
+}
+
+// How a snapshot gets to the replica, if it does.
+type Route = direct | careless | late_failure | elsewhere
+
+data Round { id: Int where 0 <= it < layout.records, kind: Kind, route: Route }
+
+// Returns whether the replica accepted the snapshot.
+fn send(kind: Kind, route: Route) -> Bool {
+  _ = match route {
+    :direct => Snapshot.begin(kind).finish()
+    :careless => with Sink = Careless {} { Snapshot.begin(kind).finish() }
+    :late_failure => with Sink = LateFailure {} { Snapshot.begin(kind).finish() }
+    :elsewhere => with Sink = Recorder {} { Snapshot.begin(kind).finish() }
+  } catch :not_delivered(reason) {
+    return reason == "too late"
+  }
+
+  route is not :elsewhere
+}
+
+test "a replica is always a copy of one table at one line, whichever snapshots reach it" (
+  tables: [[Round; 4]; 3],
+) {
+  var expected = List.filled(layout.records, 0), number = 0
+  for rounds in tables {
+    with Table = layout {
+      var is_up_to_date = Backup.latest().number == 0
+      for round in rounds {
+        number += 1
+        write([round.id], [number])
+        is_accepted = send(round.kind, round.route)
+        expect is_accepted
+          == (round.route is not :elsewhere and (round.kind is :full or is_up_to_date))
+
+        is_up_to_date = is_accepted
+        if is_accepted { expected = read_all(layout.records) }
+        expect numbers(Backup.latest()) == expected
+      }
+    }
+  }
 }
