@@ -24,4 +24,4 @@
 - A sink may call another sink, or write to another table.
 - Each stripe has an equal share of the spare space, so a busy one hands values over even while others have room. If a share is smaller than one record, every needed value is handed over.
 - Code sees one table at a time, the one in the nearest `with`. A `Writer` or a `Snapshot` is only for the table that it was made in.
-- A `Replica` holds a snapshot's records beside its image until that finishes, or the next one starts. It keeps that room for the next, unless it's over a quarter of the image's size. It refuses changes if it missed their base.
+- A `Replica` holds a snapshot's records beside its image until that finishes, or the next one starts. It keeps that room for the next, unless it's over a quarter of the image's size. It refuses changes if it missed their base, or holds another table's records, until it has had a full snapshot.

@@ -1,13 +1,16 @@
 // What the whole table agrees on: which snapshot is running, and whether its line has been drawn.
 // All threads share its one lock, so a transaction stays away from it whenever it can.
 
+import clock
 import ./snaptable { Header, Kind, Layout }
 
 // Snapshots are numbered from 1, and each one's dividing line has its number.
+// - `table`: the table's id, or 0 until the first snapshot draws one, as `with Table` can't.
 // - `settled`: how many handed-over values writers have finished with, since the table began.
 // - `loss`: why the running snapshot can't be whole, if a record didn't reach the sink.
 internal port type Coordinator {
   shape: Layout,
+  table: Int = 0,
   pub readonly newest: Int = 0,
   pub readonly is_open: Bool = false,
   drawn: Int = 0,
@@ -22,6 +25,7 @@ internal port type Coordinator {
   claim every method except [mark_finished] { @finished == old @finished }
   claim every method except [settle] { @settled == old @settled }
   claim every method { @shape == old @shape }
+  claim every method { old @table == 0 or @table == old @table }
 
   // A loss is remembered until the next snapshot draws its line.
   claim every method except [draw_line] {
@@ -42,15 +46,18 @@ internal fn Coordinator.open(edit self, kind: Kind) -> Header? {
 
   // Its number is new, and its base is the last snapshot that finished.
   claim if result is some(header) {
-    header.number == @newest == old @newest + 1 and header.kind == kind and header.base == @finished
+    @newest == old @newest + 1
+      and @table != 0
+      and header == Header { number: @newest, kind, base: @finished, table: @table }
   } else {
     identical(self, old self)
   }
 
   if @is_open { return none }
+  if @table == 0 { @table = 1 + clock.random_id(Int.max_value()) }
   @is_open = true
   @newest += 1
-  Header { number: @newest, kind, base: @finished }
+  Header { number: @newest, kind, base: @finished, table: @table }
 }
 
 // This is the moment that the running snapshot is a copy of.

@@ -20,6 +20,7 @@ const read_ahead = 24
 pub type Image {
   pub readonly number: Int,
   pub readonly records: Size,
+  table: Int,
   shape: Shape,
   bytes: List<u8>,
 }
@@ -33,6 +34,20 @@ pub fn Image.record(self, id: Int) -> [u8] {
 }
 
 spec fn Image.value(self, id: Int) -> [u8] { part(@bytes, @shape.place_of(id), @shape.record_size) }
+
+// Whether a snapshot has every record in which it may differ from this image. Changes only do if
+// the image is from the same table, at or after their base. All tables start as image 0.
+fn Image.can_take(self, header: Header) -> Bool {
+  header.kind is :full
+    or ((@number == 0 or @table == header.table) and header.base <= @number < header.number)
+}
+
+fn Image.refusal(self, header: Header) -> SinkError {
+  whose = if @number == 0 or @table == header.table { "" } else { "another table's " }
+  SinkError {
+    reason: "changes since snapshot {header.base} don't apply to {whose}snapshot {@number}",
+  }
+}
 
 // Where an image has its records. It keeps each stripe's together, since that's how they arrive.
 // The first `longer` stripes have one record more than `slots`.
@@ -189,35 +204,39 @@ pub fn Replica.new(layout: Layout) -> Replica {
   claim result.image.shape.record_size == layout.record_size
 
   shape = Shape.new(layout)
-  image = Image { number: 0, records: layout.records, shape, bytes: shape.zeros() }
+  image = Image { number: 0, records: layout.records, table: 0, shape, bytes: shape.zeros() }
   Replica { image: Frozen.of(image) }
 }
 
 fn Replica.apply_pending(edit self, summary: Summary) fails SinkError {
   claim if succeeds { @has_applied(old self, summary) } else { identical(@image, old @image) }
 
+  // A sink in front of this one may have carried on after `start` refused.
+  if not @image.can_take(summary.header) { fail @image.refusal(summary.header) }
   if @pending.count != summary.records {
     fail SinkError { reason: "some records went to another sink" }
   }
 
   if summary.header.kind is :full and summary.records != @image.records { fail other_layout() }
   proof places_are_apart(@image)
-  number = summary.header.number
+  (number, table) = (summary.header.number, summary.header.table)
   @is_blank = false
   if @pending.first_image.take() is some(bytes) {
-    @image = Frozen.of(Image { number, records: @image.records, shape: @image.shape, bytes })
+    @image = Frozen.of(Image { number, records: @image.records, table, shape: @image.shape, bytes })
     return
   }
 
   @image.edit_value((edit image) => {
     scatter(edit image.bytes, @pending.starts, @pending.values, image.shape.record_size)
     image.number = number
+    image.table = table
   })
 }
 
 // The image is the snapshot's, and has what was set aside.
 spec fn Replica.has_applied(self, earlier: Replica, summary: Summary) -> Bool {
   @image.number == summary.header.number
+    and @image.table == summary.header.table
     and @image.records == earlier.image.records
     and @image.shape == earlier.image.shape
     and every id in 0..@image.records { @image.value(id) == earlier.next_value(id) }
@@ -226,19 +245,16 @@ spec fn Replica.has_applied(self, earlier: Replica, summary: Summary) -> Bool {
 pub Replica is Sink {
   fn start(edit self, header: Header) fails SinkError {
     // It refuses just the changes that don't follow from its image.
-    claim succeeds == (header.kind is :full or header.base <= @image.number < header.number)
+    spec is_same_table = old @image.number == 0 or old @image.table == header.table
+    claim succeeds
+      == (header.kind is :full or (is_same_table and header.base <= @image.number < header.number))
 
     // Nothing is left of an unfinished snapshot.
     claim @pending.count == 0
       and every id in 0..@image.records { @next_value(id) == @image.value(id) }
 
     @pending.clear(@image)
-    if header.kind is :changes and not (header.base <= @image.number < header.number) {
-      fail SinkError {
-        reason: "changes since snapshot {header.base} don't apply to snapshot {@image.number}",
-      }
-    }
-
+    if not @image.can_take(header) { fail @image.refusal(header) }
     @pending.is_full = header.kind is :full
     if @is_blank { @pending.first_image = @image.shape.zeros() }
   }
@@ -285,11 +301,18 @@ pub Replica is Sink {
   }
 
   fn finish(edit self, summary: Summary) fails SinkError {
-    // It refuses just a snapshot whose count of records is wrong.
+    // It refuses just a snapshot that doesn't follow from its image, or has the wrong count.
     claim succeeds
-      == (summary.records == old @pending.count
+      == ((old @image).can_take(summary.header)
+        and summary.records == old @pending.count
         and (summary.header.kind is :changes or summary.records == @image.records))
     claim if succeeds { @has_applied(old self, summary) } else { identical(@image, old @image) }
+
+    // Changes never land on another table's records, or on an image that's older than their base.
+    claim if succeeds and summary.header.kind is :changes {
+      summary.header.base <= old @image.number < @image.number
+        and (old @image.number == 0 or @image.table == old @image.table)
+    }
 
     @apply_pending(summary) catch e {
       @pending.clear(@image)

@@ -11,7 +11,8 @@ fn expect_changes(changes: [(Int, Int)]) {
 
 test "the first changes are from a table of zeros" {
   write([7, 299], [1, 2])
-  expect Snapshot.begin(:changes).finish().header == Header { number: 1, kind: :changes, base: 0 }
+  header = Snapshot.begin(:changes).finish().header
+  expect header == Header { number: 1, kind: :changes, base: 0, table: header.table }
   expect Sink.numbers == Map.of_pairs([(7, 1), (299, 2)])
 }
 

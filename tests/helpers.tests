@@ -80,7 +80,9 @@ pub data Careless {}
 pub Careless is Sink {
   forward put, finish
 
-  fn start(self, header: Header) { Sink.start(header) catch _ {} }
+  fn start(self, header: Header) {
+    Sink.start(header) catch _ {}
+  }
 }
 
 // Returns the numbers of a snapshot that has every record, in order.
