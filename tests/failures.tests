@@ -1,7 +1,6 @@
 import sim
 import snaptable { Header, Layout, Sink, SinkError, Snapshot, Summary, Table }
-import tasks
-import ./helpers { Recorder, in_order, read_all, write }
+import ./helpers { Recorder, in_order, is_stopped, read_all, write }
 
 // With no spare space, every old value is handed over.
 with Table = Layout { records: 3, record_size: 8, stripes: 2, spare_bytes: 0 }, Sink = Recorder {}
@@ -56,11 +55,6 @@ PanickingSink is Sink {
   forward start, finish
 
   fn put(self, _ids: [Int], _bytes: [u8]) fails SinkError { panic("a bug in the sink") }
-}
-
-fn is_stopped(work: concurrent fn()) -> Bool {
-  tasks.isolated(work) catch tasks.StopReport(_) { return true }
-  false
 }
 
 test "a writer that's stopped in a handover keeps its commit, and doesn't hang the snapshot" {

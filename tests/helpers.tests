@@ -1,6 +1,7 @@
 // Most tests use records of eight bytes, each of which holds one number.
 
 import snaptable { Draft, Header, Sink, SinkError, Summary, Writer }
+import tasks
 
 pub fn encode(numbers: [Int]) -> List<u8> {
   var bytes = List<u8>()
@@ -34,6 +35,11 @@ pub fn transfer(edit draft: Draft, amount: u64) -> Bool {
 
   draft.record(0).store_le64(0, balance - amount)
   true
+}
+
+pub fn is_stopped(work: concurrent fn()) -> Bool {
+  tasks.isolated(work) catch tasks.StopReport(_) { return true }
+  false
 }
 
 // A sink that keeps the latest snapshot's numbers, and fails the test if it's misused.
