@@ -176,6 +176,8 @@ internal fn Stripe.share_prefetcher(self, _key: Int) -> Frozen<Prefetcher> { @pr
 
 // Copies a record out, and returns whether the stripe is preparing for a line.
 internal fn Stripe.load(self, _key: Int, id: Int, edit value: [u8]) -> Bool {
+  // A slot alone doesn't say which record it is.
+  claim if succeeds { id == ((id >> @id_shift) << @id_shift) + @index }
   claim is_record_of(@records.bytes(), id >> @id_shift, value, 0, @record_size)
   claim result == (@phase is :prepare)
 
