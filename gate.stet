@@ -40,6 +40,8 @@ internal fn Coordinator.new(shape: Layout) -> Coordinator {
 
 internal fn Coordinator.layout(self) -> Layout { @shape }
 
+internal fn Coordinator.table_id(self) -> Int { @table }
+
 // Returns a new snapshot's header, or none if one is running.
 internal fn Coordinator.open(edit self, kind: Kind) -> Header? {
   claim @is_open and (result is none) == old @is_open

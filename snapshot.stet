@@ -94,9 +94,17 @@ spec fn is_delivered(stripes: Int) -> Bool {
 }
 
 // The right to be the table's one running snapshot.
-unique type Lease { number: Int, stripes: Size } cleanup end_snapshot(number, stripes)
+unique type Lease { table: Int, number: Int, stripes: Size }
+  cleanup end_snapshot(table, number, stripes)
 
-fn end_snapshot(number: Int, stripes: Size) {
+// A snapshot's calls go to the nearest table, which may have a snapshot with the same number.
+fn check_table(table: Int) {
+  if Gate.table_id() != table { panic("this Snapshot was begun in another table") }
+}
+
+fn end_snapshot(table: Int, number: Int, stripes: Size) {
+  claim before Stripes.release(_, _) { Gate.table_id returned table }
+
   // The gate closes last, so that the next snapshot finds every stripe at rest.
   claim before Stripes.release(_, _) { Gate.close never called }
   claim before Gate.close(closed) {
@@ -105,6 +113,7 @@ fn end_snapshot(number: Int, stripes: Size) {
 
   claim Gate.close(number) returned _
 
+  check_table(table)
   for stripe in 0..stripes { Stripes.release(stripe, number) }
   Gate.close(number)
 }
@@ -193,7 +202,7 @@ pub fn Snapshot.begin(kind: Kind) -> Snapshot fails SnapshotError uses Stripes, 
 
   layout = Gate.layout()
   header = Gate.open(kind) else fail :busy
-  lease = Lease { number: header.number, stripes: layout.stripes }
+  lease = Lease { table: header.table, number: header.number, stripes: layout.stripes }
 
   // Values from an abandoned snapshot may still be on their way to the sink.
   tally_at_start = wait_for_handovers(layout.stripes)
@@ -225,12 +234,17 @@ pub fn Snapshot.begin(kind: Kind) -> Snapshot fails SnapshotError uses Stripes, 
 // Copies one batch, and returns false once the sink has every record. Call it yourself to set the
 // copier's pace. Once a record has failed to reach the sink, every later call fails too.
 pub fn Snapshot.copy_some(edit self) -> Bool fails SnapshotError uses Stripes, Gate, Sink, tasks {
+  claim before Stripes.collect(_, _, _) {
+    any Gate.table_id returned table { table == old @header.table }
+  }
+
   // Until every stripe is drained, a writer could still add to the handovers.
   claim before wait_for_handovers(_) { (old @unfinished_stripes).is_empty() }
   claim if succeeds { result == not (old @unfinished_stripes).is_empty() }
   claim if succeeds and not result { is_delivered(@lease.stripes) }
   claim (fails :not_delivered(_)) == (Gate.first_loss returned some(_))
 
+  check_table(@header.table)
   next = @unfinished_stripes.pop_front()
   if next is some(stripe) {
     @copy_batch(stripe)

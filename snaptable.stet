@@ -9,7 +9,7 @@ import tasks
 import ./gate { Coordinator }
 import ./prefetcher { Prefetcher }
 import ./records { is_record_of }
-import ./stripe { Stripe, Tally }
+import ./stripe { NotHere, Stripe, Tally }
 
 // Each step of a snapshot is taken in one place, whose claims say when. Some of those list a sink's
 // operation after `except`, since a sink may itself call another sink, or write to another table.

@@ -174,14 +174,27 @@ internal fn Stripe.new(layout: Layout, index: Size) -> Stripe {
 
 internal fn Stripe.share_prefetcher(self, _key: Int) -> Frozen<Prefetcher> { @prefetcher }
 
+// The stripe has no record of that id and size, so the caller is going by another table's layout.
+internal data NotHere {}
+
 // Copies a record out, and returns whether the stripe is preparing for a line.
-internal fn Stripe.load(self, _key: Int, id: Int, edit value: [u8]) -> Bool {
+internal fn Stripe.load(self, _key: Int, id: Int, edit value: [u8]) -> Bool fails NotHere {
   // A slot alone doesn't say which record it is.
   claim if succeeds { id == ((id >> @id_shift) << @id_shift) + @index }
-  claim is_record_of(@records.bytes(), id >> @id_shift, value, 0, @record_size)
-  claim result == (@phase is :prepare)
+  claim if succeeds {
+    is_record_of(@records.bytes(), id >> @id_shift, value, 0, @record_size)
+      and result == (@phase is :prepare)
+  }
 
-  value.copy_from(@records.record(id >> @id_shift))
+  // It never refuses one of its own.
+  claim if fails and value.size == @record_size {
+    every slot in 0..@slots { id != (slot << @id_shift) + @index }
+  }
+
+  slot = id >> @id_shift
+  is_own = id & ((1 << @id_shift) - 1) == @index and 0 <= slot < @slots
+  if not is_own or value.size != @record_size { fail NotHere {} }
+  value.copy_from(@records.record(slot))
   @phase is :prepare
 }
 

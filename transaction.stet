@@ -31,7 +31,9 @@ inline fn Transaction.reset(edit self, size: Size) {
 
 // Returns whether any of the stripes is preparing for a line.
 inline fn Transaction.load(edit self, ids: [Int]) -> Bool {
-  claim is_loaded(@draft, ids, @stripe_mask) and result == (Stripes.load returned true)
+  claim if succeeds {
+    is_loaded(@draft, ids, @stripe_mask) and result == (Stripes.load returned true)
+  }
 
   var is_preparing = false
   for index, id in ids {
@@ -130,11 +132,13 @@ fn Transaction.attempt<R: Owned>(
   claim Draft.apply.calls.size <= 1
   claim if result is none { has_done_nothing() } else { is_committed(ids.size) }
 
-  atomic Stripes[..stripes] {
+  (atomic Stripes[..stripes] {
     if @load(ids) { take_side(stripes, try drawn) }
     outcome = @draft.apply(change)
     if @draft.is_kept { @store(ids) }
     some(outcome)
+  }) catch NotHere(_) {
+    refuse_other_table()
   }
 }
 
@@ -163,7 +167,7 @@ fn Transaction.attempt_one<R: Owned>(edit self, id: Int, change: fn(edit Draft) 
 
   @reset(1)
   stripe = @stripe_of(id)
-  atomic Stripes[stripe] {
+  (atomic Stripes[stripe] {
     if Stripes.load(stripe, id, edit @draft.record(0)) { return none }
     outcome = @draft.apply(change)
     if @draft.is_kept and Stripes.store(stripe, id, edit @draft.record(0)) {
@@ -171,8 +175,13 @@ fn Transaction.attempt_one<R: Owned>(edit self, id: Int, change: fn(edit Draft) 
     }
 
     some(outcome)
+  }) catch NotHere(_) {
+    refuse_other_table()
   }
 }
+
+// This is called with the stripes unlocked, so that the panic needn't end the whole process.
+fn refuse_other_table() -> never { panic("this Writer was made in another table") }
 
 // Puts all of a transaction's stripes on the same side of the line. It's after the line if the gate
 // said that the line was drawn, or if one of its stripes has crossed since. Otherwise it began
