@@ -1,0 +1,34 @@
+// Times work in unusual layouts, at sizes where it takes under a second unless it's quadratic.
+
+import snaptable { Draft, Layout, Sink, Snapshot, Table, Writer }
+import snaptable/replica { Backup, Replica }
+
+const time_limit = 15s
+
+fn add_one(edit draft: Draft) {
+  for index in 0..draft.size { draft.record(index)[0] += 1 }
+}
+
+fn check_time(start: MonotonicTime) {
+  if Clock.monotonic() - start > time_limit { panic("this is far too slow") }
+}
+
+// The records `ids` change before the line, and then those in `again` have their values saved.
+fn copy_changes(layout: Layout, ids: [Int], again: [Int]) {
+  with Table = layout, Sink, Backup = Replica.new(layout) {
+    var writer = Writer.new()
+    writer.commit(ids, add_one(_))
+    var snapshot = Snapshot.begin(:changes)
+    writer.commit(again, add_one(_))
+    start = Clock.monotonic()
+    while snapshot.copy_some() { check_time(start) }
+    summary = snapshot.finish()
+    if summary.records != ids.size or summary.saved != again.size { panic("wrong: {summary}") }
+  }
+}
+
+fn main() {
+  layout = Layout { records: 40_000_000, record_size: 1, stripes: 1, batch_bytes: 1 }
+  ids = List.filled_by(200_000, index => layout.records - 1 - index)
+  copy_changes(layout, ids, ids)
+}
