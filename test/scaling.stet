@@ -27,8 +27,16 @@ fn copy_changes(layout: Layout, ids: [Int], again: [Int]) {
   }
 }
 
-fn main() {
-  layout = Layout { records: 40_000_000, record_size: 1, stripes: 1, batch_bytes: 1 }
-  ids = List.filled_by(200_000, index => layout.records - 1 - index)
-  copy_changes(layout, ids, ids)
+// Two clusters of changes lie anywhere in a long stripe, and writers save none, one or both.
+fn copy_clusters() {
+  (records, size) = (40_000_000, 100_000)
+  for (first, second) in [(0, records / 2), (0, records - size), (records / 2, records - size)] {
+    ids = List.filled_by(size, at => first + at) + List.filled_by(size, at => second + at)
+    for batch_bytes in [1, 3] {
+      layout = Layout { records, record_size: 1, stripes: 1, batch_bytes }
+      for saved in 0..=2 { copy_changes(layout, ids, ids.last_items(saved * size)) }
+    }
+  }
 }
+
+fn main() { copy_clusters() }
