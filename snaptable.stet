@@ -37,7 +37,8 @@ claim never uses Gate.settle except [Transaction.hand_over, lose_handover]
 // - `spare_bytes`: the most that saved values may take, counting 8 bytes for each one's id. Each
 //   stripe has an equal share. A writer that finds it full hands the value to the sink instead.
 // - `batch_bytes`: how much the copier reads while it holds a stripe's lock, and so how long it can
-//   hold a writer up. A batch has at least one record.
+//   hold a writer up. A batch has at least one record. To find changes, the copier may also read
+//   all of the stripe's marks, which are two bits for each record.
 pub data Layout {
   records: Size,
   record_size: Size,

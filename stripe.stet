@@ -380,8 +380,10 @@ internal fn Stripe.collect(edit self, key: Int, edit ids: [Int], edit bytes: [u8
   count + found
 }
 
-// Fills `slots` with the next ones that the copier needs, and returns how many.
+// Fills `slots` with the next ones that the copier needs, and returns how many. It finds none if
+// saved values would fill a batch of that size, or each such batch would repeat the same search.
 internal fn Stripe.find_needed(self, _key: Int, edit slots: [Int]) -> Size {
+  if @saved_ids.size >= slots.size { return 0 }
   @marks.find_unchanged(@cursor, @slots, @snapshot.kind is :changes, edit slots)
 }
 
