@@ -39,4 +39,20 @@ fn copy_clusters() {
   }
 }
 
-fn main() { copy_clusters() }
+// One transaction changes a whole table.
+fn commit_to_all(stripes: Size) {
+  layout = Layout { records: 1_000_000, record_size: 1, stripes }
+  with Table = layout, Sink, Backup = Replica.new(layout) {
+    var writer = Writer.new()
+    ids = List.filled_by(layout.records, id => id)
+    start = Clock.monotonic()
+    writer.commit(ids, add_one(_))
+    check_time(start)
+    if writer.read(ids).any(byte => byte != 1) { panic("the table is wrong") }
+  }
+}
+
+fn main() {
+  copy_clusters()
+  for shift in 0..=18 by 2 { commit_to_all(1 << shift) }
+}
