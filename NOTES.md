@@ -23,5 +23,6 @@
 - A cancel or a deadline fails `finish` with `:canceled`, which abandons the snapshot. It fails `begin` too, if that's waiting for an earlier snapshot's handovers.
 - A sink may call another sink, or write to another table.
 - Each stripe has an equal share of the spare space, so a busy one hands values over even while others have room. If a share is smaller than one record, every needed value is handed over.
+- A transaction whose records are in more than 128 stripes locks the whole table.
 - Code sees one table at a time, the one in the nearest `with`. A `Writer` or a `Snapshot` is only for the table that it was made in. A `Snapshot` that's used or dropped in another panics. A `Writer` there acts on that table's records, or panics with nothing written if its own layout would lead it to the wrong ones.
 - A `Replica` holds a snapshot's records beside its image until that finishes, or the next one starts. It keeps that room for the next, unless it's over a quarter of the image's size. It refuses changes if it missed their base, or holds another table's records, until it has had a full snapshot.

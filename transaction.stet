@@ -3,6 +3,10 @@
 
 part of snaptable
 
+// A transaction on more stripes than this locks them all, since each call in an `atomic` block
+// searches the block's keys. The runtime has only this many locks to share among them anyway.
+const max_keys = 128
+
 // Claims can't name the calls of a function parameter, so a transaction makes them through this.
 inline fn Draft.apply<R: Owned>(edit self, change: fn(edit Draft) -> R) -> R { change(edit self) }
 
@@ -132,14 +136,28 @@ fn Transaction.attempt<R: Owned>(
   claim Draft.apply.calls.size <= 1
   claim if result is none { has_done_nothing() } else { is_committed(ids.size) }
 
-  (atomic Stripes[..stripes] {
-    if @load(ids) { take_side(stripes, try drawn) }
-    outcome = @draft.apply(change)
-    if @draft.is_kept { @store(ids) }
-    some(outcome)
+  (if stripes.size <= max_keys {
+    atomic Stripes[..stripes] { @run_locked(ids, stripes, drawn, change) }
+  } else {
+    atomic Stripes { @run_locked(ids, stripes, drawn, change) }
   }) catch NotHere(_) {
     refuse_other_table()
   }
+}
+
+inline fn Transaction.run_locked<R: Owned>(
+  edit self,
+  ids: [Int],
+  stripes: [Int],
+  drawn: Int?,
+  change: fn(edit Draft) -> R,
+) -> R? {
+  proved require @handover_ids.is_empty()
+
+  if @load(ids) { take_side(stripes, try drawn) }
+  outcome = @draft.apply(change)
+  if @draft.is_kept { @store(ids) }
+  some(outcome)
 }
 
 // The same for a single record, which is the usual case and needs no lists. If its stripe is

@@ -138,12 +138,7 @@ fn Writer.transact<R: Owned>(edit self, ids: [Int], change: fn(edit Draft) -> R)
 
   // The ids would do as an `atomic` block's keys. But every call in the block searches its keys, so
   // a long transaction would take quadratic time.
-  @stripes.clear()
-  for done, id in ids {
-    invariant are_stripes_of(@stripes, ids[..done], stripe_mask)
-
-    @stripes.push_unique(@transaction.stripe_of(id))
-  }
+  list_stripes(ids, @transaction.stripe_mask, edit @stripes)
 
   // The gate can't be asked while stripes are held. So this goes round again, once at most.
   var drawn: Int? = none
@@ -167,6 +162,31 @@ spec fn are_good_ids(ids: [Int], records: Int) -> Bool {
 spec fn are_stripes_of(stripes: [Int], ids: [Int], stripe_mask: Int) -> Bool {
   (every id in ids { stripes.has(id & stripe_mask) }) and every stripe in stripes {
     any id in ids { stripe == id & stripe_mask }
+  }
+}
+
+// Fills `stripes` with those that have these records, each once.
+fn list_stripes(ids: [Int], stripe_mask: Int, edit stripes: List<Int>) {
+  claim are_stripes_of(stripes, ids, stripe_mask)
+
+  stripes.clear()
+  if ids.size <= few_ids {
+    for done, id in ids {
+      invariant are_stripes_of(stripes, ids[..done], stripe_mask)
+
+      stripes.push_unique(id & stripe_mask)
+    }
+  } else {
+    var seen = Set<Int>()
+    for done, id in ids {
+      invariant are_stripes_of(stripes, ids[..done], stripe_mask)
+      invariant every other: Int { seen.has(other) == stripes.has(other) }
+
+      stripe = id & stripe_mask
+      if seen.has(stripe) { continue }
+      seen.add(stripe)
+      stripes.push(stripe)
+    }
   }
 }
 

@@ -75,3 +75,15 @@ test "no thread sees a transfer half done, and none is lost" {
   expect totals == [30, 30, 30]
   expect read([0, 1, 2]) == [12, 9, 9]
 }
+
+test "no thread sees half of a transaction that has too many stripes to lock one by one" {
+  with Table = Layout { records: 130, record_size: 8, stripes: 256 } {
+    simulate(only: [], () => cores.each(2, core => {
+      if core == 0 {
+        return write(List.filled_by(130, id => id), List.filled(130, 1))
+      }
+
+      for _ in 0..100 { expect read([0, 129]).sum() != 1 }
+    }))
+  }
+}
