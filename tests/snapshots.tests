@@ -8,8 +8,9 @@ with Table = Layout { records: 6, record_size: 8, stripes: 2, batch_bytes: 16 },
 const ids = [0, 1, 2, 3, 4, 5]
 
 test "a snapshot of a quiet table has every record, whatever the layout" {
-  records = each(0, 1, 5, 64, 131)
-  with Table = Layout { records, record_size: 8, stripes: each(1, 8), batch_bytes: each(0, 512) } {
+  records = each(0, 1, 5, 64, 131, 600)
+  (stripes, batch_bytes) = (each(1, 8, 512), each(0, 512))
+  with Table = Layout { records, record_size: 8, stripes, batch_bytes } {
     for id in 0..records { write([id], [id + 100]) }
     expect Snapshot.begin(:full).finish().records == records
     expect in_order(Sink.numbers) == read_all(records)
