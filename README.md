@@ -95,7 +95,7 @@ The proofs are about calls that return. They leave out what your sink does insid
 - A transaction is wholly in a snapshot or wholly out, and one that's in has read nothing from one that's out. It's in if it commits before the line is drawn, and out if it begins afterward.
 - When a snapshot finishes, each record that it should have has reached the sink once, and no other has. None was lost, and none is still on its way. A snapshot of changes should have just the records that changed between the last finished snapshot's line and its own.
 
-That proof has its own short copy of the writers' and the copier's steps, written to match the claims above. **That they match isn't proved.** A test compares its transaction with both real ones on up to three stripes, in every phase. The copier's steps were only compared by reading.
+That proof has its own short copy of the writers' and the copier's steps, written to match the claims above. **That they match isn't proved.** A test compares its transaction with both real ones on up to three stripes, in every phase. Another takes its copier and the real one through the same random steps, a whole call at a time.
 
 **The replica** (replica.stet)
 - Its image changes only when a snapshot finishes. Each record that the snapshot brought then has that value, provided that it came once, and every other record is as it was. Nothing is left of an abandoned snapshot.

@@ -5,8 +5,8 @@
 // allowed yet does nothing.
 //
 // The steps stand for the code in transaction.stet and snapshot.stet, whose own claims say that it
-// makes these calls at these times. No proof compares the two, so change them together. A test in
-// snaptable.tests compares their transactions.
+// makes these calls at these times. No proof compares the two, so change them together. Tests in
+// snaptable.tests compare them.
 
 import ./gate { Coordinator }
 import ./snaptable { Header, Kind, Layout }

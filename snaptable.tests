@@ -165,3 +165,108 @@ test "a transaction does what the proof's does, wherever the copier has got to w
     }
   }
 }
+
+// A table and the proof's System, which take the same steps. `carried` has the transactions that
+// have yet to hand an old value over.
+type Twins { system: System, snapshot: Snapshot? = none, carried: List<Transaction> = [] }
+
+// Each stripe has three records, and room to save one. A batch has two.
+const twin_layout = Layout {
+  records: 6,
+  record_size: 8,
+  stripes: 2,
+  spare_bytes: 32,
+  batch_bytes: 16,
+}
+
+const watched_id = 0
+
+// Returns none if the step fails, or would have to wait for a handover.
+fn try_now<R: Owned>(step: fn() -> R fails SnapshotError) -> R? {
+  tasks.limit_waits(1ms, step) catch _ { return none }
+}
+
+fn Twins.begin(edit self, kind: Kind) {
+  if @snapshot is not none { return }
+  @snapshot = try_now(() => Snapshot.begin(kind))
+  @system.open(kind)
+  @system.start_sink()
+  for stripe in 0..twin_layout.stripes { @system.prepare(stripe) }
+  @system.draw_line()
+  for stripe in 0..twin_layout.stripes { @system.cross(stripe) }
+  if @snapshot is none { @end() }
+}
+
+// Returns false if there's no batch left.
+fn Twins.copy_batch(edit self) -> Bool {
+  edit snapshot = @snapshot else return false
+  stripe = snapshot.unfinished_stripes.first() else return false
+  @system.copy_batch(stripe, snapshot.batch_ids.size, is_accepted: true)
+  _ = try_now(() => snapshot.copy_some())
+  true
+}
+
+fn Twins.finish(edit self) {
+  if @snapshot is none { return }
+  while @copy_batch() {}
+  @system.end_copying()
+  summary = try_now(() => (@snapshot.take() else panic("it's running")).finish())
+  expect @system.finish() == (summary is not none)
+  @end()
+}
+
+fn Twins.end(edit self) {
+  @snapshot = none
+  for stripe in 0..twin_layout.stripes { @system.release(stripe) }
+  @system.close()
+}
+
+fn Twins.write(edit self, id: Int, number: Size) {
+  key = id % twin_layout.stripes
+  expect @system.transact([key], [Write { key, id, value: encode([number]) }], none)
+
+  var transaction = Transaction.new(twin_layout)
+  expect transaction.attempt_one(id, (edit draft) => fill(edit draft, u64(number))) == true
+  if not transaction.handover_ids.is_empty() { @carried.push(transaction) }
+}
+
+fn Twins.hand_over(edit self, is_accepted: Bool) {
+  transaction = @carried.pop() else return
+  Sink.set_full(not is_accepted)
+  transaction.hand_over()
+  Sink.set_full(false)
+
+  if transaction.handover_ids == [watched_id] {
+    @system.hand_over(is_accepted)
+  } else if not is_accepted {
+    @system.lose_another()
+  }
+
+  @system.settle(1)
+}
+
+type TwinId = Int where 0 <= it < twin_layout.records
+type TwinStep = begin(Kind) | copy_batch | finish | abandon | write(TwinId) | hand_over(Bool)
+
+test "the copier waits, copies and finishes just when the proof's does" (steps: [TwinStep; 60]) {
+  with Table = twin_layout {
+    var twins = Twins { system: System.new(twin_layout, watched_id) }
+    for index, step in steps {
+      match step {
+        :begin(kind) => twins.begin(kind)
+        :copy_batch => _ = twins.copy_batch()
+        :finish => twins.finish()
+        :abandon => twins.end()
+        // Two records of one stripe are more than it can save.
+        :write(id) => for next in [0, 2] { twins.write((id + next) % twin_layout.records, index) }
+        :hand_over(is_accepted) => twins.hand_over(is_accepted)
+      }
+
+      for key in 0..twin_layout.stripes {
+        stripe = twins.system.stripe(key)
+        expect Stripes.latest_line(key) == stripe.line and Stripes.tally(key) == stripe.tally(key)
+        expect Stripes.slots_left(key) == stripe.slots_left(key)
+      }
+    }
+  }
+}
