@@ -7,6 +7,7 @@ import snaptable { Draft, Kind, Layout, Sink, Snapshot, Table, Writer }
 import tasks
 import ./helpers { Recorder, read_all }
 
+// This tells `perform` which fake it reads. Each race provides its own.
 with Sink = Recorder {}
 
 // One record for each stripe, so that a transaction can straddle any two.
@@ -85,7 +86,7 @@ fn record_call(request: Request) -> Call<Request, Seen> {
 
 // Runs each list of requests on a thread of its own. Only one thread may finish snapshots.
 fn race(threads: [List<Request>], spare_bytes: Size) {
-  with Table = Layout { records, record_size: 8, stripes: 4, spare_bytes } {
+  with Table = Layout { records, record_size: 8, stripes: 4, spare_bytes }, Sink = Recorder {} {
     var calls = simulate(only: [], () => cores.map(threads, requests => requests.map(record_call)))
 
     // Whatever the snapshots missed has to be in the next one, and in the table.
