@@ -1,5 +1,6 @@
 import sim
-import snaptable { Header, Layout, Sink, SinkError, Snapshot, Summary, Table }
+import snaptable { Draft, Header, Layout, Sink, SinkError, Snapshot, Summary, Table, Writer }
+import tasks
 import ./helpers { Recorder, in_order, is_stopped, read_all, write }
 
 // With no spare space, every old value is handed over.
@@ -66,6 +67,24 @@ test "a writer that's stopped in a handover keeps its commit, and doesn't hang t
 
   expect snapshot.finish() fails :not_delivered(_)
   expect_a_new_snapshot([10, 11, 0])
+}
+
+fn fill_and_allocate(edit draft: Draft) -> List<u8> {
+  for index in 0..draft.size { draft.record(index).store_le64(0, 7) }
+  List.filled(16 << 20, u8(1))
+}
+
+test "a writer that passes its memory limit with its locks held still commits, and fails the snapshot" {
+  sim.allow_panics(1)
+  ids: List<Int> = each([0], [0, 1])
+  snapshot = Snapshot.begin(:full)
+  expect tasks.isolated(limits: tasks.Limits { memory: 1 << 20 }, () => {
+    var writer = Writer.new()
+    writer.commit(ids, fill_and_allocate(_)).size
+  }) fails tasks.StopReport(_)
+
+  expect snapshot.finish() fails :not_delivered(_)
+  expect_a_new_snapshot([7, if ids.has(1) { 7 } else { 0 }, 0])
 }
 
 test "a copier that's stopped abandons its snapshot" {
