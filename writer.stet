@@ -166,7 +166,7 @@ spec fn are_stripes_of(stripes: [Int], ids: [Int], stripe_mask: Int) -> Bool {
 }
 
 // Fills `stripes` with those that have these records, each once.
-fn list_stripes(ids: [Int], stripe_mask: Int, edit stripes: List<Int>) {
+inline fn list_stripes(ids: [Int], stripe_mask: Int, edit stripes: List<Int>) {
   claim are_stripes_of(stripes, ids, stripe_mask)
 
   stripes.clear()
