@@ -2,6 +2,7 @@
 
 ## Open questions
 - **Who takes an old value that a writer "hands over directly"?** SPEC.md doesn't say. Here the writer gives it to the snapshot's destination itself, once it has let go of its locks. So a writer never waits for the copier, even one that has stalled, but a slow destination does slow that writer.
+- **Should a table be tied to one sink?** Here each call goes to the nearest `Sink`. If a program gives the copier one and the writers another, the values that they hand over go astray, and the snapshot still finishes unless the sink counts its records, as `Replica` does. Ruling that out would break today's callers: either the sink would have to be provided before the table and never replaced, or every sink would have to report its count.
 - **Changes since when?** Here a snapshot of changes is since the last snapshot that *finished*, so an abandoned one loses nothing.
 - **May importers be asked to trust the package?** Stet only lets a trusted package use `atomic`. Locks of our own would avoid that, but a limit could then stop a task halfway through a commit, and they were three times slower on busy records. So this uses `atomic`.
 
@@ -12,7 +13,7 @@
 4. Taking or abandoning a snapshot never changes the live table, and never makes a commit fail.
 5. Saved values never take more than the spare space, and no writer waits for the copier to make room.
 6. A snapshot of changes misses no change since the last finished snapshot, and has no record that didn't change.
-7. A snapshot that lost a record is never reported as finished.
+7. A snapshot that lost a record is never reported as finished, so long as the writers and the copier have the same sink.
 
 ## Other rules
 - One snapshot runs at a time. Another `begin` fails with `:busy`, and doesn't wait.
@@ -20,7 +21,8 @@
 - Before any snapshot has finished, changes are from a table of zeros.
 - A snapshot's records come in no particular order. An abandoned snapshot uses up its number.
 - A sink that fails, or a writer that's stopped partway through a handover, fails the snapshot with `:not_delivered`. The commit stands.
-- A cancel or a deadline fails `finish` with `:canceled`, which abandons the snapshot. It fails `begin` too, if that's waiting for an earlier snapshot's handovers.
+- A cancel or a deadline fails `finish` with `:canceled` if it has anything left to copy or to wait for, which abandons the snapshot. It fails `begin` too, if that's waiting for an earlier snapshot's handovers.
+- A task that commits or copies needs a memory limit of at least 16 KiB, if it has one. At a few KiB the runtime stops its cleanup too, and the table can then take no more snapshots.
 - A sink may call another sink, or write to another table.
 - Each stripe has an equal share of the spare space, so a busy one hands values over even while others have room. If a share is smaller than one record, every needed value is handed over.
 - A transaction whose records are in more than 128 stripes locks the whole table.

@@ -49,6 +49,8 @@ demo/main.stet backs up a phone carrier's million subscribers. Build it with `st
 
 Snapshots go to the `Sink` that you provide beside the table. `Replica` keeps them in memory. To write them to a file, give a `locked type` the port's `start`, `put` and `finish`. Writers call `put` too, so keep it quick. Its methods can't wait, so sync the file between the last `copy_some` and `finish`.
 
+**Give the writers and the copier the same sink.** A `with Sink` around just one snapshot misses the records that writers hand over, and the table can't tell. So have your sink's `finish` check that it got `summary.records` records. If it may outlive its table, as a file does, have it also refuse changes whose `header.table` isn't the one that it holds. `Replica` does both.
+
 ## How it works
 Each stripe goes from *rest* to *prepare*, one at a time. The line is then drawn by a single write, and each stripe moves on to *capture*. Only a transaction that meets a stripe in *prepare* has to ask which side of the line it's on. Nothing stops all the writers at once.
 
@@ -75,11 +77,12 @@ The records are 610 MiB of that. A replica has as much again, and sets aside the
 bench/main.stet has three writers change two random records at a time, in a table of the same size. They make 7 to 8 million commits a second with no snapshot, about 6 million while snapshots run back to back, and 3 to 5 million when the copier has stalled.
 
 ## What's proved, and what's tested
-The proofs are about calls that return. They leave out what your sink does inside its own methods.
+The proofs are about calls that return. They take for granted that every thread has the same sink, and leave out what that does inside its own methods.
 
 **Each stripe** (stripe.stet)
 - Every value that it gives the copier, or gives a writer to hand over, is the one that the record had when the stripe crossed the line. It gives out only the records that it owes, none of them twice, and doesn't tell the copier that it's done while it still owes one.
 - A write keeps the old value exactly when it changes a record that the copier still needs, so that's saved at most once. Saved values stay within the stripe's share of the spare space.
+- It gives a transaction only the record that has the id asked for.
 - A write stores its value, whatever a snapshot is doing. No step of a snapshot, abandoning it included, changes a live record.
 
 **Each transaction,** of one record or many (writer.stet, transaction.stet)
@@ -108,4 +111,4 @@ That proof has its own short copy of the writers' and the copier's steps, writte
 
 The tests compare the package with a plain version, race threads in simulation, and check every byte of thousands of snapshots against real threads. Speed and total memory are only measured.
 
-Indexes, sizes, the order of a stripe's phases, and that a transaction only touches stripes that it has locked are checked at run time, and panic if they're wrong.
+Indexes, sizes, the order of a stripe's phases, that a snapshot stays in its own table, and that a transaction only touches stripes that it has locked are checked at run time, and panic if they're wrong.

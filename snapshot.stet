@@ -26,7 +26,8 @@ pub data Header { number: Int, kind: Kind, base: Int, table: Int = 0 }
 // `handed_over` others themselves.
 pub data Summary { header: Header, records: Int, saved: Int, handed_over: Int }
 
-// Where snapshots go. Provide it beside the Table, with a `locked type`.
+// Where snapshots go. Provide it beside the Table, with a `locked type`, so that the writers and
+// the copier all have the same one.
 //
 // A snapshot is one `start`, then `put`s that have each of its records once, in no particular
 // order, and then `finish`. One that's abandoned has no `finish`, so `start` should drop whatever
