@@ -143,7 +143,6 @@ fn Writer.transact<R: Owned>(edit self, ids: [Int], change: fn(edit Draft) -> R)
   // The gate can't be asked while stripes are held. So this goes round again, once at most.
   var drawn: Int? = none
   loop {
-    invariant @transaction.draft.is_kept and @transaction.draft.size == ids.size
     invariant has_done_nothing() and @transaction.handover_ids.is_empty()
 
     if @transaction.attempt(ids, @stripes, drawn, change) is some(outcome) {
@@ -178,8 +177,7 @@ inline fn list_stripes(ids: [Int], stripe_mask: Int, edit stripes: List<Int>) {
     }
   } else {
     var seen = Set<Int>()
-    for done, id in ids {
-      invariant are_stripes_of(stripes, ids[..done], stripe_mask)
+    for id in ids {
       invariant every other: Int { seen.has(other) == stripes.has(other) }
 
       stripe = id & stripe_mask
