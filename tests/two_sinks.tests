@@ -1,0 +1,80 @@
+// A program may provide several sinks. However they lie, a snapshot that finishes is whole in the
+// sink that it started.
+
+import snaptable { Header, Kind, Layout, Sink, Snapshot, Summary, Table, Writer }
+
+// What a sink has been given since it was last started. `records` has each id and its one byte.
+data Received { header: Header? = none, records: List<(Int, u8)> = [], is_finished: Bool = false }
+
+type Name = a | b
+
+locked port Journal = Pages { start, put, finish, of }
+type Pages { by_sink: List<Received> = Name.all.map(_ => Received {}) }
+
+fn Pages.start(edit self, name: Name, header: Header) { @by_sink[Int(name)] = Received { header } }
+
+fn Pages.put(edit self, name: Name, ids: [Int], bytes: [u8]) {
+  for index, id in ids { @by_sink[Int(name)].records.push((id, bytes[index])) }
+}
+
+fn Pages.finish(edit self, name: Name) { @by_sink[Int(name)].is_finished = true }
+
+fn Pages.of(self, name: Name) -> Received {
+  received = @by_sink[Int(name)]
+  Received { ..received, records: received.records.sorted() }
+}
+
+// A sink that only notes what it's given, and checks nothing.
+data Noter { name: Name }
+
+Noter is Sink {
+  fn start(self, header: Header) { Journal.start(@name, header) }
+
+  fn put(self, ids: [Int], bytes: [u8]) { Journal.put(@name, ids, bytes) }
+
+  fn finish(self, _summary: Summary) { Journal.finish(@name) }
+}
+
+const layout = Layout { records: 4, record_size: 1, stripes: 1, spare_bytes: 0, batch_bytes: 1 }
+const all_ids = [0, 1, 2, 3]
+const first_records: List<(Int, u8)> = [(0, 1), (1, 2), (2, 3), (3, 4)]
+
+with Journal = Pages {}, Sink = Noter { name: :a }, Table = layout
+
+fn filled_writer() -> Writer {
+  var writer = Writer.new()
+  writer.write(all_ids, [1, 2, 3, 4])
+  writer
+}
+
+fn expect_only_in_a(summary: Summary, records: [(Int, u8)]) {
+  expect Journal.of(:a) == Received { header: summary.header, records, is_finished: true }
+  expect Journal.of(:b) == Received {}
+}
+
+test "a value that's handed over with another sink nearest still reaches the snapshot's" {
+  var writer = filled_writer()
+  snapshot = Snapshot.begin(each(Kind.all))
+  with Sink = Noter { name: :b } { writer.write([2], [9]) }
+  expect_only_in_a(snapshot.finish(), first_records)
+  expect writer.read(all_ids) == [1, 2, 9, 4]
+
+  changes = Snapshot.begin(:changes).finish()
+  expect changes.header.base == 1
+  expect_only_in_a(changes, [(2, 9)])
+}
+
+test "a batch that's copied with another sink nearest still reaches the snapshot's" {
+  _ = filled_writer()
+  var snapshot = Snapshot.begin(:full)
+  with Sink = Noter { name: :b } { _ = snapshot.copy_some() }
+  expect_only_in_a(snapshot.finish(), first_records)
+}
+
+test "a sink that got none of a snapshot isn't told to finish it" {
+  _ = filled_writer()
+  var snapshot = Snapshot.begin(:full)
+  while snapshot.copy_some() {}
+  summary = with Sink = Noter { name: :b } { snapshot.finish() }
+  expect_only_in_a(summary, first_records)
+}
