@@ -1,7 +1,7 @@
 // A program may provide several sinks. However they lie, a snapshot that finishes is whole in the
 // sink that it started.
 
-import snaptable { Header, Kind, Layout, Sink, Snapshot, Summary, Table, Writer }
+import snaptable { Header, Kind, Layout, Sink, SinkError, Snapshot, Summary, Table, Writer }
 
 // What a sink has been given since it was last started. `records` has each id and its one byte.
 data Received { header: Header? = none, records: List<(Int, u8)> = [], is_finished: Bool = false }
@@ -77,4 +77,82 @@ test "a sink that got none of a snapshot isn't told to finish it" {
   while snapshot.copy_some() {}
   summary = with Sink = Noter { name: :b } { snapshot.finish() }
   expect_only_in_a(summary, first_records)
+}
+
+// Notes what it's given, and passes that on to the sink around it.
+data Tee { name: Name }
+
+Tee is Sink {
+  fn start(self, header: Header) fails SinkError {
+    Journal.start(@name, header)
+    Sink.start(header)
+  }
+
+  fn put(self, ids: [Int], bytes: [u8]) fails SinkError {
+    Journal.put(@name, ids, bytes)
+    Sink.put(ids, bytes)
+  }
+
+  fn finish(self, summary: Summary) fails SinkError {
+    Journal.finish(@name)
+    Sink.finish(summary)
+  }
+}
+
+type Id = Int where 0 <= it < layout.records
+type Step = write(Id) | begin(Kind) | copy_some | finish | abandon
+type Nearest = outer | another | tee
+
+// A program's snapshot, beside a plain account of it. `base` is the table at the last finished
+// line.
+type Program {
+  snapshot: Snapshot? = none,
+  table: List<u8> = [0, 0, 0, 0],
+  at_line: List<u8> = [],
+  base: List<u8> = [0, 0, 0, 0],
+}
+
+fn Program.run(edit self, step: Step) {
+  match step {
+    :write(id) => {
+      @table[id] += 1
+      var writer = Writer.new()
+      writer.write([id], [@table[id]])
+    }
+    :begin(kind) => if @snapshot is none {
+      @snapshot = Snapshot.begin(kind)
+      @at_line = @table
+    }
+    :copy_some => if edit @snapshot is some(snapshot) { _ = snapshot.copy_some() }
+    :finish => if @snapshot.take() is some(snapshot) {
+      @expect_whole(snapshot.finish().header)
+      @base = @at_line
+    }
+    :abandon => @snapshot = none
+  }
+}
+
+// Some sink was started for the snapshot, and any that was has all of it and was told so.
+fn Program.expect_whole(self, header: Header) {
+  records = all_ids.list()
+    .filter(id => header.kind is :full or @at_line[id] != @base[id])
+    .map(id => (id, @at_line[id]))
+  started = Name.all.map(name => Journal.of(name)).filter(received => received.header == header)
+  expect not started.is_empty()
+  for received in started {
+    expect received == Received { header, records, is_finished: true }
+  }
+}
+
+test "a finished snapshot is whole in each sink that it started, whichever is nearest at each step" (
+  steps: [(Step, Nearest); 30],
+) {
+  var program = Program {}
+  for (step, nearest) in steps {
+    match nearest {
+      :outer => program.run(step)
+      :another => with Sink = Noter { name: :b } { program.run(step) }
+      :tee => with Sink = Tee { name: :b } { program.run(step) }
+    }
+  }
 }
