@@ -1,10 +1,7 @@
 # Notes
 
 ## Open questions
-- **Who takes an old value that a writer "hands over directly"?** SPEC.md doesn't say. Here the writer gives it to the snapshot's destination itself, once it has let go of its locks. So a writer never waits for the copier, even one that has stalled, but a slow destination does slow that writer.
-- **Should a table be tied to one sink?** Here each call goes to the nearest `Sink`. If a program gives the copier one and the writers another, the values that they hand over go astray, and the snapshot still finishes unless the sink counts its records, as `Replica` does. Ruling that out would break today's callers: either the sink would have to be provided before the table and never replaced, or every sink would have to report its count.
-- **Changes since when?** Here a snapshot of changes is since the last snapshot that *finished*, so an abandoned one loses nothing.
-- **May importers be asked to trust the package?** Stet only lets a trusted package use `atomic`. Locks of our own would avoid that, but a limit could then stop a task halfway through a commit, and they were three times slower on busy records. So this uses `atomic`.
+None.
 
 ## Rules that must always hold
 1. A snapshot has every transaction from before its dividing line, and no part of any after it.
@@ -13,7 +10,7 @@
 4. Taking or abandoning a snapshot never changes the live table, and never makes a commit fail.
 5. Saved values never take more than the spare space, and no writer waits for the copier to make room.
 6. A snapshot of changes misses no change since the last finished snapshot, and has no record that didn't change.
-7. A snapshot that lost a record is never reported as finished, so long as the writers and the copier have the same sink.
+7. A snapshot that lost a record is never reported as finished. Whatever sinks a program provides, `finish` succeeds only if the one that was started got each record once, and is the one that's told to finish.
 
 ## Other rules
 - One snapshot runs at a time. Another `begin` fails with `:busy`, and doesn't wait.
@@ -23,7 +20,8 @@
 - A sink that fails, or a writer that's stopped partway through a handover, fails the snapshot with `:not_delivered`. The commit stands.
 - A cancel or a deadline fails `finish` with `:canceled` if it has anything left to copy or to wait for, which abandons the snapshot. It fails `begin` too, if that's waiting for an earlier snapshot's handovers.
 - A task that commits or copies needs a memory limit of at least 16 KiB, if it has one. At a few KiB the runtime stops its cleanup too, and the table can then take no more snapshots.
-- A sink may call another sink, or write to another table.
+- A writer gives a value that it hands over to the sink itself, so it never waits for the copier, but a slow sink does slow it.
+- A sink may call another sink, or write to another table. It sees those that were provided before it.
 - Each stripe has an equal share of the spare space, so a busy one hands values over even while others have room. If a share is smaller than one record, every needed value is handed over.
 - A transaction whose records are in more than 128 stripes locks the whole table.
 - Code sees one table at a time, the one in the nearest `with`. A `Writer` or a `Snapshot` is only for the table that it was made in. A `Snapshot` that's used or dropped in another panics. A `Writer` there acts on that table's records, or panics with nothing written if its own layout would lead it to the wrong ones.

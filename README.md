@@ -18,7 +18,7 @@ fn add_to_both(edit draft: Draft, amount: u64) {
 
 fn main() {
   layout = Layout { records: 1_000, record_size: 64 }
-  with Table = layout, Sink, Backup = Replica.new(layout) {
+  with Sink, Backup = Replica.new(layout), Table = layout {
     cores.each(4, core => {
       if core == 0 {
         _ = Snapshot.begin(:full).finish()
@@ -47,9 +47,10 @@ demo/main.stet backs up a phone carrier's million subscribers. Build it with `st
 | `snapshot.finish()` | Copies the rest, and returns a summary. |
 | `snapshot.abandon()` | Gives up, as dropping it does. |
 
-Snapshots go to the `Sink` that you provide beside the table. `Replica` keeps them in memory. To write them to a file, give a `locked type` the port's `start`, `put` and `finish`. Writers call `put` too, so keep it quick. Its methods can't wait, so sync the file between the last `copy_some` and `finish`.
+## Which sink gets a snapshot
+**A table's snapshots all go to the `Sink` that was provided before it,** as in `with Sink = …, Table = layout`. That's the nearest one when the table is made, and it gets every call, from the copier and from the writers. A `with Sink` inside the table's block gets none of them, and `stet check` warns of it as `unused-provider`.
 
-**Give the writers and the copier the same sink.** A `with Sink` around just one snapshot misses the records that writers hand over, and the table can't tell. So have your sink's `finish` check that it got `summary.records` records. If it may outlive its table, as a file does, have it also refuse changes whose `header.table` isn't the one that it holds. `Replica` does both.
+`Replica` keeps snapshots in memory. For anything else, give a `locked type` the port's `start`, `put` and `finish`. Writers call `put` too, so keep it quick. Its methods can't wait, so sync a file between the last `copy_some` and `finish`. If it may outlive its table, as a file does, have it refuse changes whose `header.table` isn't the one that it holds, as `Replica` does.
 
 ## How it works
 Each stripe goes from *rest* to *prepare*, one at a time. The line is then drawn by a single write, and each stripe moves on to *capture*. Only a transaction that meets a stripe in *prepare* has to ask which side of the line it's on. Nothing stops all the writers at once.
@@ -77,7 +78,7 @@ The records are 610 MiB of that. A replica has as much again, and sets aside the
 bench/main.stet has three writers change two random records at a time, in a table of the same size. They make 7 to 8 million commits a second with no snapshot, about 6 million while snapshots run back to back, and 3 to 5 million when the copier has stalled.
 
 ## What's proved, and what's tested
-The proofs are about calls that return. They take for granted that every thread has the same sink, and leave out what that does inside its own methods.
+The proofs are about calls that return. They leave out what a sink does inside its own methods.
 
 **Each stripe** (stripe.stet)
 - Every value that it gives the copier, or gives a writer to hand over, is the one that the record had when the stripe crossed the line. It gives out only the records that it owes, none of them twice, and doesn't tell the copier that it's done while it still owes one.
@@ -93,6 +94,9 @@ The proofs are about calls that return. They take for granted that every thread 
 **The copier** (snapshot.stet)
 - It starts the sink after earlier handovers have ended, draws the line once every stripe is preparing, and passes each batch on as it was collected.
 - It tells the sink to finish only after every stripe is drained, as many values are settled as the stripes counted, and no loss has been reported. The snapshot becomes the base just when the sink accepts that.
+
+**The way to the sink** (snaptable.stet)
+- Each call for the sink is passed to the table's own, once and unchanged, and succeeds just when that does. The compiler checks that writers and the copier can reach no other.
 
 **All of them together** (proved.stet). This is proved of the real stripes and gate, with any number of threads taking those steps in any order, and any snapshots abandoned:
 - A transaction is wholly in a snapshot or wholly out, and one that's in has read nothing from one that's out. It's in if it commits before the line is drawn, and out if it begins afterward.

@@ -1,6 +1,6 @@
 // A ready-made sink, which keeps a copy of the table in memory, as of the last finished snapshot.
 //
-//     with Table = layout, Sink, Backup = Replica.new(layout) {
+//     with Sink, Backup = Replica.new(layout), Table = layout {
 //       _ = Snapshot.begin(:full).finish()
 //       image = Backup.latest()
 //     }

@@ -26,8 +26,8 @@ pub data Header { number: Int, kind: Kind, base: Int, table: Int = 0 }
 // `handed_over` others themselves.
 pub data Summary { header: Header, records: Int, saved: Int, handed_over: Int }
 
-// Where snapshots go. Provide it beside the Table, with a `locked type`, so that the writers and
-// the copier all have the same one.
+// Where snapshots go. Provide it before the Table, with a `locked type`. The table keeps that one,
+// and never calls a sink that's provided inside its block.
 //
 // A snapshot is one `start`, then `put`s that have each of its records once, in no particular
 // order, and then `finish`. One that's abandoned has no `finish`, so `start` should drop whatever
@@ -154,20 +154,21 @@ spec fn handovers_tallied() -> Int {
 
 // Draws a dividing line. The snapshot will have every transaction that returned before this call,
 // and none that starts after it returns. One that overlaps it is wholly in or wholly out.
-pub fn Snapshot.begin(kind: Kind) -> Snapshot fails SnapshotError uses Stripes, Gate, Sink, tasks {
+pub fn Snapshot.begin(kind: Kind) -> Snapshot fails SnapshotError
+    uses Stripes, Gate, Outlet, tasks {
   claim before Gate.open(asked) { asked == kind and Gate.open never called }
   claim (fails :busy) == (Gate.open returned none)
 
   // The sink starts once no value of an earlier snapshot can still reach it.
   claim before wait_for_handovers(_) { Gate.open returned some(_) }
-  claim before Sink.start(header) {
+  claim before Outlet.start(header) {
     Gate.open returned some(header)
       and any Gate.layout returned layout { wait_for_handovers(layout.stripes) returned _ }
   }
 
   // Every stripe is preparing before the line is drawn, and none crosses until it has been.
   claim before Stripes.prepare(_, header) {
-    Sink.start(header) returned _ and Gate.draw_line never called
+    Outlet.start(header) returned _ and Gate.draw_line never called
   }
 
   claim before Gate.draw_line {
@@ -179,8 +180,8 @@ pub fn Snapshot.begin(kind: Kind) -> Snapshot fails SnapshotError uses Stripes, 
   }
 
   claim before Stripes.cross(_, number) {
-    Gate.draw_line returned _ and any Sink.start(header) returned _ { number == header.number }
-  } except [Sink.start]
+    Gate.draw_line returned _ and any Outlet.start(header) returned _ { number == header.number }
+  } except [Outlet.start]
 
   // They've all crossed by the time that it returns, and the copier is to visit each.
   claim if succeeds {
@@ -207,7 +208,7 @@ pub fn Snapshot.begin(kind: Kind) -> Snapshot fails SnapshotError uses Stripes, 
 
   // Values from an abandoned snapshot may still be on their way to the sink.
   tally_at_start = wait_for_handovers(layout.stripes)
-  Sink.start(header) catch e { fail :not_delivered(e.reason) }
+  Outlet.start(header) catch e { fail :not_delivered(e.reason) }
 
   for stripe in 0..layout.stripes {
     invariant every done in 0..stripe { Stripes.prepare(done) returned _ }
@@ -234,7 +235,7 @@ pub fn Snapshot.begin(kind: Kind) -> Snapshot fails SnapshotError uses Stripes, 
 
 // Copies one batch, and returns false once the sink has every record. Call it yourself to set the
 // copier's pace. Once a record has failed to reach the sink, every later call fails too.
-pub fn Snapshot.copy_some(edit self) -> Bool fails SnapshotError uses Stripes, Gate, Sink, tasks {
+pub fn Snapshot.copy_some(edit self) -> Bool fails SnapshotError uses Stripes, Gate, Outlet, tasks {
   claim before Stripes.collect(_, _, _) {
     any Gate.table_id returned table { table == old @header.table }
   }
@@ -262,8 +263,8 @@ fn Snapshot.copy_batch(edit self, stripe: Int) {
 
   // The sink is given just what was collected, once. If it refuses that, the gate is told.
   claim Stripes.collect.calls.size == 1
-  claim before Sink.put(ids, bytes) {
-    Sink.put never called
+  claim before Outlet.put(ids, bytes) {
+    Outlet.put never called
       and any Stripes.collect(_, given, values) returned count {
         count <= given.size
           and count * old @record_size <= values.size
@@ -272,8 +273,8 @@ fn Snapshot.copy_batch(edit self, stripe: Int) {
       }
   }
 
-  claim Stripes.collect returned 0 or Sink.put called
-  claim after Sink.put failed _ { Gate.report_loss returned _ }
+  claim Stripes.collect returned 0 or Outlet.put called
+  claim after Outlet.put failed _ { Gate.report_loss returned _ }
 
   @prefetch_batch(stripe)
   count = Stripes.collect(stripe, edit @batch_ids, edit @batch_bytes)
@@ -282,7 +283,7 @@ fn Snapshot.copy_batch(edit self, stripe: Int) {
   // The stripes take turns, so that each one's saved values are collected soon.
   if count == @batch_ids.size { @unfinished_stripes.push_back(stripe) }
   @copied += count
-  Sink.put(@batch_ids[..count], @batch_bytes[..count * @record_size]) catch e {
+  Outlet.put(@batch_ids[..count], @batch_bytes[..count * @record_size]) catch e {
     Gate.report_loss(e.reason)
   }
 }
@@ -305,20 +306,20 @@ fn Snapshot.prefetch_batch(edit self, stripe: Int) {
 // Copies whatever is left, and tells the sink that the snapshot is whole. It's then the base of
 // later ones. If the sink has to be synced first, call `copy_some` until it returns false, sync,
 // and then call this.
-pub fn Snapshot.finish(take self) -> Summary fails SnapshotError uses Stripes, Gate, Sink, tasks {
+pub fn Snapshot.finish(take self) -> Summary fails SnapshotError uses Stripes, Gate, Outlet, tasks {
   // The sink is only told that it has everything once each stripe is drained, each handover has
   // ended, and nothing was lost.
-  claim before Sink.finish(summary) {
+  claim before Outlet.finish(summary) {
     summary.header == @header
       and is_delivered(@lease.stripes)
       and Stripes.release never called
       and every stripe in @unfinished_stripes.items() { is_drained(stripe) }
-  } except [Sink.put]
+  } except [Outlet.put]
 
   // It becomes the base just when the sink has accepted it, and before another can begin.
-  claim before Gate.mark_finished { Sink.finish returned _ and Stripes.release never called }
+  claim before Gate.mark_finished { Outlet.finish returned _ and Stripes.release never called }
   claim succeeds == (Gate.mark_finished called)
-  claim succeeds == (Sink.finish returned _) except [Sink.put]
+  claim succeeds == (Outlet.finish returned _) except [Outlet.put]
   claim Gate.close(@header.number) returned _
 
   while @copy_some() {
@@ -328,7 +329,7 @@ pub fn Snapshot.finish(take self) -> Summary fails SnapshotError uses Stripes, G
   saved = @tally_at_end.saved - @tally_at_start.saved
   handed_over = @tally_at_end.handed_over - @tally_at_start.handed_over
   summary = Summary { header: @header, records: @copied + handed_over, saved, handed_over }
-  Sink.finish(summary) catch e { fail :not_delivered(e.reason) }
+  Outlet.finish(summary) catch e { fail :not_delivered(e.reason) }
   Gate.mark_finished()
   summary
 }

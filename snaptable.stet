@@ -11,8 +11,9 @@ import ./prefetcher { Prefetcher }
 import ./records { is_record_of }
 import ./stripe { NotHere, Stripe, Tally }
 
-// Each step of a snapshot is taken in one place, whose claims say when. Some of those list a sink's
-// operation after `except`, since a sink may itself call another sink, or write to another table.
+// Each step of a snapshot is taken in one place, whose claims say when. Some of those list an
+// outlet operation after `except`, since a sink may itself call another sink, or write to another
+// table.
 claim never uses Gate.open except [Snapshot.begin]
 claim never uses Stripes.prepare except [Snapshot.begin]
 claim never uses Gate.draw_line except [Snapshot.begin]
@@ -47,15 +48,48 @@ pub data Layout {
   batch_bytes: Size = 16 << 10,
 } where record_size >= 1 and stripes.is_power_of_two()
 
-// `with Table = Layout { … } { … }` makes a table that lasts for the block. Put that around the
-// call that starts the threads.
+// `with Sink = …, Table = Layout { … } { … }` makes a table that lasts for the block. Put that
+// around the call that starts the threads. All of its snapshots go to the sink that's nearest at
+// that `with`.
 pub port Table {}
 
 pub Layout is Table {
+  with Outlet = TableOutlet {}
   with Stripes = List.filled_by(@stripes, index => Stripe.new(self, index))
   with Gate = Coordinator.new(self)
 }
 
-// The two parts of a Table. A caller only names them in a `uses` list.
+// The three parts of a Table. A caller only names them in a `uses` list.
 locked port Stripes = Stripe
 locked port Gate = Coordinator
+
+// The way to the table's sink. No public function's `uses` list has Sink, so none can call another.
+port Outlet {
+  start(header: Header) fails SinkError
+  put(ids: [Int], bytes: [u8]) fails SinkError
+  finish(summary: Summary) fails SinkError
+}
+
+// A provider's own calls start outside its `with`. So these all reach the one sink that was
+// provided before the table, whichever is nearest to the writer or the copier that makes them.
+type TableOutlet {}
+
+TableOutlet is Outlet {
+  fn start(self, header: Header) fails SinkError {
+    claim Sink.start.calls.size == 1 and succeeds == (Sink.start(header) returned _)
+
+    Sink.start(header)
+  }
+
+  fn put(self, ids: [Int], bytes: [u8]) fails SinkError {
+    claim Sink.put.calls.size == 1 and succeeds == (Sink.put(ids, bytes) returned _)
+
+    Sink.put(ids, bytes)
+  }
+
+  fn finish(self, summary: Summary) fails SinkError {
+    claim Sink.finish.calls.size == 1 and succeeds == (Sink.finish(summary) returned _)
+
+    Sink.finish(summary)
+  }
+}

@@ -4,7 +4,7 @@
 import ./proved { System, Write }
 import ./tests/helpers { Recorder, encode, in_order }
 
-with Table = Layout { records: 2, record_size: 8, stripes: 2, spare_bytes: 0 }, Sink = Recorder {}
+with Sink = Recorder {}, Table = Layout { records: 2, record_size: 8, stripes: 2, spare_bytes: 0 }
 
 // Commits `number` to the records, but doesn't hand their old values over yet. Each record has
 // a stripe to itself, so the ids are also the stripes. One record is tried on both paths.

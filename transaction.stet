@@ -247,29 +247,29 @@ inline fn Transaction.hand_over_any(self) {
 // This runs once the stripes are unlocked, so a slow sink holds up only the writer that calls it.
 // The transaction is already committed, so a failure here is only the snapshot's.
 fn Transaction.hand_over(self) {
-  claim Sink.put.calls.size == 1
-  claim before Sink.put(ids, bytes) {
+  claim Outlet.put.calls.size == 1
+  claim before Outlet.put(ids, bytes) {
     ids == @handover_ids
       and bytes.size == ids.size * @draft.record_size
       and bytes.is_prefix_of(@draft.bytes)
   }
 
   // The gate counts them once, after they've arrived or it has heard of their loss.
-  claim if succeeds { Gate.settle.calls.size == 1 } except [Sink.put]
+  claim if succeeds { Gate.settle.calls.size == 1 } except [Outlet.put]
   claim if succeeds {
-    after Sink.put returned _ { Gate.settle(@handover_ids.size) returned _ }
+    after Outlet.put returned _ { Gate.settle(@handover_ids.size) returned _ }
   }
 
   claim if succeeds {
-    after Sink.put failed _ {
+    after Outlet.put failed _ {
       Gate.report_loss returned _
         and after Gate.report_loss returned _ { Gate.settle(@handover_ids.size) returned _ }
     }
-  } except [Sink.put]
+  } except [Outlet.put]
 
   count = @handover_ids.size
   handover = Handover { count }
-  Sink.put(@handover_ids, @draft.bytes[..count * @draft.record_size]) catch e {
+  Outlet.put(@handover_ids, @draft.bytes[..count * @draft.record_size]) catch e {
     Gate.report_loss(e.reason)
   }
 

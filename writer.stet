@@ -74,19 +74,19 @@ pub fn Writer.new() -> Writer uses Gate {
 // `change` runs once, with locks held. So keep it short, and know that a panic in it ends the
 // process.
 pub fn Writer.commit<R: Owned>(edit self, ids: [Int], take change: fn(edit Draft) -> R) -> R
-    fails BadId uses Stripes, Gate, Sink {
+    fails BadId uses Stripes, Gate, Outlet {
   @transact(ids, (edit draft) => change(edit draft))
 }
 
 // Replaces the records `ids` as one transaction. `bytes` has the new values, back to back.
-pub fn Writer.write(edit self, ids: [Int], bytes: [u8]) fails BadId uses Stripes, Gate, Sink {
+pub fn Writer.write(edit self, ids: [Int], bytes: [u8]) fails BadId uses Stripes, Gate, Outlet {
   require bytes.size == ids.size * @record_size()
 
   @transact(ids, (edit draft) => draft.bytes[..bytes.size].copy_from(bytes))
 }
 
 // Returns the records `ids`, back to back, as they all were at one moment.
-pub fn Writer.read(edit self, ids: [Int]) -> List<u8> fails BadId uses Stripes, Gate, Sink {
+pub fn Writer.read(edit self, ids: [Int]) -> List<u8> fails BadId uses Stripes, Gate, Outlet {
   @transact(ids, (edit draft) => draft.roll_back())
   copy @transaction.draft.bytes[..ids.size * @record_size()]
 }
@@ -100,27 +100,29 @@ fn Writer.transact<R: Owned>(edit self, ids: [Int], change: fn(edit Draft) -> R)
 
   // Only a bad id fails it, whatever a snapshot or its sink does, and then nothing is done.
   claim succeeds == are_good_ids(ids, @records)
-  claim if succeeds { is_committed(ids.size) } else { has_done_nothing() } except [Sink.put]
-  claim Draft.apply.calls.size <= 1 except [Sink.put]
+  claim if succeeds { is_committed(ids.size) } else { has_done_nothing() } except [Outlet.put]
+  claim Draft.apply.calls.size <= 1 except [Outlet.put]
 
   // Only this transaction's own change can roll it back.
-  claim before Draft.apply(draft, _) { draft.is_kept and draft.size == ids.size } except [Sink.put]
+  claim before Draft.apply(draft, _) { draft.is_kept and draft.size == ids.size } except [
+    Outlet.put,
+  ]
 
   // Either path is given all the records, and the general one is given just their stripes.
-  claim before Transaction.attempt_one(_, id, _) { ids == [id] } except [Sink.put]
+  claim before Transaction.attempt_one(_, id, _) { ids == [id] } except [Outlet.put]
   claim before Transaction.attempt(_, attempted, stripes, _, _) {
     attempted == ids and are_stripes_of(stripes, ids, stripe_mask)
-  } except [Sink.put]
+  } except [Outlet.put]
 
   // It goes by what the gate has told this transaction, and never by an older answer.
-  claim before take_side(_, drawn) { Gate.latest_line returned drawn } except [Sink.put]
+  claim before take_side(_, drawn) { Gate.latest_line returned drawn } except [Outlet.put]
 
   // If its stripes gave back any old values, it hands just those over, once.
   claim before Transaction.hand_over(transaction) {
     Transaction.hand_over never called and transaction.has_handovers()
-  } except [Sink.put]
+  } except [Outlet.put]
 
-  claim (Transaction.hand_over returned _) == (left_to_hand_over().size > 0) except [Sink.put]
+  claim (Transaction.hand_over returned _) == (left_to_hand_over().size > 0) except [Outlet.put]
 
   if ids is [id] and 0 <= id < @records {
     if id == @last_id + 1 { @prefetch([id + read_ahead]) }

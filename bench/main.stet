@@ -118,7 +118,7 @@ fn main() {
     else => fail BadArguments {}
   }
 
-  with Table = Layout { records, record_size: 64 }, Sink = Counter {} {
+  with Sink = Counter {}, Table = Layout { records, record_size: 64 } {
     // Have the system map the table's memory before anything is timed.
     var writer = Writer.new()
     for id in 0..records { writer.commit([id], touch(_)) }

@@ -71,7 +71,7 @@ fn keep_backups() {
 }
 
 fn main() {
-  with Table = layout, Sink, Backup = Replica.new(layout) {
+  with Sink, Backup = Replica.new(layout), Table = layout {
     var writer = Writer.new()
     for id in 0..layout.records { writer.commit([id], sign_up(_, u64(5_550_000_000 + id))) }
     Console.print("The subscribers have {(layout.records * opening_cents).with_commas()} cents.")

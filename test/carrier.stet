@@ -52,5 +52,5 @@ fn back_up() {
 }
 
 fn main() {
-  with Table = layout, Sink, Backup = Replica.new(layout) { back_up() }
+  with Sink, Backup = Replica.new(layout), Table = layout { back_up() }
 }

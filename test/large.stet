@@ -9,7 +9,7 @@ fn fill(edit draft: Draft, byte: u8) {
 }
 
 fn run(layout: Layout) {
-  with Table = layout, Sink, Backup = Replica.new(layout) {
+  with Sink, Backup = Replica.new(layout), Table = layout {
     var writer = Writer.new()
     ids = List.filled_by(layout.records, id => id)
     writer.commit(ids, fill(_, 1))

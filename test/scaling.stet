@@ -15,7 +15,7 @@ fn check_time(start: MonotonicTime) {
 
 // The records `ids` change before the line, and then those in `again` have their values saved.
 fn copy_changes(layout: Layout, ids: [Int], again: [Int]) {
-  with Table = layout, Sink, Backup = Replica.new(layout) {
+  with Sink, Backup = Replica.new(layout), Table = layout {
     var writer = Writer.new()
     writer.commit(ids, add_one(_))
     var snapshot = Snapshot.begin(:changes)
@@ -42,7 +42,7 @@ fn copy_clusters() {
 // One transaction changes a whole table.
 fn commit_to_all(stripes: Size) {
   layout = Layout { records: 1_000_000, record_size: 1, stripes }
-  with Table = layout, Sink, Backup = Replica.new(layout) {
+  with Sink, Backup = Replica.new(layout), Table = layout {
     var writer = Writer.new()
     ids = List.filled_by(layout.records, id => id)
     start = Clock.monotonic()

@@ -65,7 +65,7 @@ fn main() {
     check_replica()
   }
 
-  with Table = layout, Sink, Backup = Replica.new(layout) {
+  with Sink, Backup = Replica.new(layout), Table = layout {
     with Sink = Mirror {} { back_up_a_table() }
     _ = Snapshot.begin(:full).finish()
     check_replica()

@@ -105,7 +105,7 @@ fn check_snapshots(layout: Layout, count: Size) {
 }
 
 fn run(layout: Layout, snapshots: Size) {
-  with Table = layout, Sink, Backup = Replica.new(layout), Run = Flag {} {
+  with Sink, Backup = Replica.new(layout), Table = layout, Run = Flag {} {
     cores.each(writers + 1, core => {
       if core < writers { return write_until_stopped(core, layout.records) }
       check_snapshots(layout, snapshots) catch e { panic("{e}") }

@@ -1,8 +1,8 @@
 import snaptable { Header, Kind, Layout, Sink, Snapshot, Table }
 import ./helpers { Recorder, read_all, write }
 
-with Table = Layout { records: 300, record_size: 8, stripes: 2, spare_bytes: 64 },
-  Sink = Recorder {}
+with Sink = Recorder {},
+  Table = Layout { records: 300, record_size: 8, stripes: 2, spare_bytes: 64 }
 
 fn expect_changes(changes: [(Int, Int)]) {
   _ = Snapshot.begin(:changes).finish()

@@ -4,7 +4,9 @@ import tasks
 import ./helpers { Recorder, in_order, is_stopped, read_all, write }
 
 // With no spare space, every old value is handed over.
-with Table = Layout { records: 3, record_size: 8, stripes: 2, spare_bytes: 0 }, Sink = Recorder {}
+const layout = Layout { records: 3, record_size: 8, stripes: 2, spare_bytes: 0 }
+
+with Sink = Recorder {}, Table = layout
 
 fn expect_a_new_snapshot(numbers: [Int]) {
   _ = Snapshot.begin(:full).finish()
@@ -50,23 +52,34 @@ test "a sink that can't finish fails the snapshot" {
   expect_a_new_snapshot([0, 0, 0])
 }
 
+shared port Fuse = FuseState { blow }
+type FuseState { is_whole: Bool = true }
+
+// Returns true the first time.
+fn FuseState.blow(edit self) -> Bool { replace(edit @is_whole, false) }
+
+// Panics at the first records that it's given, and passes on everything else.
 type PanickingSink {}
 
 PanickingSink is Sink {
   forward start, finish
 
-  fn put(self, _ids: [Int], _bytes: [u8]) fails SinkError { panic("a bug in the sink") }
+  fn put(self, ids: [Int], bytes: [u8]) fails SinkError {
+    if Fuse.blow() { panic("a bug in the sink") }
+    Sink.put(ids, bytes)
+  }
 }
 
 test "a writer that's stopped in a handover keeps its commit, and doesn't hang the snapshot" {
   sim.allow_panics(1)
-  snapshot = Snapshot.begin(:full)
-  with Sink = PanickingSink {} {
+  with Fuse = FuseState {}, Sink = PanickingSink {}, Table = layout {
+    snapshot = Snapshot.begin(:full)
     expect is_stopped(() => write([0, 1], [10, 11]) catch e { panic("{e}") })
+    expect snapshot.finish() fails :not_delivered(_)
+    _ = Snapshot.begin(:full).finish()
   }
 
-  expect snapshot.finish() fails :not_delivered(_)
-  expect_a_new_snapshot([10, 11, 0])
+  expect in_order(Sink.numbers) == [10, 11, 0]
 }
 
 fn fill_and_allocate(edit draft: Draft) -> List<u8> {
@@ -89,12 +102,14 @@ test "a writer that passes its memory limit with its locks held still commits, a
 
 test "a copier that's stopped abandons its snapshot" {
   sim.allow_panics(1)
-  with Sink = PanickingSink {} {
+  with Fuse = FuseState {}, Sink = PanickingSink {}, Table = layout {
     expect is_stopped(() => {
       _ = Snapshot.begin(:full).finish() catch e { panic("{e}") }
     })
+
+    write([2], [12])
+    _ = Snapshot.begin(:full).finish()
   }
 
-  write([2], [12])
-  expect_a_new_snapshot([0, 0, 12])
+  expect in_order(Sink.numbers) == [0, 0, 12]
 }

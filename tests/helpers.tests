@@ -80,17 +80,6 @@ pub Recorder is Sink {
   }
 }
 
-// Carries on if the sink around it won't start, as one with several destinations might.
-pub data Careless {}
-
-pub Careless is Sink {
-  forward put, finish
-
-  fn start(self, header: Header) {
-    Sink.start(header) catch _ {}
-  }
-}
-
 // Returns the numbers of a snapshot that has every record, in order.
 pub fn in_order(numbers: Map<Int, Int>) -> List<Int> {
   List.filled_by(numbers.size, id => numbers.get(id) else panic("record {id} is missing"))

@@ -57,7 +57,7 @@ test "any steps give the plain version's snapshots, within the spare space" (
 ) {
   stripes = each(1, 2, 8)
   layout = Layout { records, record_size: 8, stripes, spare_bytes: room * 16, batch_bytes: 16 }
-  with Table = layout, Sink = Recorder {} {
+  with Sink = Recorder {}, Table = layout {
     var model = Model {}, current: Snapshot? = none
     for step in steps + [Step.finish, :begin(:changes), :finish] {
       match step {

@@ -86,7 +86,7 @@ fn record_call(request: Request) -> Call<Request, Seen> {
 
 // Runs each list of requests on a thread of its own. Only one thread may finish snapshots.
 fn race(threads: [List<Request>], spare_bytes: Size) {
-  with Table = Layout { records, record_size: 8, stripes: 4, spare_bytes }, Sink = Recorder {} {
+  with Sink = Recorder {}, Table = Layout { records, record_size: 8, stripes: 4, spare_bytes } {
     var calls = simulate(only: [], () => cores.map(threads, requests => requests.map(record_call)))
 
     // Whatever the snapshots missed has to be in the next one, and in the table.

@@ -1,10 +1,48 @@
-import snaptable { Kind, Layout, Sink, SinkError, Snapshot, Summary, Table }
+import snaptable { Header, Kind, Layout, Sink, SinkError, Snapshot, Summary, Table }
 import snaptable/replica { Backup, Image, Replica }
-import ./helpers { Careless, Recorder, decode, read_all, write }
+import ./helpers { decode, read_all, write }
 
 const layout = Layout { records: 3, record_size: 8, stripes: 2, spare_bytes: 0 }
 
-with Table = layout, Sink, Backup = Replica.new(layout)
+// How a snapshot gets to the replica, if it does. A sink with several destinations might do any.
+// - `careless`: it carries on if the replica won't start.
+// - `late_failure`: it fails after the replica has finished.
+type Route = direct | careless | late_failure | elsewhere
+
+shared port Routing = Switch { set, route }
+type Switch { current: Route = :direct }
+
+fn Switch.set(edit self, route: Route) { @current = route }
+
+fn Switch.route(self) -> Route { @current }
+
+// Stands in front of the replica, and sends each call by the current route.
+type Router {}
+
+Router is Sink {
+  fn start(self, header: Header) fails SinkError {
+    if Routing.route() is :elsewhere { return }
+    Sink.start(header) catch e {
+      if Routing.route() is not :careless { fail e }
+    }
+  }
+
+  fn put(self, ids: [Int], bytes: [u8]) fails SinkError {
+    if Routing.route() is not :elsewhere { Sink.put(ids, bytes) }
+  }
+
+  fn finish(self, summary: Summary) fails SinkError {
+    if Routing.route() is not :elsewhere { Sink.finish(summary) }
+    if Routing.route() is :late_failure { fail SinkError { reason: "too late" } }
+  }
+}
+
+with Routing = Switch {}, Sink, Backup = Replica.new(layout), Table = layout
+
+fn send(kind: Kind, route: Route) -> Summary {
+  Routing.set(route)
+  Snapshot.begin(kind).finish()
+}
 
 fn numbers(image: Image) -> List<Int> {
   List.filled_by(image.records, id => decode(image.record(id))[0])
@@ -37,16 +75,19 @@ test "an abandoned snapshot leaves the replica as it was" {
 }
 
 test "a replica that missed a snapshot refuses changes until it has had a full one" {
-  write([0], [10])
-  with Sink = Recorder {} { _ = Snapshot.begin(:changes).finish() }
-  expect Snapshot.begin(:changes) fails :not_delivered(
-    "changes since snapshot 1 don't apply to snapshot 0"
-  )
+  with Sink = Router {}, Table = layout {
+    write([0], [10])
+    _ = send(:changes, :elsewhere)
+    Routing.set(:direct)
+    expect Snapshot.begin(:changes) fails :not_delivered(
+      "changes since snapshot 1 don't apply to snapshot 0"
+    )
 
-  _ = Snapshot.begin(:full).finish()
-  write([1], [11])
-  _ = Snapshot.begin(:changes).finish()
-  expect numbers(Backup.latest()) == [10, 11, 0]
+    _ = Snapshot.begin(:full).finish()
+    write([1], [11])
+    _ = Snapshot.begin(:changes).finish()
+    expect numbers(Backup.latest()) == [10, 11, 0]
+  }
 }
 
 test "a replica refuses another table's changes, however often they're tried" {
@@ -64,44 +105,35 @@ test "a replica refuses another table's changes, however often they're tried" {
 }
 
 test "a replica that refused to start some changes doesn't finish them" {
-  write([0], [10])
-  with Sink = Recorder {} { _ = Snapshot.begin(:changes).finish() }
-  write([1], [11])
-  with Sink = Careless {} {
-    expect Snapshot.begin(:changes).finish() fails :not_delivered(_)
-  }
-
-  expect Backup.latest().number == 0 and numbers(Backup.latest()) == [0, 0, 0]
-}
-
-// Like the second of two destinations, this fails after the replica has finished.
-type LateFailure {}
-
-LateFailure is Sink {
-  forward start, put
-
-  fn finish(self, summary: Summary) fails SinkError {
-    Sink.finish(summary)
-    fail SinkError { reason: "too late" }
+  with Sink = Router {}, Table = layout {
+    write([0], [10])
+    _ = send(:changes, :elsewhere)
+    write([1], [11])
+    expect send(:changes, :careless) fails :not_delivered(_)
+    expect Backup.latest().number == 0 and numbers(Backup.latest()) == [0, 0, 0]
   }
 }
 
 test "a replica that's ahead of the base takes the next changes" {
-  write([0, 1], [10, 11])
-  with Sink = LateFailure {} {
-    expect Snapshot.begin(each(Kind.all)).finish() fails :not_delivered("too late")
-  }
+  with Sink = Router {}, Table = layout {
+    write([0, 1], [10, 11])
+    expect send(each(Kind.all), :late_failure) fails :not_delivered("too late")
 
-  // Record 0 goes back to what it was at the base, which the replica no longer has.
-  write([0, 2], [0, 22])
-  expect Snapshot.begin(:changes).finish().header.base == 0
-  expect numbers(Backup.latest()) == [0, 11, 22]
+    // Record 0 goes back to what it was at the base, which the replica no longer has.
+    write([0, 2], [0, 22])
+    expect send(:changes, :direct).header.base == 0
+    expect numbers(Backup.latest()) == [0, 11, 22]
+  }
 }
 
-test "a replica notices that a writer was given another sink" {
-  snapshot = Snapshot.begin(:full)
-  with Sink = Recorder { is_open: true } { write([0], [10]) }
-  expect snapshot.finish() fails :not_delivered("some records went to another sink")
+test "a replica notices that a writer's value was sent elsewhere" {
+  with Sink = Router {}, Table = layout {
+    snapshot = Snapshot.begin(:full)
+    Routing.set(:elsewhere)
+    write([0], [10])
+    Routing.set(:direct)
+    expect snapshot.finish() fails :not_delivered("some records went to another sink")
+  }
 }
 
 test "a replica refuses a table of another shape" {
@@ -113,22 +145,11 @@ test "a replica refuses a table of another shape" {
   expect Backup.latest().number == 0
 }
 
-// How a snapshot gets to the replica, if it does.
-type Route = direct | careless | late_failure | elsewhere
-
 data Round { id: Int where 0 <= it < layout.records, kind: Kind, route: Route }
 
 // Returns whether the replica accepted the snapshot.
-fn send(kind: Kind, route: Route) -> Bool {
-  _ = match route {
-    :direct => Snapshot.begin(kind).finish()
-    :careless => with Sink = Careless {} { Snapshot.begin(kind).finish() }
-    :late_failure => with Sink = LateFailure {} { Snapshot.begin(kind).finish() }
-    :elsewhere => with Sink = Recorder {} { Snapshot.begin(kind).finish() }
-  } catch :not_delivered(reason) {
-    return reason == "too late"
-  }
-
+fn is_taken(kind: Kind, route: Route) -> Bool {
+  _ = send(kind, route) catch :not_delivered(reason) { return reason == "too late" }
   route is not :elsewhere
 }
 
@@ -137,12 +158,12 @@ test "a replica is always a copy of one table at one line, whichever snapshots r
 ) {
   var expected = List.filled(layout.records, 0), number = 0
   for rounds in tables {
-    with Table = layout {
+    with Sink = Router {}, Table = layout {
       var is_up_to_date = Backup.latest().number == 0
       for round in rounds {
         number += 1
         write([round.id], [number])
-        is_accepted = send(round.kind, round.route)
+        is_accepted = is_taken(round.kind, round.route)
         expect is_accepted
           == (round.route is not :elsewhere and (round.kind is :full or is_up_to_date))
 

@@ -55,7 +55,7 @@ test "a replica has the table as it was at the last finished snapshot's line" (
   }
 
   replica_layout = Layout { ..layout, stripes: 1 << shape.replica_stripes }
-  with Table = layout, Sink, Backup = Replica.new(replica_layout) {
+  with Sink, Backup = Replica.new(replica_layout), Table = layout {
     var writer = Writer.new(), rng = random.new(seed)
     var table = List.filled(layout.records * layout.record_size, u8(0))
     var expected = copy table

@@ -3,7 +3,7 @@ import tasks
 import ./helpers { Recorder, in_order, read_all, write }
 
 // The copier reads two records at a time: 0 and 2 first, and then 1 and 3.
-with Table = Layout { records: 6, record_size: 8, stripes: 2, batch_bytes: 16 }, Sink = Recorder {}
+with Sink = Recorder {}, Table = Layout { records: 6, record_size: 8, stripes: 2, batch_bytes: 16 }
 
 const ids = [0, 1, 2, 3, 4, 5]
 

@@ -1,9 +1,10 @@
 import snaptable { Layout, Sink, Snapshot, Table }
 import ./helpers { Recorder, in_order, read_all, write }
 
+with Sink = Recorder {}
+
 // There's room to save two records, and the copier reads two at a time.
 with Table = Layout { records: 6, record_size: 8, stripes: 1, spare_bytes: 32, batch_bytes: 16 }
-with Sink = Recorder {}
 
 fn begin() -> Snapshot {
   write([0, 1, 2, 3, 4, 5], [10, 11, 12, 13, 14, 15])

@@ -2,7 +2,7 @@ import cores
 import snaptable { Draft, Layout, Sink, Snapshot, Table, Writer }
 import ./helpers { Recorder, read, read_all, transfer, write }
 
-with Table = Layout { records: 40, record_size: 8, stripes: 4 }, Sink = Recorder {}
+with Sink = Recorder {}, Table = Layout { records: 40, record_size: 8, stripes: 4 }
 
 test "each record starts as zeros and keeps its own value, whatever the layout" {
   records = each(0, 1, 7, 8, 9, 130)

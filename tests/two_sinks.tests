@@ -52,6 +52,7 @@ fn expect_only_in_a(summary: Summary, records: [(Int, u8)]) {
   expect Journal.of(:b) == Received {}
 }
 
+// allow(unused-provider): the table has to leave the inner sink alone.
 test "a value that's handed over with another sink nearest still reaches the snapshot's" {
   var writer = filled_writer()
   snapshot = Snapshot.begin(each(Kind.all))
@@ -64,6 +65,7 @@ test "a value that's handed over with another sink nearest still reaches the sna
   expect_only_in_a(changes, [(2, 9)])
 }
 
+// allow(unused-provider): the table has to leave the inner sink alone.
 test "a batch that's copied with another sink nearest still reaches the snapshot's" {
   _ = filled_writer()
   var snapshot = Snapshot.begin(:full)
@@ -71,6 +73,7 @@ test "a batch that's copied with another sink nearest still reaches the snapshot
   expect_only_in_a(snapshot.finish(), first_records)
 }
 
+// allow(unused-provider): the table has to leave the inner sink alone.
 test "a sink that got none of a snapshot isn't told to finish it" {
   _ = filled_writer()
   var snapshot = Snapshot.begin(:full)
@@ -144,6 +147,7 @@ fn Program.expect_whole(self, header: Header) {
   }
 }
 
+// allow(unused-provider): the table has to leave the inner sink alone.
 test "a finished snapshot is whole in each sink that it started, whichever is nearest at each step" (
   steps: [(Step, Nearest); 30],
 ) {
