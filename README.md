@@ -52,6 +52,22 @@ demo/main.stet backs up a phone carrier's million subscribers. Build it with `st
 
 `Replica` keeps snapshots in memory. For anything else, give a `locked type` the port's `start`, `put` and `finish`. Writers call `put` too, so keep it quick. Its methods can't wait, so sync a file between the last `copy_some` and `finish`. If it may outlive its table, as a file does, have it refuse changes whose `header.table` isn't the one that it holds, as `Replica` does.
 
+**To send each backup to a different place, have that one sink choose the place in `start`.** Don't switch any earlier, since an abandoned snapshot's records can arrive until then. test/files.stet has the whole of this sink, which writes a file for each:
+
+```stet
+locked type Files { folder: Path, file: io.File? = none }
+
+Files is Sink {
+  fn start(edit self, header: Header) fails SinkError {
+    @file = io.create_new("{@folder}/{header.table}-{header.number}", none) catch e {
+      fail SinkError { reason: "{e}" }
+    }
+  }
+
+  // `put` adds to @file, and `finish` closes it.
+}
+```
+
 ## How it works
 Each stripe goes from *rest* to *prepare*, one at a time. The line is then drawn by a single write, and each stripe moves on to *capture*. Only a transaction that meets a stripe in *prepare* has to ask which side of the line it's on. Nothing stops all the writers at once.
 

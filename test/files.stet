@@ -1,0 +1,108 @@
+// Sends each backup to a file of its own, in the way that README.md gives, while three threads
+// commit. With no spare space, they hand every old value to the sink themselves.
+
+import cores
+import io
+import snaptable { Draft, Header, Layout, Sink, SinkError, Snapshot, Summary, Table, Writer }
+
+const writers = 3
+const backups = 100
+const layout = Layout { records: 3_000, record_size: 1, spare_bytes: 0 }
+
+// Adds each batch to the snapshot's file: a count, the ids, and then the records.
+locked type Files { folder: Path, file: io.File? = none }
+
+fn path_of(folder: Path, header: Header) -> Path { "{folder}/{header.table}-{header.number}" }
+
+Files is Sink {
+  fn start(edit self, header: Header) fails SinkError {
+    @file = io.create_new(path_of(@folder, header), none) catch e {
+      fail SinkError { reason: "{e}" }
+    }
+  }
+
+  fn put(edit self, ids: [Int], bytes: [u8]) fails SinkError {
+    var batch = List<u8>()
+    batch.put_le64(u64(ids.size))
+    for id in ids { batch.put_le64(u64(id)) }
+    batch.extend(bytes)
+    file = @file else panic("the sink wasn't started")
+    file.add(batch) catch e { fail SinkError { reason: "{e}" } }
+  }
+
+  fn finish(edit self, _summary: Summary) { @file = none }
+}
+
+// What a program might provide around one backup by mistake.
+type Stray {}
+
+Stray is Sink {
+  fn start(self, _header: Header) { panic("a stray sink was started") }
+
+  fn put(self, _ids: [Int], _bytes: [u8]) { panic("a stray sink got records") }
+
+  fn finish(self, _summary: Summary) { panic("a stray sink was finished") }
+}
+
+locked port Run = Flag { stop, is_stopped }
+type Flag { is_set: Bool = false }
+
+fn Flag.stop(edit self) { @is_set = true }
+
+fn Flag.is_stopped(self) -> Bool { @is_set }
+
+fn add_one(edit draft: Draft) {
+  for index in 0..draft.size { draft.record(index)[0] +%= 1 }
+}
+
+// Each commit changes all of a writer's records, so at any line they're equal.
+fn write_until_stopped(first: Int) {
+  var writer = Writer.new()
+  ids = List.filled_by(layout.records / writers, index => index * writers + first)
+  while not Run.is_stopped() { writer.commit(ids, add_one(_)) }
+}
+
+fn check_file(path: Path) {
+  bytes = io.read(path)
+  var records = Map<Int, u8>(), at = 0
+  while at < bytes.size {
+    count = Int(bytes.load_le64(at))
+    for index in 0..count {
+      id = Int(bytes.load_le64(at + 8 + 8 * index))
+      if records.has(id) { panic("record {id} came twice") }
+      records[id] = bytes[at + 8 + 8 * count + index]
+    }
+
+    at += 8 + 9 * count
+  }
+
+  for id in 0..layout.records {
+    if not records.has(id) or records.get(id) != records.get(id % writers) {
+      panic("record {id} is missing or wrong")
+    }
+  }
+}
+
+fn back_up(folder: Path) {
+  var handed_over = 0
+  for _ in 0..backups {
+    // allow(unused-provider): the table has to leave this sink alone.
+    summary = with Sink = Stray {} { Snapshot.begin(:full).finish() }
+    check_file(path_of(folder, summary.header))
+    handed_over += summary.handed_over
+  }
+
+  Console.print("{backups} backups, with {handed_over} records handed over")
+}
+
+fn main() {
+  io.with_temp_folder(folder => {
+    with Sink = Files { folder }, Table = layout, Run = Flag {} {
+      cores.each(writers + 1, core => {
+        if core < writers { return write_until_stopped(core) }
+        back_up(folder) catch e { panic("{e}") }
+        Run.stop()
+      })
+    }
+  })
+}
