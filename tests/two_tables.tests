@@ -2,7 +2,8 @@
 // made in another. That mistake mustn't spoil a table or a snapshot.
 
 import sim
-import snaptable { Layout, Sink, Snapshot, Table, Writer }
+import snaptable { Draft, Layout, Sink, Snapshot, Table, Writer }
+import snaptable/replica { Backup, Replica }
 import ./helpers { Recorder, encode, is_stopped, read_all, write }
 
 const layout = Layout { records: 8, record_size: 8, stripes: 4 }
@@ -22,6 +23,56 @@ test "another table's writer can't overwrite a record that it didn't name" with 
   })
 
   expect read_all(3) == [10, 0, 0]
+}
+
+test "a table's writer can't read a larger table that's made in its block" {
+  sim.allow_panics(1)
+  with Table = Layout { records: 1_000, record_size: 1 } {
+    var old_writer = Writer.new()
+    for id in 0..1_000 { old_writer.write([id], [7]) }
+    with Table = Layout { records: 2_000, record_size: 1 } {
+      expect is_stopped(() => {
+        var writer = copy old_writer
+        _ = writer.read([0]) catch _ {}
+      })
+    }
+  }
+}
+
+fn fill_with_nines(edit draft: Draft) {
+  for index in 0..draft.size { draft.record(index)[0] = 9 }
+}
+
+test "a writer can't change another table with the same layout" {
+  sim.allow_panics(1)
+  (same, is_commit) = (Layout { records: 4, record_size: 1 }, each(false, true))
+  with Sink, Backup = Replica.new(same), Table = same {
+    var outer = Writer.new()
+    outer.write([2], [5])
+    with Table = same {
+      expect is_stopped(() => {
+        var writer = copy outer
+        (if is_commit {
+          writer.commit([1, 2], fill_with_nines(_))
+        } else {
+          writer.write([2], [9])
+        }) catch _ {}
+      })
+
+      var inner = Writer.new()
+      expect_still_usable(edit inner, [0, 0, 0, 0])
+    }
+
+    expect_still_usable(edit outer, [0, 0, 5, 0])
+  }
+}
+
+fn expect_still_usable(edit writer: Writer, bytes: [u8]) {
+  expect writer.read([0, 1, 2, 3]) == bytes
+  writer.write([0], [1])
+  _ = Snapshot.begin(:full).finish()
+  image = Backup.latest()
+  expect List.filled_by(4, id => image.record(id)[0]) == [u8(1)] + bytes[1..]
 }
 
 type Id = Int where 0 <= it < 12
