@@ -77,23 +77,63 @@ fn expect_still_usable(edit writer: Writer, bytes: [u8]) {
 
 type Id = Int where 0 <= it < 12
 type Exponent = Int where 0 <= it <= 4
+type Call = read | write | commit
 
-test "any table's writer either writes just the records that it names, or stops with none written" (
+// What a table has been through. One that's `new` hasn't had a writer or a snapshot.
+type History = new | written | snapshotted | in_snapshot
+
+fn live_through(history: History) -> Snapshot? {
+  if history is :written { _ = Writer.new() }
+  if history is :snapshotted { _ = Snapshot.begin(:changes).finish() }
+  if history is :in_snapshot { Snapshot.begin(:changes) } else { none }
+}
+
+// A panic with locks held ends the process, so it fails a test that allows other panics.
+fn must_not_run(edit _draft: Draft) { panic("the change ran") }
+
+fn call(edit writer: Writer, which: Call, ids: [Int]) {
+  match which {
+    :read => _ = writer.read(ids)
+    :write => writer.write(ids, List.filled(ids.size * writer.record_size(), u8(1)))
+    :commit => writer.commit(ids, must_not_run(_))
+  }
+}
+
+fn is_all_zeros(shape: Layout) -> Bool {
+  var writer = Writer.new()
+  writer.read(List.filled_by(shape.records, id => id)).all(byte => byte == 0)
+}
+
+test "any call of a writer in another table stops, and changes neither" (
+  which: Call,
   first: Id,
-  second: Id,
-  stripes: Exponent,
+  others: List<Id>,
+  stripes: Exponent?,
   is_wider: Bool,
-) with Table = layout {
+  histories: (History, History),
+) {
   sim.allow_panics(1)
-  ids: List<Int> = if first == second { [first] } else { [first, second] }
-  words = if is_wider { 2 } else { 1 }
-  is_written = not is_stopped(() => {
-    var writer = writer_of(Layout { records: 12, record_size: 8 * words, stripes: 1 << stripes })
-    writer.write(ids, encode(List.filled(ids.size * words, 1))) catch _ {}
-  })
+  var ids: List<Int> = [first]
+  for id in others.first_items(3) { ids.push_unique(id) }
 
-  expect read_all(layout.records)
-    == List.filled_by(layout.records, id => Int(is_written and ids.has(id)))
+  // With no `stripes`, the two layouts are equal.
+  own = Layout { records: 12, record_size: if is_wider { 16 } else { 8 }, stripes: 4 }
+  other = if stripes is some(shift) { Layout { ..layout, stripes: 1 << shift } } else { own }
+  with Table = own {
+    _own_snapshot = live_through(histories.0)
+    made = Writer.new()
+    with Sink = Recorder {}, Table = other {
+      _other_snapshot = live_through(histories.1)
+      expect is_stopped(() => {
+        var writer = copy made
+        call(edit writer, which, ids) catch _ {}
+      })
+
+      expect is_all_zeros(other)
+    }
+
+    expect is_all_zeros(own)
+  }
 }
 
 type Step = copy_some | finish | abandon
