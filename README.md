@@ -40,6 +40,7 @@ demo/main.stet backs up a phone carrier's million subscribers. Build it with `st
 | Call | What it does |
 |-|-|
 | `with Table = Layout { records, record_size }` | Makes a table of zeros for the block. `spare_bytes` (4 MiB) limits saved values, `batch_bytes` (16 KiB) is what the copier reads under one lock, and `stripes` (128) is a power of two. |
+| `Writer.new()` | Makes one thread's way into the nearest table. In any other table, it panics. |
 | `writer.commit(ids, change(_, …))` | Runs `change` on a draft of those records as one transaction, and returns its result. `draft.roll_back()` has it change nothing. It runs with locks held, so **a panic in it ends the process.** |
 | `writer.read(ids)`, `writer.write(ids, bytes)` | Read or replace records, as one transaction. |
 | `Snapshot.begin(kind)` | Draws the dividing line. `:full` has every record, and `:changes` has those that changed since the last finished snapshot. |
@@ -99,11 +100,12 @@ The proofs are about calls that return. They leave out what a sink does inside i
 **Each stripe** (stripe.stet)
 - Every value that it gives the copier, or gives a writer to hand over, is the one that the record had when the stripe crossed the line. It gives out only the records that it owes, none of them twice, and doesn't tell the copier that it's done while it still owes one.
 - A write keeps the old value exactly when it changes a record that the copier still needs, so that's saved at most once. Saved values stay within the stripe's share of the spare space.
-- It gives a transaction only the record that has the id asked for.
+- It gives a transaction only the record that has the id asked for, and none if the transaction has another table's id.
 - A write stores its value, whatever a snapshot is doing. No step of a snapshot, abandoning it included, changes a live record.
 
 **Each transaction,** of one record or many (writer.stet, transaction.stet)
 - It fails just when an id is out of range or repeated, and has then done nothing. Otherwise its function runs once, on what the stripes gave it. Every record is then written as that function left it, or none if it rolled back.
+- It asks for each record by the table id that its writer was made with, and runs its function only once it has them all.
 - If it meets a stripe that's preparing, it takes a side of the line for all of its stripes before it writes to any.
 - It gives the sink just the old values that its stripes had no room for. It counts them as settled once, after the sink has taken them or their loss has been reported.
 
@@ -127,6 +129,7 @@ That proof has its own short copy of the writers' and the copier's steps, writte
 **Only tested**
 - That a transaction holds its locks from its first read to its last write, so that nobody sees it half done. No claim can cover an `atomic` block, and proved.stet takes this for granted.
 - That a writer or a copier that's stopped partway fails or abandons its snapshot, and that a snapshot ever finishes.
+- That writers and stripes agree on their table's id, when several threads make its first writers. Ids are random, so two tables share one about once in 2^63.
 - How `read` and `write` copy bytes out of and into a draft, how `Table` lines its stripes up, and the counts in a `Summary`.
 
 The tests compare the package with a plain version, race threads in simulation, and check every byte of thousands of snapshots against real threads. Speed and total memory are only measured.

@@ -5,7 +5,8 @@ import clock
 import ./snaptable { Header, Kind, Layout }
 
 // Snapshots are numbered from 1, and each one's dividing line has its number.
-// - `table`: the table's id, or 0 until the first snapshot draws one, as `with Table` can't.
+// - `table`: the table's id, or 0 until the first writer or snapshot draws one, as `with Table`
+//   can't.
 // - `settled`: how many handed-over values writers have finished with, since the table began.
 // - `loss`: why the running snapshot can't be whole, if a record didn't reach the sink.
 internal port type Coordinator {
@@ -42,6 +43,14 @@ internal fn Coordinator.layout(self) -> Layout { @shape }
 
 internal fn Coordinator.table_id(self) -> Int { @table }
 
+// Returns the table's id, which is random, and is drawn at the first call.
+internal fn Coordinator.identify(edit self) -> Int {
+  claim result == @table and result != 0
+
+  if @table == 0 { @table = 1 + clock.random_id(Int.max_value()) }
+  @table
+}
+
 // Returns a new snapshot's header, or none if one is running.
 internal fn Coordinator.open(edit self, kind: Kind) -> Header? {
   claim @is_open and (result is none) == old @is_open
@@ -56,10 +65,10 @@ internal fn Coordinator.open(edit self, kind: Kind) -> Header? {
   }
 
   if @is_open { return none }
-  if @table == 0 { @table = 1 + clock.random_id(Int.max_value()) }
   @is_open = true
   @newest += 1
-  Header { number: @newest, kind, base: @finished, table: @table }
+  table = @identify()
+  Header { number: @newest, kind, base: @finished, table }
 }
 
 // This is the moment that the running snapshot is a copy of.

@@ -23,6 +23,7 @@ claim never uses Stripes.release except [end_snapshot]
 claim never uses Gate.close except [end_snapshot]
 
 // So is each step of a transaction.
+claim never uses Stripes.set_table_id except [identify_stripes]
 claim never uses Stripes.load except [Transaction.attempt, Transaction.attempt_one]
 claim never uses Stripes.store except [Transaction.attempt, Transaction.attempt_one]
 claim never uses Stripes.cross except [take_side, Snapshot.begin]

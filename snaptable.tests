@@ -9,7 +9,7 @@ with Sink = Recorder {}, Table = Layout { records: 2, record_size: 8, stripes: 2
 // Commits `number` to the records, but doesn't hand their old values over yet. Each record has
 // a stripe to itself, so the ids are also the stripes. One record is tried on both paths.
 fn commit_only(ids: [Int], number: u64, drawn: Int?) -> Transaction? {
-  var transaction = Transaction.new(Gate.layout())
+  var transaction = Writer.new().transaction
   if ids is [id] and drawn is none and each(false, true) {
     _ = try transaction.attempt_one(id, (edit draft) => fill(edit draft, number))
   } else {
@@ -159,7 +159,7 @@ test "a transaction does what the proof's does, wherever the copier has got to w
     for id in 0..layout.records {
       var value = encode([0])
       stripe = system.stripe(id)
-      expect Stripes.load(id, id, edit value) == (stripe.phase is :prepare)
+      expect Stripes.load(id, Gate.table_id(), id, edit value) == (stripe.phase is :prepare)
       expect value == stripe.records.bytes()
       expect Stripes.latest_line(id) == stripe.line and Stripes.tally(id) == stripe.tally(id)
     }
@@ -225,7 +225,7 @@ fn Twins.write(edit self, id: Int, number: Size) {
   key = id % twin_layout.stripes
   expect @system.transact([key], [Write { key, id, value: encode([number]) }], none)
 
-  var transaction = Transaction.new(twin_layout)
+  var transaction = Writer.new().transaction
   expect transaction.attempt_one(id, (edit draft) => fill(edit draft, u64(number))) == true
   if not transaction.handover_ids.is_empty() { @carried.push(transaction) }
 }

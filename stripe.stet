@@ -18,6 +18,7 @@ internal data Tally { saved: Int = 0, handed_over: Int = 0 }
 // - `capture`: the stripe has crossed the line, so whoever changes it now comes after the snapshot.
 internal type Phase = rest | prepare | capture
 
+// - `table`: the table's id, or 0 until the table's first writer has told the stripe.
 // - `snapshot`: the latest snapshot that the stripe has been told of.
 // - `line`: the number of the latest line that it has crossed.
 // - `marks`: which slots have changed since that line, and which before it.
@@ -27,6 +28,7 @@ internal type Phase = rest | prepare | capture
 // - `at_line`: the records as they were at the line. Only the proofs have this copy.
 internal port type Stripe {
   pub readonly index: Size,
+  table: Int = 0,
   pub readonly id_shift: Int,
   pub readonly slots: Size,
   pub readonly record_size: Size,
@@ -72,6 +74,8 @@ internal port type Stripe {
   claim every method {
     @index == old @index and @id_shift == old @id_shift and @slots == old @slots
   }
+
+  claim every method except [set_table_id] { @table == old @table }
 
   // Nothing that a snapshot does, abandoning it included, changes a live record.
   claim every method except [store] { @records.bytes() == old @records.bytes() }
@@ -174,25 +178,33 @@ internal fn Stripe.new(layout: Layout, index: Size) -> Stripe {
 
 internal fn Stripe.share_prefetcher(self, _key: Int) -> Frozen<Prefetcher> { @prefetcher }
 
-// The stripe has no record of that id and size, so the caller is going by another table's layout.
+internal fn Stripe.table_id(self, _key: Int) -> Int { @table }
+
+internal fn Stripe.set_table_id(edit self, _key: Int, table: Int) { @table = table }
+
+// The stripe has no record of that table, id and size, so the caller was made in another table.
 internal data NotHere {}
 
 // Copies a record out, and returns whether the stripe is preparing for a line.
-internal fn Stripe.load(self, _key: Int, id: Int, edit value: [u8]) -> Bool fails NotHere {
+internal fn Stripe.load(self, _key: Int, table: Int, id: Int, edit value: [u8]) -> Bool
+    fails NotHere {
   // A slot alone doesn't say which record it is.
-  claim if succeeds { id == ((id >> @id_shift) << @id_shift) + @index }
+  claim if succeeds {
+    table == @table and id == ((id >> @id_shift) << @id_shift) + @index
+  }
+
   claim if succeeds {
     is_record_of(@records.bytes(), id >> @id_shift, value, 0, @record_size)
       and result == (@phase is :prepare)
   }
 
   // It never refuses one of its own.
-  claim if fails and value.size == @record_size {
+  claim if fails and table == @table and value.size == @record_size {
     every slot in 0..@slots { id != (slot << @id_shift) + @index }
   }
 
   slot = id >> @id_shift
-  is_own = id & ((1 << @id_shift) - 1) == @index and 0 <= slot < @slots
+  is_own = table == @table and id & ((1 << @id_shift) - 1) == @index and 0 <= slot < @slots
   if not is_own or value.size != @record_size { fail NotHere {} }
   value.copy_from(@records.record(slot))
   @phase is :prepare

@@ -15,13 +15,18 @@ spec fn Draft.has(self, index: Int, value: [u8]) -> Bool {
 }
 
 // A draft, and what it takes to commit it. The caller's function is only lent the draft.
+// - `table`: the id of the table that it's for. Any other's stripes refuse to give it a record.
 // - `handover_ids`: after a commit, the records whose old values the writer has to hand over. Those
 //   values are then the draft's first records.
-type Transaction { draft: Draft, stripe_mask: Int, handover_ids: List<Int> = [] }
-  claim every method { @stripe_mask == old @stripe_mask }
+type Transaction { draft: Draft, table: Int, stripe_mask: Int, handover_ids: List<Int> = [] }
+  claim every method { @table == old @table and @stripe_mask == old @stripe_mask }
 
-fn Transaction.new(layout: Layout) -> Transaction {
-  Transaction { draft: Draft { record_size: layout.record_size }, stripe_mask: layout.stripes - 1 }
+fn Transaction.new(layout: Layout, table: Int) -> Transaction {
+  Transaction {
+    draft: Draft { record_size: layout.record_size },
+    table,
+    stripe_mask: layout.stripes - 1,
+  }
 }
 
 fn Transaction.stripe_of(self, id: Int) -> Int { id & @stripe_mask }
@@ -41,7 +46,7 @@ inline fn Transaction.load(edit self, ids: [Int]) -> Bool {
 
   var is_preparing = false
   for index, id in ids {
-    if Stripes.load(@stripe_of(id), id, edit @draft.record(index)) { is_preparing = true }
+    if Stripes.load(@stripe_of(id), @table, id, edit @draft.record(index)) { is_preparing = true }
   }
 
   is_preparing
@@ -73,7 +78,7 @@ inline fn Transaction.store(edit self, ids: [Int]) {
 // The draft has what each record's own stripe gave for it.
 spec fn is_loaded(draft: Draft, ids: [Int], stripe_mask: Int) -> Bool {
   every index, id in ids {
-    any Stripes.load(key, loaded, value) returned _ {
+    any Stripes.load(key, _, loaded, value) returned _ {
       key == id & stripe_mask and loaded == id and draft.has(index, value)
     }
   }
@@ -115,7 +120,7 @@ fn Transaction.attempt<R: Owned>(
   proved require @handover_ids.is_empty()
 
   // It reads all of its records, takes a side if any stripe is preparing, and then runs the change.
-  claim before Stripes.load(_, _, _) { has_done_nothing() }
+  claim before Stripes.load(_, _, _, _) { has_done_nothing() }
   claim before take_side(keys, line) { keys == stripes and drawn == line and has_done_nothing() }
 
   claim before Draft.apply(draft, _) {
@@ -164,7 +169,7 @@ inline fn Transaction.run_locked<R: Owned>(
 // preparing, this returns none and leaves the transaction to `attempt`.
 fn Transaction.attempt_one<R: Owned>(edit self, id: Int, change: fn(edit Draft) -> R) -> R? {
   // It reads its record, and runs the change only if the stripe isn't preparing.
-  claim before Stripes.load(_, _, _) { has_done_nothing() }
+  claim before Stripes.load(_, _, _, _) { has_done_nothing() }
   claim before Draft.apply(draft, _) {
     has_done_nothing()
       and is_loaded(draft, [id], old @stripe_mask)
@@ -186,7 +191,7 @@ fn Transaction.attempt_one<R: Owned>(edit self, id: Int, change: fn(edit Draft) 
   @reset(1)
   stripe = @stripe_of(id)
   (atomic Stripes[stripe] {
-    if Stripes.load(stripe, id, edit @draft.record(0)) { return none }
+    if Stripes.load(stripe, @table, id, edit @draft.record(0)) { return none }
     outcome = @draft.apply(change)
     if @draft.is_kept and Stripes.store(stripe, id, edit @draft.record(0)) {
       @handover_ids.push(id)

@@ -44,8 +44,8 @@ pub fn Draft.roll_back(edit self) {
   @is_kept = false
 }
 
-// One thread's way into the table that it was made in. It keeps its buffer from one transaction to
-// the next, so make one for each thread and reuse it.
+// One thread's way into the table that it was made in. In any other, it panics. It keeps its buffer
+// from one transaction to the next, so make one for each thread and reuse it.
 pub type Writer {
   records: Size,
   transaction: Transaction,
@@ -55,7 +55,8 @@ pub type Writer {
   last_id: Int = 0,
 }
 
-pub fn Writer.new() -> Writer uses Gate {
+pub fn Writer.new() -> Writer uses Stripes, Gate {
+  claim identify_stripes returned result.transaction.table
   claim any Gate.layout returned layout {
     result.records == layout.records and result.transaction.stripe_mask == layout.stripes - 1
   }
@@ -63,9 +64,29 @@ pub fn Writer.new() -> Writer uses Gate {
   layout = Gate.layout()
   Writer {
     records: layout.records,
-    transaction: Transaction.new(layout),
+    transaction: Transaction.new(layout, identify_stripes(layout.stripes)),
     id_shift: layout.stripes.trailing_zeros(),
   }
+}
+
+// Returns the table's id, once every stripe has it. A transaction can then check it under the locks
+// that it takes anyway. The stripes are told in order, so if the last one knows, they all do.
+fn identify_stripes(stripes: Size) -> Int {
+  claim before Stripes.set_table_id(key, table) {
+    Gate.identify returned table
+      and every earlier in 0..key { Stripes.set_table_id(earlier) returned _ }
+  }
+
+  claim (result != 0 and Stripes.table_id(stripes - 1) returned result)
+    or (Gate.identify returned result
+      and every stripe in 0..stripes { Stripes.set_table_id(stripe) returned _ })
+
+  known = Stripes.table_id(stripes - 1)
+  if known != 0 { return known }
+
+  table = Gate.identify()
+  for stripe in 0..stripes { Stripes.set_table_id(stripe, table) }
+  table
 }
 
 // Lets `change` edit the records `ids` as one transaction, and returns its result. Pass a named
@@ -97,6 +118,10 @@ fn Writer.transact<R: Owned>(edit self, ids: [Int], change: fn(edit Draft) -> R)
   spec stripe_mask = old @transaction.stripe_mask
 
   claim @records == old @records and @transaction.stripe_mask == stripe_mask
+
+  // It only ever asks for its own table's records.
+  claim @transaction.table == old @transaction.table
+  claim before Stripes.load(_, table, _, _) { table == old @transaction.table } except [Outlet.put]
 
   // Only a bad id fails it, whatever a snapshot or its sink does, and then nothing is done.
   claim succeeds == are_good_ids(ids, @records)
