@@ -1,4 +1,4 @@
-import snaptable { Header, Kind, Layout, Sink, SinkError, Snapshot, Summary, Table }
+import snaptable { Header, Kind, Layout, Sink, SinkError, Snapshot, Summary, Table, Writer }
 import snaptable/replica { Backup, Image, Replica }
 import ./helpers { decode, read_all, write }
 
@@ -173,4 +173,39 @@ test "a replica is always a copy of one table at one line, whichever snapshots r
       }
     }
   }
+}
+
+// Has a new replica take a table's first changes, which are a 7 in record 1 if `is_written`.
+// Returns how many records that had, or none if it failed, and the replica's image.
+fn first_changes(table: Layout, replica: Layout, is_written: Bool) -> (Int?, Frozen<Image>) {
+  with Sink, Backup = Replica.new(replica), Table = table {
+    var writer = Writer.new()
+    if is_written { writer.write([1], [7]) }
+    summary = Snapshot.begin(:changes).finish() catch :not_delivered(_) {
+      return (none, Backup.latest())
+    }
+
+    (summary.records, Backup.latest())
+  }
+}
+
+fn bytes_of(image: Image) -> List<u8> {
+  List.filled_by(image.records, id => copy image.record(id)).flatten()
+}
+
+test "a new replica refuses changes from a table with another count or size of records" {
+  (in_table, in_replica, record_size) = each((8, 4, 1), (4, 8, 1), (4, 4, 2))
+  (count, image) = first_changes(
+    Layout { records: in_table, record_size: 1 },
+    Layout { records: in_replica, record_size },
+    is_written: record_size == 1,
+  )
+
+  expect count is none and image.number == 0 and bytes_of(image).all(byte => byte == 0)
+}
+
+test "a new replica takes changes from a table with other stripes" {
+  table = Layout { records: 8, record_size: 1, stripes: 4 }
+  (count, image) = first_changes(table, Layout { ..table, stripes: 1 }, is_written: true)
+  expect count == 1 and bytes_of(image) == [0, 7, 0, 0, 0, 0, 0, 0]
 }
