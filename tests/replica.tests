@@ -209,3 +209,52 @@ test "a new replica takes changes from a table with other stripes" {
   (count, image) = first_changes(table, Layout { ..table, stripes: 1 }, is_written: true)
   expect count == 1 and bytes_of(image) == [0, 7, 0, 0, 0, 0, 0, 0]
 }
+
+// The ranges are small, so that two shapes often agree.
+data Shape {
+  records: Int where 0 <= it <= 2,
+  record_size: Int where 1 <= it <= 2,
+  stripe_shift: Int where 0 <= it <= 2,
+  spare_bytes: u8,
+  batch_bytes: u8,
+}
+
+fn Shape.layout(self) -> Layout {
+  Layout {
+    records: @records,
+    record_size: @record_size,
+    stripes: 1 << @stripe_shift,
+    spare_bytes: Int(@spare_bytes),
+    batch_bytes: Int(@batch_bytes),
+  }
+}
+
+data Visit { shape: Shape, changed: u8, kind: Kind, is_careless: Bool }
+
+test "a replica takes a snapshot just if its table has the same count and size of records" (
+  own: Shape,
+  visits: [Visit; 4],
+) {
+  with Sink, Backup = Replica.new(own.layout()) {
+    var expected = List.filled(own.records * own.record_size, u8(0)), number = 0
+    for visit in visits {
+      shape = visit.shape
+      with Sink = Router {}, Table = shape.layout() {
+        var writer = Writer.new()
+        for id in 0..min(shape.records, Int(visit.changed % 3)) {
+          writer.write([id], List.filled(shape.record_size, visit.changed))
+        }
+
+        fits = shape.records == own.records and shape.record_size == own.record_size
+        is_accepted = is_taken(visit.kind, if visit.is_careless { :careless } else { :direct })
+        expect is_accepted == (fits and (visit.kind is :full or number == 0))
+
+        if is_accepted {
+          (expected, number) = (writer.read(List.filled_by(shape.records, id => id)), 1)
+        }
+
+        expect Backup.latest().number == number and bytes_of(Backup.latest()) == expected
+      }
+    }
+  }
+}
