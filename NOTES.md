@@ -12,6 +12,7 @@ None.
 6. A snapshot of changes misses no change since the last finished snapshot, and has no record that didn't change.
 7. A snapshot that lost a record is never reported as finished. Whatever sinks a program provides, `finish` succeeds only if the one that was started got each record once, and is the one that's told to finish.
 8. A writer never reads or changes a table other than its own.
+9. A replica's image is always a whole table as it was at one line.
 
 ## Other rules
 - One snapshot runs at a time. Another `begin` fails with `:busy`, and doesn't wait.
@@ -26,4 +27,4 @@ None.
 - Each stripe has an equal share of the spare space, so a busy one hands values over even while others have room. If a share is smaller than one record, every needed value is handed over.
 - A transaction whose records are in more than 128 stripes locks the whole table.
 - Code sees one table at a time, the one in the nearest `with`. A `Writer` or a `Snapshot` is only for the table that it was made in. A `Snapshot` that's used or dropped in another panics. So does a `Writer`, before its change runs, unless the call has no ids or bad ones. That stops only its task.
-- A `Replica` holds a snapshot's records beside its image until that finishes, or the next one starts. It keeps that room for the next, unless it's over a quarter of the image's size. It refuses changes if it missed their base, or holds another table's records, until it has had a full snapshot.
+- A `Replica` holds a snapshot's records beside its image until that finishes, or the next one starts. It keeps that room for the next, unless it's over a quarter of the image's size. It refuses changes if it missed their base, or holds another table's records, until it has had a full snapshot. It refuses any snapshot from a table with another count or size of records, but their stripes, spare space and batches may differ.

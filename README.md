@@ -51,7 +51,7 @@ demo/main.stet backs up a phone carrier's million subscribers. Build it with `st
 ## Which sink gets a snapshot
 **A table's snapshots all go to the `Sink` that was provided before it,** as in `with Sink = …, Table = layout`. That's the nearest one when the table is made, and it gets every call, from the copier and from the writers. A `with Sink` inside the table's block gets none of them, and `stet check` warns of it as `unused-provider`.
 
-`Replica` keeps snapshots in memory. For anything else, give a `locked type` the port's `start`, `put` and `finish`. Writers call `put` too, so keep it quick. Its methods can't wait, so sync a file between the last `copy_some` and `finish`. If it may outlive its table, as a file does, have it refuse changes whose `header.table` isn't the one that it holds, as `Replica` does.
+`Replica` keeps snapshots in memory. For anything else, give a `locked type` the port's `start`, `put` and `finish`. Writers call `put` too, so keep it quick. Its methods can't wait, so sync a file between the last `copy_some` and `finish`. If it may outlive its table, as a file does, have it refuse changes whose `header.table` isn't the one that it holds, or whose `header.layout` doesn't fit it, as `Replica` does.
 
 **To send each backup to a different place, have that one sink choose the place in `start`.** Don't switch any earlier, since an abandoned snapshot's records can arrive until then. test/files.stet has the whole of this sink, which writes a file for each:
 
@@ -124,7 +124,7 @@ That proof has its own short copy of the writers' and the copier's steps, writte
 
 **The replica** (replica.stet)
 - Its image changes only when a snapshot finishes. Each record that the snapshot brought then has that value, provided that it came once, and every other record is as it was. Nothing is left of an abandoned snapshot.
-- It refuses changes if its image is older than their base or has another table's id, a batch that doesn't fit, and a snapshot with the wrong count of records.
+- It refuses any snapshot whose header gives another count or size of records. It also refuses changes if its image is older than their base or has another table's id, a batch that doesn't fit, and a snapshot that brought the wrong count of records.
 
 **Only tested**
 - That a transaction holds its locks from its first read to its last write, so that nobody sees it half done. No claim can cover an `atomic` block, and proved.stet takes this for granted.

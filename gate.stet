@@ -59,7 +59,7 @@ internal fn Coordinator.open(edit self, kind: Kind) -> Header? {
   claim if result is some(header) {
     @newest == old @newest + 1
       and @table != 0
-      and header == Header { number: @newest, kind, base: @finished, table: @table }
+      and header == Header { number: @newest, kind, base: @finished, layout: @shape, table: @table }
   } else {
     identical(self, old self)
   }
@@ -68,7 +68,7 @@ internal fn Coordinator.open(edit self, kind: Kind) -> Header? {
   @is_open = true
   @newest += 1
   table = @identify()
-  Header { number: @newest, kind, base: @finished, table }
+  Header { number: @newest, kind, base: @finished, layout: @shape, table }
 }
 
 // This is the moment that the running snapshot is a copy of.

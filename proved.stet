@@ -165,7 +165,7 @@ internal fn System.new(layout: Layout, watched_id: Int) -> System {
     watched: Watched { key: watched_id % layout.stripes, slot: watched_id / layout.stripes },
     gate: Coordinator.new(layout),
     stripes: List.filled_by(layout.stripes, index => Stripe.new(layout, index)),
-    header: Header { number: 0, kind: :full, base: 0 },
+    header: Header { number: 0, kind: :full, base: 0, layout },
   }
 }
 

@@ -35,14 +35,19 @@ pub fn Image.record(self, id: Int) -> [u8] {
 
 spec fn Image.value(self, id: Int) -> [u8] { part(@bytes, @shape.place_of(id), @shape.record_size) }
 
-// Whether a snapshot has every record in which it may differ from this image. Changes only do if
-// the image is from the same table, at or after their base. All tables start as image 0.
+fn Image.fits(self, layout: Layout) -> Bool {
+  layout.records == @records and layout.record_size == @shape.record_size
+}
+
+// Whether a snapshot fits this image, and has every record in which it may differ. Changes only do
+// if the image is from the same table, at or after their base. All tables start as image 0.
 fn Image.can_take(self, header: Header) -> Bool {
-  header.kind is :full
-    or ((@number == 0 or @table == header.table) and header.base <= @number < header.number)
+  follows = (@number == 0 or @table == header.table) and header.base <= @number < header.number
+  @fits(header.layout) and (header.kind is :full or follows)
 }
 
 fn Image.refusal(self, header: Header) -> SinkError {
+  if not @fits(header.layout) { return other_layout() }
   whose = if @number == 0 or @table == header.table { "" } else { "another table's " }
   SinkError {
     reason: "changes since snapshot {header.base} don't apply to {whose}snapshot {@number}",
@@ -244,10 +249,12 @@ spec fn Replica.has_applied(self, earlier: Replica, summary: Summary) -> Bool {
 
 pub Replica is Sink {
   fn start(edit self, header: Header) fails SinkError {
-    // It refuses just the changes that don't follow from its image.
+    // It refuses just another shape of table, and changes that don't follow from its image.
     spec is_same_table = old @image.number == 0 or old @image.table == header.table
     claim succeeds
-      == (header.kind is :full or (is_same_table and header.base <= @image.number < header.number))
+      == (@image.fits(header.layout)
+        and (header.kind is :full
+          or (is_same_table and header.base <= @image.number < header.number)))
 
     // Nothing is left of an unfinished snapshot.
     claim @pending.count == 0
@@ -307,6 +314,12 @@ pub Replica is Sink {
         and summary.records == old @pending.count
         and (summary.header.kind is :changes or summary.records == @image.records))
     claim if succeeds { @has_applied(old self, summary) } else { identical(@image, old @image) }
+
+    // The image always has as many records as the snapshot's table, and of the same size.
+    claim if succeeds {
+      @image.records == summary.header.layout.records
+        and @image.shape.record_size == summary.header.layout.record_size
+    }
 
     // Changes never land on another table's records, or on an image that's older than their base.
     claim if succeeds and summary.header.kind is :changes {

@@ -18,9 +18,10 @@ pub type Kind = full | changes
 
 // - `number`: snapshots are numbered from 1, in the order that they begin.
 // - `base`: the last snapshot that finished. If none has, it's 0, and stands for a table of zeros.
+// - `layout`: the table's, since the records of a snapshot of changes don't show its shape.
 // - `table`: a random id for the table. Every table has a snapshot 1, so a sink that may outlive
 //   its table needs this to tell whose changes it's given.
-pub data Header { number: Int, kind: Kind, base: Int, table: Int = 0 }
+pub data Header { number: Int, kind: Kind, base: Int, layout: Layout, table: Int = 0 }
 
 // `records` counts all that the sink was given. Of those, writers `saved` some for the copier, and
 // `handed_over` others themselves.

@@ -27,7 +27,7 @@ fn fill(edit draft: Draft, number: u64) -> Bool {
 
 fn prepare_both_stripes() {
   for stripe in 0..2 {
-    Stripes.prepare(stripe, Header { number: 1, kind: :full, base: 0 })
+    Stripes.prepare(stripe, Header { number: 1, kind: :full, base: 0, layout: Gate.layout() })
   }
 }
 

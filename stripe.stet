@@ -35,7 +35,7 @@ internal port type Stripe {
   pub readonly records: Records,
   prefetcher: Frozen<Prefetcher>,
   pub readonly phase: Phase = :rest,
-  pub readonly snapshot: Header = Header { number: 0, kind: :full, base: 0 },
+  pub readonly snapshot: Header,
   pub readonly line: Int = 0,
   pub readonly marks: Marks,
   cursor: Size = 0,
@@ -167,6 +167,7 @@ internal fn Stripe.new(layout: Layout, index: Size) -> Stripe {
     record_size: layout.record_size,
     records,
     prefetcher,
+    snapshot: Header { number: 0, kind: :full, base: 0, layout },
     marks,
     max_saved,
     saved_ids,

@@ -11,7 +11,7 @@ const layout = Layout { records: 3, record_size: 1, stripes: 2, spare_bytes: 0 }
 type Relay { number: Int = 0 }
 
 fn Relay.send(edit self, ids: [Int], bytes: [u8]) {
-  header = Header { number: @number + 1, kind: :changes, base: @number }
+  header = Header { number: @number + 1, kind: :changes, base: @number, layout }
   Sink.start(header)
   Sink.put(ids, bytes)
   Sink.finish(Summary { header, records: ids.size, saved: 0, handed_over: 0 })

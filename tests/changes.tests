@@ -1,8 +1,9 @@
 import snaptable { Header, Kind, Layout, Sink, Snapshot, Table }
 import ./helpers { Recorder, read_all, write }
 
-with Sink = Recorder {},
-  Table = Layout { records: 300, record_size: 8, stripes: 2, spare_bytes: 64 }
+const layout = Layout { records: 300, record_size: 8, stripes: 2, spare_bytes: 64 }
+
+with Sink = Recorder {}, Table = layout
 
 fn expect_changes(changes: [(Int, Int)]) {
   _ = Snapshot.begin(:changes).finish()
@@ -12,7 +13,7 @@ fn expect_changes(changes: [(Int, Int)]) {
 test "the first changes are from a table of zeros" {
   write([7, 299], [1, 2])
   header = Snapshot.begin(:changes).finish().header
-  expect header == Header { number: 1, kind: :changes, base: 0, table: header.table }
+  expect header == Header { number: 1, kind: :changes, base: 0, layout, table: header.table }
   expect Sink.numbers == Map.of_pairs([(7, 1), (299, 2)])
 }
 

@@ -139,7 +139,7 @@ test "a replica notices that a writer's value was sent elsewhere" {
 test "a replica refuses a table of another shape" {
   (records, record_size) = each((2, 8), (4, 8), (3, 4))
   with Table = Layout { records, record_size } {
-    expect Snapshot.begin(:full).finish() fails :not_delivered("the replica has another layout")
+    expect Snapshot.begin(:full) fails :not_delivered("the replica has another layout")
   }
 
   expect Backup.latest().number == 0
