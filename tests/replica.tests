@@ -258,3 +258,20 @@ test "a replica takes a snapshot just if its table has the same count and size o
     }
   }
 }
+
+test "a replica doesn't finish a mix of two tables' snapshots" {
+  pair = Layout { records: 2, record_size: 8, stripes: 1, batch_bytes: 8 }
+  with Sink, Backup = Replica.new(pair), Table = pair {
+    write([0, 1], [10, 11])
+    var outer = Snapshot.begin(:full)
+    _ = outer.copy_some()
+    with Table = pair {
+      write([0, 1], [20, 21])
+      var inner = Snapshot.begin(:full)
+      _ = inner.copy_some()
+    }
+
+    expect outer.finish() fails :not_delivered(_)
+    expect Backup.latest().number == 0 and numbers(Backup.latest()) == [0, 0]
+  }
+}
