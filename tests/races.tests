@@ -5,7 +5,8 @@ import concurrency_check { Call, Timing }
 import cores
 import snaptable { Draft, Kind, Layout, Sink, Snapshot, Table, Writer }
 import tasks
-import ./helpers { Recorder, read_all }
+import snaptable/replica { Backup, Replica }
+import ./helpers { Recorder, read_all, write }
 
 // This tells `perform` which fake it reads. Each race provides its own.
 with Sink = Recorder {}
@@ -140,4 +141,34 @@ test "a commit that a reader didn't see after the line isn't in the snapshot" {
 test "one thread can begin a snapshot as another abandons one" {
   writes: List<Request> = [:stamp([3], 1), :stamp([2], 2), :stamp([1], 3), :stamp([3, 2], 4)]
   race([[:abandon(:full)], [:snapshot(:full)], writes], each(0, 64))
+}
+
+// Takes snapshots of a new table whose records all have one number, which is new for each.
+fn back_up_own_table(layout: Layout, first_number: Int, attempts: [Attempt]) {
+  with Table = layout {
+    for index, attempt in attempts {
+      write([0, 1], [first_number + index, first_number + index])
+      back_up(attempt) catch :not_delivered(_) {}
+      image = Backup.latest()
+      expect image.record(0) == image.record(1)
+    }
+  }
+}
+
+fn back_up(attempt: Attempt) {
+  var snapshot = Snapshot.begin(attempt.kind)
+  _ = snapshot.copy_some()
+  if not attempt.is_abandoned { _ = snapshot.finish() }
+}
+
+test "a replica that two tables use at once always has one of them whole" (
+  tables: [[Attempt; 3]; 2],
+) {
+  layout = Layout { records: 2, record_size: 8, stripes: 1, batch_bytes: 8 }
+  with Sink, Backup = Replica.new(layout) {
+    simulate(
+      only: [],
+      () => cores.each(2, core => back_up_own_table(layout, 10 * core + 1, tables[core])),
+    )
+  }
 }
