@@ -124,7 +124,7 @@ That proof has its own short copy of the writers' and the copier's steps, writte
 
 **The replica** (replica.stet)
 - Its image changes only when a snapshot finishes. Each record that the snapshot brought then has that value, provided that it came once, and every other record is as it was. Nothing is left of an abandoned snapshot.
-- It refuses any snapshot whose header gives another count or size of records. It also refuses changes if its image is older than their base or has another table's id, a batch that doesn't fit, and a snapshot that brought the wrong count of records.
+- It refuses any snapshot whose header gives another count or size of records. It also refuses changes if its image is older than their base or has another table's id, a batch that doesn't fit, and a snapshot that isn't the one that it last started, or that brought the wrong count of records.
 
 **Only tested**
 - That a transaction holds its locks from its first read to its last write, so that nobody sees it half done. No claim can cover an `atomic` block, and proved.stet takes this for granted.

@@ -126,13 +126,14 @@ pub port Backup {
 
 // What a snapshot has brought so far. It's set aside until the snapshot finishes, so an abandoned
 // one leaves the image alone.
+// - `header`: the snapshot's, if one has been started.
 // - `count`: how many records have arrived.
 // - `starts`, `values`: where they go in the image, and their values. A full snapshot's records are
 //   left out if the image has them already.
 // - `first_image`: while the image is still blank, records go straight to their places in this
 //   instead, which then replaces it. So the blank one never takes any memory.
 type Pending {
-  is_full: Bool = false,
+  header: Header? = none,
   count: Size = 0,
   starts: List<Int> = [],
   values: List<u8> = [],
@@ -153,7 +154,7 @@ fn Pending.add(edit self, image: Image, starts: [Int], values: [u8]) {
   proved require @is_for(image),
     image.are_places(starts),
     values.size == starts.size * image.shape.record_size
-  claim @is_for(image) and @count == old @count + starts.size
+  claim @is_for(image) and @count == old @count + starts.size and @header == old @header
   claim has_added(self, old self, image, starts, values)
 
   proof places_are_apart(image)
@@ -161,7 +162,7 @@ fn Pending.add(edit self, image: Image, starts: [Int], values: [u8]) {
   @count += starts.size
   if edit @first_image is some(bytes) {
     scatter(edit bytes, starts, values, record_size)
-  } else if @is_full {
+  } else if @header?.kind == :full {
     for start in starts.first_items(read_ahead) { image.bytes.prefetch(start) }
     for index, start in starts {
       invariant @is_for(image) and @first_image is none and @count == old @count + starts.size
@@ -185,7 +186,7 @@ fn Pending.clear(edit self, image: Image) {
   if @values.size + 8 * @starts.size > image.bytes.size / 4 { (@starts, @values) = ([], []) }
   @starts.clear()
   @values.clear()
-  (@is_full, @count, @first_image) = (false, 0, none)
+  (@header, @count, @first_image) = (none, 0, none)
 }
 
 pub locked type Replica {
@@ -218,8 +219,15 @@ fn Replica.apply_pending(edit self, summary: Summary) fails SinkError {
 
   // A sink in front of this one may have carried on after `start` refused.
   if not @image.can_take(summary.header) { fail @image.refusal(summary.header) }
+
+  // Tables may share a replica. If another has started a snapshot since this one, the header shows
+  // it, and if an earlier one has gone on sending records, the count does.
+  if @pending.header != summary.header {
+    fail SinkError { reason: "another snapshot has been started in the replica" }
+  }
+
   if @pending.count != summary.records {
-    fail SinkError { reason: "some records went to another sink" }
+    fail SinkError { reason: "the replica got {@pending.count} records, and not {summary.records}" }
   }
 
   if summary.header.kind is :full and summary.records != @image.records { fail other_layout() }
@@ -257,18 +265,20 @@ pub Replica is Sink {
           or (is_same_table and header.base <= @image.number < header.number)))
 
     // Nothing is left of an unfinished snapshot.
+    claim if succeeds { @pending.header == header } else { @pending.header is none }
     claim @pending.count == 0
       and every id in 0..@image.records { @next_value(id) == @image.value(id) }
 
     @pending.clear(@image)
     if not @image.can_take(header) { fail @image.refusal(header) }
-    @pending.is_full = header.kind is :full
+    @pending.header = header
     if @is_blank { @pending.first_image = @image.shape.zeros() }
   }
 
   fn put(edit self, ids: [Int], bytes: [u8]) fails SinkError {
     spec size = old @image.shape.record_size
 
+    claim @pending.header == old @pending.header
     claim succeeds
       == (bytes.size == ids.size * size and every id in ids { 0 <= id < @image.records })
     claim if succeeds {
@@ -308,9 +318,11 @@ pub Replica is Sink {
   }
 
   fn finish(edit self, summary: Summary) fails SinkError {
-    // It refuses just a snapshot that doesn't follow from its image, or has the wrong count.
+    // It refuses just a snapshot that its image can't take, that isn't the one that it last
+    // started, or that has the wrong count.
     claim succeeds
       == ((old @image).can_take(summary.header)
+        and old @pending.header == summary.header
         and summary.records == old @pending.count
         and (summary.header.kind is :changes or summary.records == @image.records))
     claim if succeeds { @has_applied(old self, summary) } else { identical(@image, old @image) }

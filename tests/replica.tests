@@ -132,7 +132,7 @@ test "a replica notices that a writer's value was sent elsewhere" {
     Routing.set(:elsewhere)
     write([0], [10])
     Routing.set(:direct)
-    expect snapshot.finish() fails :not_delivered("some records went to another sink")
+    expect snapshot.finish() fails :not_delivered("the replica got 2 records, and not 3")
   }
 }
 
