@@ -136,6 +136,17 @@ test "any call of a writer in another table stops, and changes neither" (
   }
 }
 
+test "a transaction that locks the whole table stops in another too" {
+  sim.allow_panics(1)
+  wide = Layout { records: 256, record_size: 1, stripes: 256 }
+  expect is_stopped(() => {
+    var writer = writer_of(wide)
+    with Table = wide {
+      call(edit writer, :commit, List.filled_by(256, id => id)) catch _ {}
+    }
+  })
+}
+
 type Step = copy_some | finish | abandon
 
 fn step_in_another_table(step: Step, has_own_snapshot: Bool) {
