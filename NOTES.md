@@ -1,7 +1,7 @@
 # Notes
 
 ## Open questions
-None.
+- **Should every sink be made to notice two tables' snapshots at once?** Tables may share a sink. If their snapshots overlap there, it gets every record of both and is told to finish each, so rule 7's test is met. But a sink that keeps one snapshot at a time and checks nothing then holds a mix, and `finish` succeeds. `Replica` refuses that. A table can't see who else has its sink, so ruling it out would make every sink keep a header and a count, even one that has no state today.
 
 ## Rules that must always hold
 1. A snapshot has every transaction from before its dividing line, and no part of any after it.
@@ -27,5 +27,5 @@ None.
 - Each stripe has an equal share of the spare space, so a busy one hands values over even while others have room. If a share is smaller than one record, every needed value is handed over.
 - A transaction whose records are in more than 128 stripes locks the whole table.
 - Code sees one table at a time, the one in the nearest `with`. A `Writer` or a `Snapshot` is only for the table that it was made in. A `Snapshot` that's used or dropped in another panics. So does a `Writer`, before its change runs, unless the call has no ids or bad ones. That stops only its task.
-- If two tables' snapshots overlap in one `Replica`, either may fail with `:not_delivered`.
+- If two tables' snapshots overlap in one `Replica`, either or both may fail with `:not_delivered`.
 - A `Replica` holds a snapshot's records beside its image until that finishes, or the next one starts. It keeps that room for the next, unless it's over a quarter of the image's size. It refuses changes if it missed their base, or holds another table's records, until it has had a full snapshot. It refuses any snapshot from a table with another count or size of records, but their stripes, spare space and batches may differ.

@@ -53,7 +53,7 @@ demo/main.stet backs up a phone carrier's million subscribers. Build it with `st
 
 `Replica` keeps snapshots in memory. For anything else, give a `locked type` the port's `start`, `put` and `finish`. Writers call `put` too, so keep it quick. Its methods can't wait, so sync a file between the last `copy_some` and `finish`. If it may outlive its table, as a file does, have it refuse changes whose `header.table` isn't the one that it holds, or whose `header.layout` doesn't fit it, as `Replica` does.
 
-**To send each backup to a different place, have that one sink choose the place in `start`.** Don't switch any earlier, since an abandoned snapshot's records can arrive until then. test/files.stet has the whole of this sink, which writes a file for each:
+**To send each backup to a different place, have that one sink choose the place in `start`.** Don't switch any earlier, since an abandoned snapshot's records can arrive until then. This one writes a file for each, and test/files.stet has it in full:
 
 ```stet
 locked type Files { folder: Path, file: io.File? = none }
@@ -68,6 +68,8 @@ Files is Sink {
   // `put` adds to @file, and `finish` closes it.
 }
 ```
+
+**Two tables under one sink both call it,** as does a table that's made in another's block with no sink of its own. If their snapshots overlap, the sink gets all of both, mixed. So give each its own, or have `finish` refuse unless it has the header that was last started and just `summary.records` records, as `Replica` and test/files.stet do.
 
 ## How it works
 Each stripe goes from *rest* to *prepare*, one at a time. The line is then drawn by a single write, and each stripe moves on to *capture*. Only a transaction that meets a stripe in *prepare* has to ask which side of the line it's on. Nothing stops all the writers at once.

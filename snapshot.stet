@@ -28,7 +28,8 @@ pub data Header { number: Int, kind: Kind, base: Int, layout: Layout, table: Int
 pub data Summary { header: Header, records: Int, saved: Int, handed_over: Int }
 
 // Where snapshots go. Provide it before the Table, with a `locked type`. The table keeps that one,
-// and never calls a sink that's provided inside its block.
+// and never calls a sink that's provided inside its block. Tables that share a sink don't take
+// turns with it.
 //
 // A snapshot is one `start`, then `put`s that have each of its records once, in no particular
 // order, and then `finish`. One that's abandoned has no `finish`, so `start` should drop whatever

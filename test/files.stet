@@ -10,12 +10,13 @@ const backups = 100
 const layout = Layout { records: 3_000, record_size: 1, spare_bytes: 0 }
 
 // Adds each batch to the snapshot's file: a count, the ids, and then the records.
-locked type Files { folder: Path, file: io.File? = none }
+locked type Files { folder: Path, file: io.File? = none, header: Header? = none, records: Int = 0 }
 
 fn path_of(folder: Path, header: Header) -> Path { "{folder}/{header.table}-{header.number}" }
 
 Files is Sink {
   fn start(edit self, header: Header) fails SinkError {
+    (@file, @header, @records) = (none, header, 0)
     @file = io.create_new(path_of(@folder, header), none) catch e {
       fail SinkError { reason: "{e}" }
     }
@@ -26,11 +27,19 @@ Files is Sink {
     batch.put_le64(u64(ids.size))
     for id in ids { batch.put_le64(u64(id)) }
     batch.extend(bytes)
-    file = @file else panic("the sink wasn't started")
+    @records += ids.size
+    file = @file else fail SinkError { reason: "no file is open" }
     file.add(batch) catch e { fail SinkError { reason: "{e}" } }
   }
 
-  fn finish(edit self, _summary: Summary) { @file = none }
+  fn finish(edit self, summary: Summary) fails SinkError {
+    // One table always passes this. It's for tables that share the sink.
+    if @file is none or @header != summary.header or @records != summary.records {
+      fail SinkError { reason: "another table's snapshot overlapped this one" }
+    }
+
+    @file = none
+  }
 }
 
 // What a program might provide around one backup by mistake.
@@ -95,9 +104,17 @@ fn back_up(folder: Path) {
   Console.print("{backups} backups, with {handed_over} records handed over")
 }
 
+fn check_overlap() {
+  snapshot = Snapshot.begin(:full)
+  with Table = layout { Snapshot.begin(:full).abandon() }
+  _ = snapshot.finish() catch :not_delivered(_) { return }
+  panic("a snapshot finished in another table's file")
+}
+
 fn main() {
   io.with_temp_folder(folder => {
     with Sink = Files { folder }, Table = layout, Run = Flag {} {
+      check_overlap()
       cores.each(writers + 1, core => {
         if core < writers { return write_until_stopped(core) }
         back_up(folder) catch e { panic("{e}") }
