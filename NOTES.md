@@ -1,7 +1,7 @@
 # Notes
 
 ## Open questions
-- **Should every sink be made to notice two tables' snapshots at once?** Tables may share a sink. If their snapshots overlap there, it gets every record of both and is told to finish each, so rule 7's test is met. But a sink that keeps one snapshot at a time and checks nothing then holds a mix, and `finish` succeeds. `Replica` refuses that. A table can't see who else has its sink, so ruling it out would make every sink keep a header and a count, even one that has no state today.
+None.
 
 ## Rules that must always hold
 1. A snapshot has every transaction from before its dividing line, and no part of any after it.
@@ -9,15 +9,21 @@
 3. An old value is saved at most once, and only if the copier still needs it.
 4. Taking or abandoning a snapshot never changes the live table, and never makes a commit fail.
 5. Saved values never take more than the spare space, and no writer waits for the copier to make room.
-6. A snapshot of changes misses no change since the last finished snapshot, and has no record that didn't change.
+6. A snapshot of changes misses no change since its base, across restarts too, and has no record that didn't change.
 7. A snapshot that lost a record is never reported as finished. Whatever sinks a program provides, `finish` succeeds only if the one that was started got each record once, and is the one that's told to finish.
 8. A writer never reads or changes a table other than its own.
 9. A replica's image is always a whole table as it was at one line.
+10. A restored table is exactly the table at that snapshot's line, or there's no table.
+11. Every snapshot that an archive lists can be restored, unless its files were harmed from outside.
+12. An archive reports a snapshot as finished only once it would survive a power cut. Any other is absent or whole.
+13. An archive that holds snapshots takes more only from the table that stored its newest, or from one restored from it since then.
+14. Listing, checking and restoring change nothing that's stored. The package reaches no files outside an archive's folder.
 
 ## Other rules
 - One snapshot runs at a time. Another `begin` fails with `:busy`, and doesn't wait.
 - Writing the bytes that a record already has isn't a change. A record that changes and then changes back has changed.
-- Before any snapshot has finished, changes are from a table of zeros.
+- A table's base is its last finished snapshot. Before it has one, that's the snapshot that it was restored from, or else a table of zeros. Restoring isn't a change.
+- A restored table's numbers go on from the highest that was in the archive, even if that snapshot is damaged.
 - A snapshot's records come in no particular order. An abandoned snapshot uses up its number.
 - A sink that fails, or a writer that's stopped partway through a handover, fails the snapshot with `:not_delivered`. The commit stands.
 - A cancel or a deadline fails `finish` with `:canceled` if it has anything left to copy or to wait for, which abandons the snapshot. It fails `begin` too, if that's waiting for an earlier snapshot's handovers.
@@ -27,5 +33,8 @@
 - Each stripe has an equal share of the spare space, so a busy one hands values over even while others have room. If a share is smaller than one record, every needed value is handed over.
 - A transaction whose records are in more than 128 stripes locks the whole table.
 - Code sees one table at a time, the one in the nearest `with`. A `Writer` or a `Snapshot` is only for the table that it was made in. A `Snapshot` that's used or dropped in another panics. So does a `Writer`, before its change runs, unless the call has no ids or bad ones. That stops only its task.
-- If two tables' snapshots overlap in one `Replica`, either or both may fail with `:not_delivered`.
-- A `Replica` holds a snapshot's records beside its image until that finishes, or the next one starts. It keeps that room for the next, unless it's over a quarter of the image's size. It refuses changes if it missed their base, or holds another table's records, until it has had a full snapshot. It refuses any snapshot from a table with another count or size of records, but their stripes, spare space and batches may differ.
+- If two tables' snapshots overlap in one `Replica`, or in one archive's folder, either or both may fail with `:not_delivered`. They never mix. Other sinks needn't notice.
+- A `Replica` holds a snapshot's records beside its image until that finishes, or the next one starts. It keeps that room for the next, unless it's over a quarter of the image's size. It refuses changes if it missed their base, or holds another table's records, until it has had a full snapshot. Each restored table counts as another table. It refuses any snapshot from a table with another count or size of records, but their stripes, spare space and batches may differ.
+- An archive refuses changes whose base it lacks, unless that's the table of zeros. A refusal or a disk error is `:not_delivered`.
+- What an unfinished snapshot leaves in an archive is gone once the next one finishes.
+- A restore that meets damage names the damaged snapshot, and never steps back to an older one.
