@@ -26,10 +26,10 @@ None.
 - A restored table's numbers go on from the highest that was in the archive, even if that snapshot is damaged.
 - A snapshot's records come in no particular order. An abandoned snapshot uses up its number.
 - A sink that fails, or a writer that's stopped partway through a handover, fails the snapshot with `:not_delivered`. The commit stands.
-- A cancel or a deadline fails `finish` with `:canceled` if it has anything left to copy or to wait for, which abandons the snapshot. It fails `begin` too, if that's waiting for an earlier snapshot's handovers.
+- A cancel or a deadline fails `finish` with `:canceled` if it has anything left to copy or to wait for, which abandons the snapshot. It fails `begin` too, if that's waiting for an earlier snapshot's handovers. A sink has until 5 s after the cancel to start or to finish, and then either call fails.
 - A task that commits or copies needs a memory limit of at least 16 KiB, if it has one. At a few KiB the runtime stops its cleanup too, and the table can then take no more snapshots.
 - A writer gives a value that it hands over to the sink itself, so it never waits for the copier, but a slow sink does slow it.
-- A sink may call another sink, or write to another table. It sees those that were provided before it.
+- A sink may call another sink, or write to another table. It sees those that were provided before it. `start` and `finish` may wait, so neither a `put` nor a locked type's method can call them.
 - Each stripe has an equal share of the spare space, so a busy one hands values over even while others have room. If a share is smaller than one record, every needed value is handed over.
 - A transaction whose records are in more than 128 stripes locks the whole table.
 - Code sees one table at a time, the one in the nearest `with`. A `Writer` or a `Snapshot` is only for the table that it was made in. A `Snapshot` that's used or dropped in another panics. So does a `Writer`, before its change runs, unless the call has no ids or bad ones. That stops only its task.

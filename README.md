@@ -51,7 +51,7 @@ demo/main.stet backs up a phone carrier's million subscribers. Build it with `st
 ## Which sink gets a snapshot
 **A table's snapshots all go to the `Sink` that was provided before it,** as in `with Sink = …, Table = layout`. That's the nearest one when the table is made, and it gets every call, from the copier and from the writers. A `with Sink` inside the table's block gets none of them, and `stet check` warns of it as `unused-provider`.
 
-`Replica` keeps snapshots in memory. For anything else, give a `locked type` the port's `start`, `put` and `finish`. Writers call `put` too, so keep it quick. Its methods can't wait, so sync a file between the last `copy_some` and `finish`. If it may outlive its table, as a file does, have it refuse changes whose `header.table` isn't the one that it holds, or whose `header.layout` doesn't fit it, as `Replica` does.
+`Replica` keeps snapshots in memory. For anything else, give a `locked type` the port's `start`, `put` and `finish`. Writers call `put` too, so keep it quick. `start` and `finish` answer `:done` or `:refused(reason)`. They may wait, as for a sync, if the sink is a plain type that keeps its state in a locked port. If it may outlive its table, as a file does, have it refuse changes whose `header.table` isn't the one that it holds, or whose `header.layout` doesn't fit it, as `Replica` does.
 
 **To send each backup to a different place, have that one sink choose the place in `start`.** Don't switch any earlier, since an abandoned snapshot's records can arrive until then. This one writes a file for each, and test/files.stet has it in full:
 
@@ -59,10 +59,12 @@ demo/main.stet backs up a phone carrier's million subscribers. Build it with `st
 locked type Files { folder: Path, file: io.File? = none }
 
 Files is Sink {
-  fn start(edit self, header: Header) fails SinkError {
+  fn start(edit self, header: Header) -> Sink.start {
     @file = io.create_new("{@folder}/{header.table}-{header.number}", none) catch e {
-      fail SinkError { reason: "{e}" }
+      return :refused("{e}")
     }
+
+    :done
   }
 
   // `put` adds to @file, and `finish` closes it.

@@ -256,23 +256,24 @@ spec fn Replica.has_applied(self, earlier: Replica, summary: Summary) -> Bool {
 }
 
 pub Replica is Sink {
-  fn start(edit self, header: Header) fails SinkError {
+  fn start(edit self, header: Header) -> Sink.start {
     // It refuses just another shape of table, and changes that don't follow from its image.
     spec is_same_table = old @image.number == 0 or old @image.table == header.table
-    claim succeeds
+    claim (result is :done)
       == (@image.fits(header.layout)
         and (header.kind is :full
           or (is_same_table and header.base <= @image.number < header.number)))
 
     // Nothing is left of an unfinished snapshot.
-    claim if succeeds { @pending.header == header } else { @pending.header is none }
+    claim if result is :done { @pending.header == header } else { @pending.header is none }
     claim @pending.count == 0
       and every id in 0..@image.records { @next_value(id) == @image.value(id) }
 
     @pending.clear(@image)
-    if not @image.can_take(header) { fail @image.refusal(header) }
+    if not @image.can_take(header) { return :refused(@image.refusal(header).reason) }
     @pending.header = header
     if @is_blank { @pending.first_image = @image.shape.zeros() }
+    :done
   }
 
   fn put(edit self, ids: [Int], bytes: [u8]) fails SinkError {
@@ -317,34 +318,39 @@ pub Replica is Sink {
     @pending.add(@image, starts, bytes)
   }
 
-  fn finish(edit self, summary: Summary) fails SinkError {
+  fn finish(edit self, summary: Summary) -> Sink.finish {
     // It refuses just a snapshot that its image can't take, that isn't the one that it last
     // started, or that has the wrong count.
-    claim succeeds
+    claim (result is :done)
       == ((old @image).can_take(summary.header)
         and old @pending.header == summary.header
         and summary.records == old @pending.count
         and (summary.header.kind is :changes or summary.records == @image.records))
-    claim if succeeds { @has_applied(old self, summary) } else { identical(@image, old @image) }
+    claim if result is :done {
+      @has_applied(old self, summary)
+    } else {
+      identical(@image, old @image)
+    }
 
     // The image always has as many records as the snapshot's table, and of the same size.
-    claim if succeeds {
+    claim if result is :done {
       @image.records == summary.header.layout.records
         and @image.shape.record_size == summary.header.layout.record_size
     }
 
     // Changes never land on another table's records, or on an image that's older than their base.
-    claim if succeeds and summary.header.kind is :changes {
+    claim if result is :done and summary.header.kind is :changes {
       summary.header.base <= old @image.number < @image.number
         and (old @image.number == 0 or @image.table == old @image.table)
     }
 
     @apply_pending(summary) catch e {
       @pending.clear(@image)
-      fail e
+      return :refused(e.reason)
     }
 
     @pending.clear(@image)
+    :done
   }
 }
 

@@ -12,6 +12,8 @@ part of snaptable
 // instead would add to every handover's cost.
 const settle_interval = 50us
 
+const no_answer = "the sink gave no answer"
+
 // - `full`: every record.
 // - `changes`: only the records that have changed since the line of the snapshot's base.
 pub type Kind = full | changes
@@ -36,11 +38,12 @@ pub data Summary { header: Header, records: Int, saved: Int, handed_over: Int }
 // an unfinished one left.
 //
 // Writers call `put` too, on their own threads, so keep it quick. Such a call may arrive just after
-// a snapshot was abandoned, but never after `finish` or the next `start`.
+// a snapshot was abandoned, but never after `finish` or the next `start`. Only the copier calls
+// `start` and `finish`, so those may wait, as for a disk.
 pub port Sink {
-  start(header: Header) fails SinkError
+  start(header: Header) within forever -> done | refused(Text)
   put(ids: [Int], bytes: [u8]) fails SinkError  // `bytes` has the records' values, back to back.
-  finish(summary: Summary) fails SinkError
+  finish(summary: Summary) within forever -> done | refused(Text)
 }
 
 // This fails the snapshot. It never fails a writer's commit.
@@ -170,7 +173,7 @@ pub fn Snapshot.begin(kind: Kind) -> Snapshot fails SnapshotError
 
   // Every stripe is preparing before the line is drawn, and none crosses until it has been.
   claim before Stripes.prepare(_, header) {
-    Outlet.start(header) returned _ and Gate.draw_line never called
+    Outlet.start(header) returned :done and Gate.draw_line never called
   }
 
   claim before Gate.draw_line {
@@ -182,7 +185,8 @@ pub fn Snapshot.begin(kind: Kind) -> Snapshot fails SnapshotError
   }
 
   claim before Stripes.cross(_, number) {
-    Gate.draw_line returned _ and any Outlet.start(header) returned _ { number == header.number }
+    Gate.draw_line returned _
+      and any Outlet.start(header) returned :done { number == header.number }
   } except [Outlet.start]
 
   // They've all crossed by the time that it returns, and the copier is to visit each.
@@ -210,7 +214,14 @@ pub fn Snapshot.begin(kind: Kind) -> Snapshot fails SnapshotError
 
   // Values from an abandoned snapshot may still be on their way to the sink.
   tally_at_start = wait_for_handovers(layout.stripes)
-  Outlet.start(header) catch e { fail :not_delivered(e.reason) }
+
+  // Without `as_cleanup`, a canceled task couldn't call even a sink that has no need to wait.
+  match as_cleanup(() => Outlet.start(header)) {
+    :done => {}
+    :refused(reason) => fail :not_delivered(reason)
+    :malformed => fail :not_delivered(no_answer)
+    :canceled | :timed_out => fail :canceled
+  }
 
   for stripe in 0..layout.stripes {
     invariant every done in 0..stripe { Stripes.prepare(done) returned _ }
@@ -306,8 +317,7 @@ fn Snapshot.prefetch_batch(edit self, stripe: Int) {
 }
 
 // Copies whatever is left, and tells the sink that the snapshot is whole. It's then the base of
-// later ones. If the sink has to be synced first, call `copy_some` until it returns false, sync,
-// and then call this.
+// later ones.
 pub fn Snapshot.finish(take self) -> Summary fails SnapshotError uses Stripes, Gate, Outlet, tasks {
   // The sink is only told that it has everything once each stripe is drained, each handover has
   // ended, and nothing was lost.
@@ -319,9 +329,12 @@ pub fn Snapshot.finish(take self) -> Summary fails SnapshotError uses Stripes, G
   } except [Outlet.put]
 
   // It becomes the base just when the sink has accepted it, and before another can begin.
-  claim before Gate.mark_finished { Outlet.finish returned _ and Stripes.release never called }
+  claim before Gate.mark_finished {
+    Outlet.finish returned :done and Stripes.release never called
+  }
+
   claim succeeds == (Gate.mark_finished called)
-  claim succeeds == (Outlet.finish returned _) except [Outlet.put]
+  claim succeeds == (Outlet.finish returned :done) except [Outlet.put]
   claim Gate.close(@header.number) returned _
 
   while @copy_some() {
@@ -331,7 +344,13 @@ pub fn Snapshot.finish(take self) -> Summary fails SnapshotError uses Stripes, G
   saved = @tally_at_end.saved - @tally_at_start.saved
   handed_over = @tally_at_end.handed_over - @tally_at_start.handed_over
   summary = Summary { header: @header, records: @copied + handed_over, saved, handed_over }
-  Outlet.finish(summary) catch e { fail :not_delivered(e.reason) }
+  match as_cleanup(() => Outlet.finish(summary)) {
+    :done => {}
+    :refused(reason) => fail :not_delivered(reason)
+    :malformed => fail :not_delivered(no_answer)
+    :canceled | :timed_out => fail :canceled
+  }
+
   Gate.mark_finished()
   summary
 }

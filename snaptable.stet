@@ -66,9 +66,9 @@ locked port Gate = Coordinator
 
 // The way to the table's sink. No public function's `uses` list has Sink, so none can call another.
 port Outlet {
-  start(header: Header) fails SinkError
+  start(header: Header) within forever -> done | refused(Text)
   put(ids: [Int], bytes: [u8]) fails SinkError
-  finish(summary: Summary) fails SinkError
+  finish(summary: Summary) within forever -> done | refused(Text)
 }
 
 // A provider's own calls start outside its `with`. So these all reach the one sink that was
@@ -76,10 +76,15 @@ port Outlet {
 type TableOutlet {}
 
 TableOutlet is Outlet {
-  fn start(self, header: Header) fails SinkError {
-    claim Sink.start.calls.size == 1 and succeeds == (Sink.start(header) returned _)
+  fn start(self, header: Header) -> Outlet.start {
+    claim Sink.start.calls.size == 1 and (result is :done) == (Sink.start(header) returned :done)
 
-    Sink.start(header)
+    match Sink.start(header) {
+      :done => :done
+      :refused(reason) => :refused(reason)
+      :malformed => :malformed
+      :canceled | :timed_out => :canceled
+    }
   }
 
   fn put(self, ids: [Int], bytes: [u8]) fails SinkError {
@@ -88,9 +93,14 @@ TableOutlet is Outlet {
     Sink.put(ids, bytes)
   }
 
-  fn finish(self, summary: Summary) fails SinkError {
-    claim Sink.finish.calls.size == 1 and succeeds == (Sink.finish(summary) returned _)
+  fn finish(self, summary: Summary) -> Outlet.finish {
+    claim Sink.finish.calls.size == 1 and (result is :done) == (Sink.finish(summary) returned :done)
 
-    Sink.finish(summary)
+    match Sink.finish(summary) {
+      :done => :done
+      :refused(reason) => :refused(reason)
+      :malformed => :malformed
+      :canceled | :timed_out => :canceled
+    }
   }
 }

@@ -31,14 +31,19 @@ BadArguments is Shown {
 locked type Counter { records: Int = 0 }
 
 Counter is Sink {
-  fn start(edit self, _header: Header) { @records = 0 }
+  fn start(edit self, _header: Header) -> Sink.start {
+    @records = 0
+    :done
+  }
 
   fn put(edit self, ids: [Int], _bytes: [u8]) { @records += ids.size }
 
-  fn finish(self, summary: Summary) {
+  fn finish(self, summary: Summary) -> Sink.finish {
     if summary.records != @records {
       panic("the sink has {@records} of {summary.records} records")
     }
+
+    :done
   }
 }
 

@@ -15,11 +15,10 @@ locked type Files { folder: Path, file: io.File? = none, header: Header? = none,
 fn path_of(folder: Path, header: Header) -> Path { "{folder}/{header.table}-{header.number}" }
 
 Files is Sink {
-  fn start(edit self, header: Header) fails SinkError {
+  fn start(edit self, header: Header) -> Sink.start {
     (@file, @header, @records) = (none, header, 0)
-    @file = io.create_new(path_of(@folder, header), none) catch e {
-      fail SinkError { reason: "{e}" }
-    }
+    @file = io.create_new(path_of(@folder, header), none) catch e { return :refused("{e}") }
+    :done
   }
 
   fn put(edit self, ids: [Int], bytes: [u8]) fails SinkError {
@@ -32,13 +31,14 @@ Files is Sink {
     file.add(batch) catch e { fail SinkError { reason: "{e}" } }
   }
 
-  fn finish(edit self, summary: Summary) fails SinkError {
+  fn finish(edit self, summary: Summary) -> Sink.finish {
     // One table always passes this. It's for tables that share the sink.
     if @file is none or @header != summary.header or @records != summary.records {
-      fail SinkError { reason: "another table's snapshot overlapped this one" }
+      return :refused("another table's snapshot overlapped this one")
     }
 
     @file = none
+    :done
   }
 }
 
@@ -46,11 +46,11 @@ Files is Sink {
 type Stray {}
 
 Stray is Sink {
-  fn start(self, _header: Header) { panic("a stray sink was started") }
+  fn start(self, _header: Header) -> Sink.start { panic("a stray sink was started") }
 
   fn put(self, _ids: [Int], _bytes: [u8]) { panic("a stray sink got records") }
 
-  fn finish(self, _summary: Summary) { panic("a stray sink was finished") }
+  fn finish(self, _summary: Summary) -> Sink.finish { panic("a stray sink was finished") }
 }
 
 locked port Run = Flag { stop, is_stopped }

@@ -7,23 +7,39 @@ import snaptable/replica { Backup, Replica }
 
 const layout = Layout { records: 3, record_size: 1, stripes: 2, spare_bytes: 0 }
 
-// Has the sink around it take each batch as a small snapshot of its own.
+// Has the sink around it take an empty snapshot of changes before each real one, and another after.
 type Relay { number: Int = 0 }
 
-fn Relay.send(edit self, ids: [Int], bytes: [u8]) {
-  header = Header { number: @number + 1, kind: :changes, base: @number, layout }
-  Sink.start(header)
-  Sink.put(ids, bytes)
-  Sink.finish(Summary { header, records: ids.size, saved: 0, handed_over: 0 })
-  @number = header.number
+fn Relay.next_header(self) -> Header {
+  Header { number: @number + 1, kind: :changes, base: @number, layout }
+}
+
+fn Relay.start_next(self) {
+  :done = Sink.start(@next_header()) else panic("the outer sink didn't start")
+}
+
+fn Relay.finish_next(edit self, records: Int) {
+  summary = Summary { header: @next_header(), records, saved: 0, handed_over: 0 }
+  :done = Sink.finish(summary) else panic("the outer sink didn't finish")
+  @number += 1
 }
 
 Relay is Sink {
-  fn start(edit self, _header: Header) fails SinkError { @send([], []) }
+  forward put
 
-  fn put(edit self, ids: [Int], bytes: [u8]) fails SinkError { @send(ids, bytes) }
+  fn start(edit self, _header: Header) -> Sink.start {
+    @start_next()
+    @finish_next(0)
+    @start_next()
+    :done
+  }
 
-  fn finish(edit self, _summary: Summary) fails SinkError { @send([], []) }
+  fn finish(edit self, summary: Summary) -> Sink.finish {
+    @finish_next(summary.records)
+    @start_next()
+    @finish_next(0)
+    :done
+  }
 }
 
 // Writes each batch to the table around it.
@@ -35,11 +51,17 @@ fn write(ids: [Int], bytes: [u8]) {
 }
 
 Mirror is Sink {
-  fn start(self, _header: Header) fails SinkError { write([0, 1, 2], [0, 0, 0]) }
+  fn start(self, _header: Header) -> Sink.start {
+    write([0, 1, 2], [0, 0, 0]) catch e { return :refused(e.reason) }
+    :done
+  }
 
   fn put(self, ids: [Int], bytes: [u8]) fails SinkError { write(ids, bytes) }
 
-  fn finish(self, _summary: Summary) fails SinkError { write([], []) }
+  fn finish(self, _summary: Summary) -> Sink.finish {
+    write([], []) catch e { return :refused(e.reason) }
+    :done
+  }
 }
 
 // Both the copier and a writer call the sink.

@@ -57,10 +57,11 @@ fn Recorder.check_room(self) {
 }
 
 pub Recorder is Sink {
-  fn start(edit self, _header: Header) fails SinkError {
-    @check_room()
+  fn start(edit self, _header: Header) -> Sink.start {
+    @check_room() catch e { return :refused(e.reason) }
     @numbers.clear()
     @is_open = true
+    :done
   }
 
   fn put(edit self, ids: [Int], bytes: [u8]) fails SinkError {
@@ -72,11 +73,12 @@ pub Recorder is Sink {
     }
   }
 
-  fn finish(edit self, summary: Summary) fails SinkError {
+  fn finish(edit self, summary: Summary) -> Sink.finish {
     expect @is_open and summary.records == @numbers.size
-    @check_room()
+    @check_room() catch e { return :refused(e.reason) }
     @last_finished = @numbers
     @is_open = false
+    :done
   }
 }
 

@@ -20,20 +20,20 @@ fn Switch.route(self) -> Route { @current }
 type Router {}
 
 Router is Sink {
-  fn start(self, header: Header) fails SinkError {
-    if Routing.route() is :elsewhere { return }
-    Sink.start(header) catch e {
-      if Routing.route() is not :careless { fail e }
-    }
+  fn start(self, header: Header) -> Sink.start {
+    if Routing.route() is :elsewhere { return :done }
+    answer = Sink.start(header)
+    if Routing.route() is :careless { :done } else { answer }
   }
 
   fn put(self, ids: [Int], bytes: [u8]) fails SinkError {
     if Routing.route() is not :elsewhere { Sink.put(ids, bytes) }
   }
 
-  fn finish(self, summary: Summary) fails SinkError {
-    if Routing.route() is not :elsewhere { Sink.finish(summary) }
-    if Routing.route() is :late_failure { fail SinkError { reason: "too late" } }
+  fn finish(self, summary: Summary) -> Sink.finish {
+    if Routing.route() is :elsewhere { return :done }
+    answer = Sink.finish(summary)
+    if answer is :done and Routing.route() is :late_failure { :refused("too late") } else { answer }
   }
 }
 

@@ -1,4 +1,4 @@
-import snaptable { Layout, Sink, Snapshot, Table }
+import snaptable { Header, Layout, Sink, Snapshot, Summary, Table }
 import tasks
 import ./helpers { Recorder, in_order, read_all, write }
 
@@ -58,4 +58,55 @@ test "a snapshot that's canceled is abandoned" {
 
   expect Sink.finish never called
   expect Snapshot.begin(:full).finish().records == 6
+}
+
+test "a snapshot with nothing left to copy or to wait for finishes after a cancel" {
+  _ = tasks.within(1ms, () => {
+    _ = tasks.sleep(1s)
+    var snapshot = Snapshot.begin(:full)
+    while snapshot.copy_some() {}
+    expect snapshot.finish().records == 6
+  })
+}
+
+// Waits before it starts or finishes, as a sink on a disk does.
+data SlowSink { to_start: Duration = 0s, to_finish: Duration = 0s }
+
+SlowSink is Sink {
+  forward put
+
+  fn start(self, header: Header) -> Sink.start {
+    if tasks.sleep(@to_start) is :woke { Sink.start(header) } else { :canceled }
+  }
+
+  fn finish(self, summary: Summary) -> Sink.finish {
+    if tasks.sleep(@to_finish) is :woke { Sink.finish(summary) } else { :canceled }
+  }
+}
+
+const single = Layout { records: 1, record_size: 8, stripes: 1 }
+
+test "a task on the copier's own thread commits while the sink waits" {
+  start = Clock.monotonic()
+  with Sink = SlowSink { to_finish: 1m }, Table = single {
+    _ = tasks.all(
+      () => Snapshot.begin(:full).finish(),
+      () => {
+        _ = tasks.sleep(1s)
+        write([0], [7])
+        expect Clock.monotonic() - start < 1m
+      },
+    )
+  }
+
+  expect in_order(Sink.last_finished) == [0]
+}
+
+test "a snapshot that runs out of time in its sink doesn't become the base" {
+  with Sink = each(SlowSink { to_start: 1m }, SlowSink { to_finish: 1m }), Table = single {
+    write([0], [7])
+    expect tasks.limit_waits(1s, () => Snapshot.begin(:changes).finish()) fails :canceled
+    summary = Snapshot.begin(:changes).finish()
+    expect summary.header.base == 0 and summary.records == 1
+  }
 }

@@ -28,11 +28,17 @@ fn Pages.of(self, name: Name) -> Received {
 data Noter { name: Name }
 
 Noter is Sink {
-  fn start(self, header: Header) { Journal.start(@name, header) }
+  fn start(self, header: Header) -> Sink.start {
+    Journal.start(@name, header)
+    :done
+  }
 
   fn put(self, ids: [Int], bytes: [u8]) { Journal.put(@name, ids, bytes) }
 
-  fn finish(self, _summary: Summary) { Journal.finish(@name) }
+  fn finish(self, _summary: Summary) -> Sink.finish {
+    Journal.finish(@name)
+    :done
+  }
 }
 
 const layout = Layout { records: 4, record_size: 1, stripes: 1, spare_bytes: 0, batch_bytes: 1 }
@@ -86,7 +92,7 @@ test "a sink that got none of a snapshot isn't told to finish it" {
 data Tee { name: Name }
 
 Tee is Sink {
-  fn start(self, header: Header) fails SinkError {
+  fn start(self, header: Header) -> Sink.start {
     Journal.start(@name, header)
     Sink.start(header)
   }
@@ -96,7 +102,7 @@ Tee is Sink {
     Sink.put(ids, bytes)
   }
 
-  fn finish(self, summary: Summary) fails SinkError {
+  fn finish(self, summary: Summary) -> Sink.finish {
     Journal.finish(@name)
     Sink.finish(summary)
   }

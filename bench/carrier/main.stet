@@ -48,7 +48,10 @@ fn Counter.total(self) -> Int { @count }
 locked type Checksum { records: Int = 0, sum: u64 = 0 }
 
 Checksum is Sink {
-  fn start(edit self, _header: Header) { (@records, @sum) = (0, 0) }
+  fn start(edit self, _header: Header) -> Sink.start {
+    (@records, @sum) = (0, 0)
+    :done
+  }
 
   fn put(edit self, ids: [Int], bytes: [u8]) {
     var sum = @sum
@@ -63,12 +66,13 @@ Checksum is Sink {
     @records += ids.size
   }
 
-  fn finish(self, summary: Summary) {
+  fn finish(self, summary: Summary) -> Sink.finish {
     if summary.records != @records {
       panic("the sink has {@records} of {summary.records} records")
     }
 
     Console.print("  checksum {@sum.hex(16)}")
+    :done
   }
 }
 
