@@ -2,7 +2,7 @@
 // All threads share its one lock, so a transaction stays away from it whenever it can.
 
 import clock
-import ./snaptable { Header, Kind, Layout }
+import ./snaptable { Header, Kind, Layout, Origin }
 
 // Snapshots are numbered from 1, and each one's dividing line has its number.
 // - `table`: the table's id, or 0 until the first writer or snapshot draws one, as `with Table`
@@ -11,6 +11,7 @@ import ./snaptable { Header, Kind, Layout }
 // - `loss`: why the running snapshot can't be whole, if a record didn't reach the sink.
 internal port type Coordinator {
   shape: Layout,
+  origin: Frozen<Origin>? = none,
   table: Int = 0,
   pub readonly newest: Int = 0,
   pub readonly is_open: Bool = false,
@@ -25,7 +26,7 @@ internal port type Coordinator {
   claim every method except [draw_line] { @drawn == old @drawn }
   claim every method except [mark_finished] { @finished == old @finished }
   claim every method except [settle] { @settled == old @settled }
-  claim every method { @shape == old @shape }
+  claim every method { @shape == old @shape and @origin == old @origin }
   claim every method { old @table == 0 or @table == old @table }
 
   // A loss is remembered until the next snapshot draws its line.
@@ -37,6 +38,19 @@ internal fn Coordinator.new(shape: Layout) -> Coordinator {
   claim result.layout() == shape
 
   Coordinator { shape }
+}
+
+internal fn Coordinator.restored(shape: Layout, origin: Frozen<Origin>) -> Coordinator {
+  claim result.layout() == shape and result.origin == origin
+
+  // Its base is the snapshot that it came from, and it uses no number that the archive has.
+  claim result.finished == origin.snapshot.number
+  claim every stamp in origin.stored { stamp.number <= result.newest }
+
+  base = origin.snapshot.number
+  var newest = base
+  for stamp in origin.stored { newest = max(newest, stamp.number) }
+  Coordinator { shape, origin, newest, drawn: base, finished: base }
 }
 
 internal fn Coordinator.layout(self) -> Layout { @shape }
@@ -59,7 +73,14 @@ internal fn Coordinator.open(edit self, kind: Kind) -> Header? {
   claim if result is some(header) {
     @newest == old @newest + 1
       and @table != 0
-      and header == Header { number: @newest, kind, base: @finished, layout: @shape, table: @table }
+      and header == Header {
+        number: @newest,
+        kind,
+        base: @finished,
+        layout: @shape,
+        table: @table,
+        origin: @origin,
+      }
   } else {
     identical(self, old self)
   }
@@ -68,7 +89,7 @@ internal fn Coordinator.open(edit self, kind: Kind) -> Header? {
   @is_open = true
   @newest += 1
   table = @identify()
-  Header { number: @newest, kind, base: @finished, layout: @shape, table }
+  Header { number: @newest, kind, base: @finished, layout: @shape, table, origin: @origin }
 }
 
 // This is the moment that the running snapshot is a copy of.

@@ -18,12 +18,22 @@ const no_answer = "the sink gave no answer"
 // - `changes`: only the records that have changed since the line of the snapshot's base.
 pub type Kind = full | changes
 
-// - `number`: snapshots are numbered from 1, in the order that they begin.
-// - `base`: the last snapshot that finished. If none has, it's 0, and stands for a table of zeros.
+// - `number`: snapshots are numbered from 1, in the order that they begin. A restored table's go on
+//   from the highest in its archive.
+// - `base`: the last snapshot that finished. If none has, it's the one that the table was restored
+//   from, or else 0, which stands for a table of zeros.
 // - `layout`: the table's, since the records of a snapshot of changes don't show its shape.
 // - `table`: a random id for the table. Every table has a snapshot 1, so a sink that may outlive
 //   its table needs this to tell whose changes it's given.
-pub data Header { number: Int, kind: Kind, base: Int, layout: Layout, table: Int = 0 }
+// - `origin`: what the table was restored from, if it was.
+pub data Header {
+  number: Int,
+  kind: Kind,
+  base: Int,
+  layout: Layout,
+  table: Int = 0,
+  origin: Frozen<Origin>? = none,
+}
 
 // `records` counts all that the sink was given. Of those, writers `saved` some for the copier, and
 // `handed_over` others themselves.
@@ -209,6 +219,7 @@ pub fn Snapshot.begin(kind: Kind) -> Snapshot fails SnapshotError
   }
 
   layout = Gate.layout()
+  check_stripes(layout.stripes)
   header = Gate.open(kind) else fail :busy
   lease = Lease { table: header.table, number: header.number, stripes: layout.stripes }
 

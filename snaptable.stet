@@ -3,13 +3,13 @@
 
 pub module
 
-part snapshot, transaction, writer
+part restored, snapshot, stripes, transaction, writer
 
 import tasks
 import ./gate { Coordinator }
 import ./prefetcher { Prefetcher }
-import ./records { is_record_of }
-import ./stripe { NotHere, Stripe, Tally }
+import ./records { Records, is_record_of }
+import ./stripe { NotHere, Stripe, Tally, slot_count }
 
 // Each step of a snapshot is taken in one place, whose claims say when. Some of those list an
 // outlet operation after `except`, since a sink may itself call another sink, or write to another
@@ -56,12 +56,11 @@ pub port Table {}
 
 pub Layout is Table {
   with Outlet = TableOutlet {}
-  with Stripes = List.filled_by(@stripes, index => Stripe.new(self, index))
+  with Stripes = List.filled_by(@stripes, index => LockedStripe { stripe: Stripe.new(self, index) })
   with Gate = Coordinator.new(self)
 }
 
-// The three parts of a Table. A caller only names them in a `uses` list.
-locked port Stripes = Stripe
+// A Table's three parts are Stripes, Gate and Outlet. A caller only names them in a `uses` list.
 locked port Gate = Coordinator
 
 // The way to the table's sink. No public function's `uses` list has Sink, so none can call another.

@@ -26,7 +26,7 @@ internal type Phase = rest | prepare | capture
 // - `saved_ids`, `saved_bytes`: old values that writers have set aside for the copier. There's room
 //   for `max_saved` of them.
 // - `at_line`: the records as they were at the line. Only the proofs have this copy.
-internal port type Stripe {
+internal type Stripe {
   pub readonly index: Size,
   table: Int = 0,
   pub readonly id_shift: Int,
@@ -132,33 +132,47 @@ internal spec fn Stripe.owes(self, slot: Int) -> Bool {
   @needs(slot) or any id in @saved_ids { id >> @id_shift == slot }
 }
 
-internal fn Stripe.new(layout: Layout, index: Size) -> Stripe {
+// How many of the table's records a stripe has.
+internal fn slot_count(layout: Layout, index: Size) -> Size {
   require index < layout.stripes
+
+  (layout.records + layout.stripes - 1 - index) / layout.stripes
+}
+
+internal fn Stripe.new(layout: Layout, index: Size) -> Stripe {
+  claim result.line == 0 and every byte in result.records.bytes() { byte == 0 }
+
+  Stripe.of(layout, index, Records.new(slot_count(layout, index), layout.record_size), 0)
+}
+
+// Returns a stripe whose records are those of snapshot `line`.
+internal fn Stripe.of(layout: Layout, index: Size, take records: Records, line: Int) -> Stripe {
+  require index < layout.stripes, records.record_size == layout.record_size
+  require records.bytes().size == slot_count(layout, index) * layout.record_size
   claim result.max_saved * (layout.record_size + 8) * layout.stripes <= layout.spare_bytes
 
-  claim result.phase is :rest and result.line == 0 and result.snapshot.number == 0
+  claim result.phase is :rest and result.line == line and result.snapshot.number == 0
   claim result.counts == Tally {}
 
-  // It has the records whose ids end in its index, and they're zeros.
+  // It has the records whose ids end in its index, with the values that it was given.
   claim result.index == index and 1 << result.id_shift == layout.stripes
   claim every slot in 0..layout.records {
     (slot < result.slots) == (slot * layout.stripes + index < layout.records)
   }
 
-  claim result.record_size == layout.record_size
-    and every byte in result.records.bytes() { byte == 0 }
+  claim result.record_size == layout.record_size and result.records.bytes() == records.bytes()
 
   // Nothing has changed yet, so the first snapshot of changes has only what's written from now on.
   claim every slot in 0..result.slots {
     not result.marks.is_recent(slot) and not result.marks.is_earlier(slot)
   }
 
-  slots = (layout.records + layout.stripes - 1 - index) / layout.stripes
+  slots = slot_count(layout, index)
   max_saved = min(slots, layout.spare_bytes / layout.stripes / (layout.record_size + id_size))
   var saved_ids = List<Int>(), saved_bytes = List<u8>()
   saved_ids.reserve_exact(max_saved)
   saved_bytes.reserve_exact(max_saved * layout.record_size)
-  var records = Records.new(slots, layout.record_size), marks = Marks.new(slots)
+  var marks = Marks.new(slots)
   prefetcher = Frozen.of(Prefetcher.new(edit records, edit marks))
   Stripe {
     index,
@@ -168,6 +182,7 @@ internal fn Stripe.new(layout: Layout, index: Size) -> Stripe {
     records,
     prefetcher,
     snapshot: Header { number: 0, kind: :full, base: 0, layout },
+    line,
     marks,
     max_saved,
     saved_ids,

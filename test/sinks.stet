@@ -14,10 +14,12 @@ fn Relay.next_header(self) -> Header {
   Header { number: @number + 1, kind: :changes, base: @number, layout }
 }
 
+// allow(failure-dropped): any other answer fails the script.
 fn Relay.start_next(self) {
   :done = Sink.start(@next_header()) else panic("the outer sink didn't start")
 }
 
+// allow(failure-dropped): any other answer fails the script.
 fn Relay.finish_next(edit self, records: Int) {
   summary = Summary { header: @next_header(), records, saved: 0, handed_over: 0 }
   :done = Sink.finish(summary) else panic("the outer sink didn't finish")
