@@ -1,0 +1,115 @@
+// What's in an archive's folder. It has these files, and any others are left alone:
+// - `NUMBER-TABLE.snapshot`: a stored snapshot. It's whole when it gets this name, and never
+//   changes after that, so readers need no lock.
+// - `NUMBER-TABLE.partial`: one that's being stored, or that never finished.
+// - `ID.archive`: an empty *marker*, whose name has the archive's random id. Each snapshot's label
+//   has that too, which shows up another archive's.
+// - `snaptable.lock`: locked while a snapshot is being finished.
+
+import io
+import ./archive { ArchiveError, Damage, Problem }
+import ./snapshot_file { Flaw, Label, read_label }
+import ./snaptable { Stamp }
+
+internal const lock_name = "snaptable.lock"
+
+internal fn stored_name(stamp: Stamp) -> Text { "{stem_of(stamp)}.snapshot" }
+
+internal fn partial_name(stamp: Stamp) -> Text { "{stem_of(stamp)}.partial" }
+
+internal fn marker_name(archive: Int) -> Text { "{archive.hex(16)}.archive" }
+
+fn stem_of(stamp: Stamp) -> Text { "{stamp.number.zero_pad(8)}-{stamp.table.hex(16)}" }
+
+fn parse_stamp(stem: Str) -> Stamp? {
+  (number, table) = stem.cut('-')
+  stamp = Stamp {
+    number: try Size.of(try number.bytes.parse_digits(10)),
+    table: try (try table).bytes.parse_digits(16),
+  }
+
+  if stamp.number >= 1 and stem_of(stamp) == stem { stamp } else { none }
+}
+
+// A table's own stamps always can. One from a header that was built by hand might not.
+internal fn can_be_named(stamp: Stamp) -> Bool { parse_stamp(stem_of(stamp)) == stamp }
+
+// - `id`: the archive's, or none if nothing in the folder gives it.
+// - `stored`: oldest first.
+internal data Catalog {
+  id: Int? = none,
+  has_marker: Bool = false,
+  stored: List<Stamp> = [],
+  partial: List<Stamp> = [],
+}
+
+internal fn Catalog.read(folder: io.Folder) -> Catalog {
+  var catalog = Catalog {}, ids = List<Int>()
+  for name in folder.list_names() {
+    (stem, extension) = name.cut('.')
+    match extension else "" {
+      "snapshot" => if parse_stamp(stem) is some(stamp) { catalog.stored.push(stamp) }
+      "partial" => if parse_stamp(stem) is some(stamp) { catalog.partial.push(stamp) }
+      else => if stem.bytes.parse_digits(16) is some(id) and name == marker_name(id) {
+        ids.push(id)
+      }
+    }
+  }
+
+  catalog.stored.sort_by_int(stamp => stamp.number)
+  catalog.has_marker = not ids.is_empty()
+
+  // Losing the marker mustn't lose the backups, so the snapshots can vouch for each other.
+  if not catalog.has_marker {
+    for stamp in catalog.stored {
+      label = read_label(folder.open(stored_name(stamp))) catch Flaw(_) { continue }
+      ids.push_unique(label.archive)
+    }
+  }
+
+  if ids.size > 1 { fail ArchiveError.mixed }
+  catalog.id = ids.first()
+  catalog
+}
+
+// There's one at most, unless a file was put here from outside.
+internal fn Catalog.numbered(self, number: Int) -> [Stamp] {
+  from = @stored.partition_point(stamp => stamp.number < number)
+  @stored[from..@stored.partition_point(stamp => stamp.number <= number)]
+}
+
+// Reads a snapshot's label, and checks all that it can without reading the records.
+internal fn Catalog.label(self, folder: io.Folder, stamp: Stamp) -> Label {
+  claim if succeeds {
+    result.stamp == stamp and result.archive == @id and result.is_possible()
+  }
+
+  swapped = Damage { number: stamp.number, problem: :swapped }
+  if @numbered(stamp.number).any(other => other != stamp) { fail swapped }
+
+  // A listing may miss a file that arrives during it, so only the open says that one is missing.
+  label = with_file(folder, stamp, file => read_label(file))
+  if label.stamp != stamp or label.archive != @id { fail swapped }
+  label
+}
+
+// Lets `read` have a snapshot's file, and blames that snapshot for what goes wrong with it.
+internal fn with_file<R: Owned>(
+  folder: io.Folder,
+  stamp: Stamp,
+  read: fn(io.File) -> R fails Flaw | io.Error,
+) -> R fails Damage | io.Error {
+  read(folder.open(stored_name(stamp))) catch e {
+    problem: Problem = match e {
+      Flaw(:cut_short) => :cut_short
+      Flaw(:altered) => :altered
+      io.Error(error) => match error.reason {
+        :missing => :missing
+        :canceled | :busy | :too_many => fail error  // These say nothing about the file.
+        else => :unreadable(error)
+      }
+    }
+
+    fail Damage { number: stamp.number, problem }
+  }
+}

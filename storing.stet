@@ -1,0 +1,100 @@
+// How an archive takes a snapshot. The records go to a partial file as they arrive. `finish` syncs
+// that, and then renames it, which is the one step that stores it.
+
+part of archive
+
+locked port Spool = Spooler
+
+pub Archive is Sink {
+  with Spool = Spooler.new()
+
+  fn start(self, header: Header) -> Sink.start uses Spool, files {
+    start_file(io.Folder.open_to_edit(@path), header) catch e { return :refused("{e}") }
+    :done
+  }
+
+  fn put(self, ids: [Int], bytes: [u8]) fails SinkError uses Spool { Spool.add(ids, bytes) }
+
+  fn finish(self, summary: Summary) -> Sink.finish uses Clock, Log, Random, Spool, Timer, files {
+    @store(summary) catch e { return :refused("{e}") }
+    :done
+  }
+}
+
+fn stamp_of(header: Header) -> Stamp { Stamp { number: header.number, table: header.table } }
+
+fn base_of(header: Header) -> Stamp { Stamp { number: header.base, table: header.table } }
+
+// Whether this snapshot may come after those that are stored.
+fn may_follow(catalog: Catalog, header: Header) -> Bool {
+  newest = catalog.stored.last() else return true
+  header.number > newest.number and header.table == newest.table
+}
+
+// Fails unless the archive takes this snapshot.
+fn admit(folder: io.Folder, catalog: Catalog, header: Header) {
+  if not may_follow(catalog, header) {
+    fail SinkError {
+      reason: "this table didn't store the archive's newest snapshot, and wasn't restored since",
+    }
+  }
+
+  if header.kind is :changes and header.base != 0 {
+    _ = catalog.label(folder, base_of(header)) catch Damage(damage) {
+      fail SinkError { reason: "the archive lacks the base of these changes, since {damage}" }
+    }
+  }
+}
+
+fn start_file(folder: io.Folder, header: Header) {
+  // This comes first, so that a table that's refused can't spoil another's snapshot.
+  catalog = Catalog.read(folder)
+  admit(folder, catalog, header)
+
+  // The disk may not have room for both the leftovers and this.
+  Spool.discard()
+  for stamp in catalog.partial { folder.remove(partial_name(stamp), durable: false) }
+  Spool.open(header, FileWriter.new(folder.create_new(partial_name(stamp_of(header)), none)))
+}
+
+fn Archive.store(self, summary: Summary) {
+  (header, stamp) = (summary.header, stamp_of(summary.header))
+  var writer = Spool.close(summary)
+  folder = io.Folder.open_to_edit(@path)
+
+  // Another program may have stored a snapshot since `start`. None can from here on.
+  lock = folder.open_to_write(lock_name, durable: false)
+  lock.lock(wait: 0s)
+  catalog = Catalog.read(folder)
+  admit(folder, catalog, header)
+
+  label = Label {
+    archive: catalog.id else clock.random_id(Int.max_value()),
+    stamp,
+    kind: header.kind,
+    base: base_of(header),
+    layout: header.layout,
+    records: writer.records,
+    checksum: writer.checksum(),
+  }
+
+  if not (label.is_possible() and can_be_named(stamp)) {
+    fail SinkError { reason: "no table could have taken this snapshot" }
+  }
+
+  writer.finish(label)
+  if not catalog.has_marker {
+    io.make_folders(@path)  // It's there already, but its name may not be durable.
+    folder.create_new(marker_name(label.archive), none).sync()
+  }
+
+  for other in catalog.partial {
+    if other != stamp { folder.remove(partial_name(other), durable: false) }
+  }
+
+  // The names of the marker and the base have to outlast a power cut if this one's does. Whoever
+  // made them may have been killed before it synced them.
+  folder.sync()
+  folder.rename_new(partial_name(stamp), stored_name(stamp))
+  _ = take lock
+}

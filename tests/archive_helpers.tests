@@ -1,0 +1,67 @@
+// The archive's tests use four records of one byte.
+
+import io
+import snaptable { Kind, Layout, Sink, Snapshot, Table, Writer }
+import snaptable/archive { Archive }
+
+pub const layout = Layout { records: 4, record_size: 1, stripes: 2 }
+pub const all_ids = [0, 1, 2, 3]
+
+// A snapshot's number, kind, base and count of records.
+pub type Row = (Int, Kind, Int, Int)
+
+pub const first_rows: List<Row> = [(1, :full, 0, 4), (3, :changes, 1, 1), (4, :changes, 3, 1)]
+
+pub fn set(ids: [Int], values: [u8]) {
+  var writer = Writer.new()
+  writer.write(ids, values)
+}
+
+pub fn records() -> List<u8> {
+  var writer = Writer.new()
+  writer.read(all_ids)
+}
+
+pub fn store(kind: Kind) -> Row {
+  summary = Snapshot.begin(kind).finish()
+  (summary.header.number, summary.header.kind, summary.header.base, summary.records)
+}
+
+pub fn empty_archive(folder: Path) -> Archive {
+  io.make_folders(folder)
+  Archive.new(folder)
+}
+
+// Makes an archive with `first_rows`. Snapshot 3 has `third` in record 2.
+pub fn first_archive(folder: Path = "backups", third: u8 = 9) -> Archive {
+  archive = empty_archive(folder)
+  with Sink = archive, Table = layout {
+    set(all_ids, [1, 2, 3, 4])
+    _ = store(:full)
+    set([2], [third])
+    Snapshot.begin(:changes).abandon()
+    _ = store(:changes)
+    set([0], [0])
+    _ = store(:changes)
+    set([3], [5])
+  }
+
+  archive
+}
+
+pub fn rows(archive: Archive) -> List<Row> {
+  archive.list().map(listed => match listed {
+    :stored(it) => (it.number, it.kind, it.base, Int(it.records))
+    :damaged(damage) => panic("{damage}")
+  })
+}
+
+pub fn names_ending(ending: Str, folder: Path = "backups") -> List<Text> {
+  io.list_names(folder).filter(name => name.ends_with(ending))
+}
+
+pub fn file_of(number: Int, folder: Path = "backups") -> Path {
+  names = names_ending(".snapshot", folder)
+  name = names.first_where(it => it.starts_with(number.zero_pad(8))) else panic("it isn't stored")
+  "{folder}/{name}"
+}
