@@ -11,9 +11,13 @@ part storing
 
 import clock
 import io
-import ./catalog { Catalog, can_be_named, lock_name, marker_name, partial_name, stored_name }
-import ./snapshot_file { FileWriter, Label }
-import ./snaptable { Header, Kind, Layout, Sink, SinkError, Stamp, Summary }
+import ./catalog {
+  Catalog, can_be_named, lock_name, marker_name, partial_name, stored_name, with_file,
+}
+import ./snapshot_file { FileWriter, Label, read_entries }
+import ./snaptable {
+  Header, Kind, Layout, Loader, Origin, Restored, Sink, SinkError, Stamp, Summary,
+}
 import ./spool { Spooler }
 
 pub type Archive { path: Path }
@@ -21,13 +25,19 @@ pub type Archive { path: Path }
 // The folder has to exist. Nothing is read or written until the archive is used.
 pub fn Archive.new(folder: Path) -> Archive { Archive { path: folder } }
 
+// - `empty`, `not_stored`: the archive has no snapshots, or none with that number. Neither is
+//   damage.
+// - `damaged`: the snapshot is, or one that it needs.
 // - `mixed`: the folder has several archives' files, and nothing shows which are its own.
 // - `disk`: the folder can't be read, or the call was canceled or ran out of time.
-pub type ArchiveError = mixed | disk(io.Error)
+pub type ArchiveError = empty | not_stored(Int) | damaged(Damage) | mixed | disk(io.Error)
 
 ArchiveError is Shown {
   fn text(self) -> Text {
     match self {
+      :empty => "the archive has no snapshots"
+      :not_stored(number) => "the archive has no snapshot {number}"
+      :damaged(damage) => "{damage}"
       :mixed => "the folder has the files of more than one archive"
       :disk(error) => "{error}"
     }
@@ -70,14 +80,56 @@ pub fn Archive.list(self) -> List<Listed> fails ArchiveError uses files.read {
   }))
 }
 
+// Returns the table as it was at the line of snapshot `number`, or of the newest. Its layout is
+// that snapshot's, apart from what's given here.
+pub fn Archive.restore(
+  self,
+  number: Int? = none,
+  stripes: Size? = none,
+  spare_bytes: Size? = none,
+  batch_bytes: Size? = none,
+) -> Restored fails ArchiveError uses files.read {
+  require if stripes is some(count) { count.is_power_of_two() }
+
+  @read((folder, catalog) => {
+    chain = catalog.chain(folder, catalog.find(number))
+    wanted = chain[0]
+    layout = Layout {
+      ..wanted.layout,
+      stripes: stripes else wanted.layout.stripes,
+      spare_bytes: spare_bytes else wanted.layout.spare_bytes,
+      batch_bytes: batch_bytes else wanted.layout.batch_bytes,
+    }
+
+    var loader = Loader.new(layout)
+    for label in reverse chain {
+      read_records(folder, label, (id, value) => loader.set(id, value))
+    }
+
+    loader.finish(Origin {
+      archive: wanted.archive,
+      snapshot: wanted.stamp,
+      stored: catalog.stored,
+    })
+  })
+}
+
+fn read_records(folder: io.Folder, label: Label, visit: fn(Int, [u8])) {
+  with_file(folder, label.stamp, file => read_entries(file, label, visit))
+}
+
 fn Archive.read<R: Owned>(
   self,
-  work: fn(io.Folder, Catalog) -> R fails ArchiveError | io.Error,
+  work: fn(io.Folder, Catalog) -> R fails ArchiveError | Damage | io.Error,
 ) -> R fails ArchiveError {
   {
     folder = io.Folder.open_to_read(@path)
     work(folder, Catalog.read(folder))
-  } catch io.Error(error) {
-    fail :disk(error)
+  } catch e {
+    match e {
+      ArchiveError(error) => fail error
+      Damage(damage) => fail :damaged(damage)
+      io.Error(error) => fail :disk(error)
+    }
   }
 }

@@ -78,6 +78,12 @@ internal fn Catalog.numbered(self, number: Int) -> [Stamp] {
   @stored[from..@stored.partition_point(stamp => stamp.number <= number)]
 }
 
+// Returns the snapshot with that number, or else the newest.
+internal fn Catalog.find(self, number: Int?) -> Stamp {
+  wanted = number else return @stored.last() else fail ArchiveError.empty
+  @numbered(wanted).first() else fail ArchiveError.not_stored(wanted)
+}
+
 // Reads a snapshot's label, and checks all that it can without reading the records.
 internal fn Catalog.label(self, folder: io.Folder, stamp: Stamp) -> Label {
   claim if succeeds {
@@ -91,6 +97,24 @@ internal fn Catalog.label(self, folder: io.Folder, stamp: Stamp) -> Label {
   label = with_file(folder, stamp, file => read_label(file))
   if label.stamp != stamp or label.archive != @id { fail swapped }
   label
+}
+
+// Returns the label of the snapshot that has to be restored before this one, if any does.
+internal fn Catalog.base_label(self, folder: io.Folder, label: Label) -> Label? {
+  base = @label(folder, try label.needed())
+  if base.layout.records != label.layout.records
+      or base.layout.record_size != label.layout.record_size {
+    fail Damage { number: label.stamp.number, problem: :altered }
+  }
+
+  base
+}
+
+// Returns a snapshot's label, its base's, and so on back to a full snapshot or the table of zeros.
+internal fn Catalog.chain(self, folder: io.Folder, stamp: Stamp) -> List<Label> {
+  var labels: List<Label> = [@label(folder, stamp)]
+  while @base_label(folder, labels[labels.size - 1]) is some(base) { labels.push(base) }
+  labels
 }
 
 // Lets `read` have a snapshot's file, and blames that snapshot for what goes wrong with it.

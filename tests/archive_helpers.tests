@@ -56,6 +56,10 @@ pub fn rows(archive: Archive) -> List<Row> {
   })
 }
 
+pub fn restored(archive: Archive, number: Int? = none) -> List<u8> {
+  with Sink = archive, Table = archive.restore(number) { records() }
+}
+
 pub fn names_ending(ending: Str, folder: Path = "backups") -> List<Text> {
   io.list_names(folder).filter(name => name.ends_with(ending))
 }
