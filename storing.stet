@@ -23,12 +23,21 @@ pub Archive is Sink {
 
 fn stamp_of(header: Header) -> Stamp { Stamp { number: header.number, table: header.table } }
 
-fn base_of(header: Header) -> Stamp { Stamp { number: header.base, table: header.table } }
+// A restored table's own numbers are all above the one that it came from.
+fn base_of(header: Header) -> Stamp {
+  if header.origin is some(origin) and origin.snapshot.number == header.base {
+    return origin.snapshot
+  }
+
+  Stamp { number: header.base, table: header.table }
+}
 
 // Whether this snapshot may come after those that are stored.
 fn may_follow(catalog: Catalog, header: Header) -> Bool {
   newest = catalog.stored.last() else return true
-  header.number > newest.number and header.table == newest.table
+  is_restored_since =
+    header.origin is some(origin) and origin.archive == catalog.id and origin.stored.has(newest)
+  header.number > newest.number and (header.table == newest.table or is_restored_since)
 }
 
 // Fails unless the archive takes this snapshot.
