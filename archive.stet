@@ -80,6 +80,38 @@ pub fn Archive.list(self) -> List<Listed> fails ArchiveError uses files.read {
   }))
 }
 
+// Snapshot `number` can't be restored, because of damage to it or to one that it needs.
+pub data Unrestorable { number: Int, cause: Damage }
+
+Unrestorable is Shown {
+  fn text(self) -> Text { "snapshot {@number} can't be restored: {@cause}" }
+}
+
+// Reads every snapshot, and returns those that can't be restored, oldest first.
+pub fn Archive.check(self) -> List<Unrestorable> fails ArchiveError uses files.read {
+  @read((folder, catalog) => {
+    var causes = Map<Int, Damage>()
+    for number in catalog.removed(folder) { causes[number] = Damage { number, problem: :missing } }
+    for stamp in catalog.stored {
+      check_snapshot(folder, catalog, stamp, causes) catch Damage(cause) {
+        causes[stamp.number] = cause
+      }
+    }
+
+    causes.map((number, cause) => Unrestorable { number, cause }).sorted_by(it => it.number)
+  })
+}
+
+// `causes` has what's wrong with the earlier snapshots, so that no records are read twice.
+fn check_snapshot(folder: io.Folder, catalog: Catalog, stamp: Stamp, causes: Map<Int, Damage>) {
+  label = catalog.label(folder, stamp)
+  read_records(folder, label, (_, _) => {})
+  if catalog.base_label(folder, label) is some(base)
+      and causes.get(base.stamp.number) is some(cause) {
+    fail cause
+  }
+}
+
 // Returns the table as it was at the line of snapshot `number`, or of the newest. Its layout is
 // that snapshot's, apart from what's given here.
 pub fn Archive.restore(
@@ -92,7 +124,7 @@ pub fn Archive.restore(
   require if stripes is some(count) { count.is_power_of_two() }
 
   @read((folder, catalog) => {
-    chain = catalog.chain(folder, catalog.find(number))
+    chain = catalog.chain(folder, catalog.find(folder, number))
     wanted = chain[0]
     layout = Layout {
       ..wanted.layout,

@@ -79,9 +79,28 @@ internal fn Catalog.numbered(self, number: Int) -> [Stamp] {
 }
 
 // Returns the snapshot with that number, or else the newest.
-internal fn Catalog.find(self, number: Int?) -> Stamp {
+internal fn Catalog.find(self, folder: io.Folder, number: Int?) -> Stamp {
   wanted = number else return @stored.last() else fail ArchiveError.empty
-  @numbered(wanted).first() else fail ArchiveError.not_stored(wanted)
+  if @numbered(wanted).first() is some(stamp) { return stamp }
+  if @removed(folder).has(wanted) { fail Damage { number: wanted, problem: :missing } }
+  fail ArchiveError.not_stored(wanted)
+}
+
+// Returns the numbers of the snapshots that are gone, as far as the labels of the others show.
+internal fn Catalog.removed(self, folder: io.Folder) -> Set<Int> {
+  var numbers = Set<Int>()
+  for stamp in @stored {
+    label = @label(folder, stamp) catch Damage(_) { continue }
+    for earlier in [label.previous, label.needed()] {
+      if earlier is some(it)
+          and @numbered(it.number).is_empty()
+          and not folder.exists(stored_name(it)) {
+        numbers.add(it.number)
+      }
+    }
+  }
+
+  numbers
 }
 
 // Reads a snapshot's label, and checks all that it can without reading the records.

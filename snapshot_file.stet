@@ -16,12 +16,14 @@ const label_size = 256
 const block_size = 128 << 10
 
 // - `archive`: the id of the archive that it was stored in.
+// - `previous`: the newest snapshot there before it, so that one that's removed is missed.
 // - `records`: how many entries there are.
 internal data Label {
   archive: Int,
   stamp: Stamp,
   kind: Kind,
   base: Stamp,
+  previous: Stamp?,
   layout: Layout,
   records: Size,
   checksum: u64,

@@ -16,6 +16,7 @@ fn write_file(layout: Layout) -> Label {
     stamp: Stamp { number: 3, table: 7 },
     kind: :full,
     base: Stamp { number: 1, table: 7 },
+    previous: none,
     layout,
     records: writer.records,
     checksum: writer.checksum(),
@@ -58,6 +59,7 @@ test "the longest label fits" {
     stamp,
     kind: :changes,
     base: stamp,
+    previous: stamp,
     layout,
     records: size,
     checksum: ~u64(0),

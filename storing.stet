@@ -82,6 +82,7 @@ fn Archive.store(self, summary: Summary) {
     stamp,
     kind: header.kind,
     base: base_of(header),
+    previous: catalog.stored.last(),
     layout: header.layout,
     records: writer.records,
     checksum: writer.checksum(),

@@ -1,0 +1,145 @@
+// Files that are harmed from outside.
+
+import file_details
+import io
+import snaptable { Sink, Table }
+import system { FakeDisk }
+import snaptable/archive { Archive, Damage, Problem, Unrestorable }
+import ./archive_helpers { file_of, first_archive, names_ending, restored, set, store }
+
+with Fs, Disk, FileInfo, FileControl = FakeDisk.new()
+
+// `overwrite` keeps the file's name, and `replace` brings the other archive's name too.
+type Harm = change_byte | cut | remove | overwrite | replace
+
+// Returns what the archive should say of it.
+fn harm(number: Int, how: Harm) -> Problem {
+  path = file_of(number)
+  var contents = io.read(path)
+  match how {
+    :change_byte => {
+      contents[each(0..contents.size)] ^= 1
+      io.save(path, contents)
+      :altered
+    }
+    :cut => {
+      io.save(path, contents[..each(0..contents.size)])
+      :cut_short
+    }
+    :remove => {
+      io.remove(path)
+      :missing
+    }
+    :overwrite | :replace => {
+      _ = first_archive("other", 8)
+      name = names_ending(".snapshot", "other").filter(it => it.starts_with(number.zero_pad(8)))[0]
+      io.remove(path)
+      io.rename(file_of(number, "other"), if how is :overwrite { path } else { "backups/{name}" })
+      :swapped
+    }
+  }
+}
+
+fn expect_unrestorable(archive: Archive, numbers: [Int], cause: Damage) {
+  expect archive.check() == numbers.map(number => Unrestorable { number, cause })
+  for number in numbers { expect archive.restore(number) fails :damaged(cause) }
+}
+
+test "reading a sound archive finds nothing wrong, and changes nothing" {
+  archive = first_archive()
+  before = Disk.changes_tried
+  expect archive.check() == [] and archive.list().size == 3
+  _ = archive.restore()
+  expect Disk.changes_tried == before
+}
+
+test "damage to a base is named, and the table can go on from an earlier snapshot" {
+  archive = first_archive()
+  cause = Damage { number: 3, problem: harm(3, each(Harm.all)) }
+  expect archive.restore() fails :damaged(cause)
+  expect_unrestorable(archive, [3, 4], cause)
+
+  expect restored(archive, 1) == [1, 2, 3, 4]
+  with Sink = archive, Table = archive.restore(1) { expect store(:full) == (5, :full, 1, 4) }
+  expect restored(archive) == [1, 2, 3, 4]
+}
+
+test "damage to a full snapshot is named for all that need it, and spares the rest" {
+  archive = first_archive()
+  with Sink = archive, Table = archive.restore() { _ = store(:full) }
+  expect_unrestorable(archive, [1, 3, 4], Damage { number: 1, problem: harm(1, each(Harm.all)) })
+  expect restored(archive) == [0, 2, 9, 4]
+}
+
+test "a damaged newest snapshot is never passed over, and keeps its number" {
+  archive = first_archive()
+  cause = Damage { number: 4, problem: harm(4, each(:change_byte, :cut, :overwrite, :replace)) }
+  expect archive.restore() fails :damaged(cause)
+  expect_unrestorable(archive, [4], cause)
+  with Sink = archive, Table = archive.restore(3) { expect store(:changes) == (5, :changes, 3, 0) }
+  expect restored(archive) == [1, 2, 9, 4]
+}
+
+test "a removed snapshot is missed even if none needs it" {
+  archive = first_archive()
+  with Sink = archive, Table = archive.restore(1) { _ = store(:changes) }
+  expect_unrestorable(archive, [4], Damage { number: 4, problem: harm(4, :remove) })
+}
+
+test "a listing shows a snapshot whose label is damaged, among the others" {
+  archive = first_archive()
+  io.save(file_of(3), "")
+  expect archive.list()
+    is [:stored(_), :damaged(Damage { number: 3, problem: :cut_short }), :stored(_)]
+}
+
+test "one of the archive's own snapshots can't stand in for another" {
+  archive = first_archive()
+  io.save(file_of(4), io.read(file_of(each(1, 3))))
+  expect_unrestorable(archive, [4], Damage { number: 4, problem: :swapped })
+}
+
+test "changes never land on a base from a copy of the archive that has gone its own way" {
+  archive = first_archive()
+  io.make_folders("copy")
+  for name in io.list_names("backups") { io.copy_file("backups/{name}", "copy/{name}") }
+  for (place, value) in [(archive, u8(6)), (Archive.new("copy"), u8(7))] {
+    with Sink = place, Table = place.restore() {
+      set([0], [value])
+      for _ in 0..2 { _ = store(:changes) }
+    }
+  }
+
+  io.remove(file_of(5))
+  io.rename(file_of(5, "copy"), "backups/{names_ending(".snapshot", "copy")[3]}")
+  expect archive.restore() fails :damaged(Damage { number: 5, problem: :swapped })
+}
+
+test "a link out of the folder isn't followed" {
+  archive = first_archive()
+  path = file_of(3)
+  io.rename(path, "outside")
+  file_details.make_symlink("../outside", path)
+  expect archive.restore() fails :damaged(Damage { number: 3, problem: :unreadable(_) })
+  expect archive.check().map(it => it.number) == [3, 4]
+}
+
+test "an archive that has lost its marker still works, and gets it back" {
+  archive = first_archive()
+  markers = names_ending(".archive")
+  io.remove("backups/{markers[0]}")
+  with Sink = archive, Table = archive.restore() { _ = store(:changes) }
+  expect names_ending(".archive") == markers and restored(archive) == [0, 2, 9, 4]
+}
+
+test "nothing is restored if it isn't clear which archive the folder has" {
+  archive = first_archive()
+  _ = harm(1, :replace)
+  if each(true, false) {
+    io.remove("backups/{names_ending(".archive")[0]}")
+  } else {
+    io.save("backups/{names_ending(".archive", "other")[0]}", "")
+  }
+
+  expect archive.restore(1) fails :mixed
+}
