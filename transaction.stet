@@ -46,6 +46,7 @@ inline fn Transaction.load(edit self, ids: [Int]) -> Bool {
 
   var is_preparing = false
   for index, id in ids {
+    // allow(slow-guard): it searches the block's keys, of which there are at most `max_keys`.
     if Stripes.load(@stripe_of(id), @table, id, edit @draft.record(index)) { is_preparing = true }
   }
 
@@ -68,6 +69,7 @@ inline fn Transaction.store(edit self, ids: [Int]) {
     invariant @draft.bytes.size == old @draft.bytes.size
       and every at in index * size..@draft.bytes.size { @draft.bytes[at] == (old @draft.bytes)[at] }
 
+    // allow(slow-guard): it searches the block's keys, of which there are at most `max_keys`.
     if Stripes.store(@stripe_of(id), id, edit @draft.record(index)) {
       @draft.bytes.copy_items(index * size, @handover_ids.size * size, size)
       @handover_ids.push(id)
