@@ -23,7 +23,12 @@ internal fn Records.new(count: Size, record_size: Size) -> Records {
   // The runtime gives a list huge pages, except for the first one and any part of one at its end.
   // The padding moves that part into the first one.
   padding = if size < huge_page { 0 } else { lead + huge_page - size % huge_page }
-  Records { record_size, padding, memory: Settling.of(List.filled(padding + size, u8(0))) }
+  Records.padded(count, record_size, padding)
+}
+
+internal fn Records.padded(count: Size, record_size: Size, padding: Size) -> Records {
+  memory = Settling.of(List.filled(padding + count * record_size, u8(0)))
+  Records { record_size, padding, memory }
 }
 
 internal fn Records.bytes(self) -> [u8] { @memory.items()[@padding..] }
