@@ -11,6 +11,7 @@ part storing
 
 import clock
 import io
+import tasks
 import ./catalog {
   Catalog, can_be_named, lock_name, marker_name, partial_name, stored_name, with_file,
 }

@@ -9,14 +9,20 @@ pub Archive is Sink {
   with Spool = Spooler.new()
 
   fn start(self, header: Header) -> Sink.start uses Spool, files {
-    start_file(io.Folder.open_to_edit(@path), header) catch e { return :refused("{e}") }
+    start_file(io.Folder.open_to_edit(@path), header) catch e {
+      return if tasks.is_canceled() { :canceled } else { :refused("{e}") }
+    }
+
     :done
   }
 
   fn put(self, ids: [Int], bytes: [u8]) fails SinkError uses Spool { Spool.add(ids, bytes) }
 
   fn finish(self, summary: Summary) -> Sink.finish uses Clock, Log, Random, Spool, Timer, files {
-    @store(summary) catch e { return :refused("{e}") }
+    @store(summary) catch e {
+      return if tasks.is_canceled() { :canceled } else { :refused("{e}") }
+    }
+
     :done
   }
 }

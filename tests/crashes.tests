@@ -3,6 +3,7 @@
 import io
 import snaptable { Kind, Layout, Sink, Snapshot, Table }
 import system { FakeDisk }
+import tasks
 import snaptable/archive { Archive, Damage }
 import ./archive_helpers {
   all_ids, empty_archive, first_archive, first_rows, layout, names_ending, records, restored, rows,
@@ -148,6 +149,16 @@ test "a table goes on after any simulated fault" {
   archive = first_archive()
   with Sink = archive, Table = archive.restore() {
     expect_recovery(() => simulate(() => try_to_store(:changes) catch :canceled { false }))
+  }
+}
+
+test "a snapshot that runs out of time on a slow disk is canceled, and the table goes on" {
+  archive = first_archive()
+  with Sink = archive, Table = archive.restore() {
+    expect_recovery(() => simulate(replay: "slow(Disk.sync_yielding, 1, 1m)", () => {
+      expect tasks.limit_waits(1s, () => store(:changes)) fails :canceled
+      false
+    }))
   }
 }
 
