@@ -124,6 +124,11 @@ pub fn Archive.restore(
 ) -> Restored fails ArchiveError uses files.read {
   require if stripes is some(count) { count.is_power_of_two() }
 
+  // It tries one chain, so it never steps back to an older snapshot.
+  claim Catalog.chain.calls.size <= 1 and succeeds == (load returned _)
+  claim before Catalog.chain(_, _, stamp) { Catalog.find(number: number) returned stamp }
+  claim before load(_, _, chain, _) { Catalog.chain returned chain }
+
   @read((folder, catalog) => {
     chain = catalog.chain(folder, catalog.find(folder, number))
     wanted = chain[0]
@@ -134,16 +139,33 @@ pub fn Archive.restore(
       batch_bytes: batch_bytes else wanted.layout.batch_bytes,
     }
 
-    var loader = Loader.new(layout)
-    for label in reverse chain {
-      read_records(folder, label, (id, value) => loader.set(id, value))
-    }
+    load(folder, catalog, chain, layout)
+  })
+}
 
-    loader.finish(Origin {
-      archive: wanted.archive,
-      snapshot: wanted.stamp,
-      stored: catalog.stored,
-    })
+fn load(folder: io.Folder, catalog: Catalog, chain: [Label], layout: Layout) -> Restored {
+  // There's a table only once the whole chain has been read without a fault, oldest first.
+  claim before read_records(_, label, _) {
+    chain.get(chain.size - 1 - read_records.calls.size) == label
+  }
+
+  claim if succeeds {
+    read_records never failed _ and read_records.calls.size == chain.size
+  }
+
+  claim if succeeds { result.origin.snapshot == chain[0].stamp }
+
+  var loader = Loader.new(layout)
+  for at, label in reverse chain {
+    invariant read_records.calls.size == chain.size - at
+
+    read_records(folder, label, (id, value) => loader.set(id, value))
+  }
+
+  loader.finish(Origin {
+    archive: chain[0].archive,
+    snapshot: chain[0].stamp,
+    stored: catalog.stored,
   })
 }
 

@@ -131,9 +131,27 @@ internal fn Catalog.base_label(self, folder: io.Folder, label: Label) -> Label? 
 
 // Returns a snapshot's label, its base's, and so on back to a full snapshot or the table of zeros.
 internal fn Catalog.chain(self, folder: io.Folder, stamp: Stamp) -> List<Label> {
+  claim if succeeds {
+    is_chain(result, stamp, @id) and result[result.size - 1].needed() is none
+  }
+
   var labels: List<Label> = [@label(folder, stamp)]
-  while @base_label(folder, labels[labels.size - 1]) is some(base) { labels.push(base) }
+  while @base_label(folder, labels[labels.size - 1]) is some(base) {
+    invariant is_chain(labels, stamp, @id)
+
+    labels.push(base)
+  }
+
   labels
+}
+
+// The first label is that snapshot's, and each of the others is the one that the last needs.
+// They're all this archive's.
+spec fn is_chain(labels: [Label], stamp: Stamp, archive: Int?) -> Bool {
+  labels.size >= 1
+    and labels[0].stamp == stamp
+    and (every label in labels { label.archive == archive })
+    and every at in 1..labels.size { labels[at - 1].needed() == labels[at].stamp }
 }
 
 // Lets `read` have a snapshot's file, and blames that snapshot for what goes wrong with it.

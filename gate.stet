@@ -42,9 +42,11 @@ internal fn Coordinator.new(shape: Layout) -> Coordinator {
 
 internal fn Coordinator.restored(shape: Layout, origin: Frozen<Origin>) -> Coordinator {
   claim result.layout() == shape and result.origin == origin
+  claim not result.is_open and result.settled == 0
 
   // Its base is the snapshot that it came from, and it uses no number that the archive has.
   claim result.finished == origin.snapshot.number
+  claim result.latest_line() == result.finished <= result.newest
   claim every stamp in origin.stored { stamp.number <= result.newest }
 
   base = origin.snapshot.number

@@ -9,7 +9,8 @@
 // snaptable.tests compare them.
 
 import ./gate { Coordinator }
-import ./snaptable { Header, Kind, Layout }
+import ./records { Records }
+import ./snaptable { Header, Kind, Layout, Origin }
 import ./stripe { Stripe }
 
 // How far the copier has got. A snapshot can go to `ending` from any stage, by being abandoned.
@@ -166,6 +167,28 @@ internal fn System.new(layout: Layout, watched_id: Int) -> System {
     gate: Coordinator.new(layout),
     stripes: List.filled_by(layout.stripes, index => Stripe.new(layout, index)),
     header: Header { number: 0, kind: :full, base: 0, layout },
+  }
+}
+
+// A restored table starts with the same claims true, whatever its records are. None has changed
+// yet.
+internal fn System.restored(
+  layout: Layout,
+  watched_id: Int,
+  records: [Records],
+  origin: Frozen<Origin>,
+) -> System {
+  require 0 <= watched_id < layout.records, records.size == layout.stripes
+
+  (gate, base) = (Coordinator.restored(layout, origin), origin.snapshot.number)
+  System {
+    watched: Watched { key: watched_id % layout.stripes, slot: watched_id / layout.stripes },
+    header: Header { number: gate.newest, kind: :full, base, layout },
+    gate,
+    stripes: List.filled_by(
+      layout.stripes,
+      index => Stripe.of(layout, index, records[index], base),
+    ),
   }
 }
 

@@ -39,6 +39,16 @@ test "a snapshot finishes once its handover is settled, unless a record was lost
   expect try_to_finish(edit system) == (is_accepted and not is_another_lost)
 }
 
+test "a restored table's first changes have a record just if it was written" {
+  origin = Origin { archive: 1, snapshot: snaptable.Stamp { number: 2, table: 7 }, stored: [] }
+  var system =
+    System.restored(layout, watched_id, [Records.new(2, 1), Records.new(2, 1)], Frozen.of(origin))
+  is_written = each(false, true)
+  if is_written { write_watched(edit system, 7) }
+  begin(edit system, :changes)
+  expect try_to_finish(edit system) and system.watched.arrivals == Int(is_written)
+}
+
 test "a change arrives in the next snapshot that finishes, and not in the one after" {
   var system = System.new(layout, watched_id)
   write_watched(edit system, 7)

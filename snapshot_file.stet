@@ -102,6 +102,9 @@ internal fn FileWriter.checksum(self) -> u64 { crc.crc64(@written_checksum, @blo
 
 // Makes the file whole, and its contents durable.
 internal fn FileWriter.finish(edit self, label: Label) {
+  claim before io.File.write_at(_, _, _) { io.File.sync never called }
+  claim succeeds == (io.File.sync returned _)
+
   @flush()
   @file.write_at(0, label.encode())
   @file.sync()

@@ -19,6 +19,8 @@ pub Archive is Sink {
   fn put(self, ids: [Int], bytes: [u8]) fails SinkError uses Spool { Spool.add(ids, bytes) }
 
   fn finish(self, summary: Summary) -> Sink.finish uses Clock, Log, Random, Spool, Timer, files {
+    claim (result is :done) == (Archive.store(_, summary) returned _)
+
     @store(summary) catch e {
       return if tasks.is_canceled() { :canceled } else { :refused("{e}") }
     }
@@ -40,6 +42,11 @@ fn base_of(header: Header) -> Stamp {
 
 // Whether this snapshot may come after those that are stored.
 fn may_follow(catalog: Catalog, header: Header) -> Bool {
+  // A program that forgets to restore can't bury the backups.
+  claim if result and header.origin is none and not catalog.stored.is_empty() {
+    any stamp in catalog.stored { stamp.table == header.table }
+  }
+
   newest = catalog.stored.last() else return true
   is_restored_since =
     header.origin is some(origin) and origin.archive == catalog.id and origin.stored.has(newest)
@@ -48,6 +55,14 @@ fn may_follow(catalog: Catalog, header: Header) -> Bool {
 
 // Fails unless the archive takes this snapshot.
 fn admit(folder: io.Folder, catalog: Catalog, header: Header) {
+  spec needs_base = header.kind is :changes and header.base != 0
+  claim succeeds
+    == (may_follow(catalog, header)
+      and (not needs_base
+        or any Catalog.label returned base {
+          base.stamp.number == header.base and base.archive == catalog.id
+        }))
+
   if not may_follow(catalog, header) {
     fail SinkError {
       reason: "this table didn't store the archive's newest snapshot, and wasn't restored since",
@@ -73,6 +88,27 @@ fn start_file(folder: io.Folder, header: Header) {
 }
 
 fn Archive.store(self, summary: Summary) {
+  // A snapshot gets its name only if it was admitted by what the folder had once it was locked.
+  claim before Catalog.read(_) { io.File.lock returned _ }
+  claim before admit(_, catalog, header) {
+    Catalog.read returned catalog and header == summary.header
+  }
+
+  claim before FileWriter.finish(_, label) {
+    admit returned _
+      and label.stamp == stamp_of(summary.header)
+      and label.kind == summary.header.kind
+      and label.base == base_of(summary.header)
+      and label.layout == summary.header.layout
+  }
+
+  // Its file and the folder have been synced by then, and the new name is durable too.
+  claim before io.Folder.rename_new(durable: is_durable) {
+    is_durable and FileWriter.finish returned _ and io.Folder.sync returned _
+  }
+
+  claim succeeds == (io.Folder.rename_new returned _)
+
   (header, stamp) = (summary.header, stamp_of(summary.header))
   var writer = Spool.close(summary)
   folder = io.Folder.open_to_edit(@path)

@@ -1,6 +1,5 @@
 // Several programs, tables and threads use one folder at once.
 
-import cores
 import snaptable { Header, Kind, Layout, Restored, Sink, Snapshot, Summary, Table }
 import system { FakeDisk }
 import tasks
