@@ -1,7 +1,7 @@
 # Notes
 
 ## Open questions
-None.
+- **How should old snapshots be removed?** Nothing removes one, so an archive only grows. Deleting those before a full snapshot by hand leaves the later ones restorable, if none of them is based on a deleted one. But it can't be told from harm, so `check` then always reports the last deleted one as missing.
 
 ## Rules that must always hold
 1. A snapshot has every transaction from before its dividing line, and no part of any after it.
@@ -38,3 +38,8 @@ None.
 - An archive refuses changes whose base it lacks, unless that's the table of zeros. A refusal or a disk error is `:not_delivered`.
 - What an unfinished snapshot leaves in an archive is gone once the next one finishes.
 - A restore that meets damage names the damaged snapshot, and never steps back to an older one.
+- An archive's folder has to exist. A missing one is a `:disk` error and never `:empty`, so that a mistyped path doesn't start a table from zeros.
+- An archive leaves other files in its folder alone, and follows no link there. Its files get the program's usual permissions.
+- An archive that has lost its marker file goes by the id in its snapshots, and the next snapshot puts the marker back. If they disagree, or there are two markers, reading fails with `:mixed` and snapshots are refused.
+- If two files have one snapshot's number, that snapshot counts as swapped.
+- A restored table lasts for one `with`. If it's lent to a second after it has been used, `Snapshot.begin` panics.

@@ -1,7 +1,7 @@
 # snaptable
 A striped table of fixed-size records, which gives an exact point-in-time copy while threads keep committing changes to several records at once.
 
-Add it with `stet add DIR you/snaptable`, and write `trusted` at the end of its line in your package.stet. Stet asks that of any package that uses `atomic`, as transactions here do. It reaches no files, network or settings.
+Add it with `stet add DIR you/snaptable`, and write `trusted` at the end of its line in your package.stet. Stet asks that of any package that uses `atomic`, as transactions here do. It reaches no network or settings, and no files outside a folder that you give an `Archive`.
 
 ```stet
 import cores
@@ -48,10 +48,67 @@ demo/main.stet backs up a phone carrier's million subscribers. Build it with `st
 | `snapshot.finish()` | Copies the rest, and returns a summary. |
 | `snapshot.abandon()` | Gives up, as dropping it does. |
 
+## Backups on disk
+An `Archive` is a sink that keeps snapshots in a folder, and can start a table from any of them. This is demo/restart/main.stet, which restores, serves and backs up:
+
+```stet
+import cores
+import io
+import snaptable { Draft, Layout, Sink, Snapshot, Table, Writer }
+import snaptable/archive { Archive }
+
+fn add_one(edit draft: Draft) {
+  draft.record(0).store_le64(0, draft.record(0).load_le64(0) + 1)
+}
+
+fn serve() {
+  cores.each(4, core => {
+    if core == 0 {
+      _ = Snapshot.begin(:full).finish()
+    } else {
+      var writer = Writer.new()
+      for _ in 0..100_000 { writer.commit([7], add_one(_)) }
+    }
+  })
+
+  number = Snapshot.begin(:changes).finish().header.number
+  var reader = Writer.new()
+  Console.print("Snapshot {number} has a count of {reader.read([7]).load_le64(0)}.")
+}
+
+fn main() {
+  io.make_folders("backups")
+  archive = Archive.new("backups")
+
+  // Only an empty archive starts from zeros. Any other failure ends the program.
+  restored = archive.restore() catch :empty {
+    with Sink = archive, Table = Layout { records: 1_000, record_size: 64 } { serve() }
+    return
+  }
+
+  with Sink = archive, Table = take restored { serve() }
+}
+```
+
+| Call | What it does |
+|-|-|
+| `Archive.new(folder)` | Names a folder, which has to exist. |
+| `with Sink = archive` | Stores each snapshot that finishes. `finish` only succeeds once the snapshot would survive a power cut. A disk error or a refusal is `:not_delivered`, and fails no commit. |
+| `archive.list()` | Gives each snapshot, oldest first, as `:stored` with its `number`, `kind`, `base`, count of `records` and the table's `layout`, or else as `:damaged`. It reads no records. |
+| `archive.check()` | Reads everything, and returns the snapshots that can't be restored, each with its `cause`. |
+| `archive.restore(number, stripes, spare_bytes, batch_bytes)` | Returns a table for one `with`. All of the arguments are optional, and the default is the newest snapshot in its own layout. It fails with `:empty` or `:not_stored(number)` if there's no such snapshot, and with `:damaged(damage)`, which names the one at fault, if that or one that it needs is missing, cut short, altered or swapped. |
+
+A restored table's base is the snapshot that it came from, and its numbers go on from the archive's highest. So going back to an older snapshot loses none of the later ones. An archive that holds snapshots takes more only from the table that stored its newest, or from one restored from it since then. It also refuses changes whose base it lacks. Listing, checking and restoring only read, and work while another program is storing.
+
+Each snapshot is one file, with 8 bytes for each record beyond its value. catalog.stet lists the folder's files. These are the limits:
+- **If the newest snapshot is removed whole, it looks as if it was never taken,** and the one before it is restored by default. An older one is reported as missing while the next one, or changes that are based on it, are still there.
+- Damage is found by 64-bit checksums and random ids. They catch accidents, but not someone who forges a file, or swaps the `.archive` marker along with it.
+- Storing changes checks their base's label and size, and reads no further back. So run `check` now and then, and take a full snapshot if it finds damage. Nothing removes old snapshots.
+
 ## Which sink gets a snapshot
 **A table's snapshots all go to the `Sink` that was provided before it,** as in `with Sink = …, Table = layout`. That's the nearest one when the table is made, and it gets every call, from the copier and from the writers. A `with Sink` inside the table's block gets none of them, and `stet check` warns of it as `unused-provider`.
 
-`Replica` keeps snapshots in memory. For anything else, give a `locked type` the port's `start`, `put` and `finish`. Writers call `put` too, so keep it quick. `start` and `finish` answer `:done` or `:refused(reason)`. They may wait, as for a sync, if the sink is a plain type that keeps its state in a locked port. If it may outlive its table, as a file does, have it refuse changes whose `header.table` isn't the one that it holds, or whose `header.layout` doesn't fit it, as `Replica` does.
+`Replica` keeps snapshots in memory, and `Archive` on disk. For anything else, give a `locked type` the port's `start`, `put` and `finish`. Writers call `put` too, so keep it quick. `start` and `finish` answer `:done` or `:refused(reason)`. They may wait, as for a sync, if the sink is a plain type that keeps its state in a locked port. If it may outlive its table, as a file does, have it refuse changes whose `header.table` isn't the one that it holds, or whose `header.layout` doesn't fit it, as `Replica` does.
 
 **To send each backup to a different place, have that one sink choose the place in `start`.** Don't switch any earlier, since an abandoned snapshot's records can arrive until then. This one writes a file for each, and test/files.stet has it in full:
 
@@ -71,14 +128,14 @@ Files is Sink {
 }
 ```
 
-**Two tables under one sink both call it,** as does a table that's made in another's block with no sink of its own. If their snapshots overlap, the sink gets all of both, mixed. So give each its own, or have `finish` refuse unless it has the header that was last started and just `summary.records` records, as `Replica` and test/files.stet do.
+**Two tables under one sink both call it,** as does a table that's made in another's block with no sink of its own. If their snapshots overlap, the sink gets all of both, mixed. So give each its own, or have `finish` refuse unless it has the header that was last started and just `summary.records` records, as `Replica`, `Archive` and test/files.stet do.
 
 ## How it works
 Each stripe goes from *rest* to *prepare*, one at a time. The line is then drawn by a single write, and each stripe moves on to *capture*. Only a transaction that meets a stripe in *prepare* has to ask which side of the line it's on. Nothing stops all the writers at once.
 
 In *capture*, the first writer to change a record that the copier still needs saves the old value in the stripe's spare space. If that's full, the writer gives the value to the sink itself, after it has unlocked. Beyond the records, the table takes two bits for each, the spare space, and one batch.
 
-In a large table, most of a commit's time goes in waiting for memory. So writers and the copier prefetch their records before they lock a stripe, and a large stripe is padded so that most of it is in huge pages. The prefetching uses `parallel.Settling`, which Stet marks as experimental.
+In a large table, most of a commit's time goes in waiting for memory. So writers and the copier prefetch their records before they lock a stripe, and a large stripe is padded so that most of it is in huge pages, unless it was restored. The prefetching uses `parallel.Settling`, which Stet marks as experimental.
 
 ## Speed
 bench/carrier/main.stet fills ten million records of 64 bytes. Three threads then run 30 million transactions, while a fourth takes a snapshot for each million. These are the medians of seven runs on a virtual machine with four cores, whose speed drifts by up to two times:
@@ -97,6 +154,16 @@ bench/carrier/main.stet fills ten million records of 64 bytes. Three threads the
 The records are 610 MiB of that. A replica has as much again, and sets aside the records that a running snapshot will change.
 
 bench/main.stet has three writers change two random records at a time, in a table of the same size. They make 7 to 8 million commits a second with no snapshot, about 6 million while snapshots run back to back, and 3 to 5 million when the copier has stalled.
+
+slow/archive.sh stores a full snapshot and five of changes from such a table, while three threads move credit as fast as they can. New processes then check the archive, and restore each snapshot. These are the medians of three runs, with the files still in the system's cache. In another run, storing took about six times as long.
+
+| | Time | The process's peak |
+|-|-:|-:|
+| Storing a full snapshot (687 MiB) | 0.56 s | 618 MiB |
+| Storing about three million changes | 0.24 s | 618 MiB |
+| Checking all six (1.9 GiB) | 0.28 s | 14 MiB |
+| Restoring the full one | 0.56 s | 621 MiB |
+| Restoring the sixth | 0.82 s | 621 MiB |
 
 ## What's proved, and what's tested
 The proofs are about calls that return. They leave out what a sink does inside its own methods.
@@ -120,7 +187,7 @@ The proofs are about calls that return. They leave out what a sink does inside i
 **The way to the sink** (snaptable.stet)
 - Each call for the sink is passed to the table's own, once and unchanged, and succeeds just when that does. The compiler checks that writers and the copier can reach no other.
 
-**All of them together** (proved.stet). This is proved of the real stripes and gate, with any number of threads taking those steps in any order, and any snapshots abandoned:
+**All of them together** (proved.stet). This is proved of the real stripes and gate, with any number of threads taking those steps in any order, and any snapshots abandoned. It holds for a new table and for a restored one, whose first changes are those since it was restored:
 - A transaction is wholly in a snapshot or wholly out, and one that's in has read nothing from one that's out. It's in if it commits before the line is drawn, and out if it begins afterward.
 - When a snapshot finishes, each record that it should have has reached the sink once, and no other has. None was lost, and none is still on its way. A snapshot of changes should have just the records that changed between the last finished snapshot's line and its own.
 
@@ -130,11 +197,21 @@ That proof has its own short copy of the writers' and the copier's steps, writte
 - Its image changes only when a snapshot finishes. Each record that the snapshot brought then has that value, provided that it came once, and every other record is as it was. Nothing is left of an abandoned snapshot.
 - It refuses any snapshot whose header gives another count or size of records. It also refuses changes if its image is older than their base or has another table's id, a batch that doesn't fit, and a snapshot that isn't the one that it last started, or that brought the wrong count of records.
 
+**The archive** (storing.stet, catalog.stet, archive.stet)
+- It reports a snapshot as finished just when a durable rename has stored it, and it syncs the file and the folder before that rename.
+- It decides whether to take a snapshot by what it finds in the folder after it has taken the lock. If it finds any snapshots, it refuses a table that stored none of them and wasn't restored. It refuses changes unless their base is the table of zeros, or it has read that base's label.
+- A restore tries one snapshot. It gives a table only after it has read, oldest first and with no fault found, that one and each that it needs, whose labels all have this archive's id.
+- A restored table's base is that snapshot, and its numbers are above all that were found in the archive.
+- The compiler checks that listing, checking and restoring only read files.
+
 **Only tested**
+- That a restored table has the bytes that were stored, that damage is found and named, and what `list` and `check` report. The tests change each byte of a small snapshot, and cut it at each byte.
+- That an archive survives a kill, a power cut or a failing disk at each step, and that programs which share it never mix their snapshots. Those tests use a simulated disk.
+- Which restored tables an archive takes more from, and that leftovers are removed.
 - That a transaction holds its locks from its first read to its last write, so that nobody sees it half done. No claim can cover an `atomic` block, and proved.stet takes this for granted.
 - That a writer or a copier that's stopped partway fails or abandons its snapshot, and that a snapshot ever finishes.
 - That writers and stripes agree on their table's id, when several threads make its first writers. Ids are random, so two tables share one about once in 2^63.
-- How `read` and `write` copy bytes out of and into a draft, how `Table` lines its stripes up, and the counts in a `Summary`.
+- How `read` and `write` copy bytes out of and into a draft, how `Table` lines its stripes up and passes calls to them, and the counts in a `Summary`.
 
 The tests compare the package with a plain version, race threads in simulation, and check every byte of thousands of snapshots against real threads. Speed and total memory are only measured.
 
