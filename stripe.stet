@@ -142,6 +142,12 @@ internal fn slot_count(layout: Layout, index: Size) -> Size {
 internal fn Stripe.new(layout: Layout, index: Size) -> Stripe {
   claim result.line == 0 and every byte in result.records.bytes() { byte == 0 }
 
+  // So all that `of` claims is true of it too.
+  claim identical(
+    result,
+    Stripe.of(layout, index, Records.new(slot_count(layout, index), layout.record_size), 0),
+  )
+
   Stripe.of(layout, index, Records.new(slot_count(layout, index), layout.record_size), 0)
 }
 
