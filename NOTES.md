@@ -1,7 +1,7 @@
 # Notes
 
 ## Open questions
-- **How should old snapshots be removed?** Nothing removes one, so an archive only grows. Deleting those before a full snapshot by hand leaves the later ones restorable, if none of them is based on a deleted one. But it can't be told from harm, so `check` then always reports the last deleted one as missing.
+- **Should a trim keep more than its count, when the newest snapshots need older ones?** It does for now, since removing a base would break rule 11. Those bases stay listed. So an archive that only gets snapshots of changes never shrinks, and needs a full one now and then. The other way is to rewrite the oldest kept changes as a full snapshot, which takes a table's worth of free disk and changes a stored file.
 
 ## Rules that must always hold
 1. A snapshot has every transaction from before its dividing line, and no part of any after it.
@@ -18,6 +18,8 @@
 12. An archive reports a snapshot as finished only once it would survive a power cut. Any other is absent or whole.
 13. An archive that holds snapshots takes more only from the table that stored its newest, or from one restored from it since then.
 14. Listing, checking and restoring change nothing that's stored. The package reaches no files outside an archive's folder.
+15. Trimming never removes one of the newest snapshots that it was asked to keep, or one that they need.
+16. Trimming never changes a live table, or makes a commit fail.
 
 ## Other rules
 - One snapshot runs at a time. Another `begin` fails with `:busy`, and doesn't wait.
@@ -43,3 +45,8 @@
 - An archive that has lost its marker file goes by the id in its snapshots, and the next snapshot puts the marker back. If they disagree, or there are two markers, reading fails with `:mixed` and snapshots are refused.
 - If two files have one snapshot's number, that snapshot counts as swapped.
 - A restored table lasts for one `with`. If it's lent to a second after it has been used, `Snapshot.begin` panics.
+- A trim's count includes snapshots that are listed as damaged, and leaves out those that were deleted by hand. One of those is reported for as long as the next snapshot, or changes that are based on it, are kept.
+- A trim checks the snapshots that it keeps even if it has nothing to remove.
+- A trim that's stopped partway leaves a sound archive, with some of the older snapshots still listed. The next one returns only those that it removes itself.
+- A snapshot that's trimmed while it's being listed, checked or restored isn't damage either. A restore of the newest starts again with the one that's newest then.
+- If a trim's empty `trimmed-…` file is lost, its snapshot looks as if it was deleted by hand.
