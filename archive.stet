@@ -15,7 +15,7 @@ import tasks
 import ./catalog {
   Catalog, can_be_named, lock_name, marker_name, partial_name, stored_name, with_file,
 }
-import ./snapshot_file { FileWriter, Label, read_entries }
+import ./snapshot_file { FileWriter, Label, check_entries, read_entries }
 import ./snaptable {
   Header, Kind, Layout, Loader, Origin, Restored, Sink, SinkError, Stamp, Summary,
 }
@@ -106,7 +106,7 @@ pub fn Archive.check(self) -> List<Unrestorable> fails ArchiveError uses files.r
 // `causes` has what's wrong with the earlier snapshots, so that no records are read twice.
 fn check_snapshot(folder: io.Folder, catalog: Catalog, stamp: Stamp, causes: Map<Int, Damage>) {
   label = catalog.label(folder, stamp)
-  read_records(folder, label, (_, _) => {})
+  with_file(folder, stamp, file => check_entries(file, label))
   if catalog.base_label(folder, label) is some(base)
       and causes.get(base.stamp.number) is some(cause) {
     fail cause

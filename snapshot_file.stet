@@ -142,3 +142,23 @@ internal fn read_entries(file: io.File, label: Label, visit: fn(Int, [u8])) {
 
   if checksum != label.checksum { fail Flaw.altered }
 }
+
+// Finds what `read_entries` would, but never holds more than a block, however large a record is.
+internal fn check_entries(file: io.File, label: Label) {
+  size = entry_size(label.layout)
+  if size <= block_size {
+    return read_entries(file, label, (_, _) => {})
+  }
+
+  var buffer = List.filled(block_size, u8(0)), checksum: u64 = 0
+  for start in label_size..label.file_size() by size {
+    for at in 0..size by block_size {
+      edit block = buffer[..min(block_size, size - at)]
+      if file.read_at(start + at, edit block) < block.size { fail Flaw.cut_short }
+      if at == 0 and block.load_le64(0) >= u64(label.layout.records) { fail Flaw.altered }
+      checksum = crc.crc64(checksum, block)
+    }
+  }
+
+  if checksum != label.checksum { fail Flaw.altered }
+}

@@ -97,3 +97,24 @@ test "a label that no table could have given is refused, even with the right che
   io.open_to_write("file").write_at(0, forged.encode())
   expect read_file() fails Flaw.altered
 }
+
+test "checking notices harm to either end of any record, however large" {
+  record_size = each(1, block_size - id_size, block_size - id_size + 1, 2 * block_size)
+  label = write_file(Layout { records: 2, record_size })
+  check_entries(io.open("file"), label)
+
+  size = entry_size(label.layout)
+  at = label_size + each(0, size) + each(0, id_size, size - 1)
+  var contents = io.read("file")
+  Fs.files["file"] = copy contents[..at]
+  expect check_entries(io.open("file"), label) fails Flaw.cut_short
+  contents[at] ^= 1
+  Fs.files["file"] = contents
+  expect check_entries(io.open("file"), label) fails Flaw.altered
+}
+
+test "checking refuses an id that's outside the table, even with the right checksum" {
+  label = write_file(Layout { records: 2, record_size: each(1, block_size) })
+  shrunk = Label { ..label, layout: Layout { ..label.layout, records: 1 } }
+  expect check_entries(io.open("file"), shrunk) fails Flaw.altered
+}
