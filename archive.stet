@@ -7,13 +7,14 @@
 
 pub module
 
-part storing
+part storing, trimming
 
 import clock
 import io
 import tasks
 import ./catalog {
-  Catalog, can_be_named, lock_name, marker_name, partial_name, stored_name, with_file,
+  Catalog, can_be_named, lock_name, marker_name, partial_name, stored_name, tombstone_name,
+  with_file,
 }
 import ./snapshot_file { FileWriter, Label, check_entries, read_entries }
 import ./snaptable {
@@ -30,7 +31,7 @@ pub fn Archive.new(folder: Path) -> Archive { Archive { path: folder } }
 //   damage.
 // - `damaged`: the snapshot is, or one that it needs.
 // - `mixed`: the folder has several archives' files, and nothing shows which are its own.
-// - `disk`: the folder can't be read, or the call was canceled or ran out of time.
+// - `disk`: the folder can't be read or trimmed, or the call was canceled or ran out of time.
 pub type ArchiveError = empty | not_stored(Int) | damaged(Damage) | mixed | disk(io.Error)
 
 ArchiveError is Shown {
@@ -94,7 +95,13 @@ pub fn Archive.check(self) -> List<Unrestorable> fails ArchiveError uses files.r
     var causes = Map<Int, Damage>()
     for number in catalog.removed(folder) { causes[number] = Damage { number, problem: :missing } }
     for stamp in catalog.stored {
-      check_snapshot(folder, catalog, stamp, causes) catch Damage(cause) {
+      label = check_snapshot(folder, catalog, stamp) catch Damage(cause) {
+        causes[stamp.number] = cause
+        continue
+      }
+
+      // Its base has been checked already, so no records are read twice.
+      if label.needed() is some(base) and causes.get(base.number) is some(cause) {
         causes[stamp.number] = cause
       }
     }
@@ -103,14 +110,12 @@ pub fn Archive.check(self) -> List<Unrestorable> fails ArchiveError uses files.r
   })
 }
 
-// `causes` has what's wrong with the earlier snapshots, so that no records are read twice.
-fn check_snapshot(folder: io.Folder, catalog: Catalog, stamp: Stamp, causes: Map<Int, Damage>) {
+// Reads all of a snapshot, and its base's label.
+fn check_snapshot(folder: io.Folder, catalog: Catalog, stamp: Stamp) -> Label {
   label = catalog.label(folder, stamp)
   with_file(folder, stamp, file => check_entries(file, label))
-  if catalog.base_label(folder, label) is some(base)
-      and causes.get(base.stamp.number) is some(cause) {
-    fail cause
-  }
+  _ = catalog.base_label(folder, label)
+  label
 }
 
 // Returns the table as it was at the line of snapshot `number`, or of the newest. Its layout is
@@ -177,10 +182,15 @@ fn Archive.read<R: Owned>(
   self,
   work: fn(io.Folder, Catalog) -> R fails ArchiveError | Damage | io.Error,
 ) -> R fails ArchiveError {
-  {
+  as_archive_call(() => {
     folder = io.Folder.open_to_read(@path)
     work(folder, Catalog.read(folder))
-  } catch e {
+  })
+}
+
+fn as_archive_call<R: Owned>(work: fn() -> R fails ArchiveError | Damage | io.Error) -> R
+    fails ArchiveError {
+  work() catch e {
     match e {
       ArchiveError(error) => fail error
       Damage(damage) => fail :damaged(damage)

@@ -4,7 +4,9 @@
 // - `NUMBER-TABLE.partial`: one that's being stored, or that never finished.
 // - `ID.archive`: an empty *marker*, whose name has the archive's random id. Each snapshot's label
 //   has that too, which shows up another archive's.
-// - `snaptable.lock`: locked while a snapshot is being finished.
+// - `trimmed-NUMBER-TABLE`: an empty *tombstone*, which shows that a snapshot was trimmed and not
+//   lost. It's only there while the next snapshot is, whose label still names that one.
+// - `snaptable.lock`: locked while a snapshot is being finished, or the archive trimmed.
 
 import io
 import ./archive { ArchiveError, Damage, Problem }
@@ -12,10 +14,13 @@ import ./snapshot_file { Flaw, Label, read_label }
 import ./snaptable { Stamp }
 
 internal const lock_name = "snaptable.lock"
+const tombstone_prefix = "trimmed-"
 
 internal fn stored_name(stamp: Stamp) -> Text { "{stem_of(stamp)}.snapshot" }
 
 internal fn partial_name(stamp: Stamp) -> Text { "{stem_of(stamp)}.partial" }
+
+internal fn tombstone_name(stamp: Stamp) -> Text { "{tombstone_prefix}{stem_of(stamp)}" }
 
 internal fn marker_name(archive: Int) -> Text { "{archive.hex(16)}.archive" }
 
@@ -41,6 +46,7 @@ internal data Catalog {
   has_marker: Bool = false,
   stored: List<Stamp> = [],
   partial: List<Stamp> = [],
+  tombstones: Set<Stamp> = Set(),
 }
 
 internal fn Catalog.read(folder: io.Folder) -> Catalog {
@@ -52,6 +58,9 @@ internal fn Catalog.read(folder: io.Folder) -> Catalog {
       "partial" => if parse_stamp(stem) is some(stamp) { catalog.partial.push(stamp) }
       else => if stem.bytes.parse_digits(16) is some(id) and name == marker_name(id) {
         ids.push(id)
+      } else if name.strip_prefix(tombstone_prefix) is some(rest)
+          and parse_stamp(rest) is some(stamp) {
+        catalog.tombstones.add(stamp)
       }
     }
   }
@@ -86,7 +95,8 @@ internal fn Catalog.find(self, folder: io.Folder, number: Int?) -> Stamp {
   fail ArchiveError.not_stored(wanted)
 }
 
-// Returns the numbers of the snapshots that are gone, as far as the labels of the others show.
+// Returns the numbers of the snapshots that are gone and weren't trimmed, as far as the labels of
+// the others show.
 internal fn Catalog.removed(self, folder: io.Folder) -> Set<Int> {
   var numbers = Set<Int>()
   for stamp in @stored {
@@ -94,7 +104,8 @@ internal fn Catalog.removed(self, folder: io.Folder) -> Set<Int> {
     for earlier in [label.previous, label.needed()] {
       if earlier is some(it)
           and @numbered(it.number).is_empty()
-          and not folder.exists(stored_name(it)) {
+          and not folder.exists(stored_name(it))
+          and not folder.exists(tombstone_name(it)) {
         numbers.add(it.number)
       }
     }

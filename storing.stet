@@ -87,6 +87,13 @@ fn start_file(folder: io.Folder, header: Header) {
   Spool.open(header, FileWriter.new(folder.create_new(partial_name(stamp_of(header)), none)))
 }
 
+// The folder stays locked until the result is dropped.
+fn lock_folder(folder: io.Folder) -> io.File {
+  file = folder.open_to_write(lock_name, durable: false)
+  file.lock(wait: 0s)
+  file
+}
+
 fn Archive.store(self, summary: Summary) {
   // A snapshot gets its name only if it was admitted by what the folder had once it was locked.
   claim before Catalog.read(_) { io.File.lock returned _ }
@@ -114,8 +121,7 @@ fn Archive.store(self, summary: Summary) {
   folder = io.Folder.open_to_edit(@path)
 
   // Another program may have stored a snapshot since `start`. None can from here on.
-  lock = folder.open_to_write(lock_name, durable: false)
-  lock.lock(wait: 0s)
+  lock = lock_folder(folder)
   catalog = Catalog.read(folder)
   admit(folder, catalog, header)
 

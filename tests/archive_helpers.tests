@@ -12,6 +12,16 @@ pub type Row = (Int, Kind, Int, Int)
 
 pub const first_rows: List<Row> = [(1, :full, 0, 4), (3, :changes, 1, 1), (4, :changes, 3, 1)]
 
+pub const grown_numbers: List<Int> = [1, 2, 3, 5, 6]
+
+pub const grown_values: List<List<u8>> = [
+  [1, 2, 3, 4],
+  [1, 2, 9, 4],
+  [5, 2, 9, 4],
+  [5, 6, 9, 4],
+  [5, 6, 9, 7],
+]
+
 pub fn set(ids: [Int], values: [u8]) {
   var writer = Writer.new()
   writer.write(ids, values)
@@ -47,6 +57,44 @@ pub fn first_archive(folder: Path = "backups", third: u8 = 9) -> Archive {
   }
 
   archive
+}
+
+// Makes an archive with `grown_numbers`. Snapshots 2 and 6 have changes, and the others are full.
+pub fn grown_archive() -> Archive {
+  archive = empty_archive("backups")
+  with Sink = archive, Table = layout {
+    set(all_ids, [1, 2, 3, 4])
+    _ = store(:full)
+    set([2], [9])
+    _ = store(:changes)
+    set([0], [5])
+    _ = store(:full)
+    Snapshot.begin(:full).abandon()
+    set([1], [6])
+    _ = store(:full)
+    set([3], [7])
+    _ = store(:changes)
+  }
+
+  archive
+}
+
+// Whatever is left of `grown_archive` restores exactly, and the check finds nothing wrong.
+pub fn expect_sound(archive: Archive) {
+  expect archive.check() == []
+  for index, number in grown_numbers {
+    if listed_numbers(archive).has(number) {
+      expect restored(archive, number) == grown_values[index]
+    } else {
+      expect archive.restore(number) fails :not_stored(number)
+    }
+  }
+}
+
+pub fn listed_numbers(archive: Archive) -> List<Int> { rows(archive).map(row => row.0) }
+
+pub fn tombstone_count() -> Int {
+  io.list_names("backups").count(name => name.starts_with("trimmed-"))
 }
 
 pub fn rows(archive: Archive) -> List<Row> {
