@@ -5,7 +5,9 @@ import io
 import snaptable { Sink, Table }
 import system { FakeDisk }
 import snaptable/archive { Archive, Damage, Problem, Unrestorable }
-import ./archive_helpers { file_of, first_archive, names_ending, restored, set, store }
+import ./archive_helpers {
+  expect_sound, file_of, first_archive, grown_archive, names_ending, restored, set, store,
+}
 
 with Fs, Disk, FileInfo, FileControl = FakeDisk.new()
 
@@ -142,4 +144,58 @@ test "nothing is restored if it isn't clear which archive the folder has" {
   }
 
   expect archive.restore(1) fails :mixed
+}
+
+test "a bad backup doesn't push good ones out" {
+  archive = grown_archive()
+  var contents = io.read(file_of(6))
+  expect contents.pop() == 7
+  io.save(file_of(6), contents + [8])
+
+  before = Fs.files
+  expect archive.trim(each(1, 2, 100)) fails :damaged(Damage { number: 6, problem: :altered })
+  expect Fs.files == before
+}
+
+test "a trim names damage to any snapshot that a kept one needs, and removes nothing" {
+  archive = first_archive()
+  with Sink = archive, Table = archive.restore(3) { _ = store(:changes) }
+  number = each(1, 3)
+  cause = Damage { number, problem: harm(number, each(Harm.all)) }
+
+  before = Fs.files
+  expect archive.trim(1) fails :damaged(cause)
+  expect Fs.files == before
+}
+
+test "an older snapshot that's cut short is trimmed like any other" {
+  archive = grown_archive()
+  io.save(file_of(2), io.read(file_of(2))[..each(0, 100, 260)])
+  expect archive.trim(3) == [1, 2]
+  expect_sound(archive)
+}
+
+test "so is one that's altered or swapped" {
+  archive = grown_archive()
+  _ = harm(3, each(:change_byte, :overwrite, :replace))
+  expect archive.trim(2) == [1, 2, 3]
+  expect_sound(archive)
+}
+
+test "two files with one number are damage if they're among the newest, and otherwise both go" {
+  archive = grown_archive()
+  _ = first_archive("other")
+  io.rename(file_of(3, "other"), "backups/{names_ending(".snapshot", "other")[1]}")
+  expect archive.trim(3) fails :damaged(Damage { number: 3, problem: :swapped })
+  expect archive.trim(2) == [1, 2, 3]
+  expect_sound(archive)
+}
+
+test "a trim removes a link, and not what it leads to" {
+  archive = grown_archive()
+  path = file_of(3)
+  io.rename(path, "outside")
+  file_details.make_symlink("../outside", path)
+  expect archive.trim(2) == [1, 2, 3] and io.exists("outside")
+  expect_sound(archive)
 }

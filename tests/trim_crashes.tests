@@ -1,0 +1,117 @@
+// The program is killed, the power is cut or the disk fails, at each step of a trim.
+
+import snaptable { Sink, Table }
+import system { FakeDisk }
+import snaptable/archive { Archive, Damage }
+import ./archive_helpers {
+  expect_sound, grown_archive, listed_numbers, names_ending, restored, store, tombstone_count,
+}
+
+with Fs, Disk, FileInfo, FileControl = FakeDisk.new()
+
+// A trim or a snapshot makes fewer changes to the disk than this, and fewer calls.
+const max_changes = 16
+const max_calls = 100
+
+// An archive that has been trimmed before has a tombstone to clear away.
+fn each_archive() -> Archive {
+  archive = grown_archive()
+  if each(false, true) { _ = archive.trim(3) }
+  archive
+}
+
+// Returns whether the trim succeeded.
+fn try_to_trim(archive: Archive, count: Int = 2) -> Bool {
+  _ = archive.trim(count) catch e {
+    expect e is :disk(_) | :damaged(Damage { problem: :unreadable(_), .. })
+    return false
+  }
+
+  true
+}
+
+fn expect_next_to_finish(archive: Archive, is_finished: Bool) {
+  expect_sound(archive)
+  left = listed_numbers(archive).filter(number => number < 5)
+  if is_finished { expect left == [] }
+  expect archive.trim(2) == left
+
+  Disk.restart(0)
+  expect listed_numbers(archive) == [5, 6] and tombstone_count() == 1
+  expect_sound(archive)
+}
+
+test "after a kill, the archive is sound, and trimming again finishes the job" {
+  archive = each_archive()
+  step = each(0..=max_changes)
+  Disk.snapshot_at = step
+  expect try_to_trim(archive)
+  is_finished = not Disk.has_snapshot()
+  expect is_finished or step < max_changes
+
+  killed = Disk.at_snapshot()
+  with Fs, Disk, FileInfo, FileControl = take killed { expect_next_to_finish(archive, is_finished) }
+}
+
+test "so it does after a power cut" {
+  archive = each_archive()
+  step = each(0..=max_changes)
+  Disk.power_loss_after = step
+  is_finished = try_to_trim(archive)
+  expect is_finished or step < max_changes
+
+  Disk.restart(each(0..8))
+  expect_next_to_finish(archive, is_finished)
+}
+
+test "and after a kill, and then a power cut in the next trim" {
+  archive = grown_archive()
+  Disk.snapshot_at = each(0..max_changes)
+  _ = try_to_trim(archive)
+  killed = Disk.at_snapshot()
+  with Fs, Disk, FileInfo, FileControl = take killed {
+    Disk.power_loss_after = each(0..max_changes)
+    is_finished = try_to_trim(archive)
+    Disk.restart(each(0..4))
+    expect_next_to_finish(archive, is_finished)
+  }
+}
+
+test "and after any one call to the disk has failed" {
+  archive = each_archive()
+  step = each(0..=max_calls)
+  Disk.failing_calls = [step]
+  is_finished = try_to_trim(archive)
+  expect Disk.failing_calls != [] or step < max_calls
+  Disk.failing_calls = []
+
+  if each(false, true) { Disk.restart(step) }
+  expect_next_to_finish(archive, is_finished)
+}
+
+test "and after any simulated fault" {
+  archive = grown_archive()
+  expect_next_to_finish(archive, simulate(() => try_to_trim(archive)))
+}
+
+test "a trim needs no free bytes on the disk" {
+  archive = grown_archive()
+  Disk.free_bytes = 0
+  expect archive.trim(2) == [1, 2, 3]
+}
+
+test "a power cut never takes both a new snapshot and those that were trimmed for it" {
+  archive = grown_archive()
+  with Sink = archive, Table = archive.restore() {
+    Disk.snapshot_at = each(0..max_changes)
+    _ = store(:full)
+  }
+
+  killed = Disk.at_snapshot()
+  with Fs, Disk, FileInfo, FileControl = take killed {
+    Disk.power_loss_after = each(0..max_changes)
+    _ = try_to_trim(archive, 1)
+    Disk.restart(each(0..4))
+    expect restored(archive) == [5, 6, 9, 7] and archive.check() == []
+  }
+}
