@@ -70,16 +70,21 @@ pub type Listed = stored(Stored) | damaged(Damage)
 
 // Returns the stored snapshots, oldest first.
 pub fn Archive.list(self) -> List<Listed> fails ArchiveError uses files.read {
-  @read((folder, catalog) => catalog.stored.map(stamp => {
-    label = catalog.label(folder, stamp) catch Damage(damage) { return Listed.damaged(damage) }
-    :stored(Stored {
-      number: stamp.number,
-      kind: label.kind,
-      base: label.base.number,
-      records: label.records,
-      layout: label.layout,
-    })
-  }))
+  @read(
+    (folder, catalog) => catalog.stored.map(stamp => describe(folder, catalog, stamp)),
+    shows_damage: snapshots => snapshots.any(listed => listed is :damaged(_)),
+  )
+}
+
+fn describe(folder: io.Folder, catalog: Catalog, stamp: Stamp) -> Listed {
+  label = catalog.label(folder, stamp) catch Damage(damage) { return :damaged(damage) }
+  :stored(Stored {
+    number: stamp.number,
+    kind: label.kind,
+    base: label.base.number,
+    records: label.records,
+    layout: label.layout,
+  })
 }
 
 // Snapshot `number` can't be restored, because of damage to it or to one that it needs.
@@ -91,23 +96,25 @@ Unrestorable is Shown {
 
 // Reads every snapshot, and returns those that can't be restored, oldest first.
 pub fn Archive.check(self) -> List<Unrestorable> fails ArchiveError uses files.read {
-  @read((folder, catalog) => {
-    var causes = Map<Int, Damage>()
-    for number in catalog.removed(folder) { causes[number] = Damage { number, problem: :missing } }
-    for stamp in catalog.stored {
-      label = check_snapshot(folder, catalog, stamp) catch Damage(cause) {
-        causes[stamp.number] = cause
-        continue
-      }
+  @read(check_all, shows_damage: found => not found.is_empty())
+}
 
-      // Its base has been checked already, so no records are read twice.
-      if label.needed() is some(base) and causes.get(base.number) is some(cause) {
-        causes[stamp.number] = cause
-      }
+fn check_all(folder: io.Folder, catalog: Catalog) -> List<Unrestorable> {
+  var causes = Map<Int, Damage>()
+  for number in catalog.removed(folder) { causes[number] = Damage { number, problem: :missing } }
+  for stamp in catalog.stored {
+    label = check_snapshot(folder, catalog, stamp) catch Damage(cause) {
+      causes[stamp.number] = cause
+      continue
     }
 
-    causes.map((number, cause) => Unrestorable { number, cause }).sorted_by(it => it.number)
-  })
+    // Its base has been checked already, so no records are read twice.
+    if label.needed() is some(base) and causes.get(base.number) is some(cause) {
+      causes[stamp.number] = cause
+    }
+  }
+
+  causes.map((number, cause) => Unrestorable { number, cause }).sorted_by(it => it.number)
 }
 
 // Reads all of a snapshot, and its base's label.
@@ -129,23 +136,42 @@ pub fn Archive.restore(
 ) -> Restored fails ArchiveError uses files.read {
   require if stripes is some(count) { count.is_power_of_two() }
 
+  // It only starts again if a snapshot has left the folder meanwhile, and never asks for another.
+  claim before restore_from(number: asked) {
+    asked == number and (restore_from never called or last Catalog.is_outdated returned true)
+  }
+
+  claim succeeds == (restore_from returned _)
+
+  @read(
+    (folder, catalog) => restore_from(folder, catalog, number, stripes, spare_bytes, batch_bytes),
+    shows_damage: _ => false,
+  )
+}
+
+fn restore_from(
+  folder: io.Folder,
+  catalog: Catalog,
+  number: Int?,
+  stripes: Size?,
+  spare_bytes: Size?,
+  batch_bytes: Size?,
+) -> Restored {
   // It tries one chain, so it never steps back to an older snapshot.
   claim Catalog.chain.calls.size <= 1 and succeeds == (load returned _)
   claim before Catalog.chain(_, _, stamp) { Catalog.find(number: number) returned stamp }
   claim before load(_, _, chain, _) { Catalog.chain returned chain }
 
-  @read((folder, catalog) => {
-    chain = catalog.chain(folder, catalog.find(folder, number))
-    wanted = chain[0]
-    layout = Layout {
-      ..wanted.layout,
-      stripes: stripes else wanted.layout.stripes,
-      spare_bytes: spare_bytes else wanted.layout.spare_bytes,
-      batch_bytes: batch_bytes else wanted.layout.batch_bytes,
-    }
+  chain = catalog.chain(folder, catalog.find(folder, number))
+  wanted = chain[0]
+  layout = Layout {
+    ..wanted.layout,
+    stripes: stripes else wanted.layout.stripes,
+    spare_bytes: spare_bytes else wanted.layout.spare_bytes,
+    batch_bytes: batch_bytes else wanted.layout.batch_bytes,
+  }
 
-    load(folder, catalog, chain, layout)
-  })
+  load(folder, catalog, chain, layout)
 }
 
 fn load(folder: io.Folder, catalog: Catalog, chain: [Label], layout: Layout) -> Restored {
@@ -178,13 +204,23 @@ fn read_records(folder: io.Folder, label: Label, visit: fn(Int, [u8])) {
   with_file(folder, label.stamp, file => read_entries(file, label, visit))
 }
 
+// Readers take no lock, so another program's trim can look like damage. They then start again.
 fn Archive.read<R: Owned>(
   self,
   work: fn(io.Folder, Catalog) -> R fails ArchiveError | Damage | io.Error,
+  shows_damage: fn(R) -> Bool,
 ) -> R fails ArchiveError {
   as_archive_call(() => {
     folder = io.Folder.open_to_read(@path)
-    work(folder, Catalog.read(folder))
+    loop {
+      catalog = Catalog.read(folder)
+      outcome = work(folder, catalog) catch Damage(damage) {
+        if catalog.is_outdated(folder) { continue }
+        fail damage
+      }
+
+      if not (shows_damage(outcome) and catalog.is_outdated(folder)) { return outcome }
+    }
   })
 }
 

@@ -71,7 +71,8 @@ internal fn Catalog.read(folder: io.Folder) -> Catalog {
   // Losing the marker mustn't lose the backups, so the snapshots can vouch for each other.
   if not catalog.has_marker {
     for stamp in catalog.stored {
-      label = read_label(folder.open(stored_name(stamp))) catch Flaw(_) { continue }
+      file = folder.open(stored_name(stamp)) catch io.Error { reason: :missing, .. } { continue }
+      label = read_label(file) catch Flaw(_) { continue }
       ids.push_unique(label.archive)
     }
   }
@@ -79,6 +80,12 @@ internal fn Catalog.read(folder: io.Folder) -> Catalog {
   if ids.size > 1 { fail ArchiveError.mixed }
   catalog.id = ids.first()
   catalog
+}
+
+// Whether any of its snapshots has since left the folder.
+internal fn Catalog.is_outdated(self, folder: io.Folder) -> Bool {
+  latest = Catalog.read(folder)
+  @stored.any(stamp => not latest.numbered(stamp.number).has(stamp))
 }
 
 // There's one at most, unless a file was put here from outside.

@@ -199,3 +199,12 @@ test "a trim removes a link, and not what it leads to" {
   expect archive.trim(2) == [1, 2, 3] and io.exists("outside")
   expect_sound(archive)
 }
+
+test "a link to nothing is damage, and isn't taken for a snapshot that has just been trimmed" {
+  archive = first_archive()
+  path = file_of(4)
+  io.remove(path)
+  file_details.make_symlink("nothing", path)
+  expect archive.restore() fails :damaged(Damage { number: 4, problem: :unreadable(_) })
+  expect archive.check().map(it => it.number) == [4] and archive.list().size == 3
+}

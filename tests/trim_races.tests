@@ -1,0 +1,54 @@
+// One program trims while others serve, store or trim.
+
+import io
+import snaptable { Kind, Sink, Snapshot, Table }
+import system { FakeDisk }
+import tasks
+import snaptable/archive { Archive }
+import ./archive_helpers {
+  expect_sound, grown_archive, grown_numbers, grown_values, listed_numbers, records, restored, set,
+}
+
+with Fs, Disk, FileInfo, FileControl = FakeDisk.new()
+
+// Returns none if the folder was locked.
+fn try_to_trim(archive: Archive, count: Int) -> List<Int>? {
+  archive.trim(count) catch :disk(io.Error { reason: :busy, .. }) { return none }
+}
+
+test "of two trims at once, one at least does its job, and no number is returned twice" {
+  archive = grown_archive()
+  results = simulate(only: [], () => tasks.map_index(2, index => try_to_trim(archive, 2 + index)))
+  removed = results.flat_map(result => result else [])
+  expect removed.has(1) and removed.sorted() + listed_numbers(archive) == grown_numbers
+  expect_sound(archive)
+}
+
+fn try_to_finish(take snapshot: Snapshot) -> Bool {
+  _ = snapshot.finish() catch :not_delivered(_) { return false }
+  true
+}
+
+test "a trim fails no commit, and a snapshot that finishes beside it has its base" {
+  archive = grown_archive()
+  index = each(1, 4)
+  kind = each(Kind.all)
+  with Sink = archive, Table = archive.restore(grown_numbers[index], spare_bytes: 0) {
+    var snapshot: Snapshot? = Snapshot.begin(kind)
+    (is_stored, removed, _) = simulate(
+      only: [],
+      () => tasks.all(
+        () => try_to_finish(snapshot.take() else panic("it was begun")),
+        () => try_to_trim(archive, 1),
+        () => for id in 0..4 {
+          set([id], [8])
+          _ = tasks.yield_now()
+        },
+      ),
+    )
+
+    expect is_stored or removed is not none
+    expect restored(archive) == grown_values[if is_stored { index } else { 4 }]
+    expect records() == [8, 8, 8, 8] and archive.check() == []
+  }
+}
