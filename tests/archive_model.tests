@@ -9,11 +9,15 @@ with Fs, Disk, FileInfo, FileControl = FakeDisk.new()
 
 data Write { id: Int where 0 <= it < 4, value: u8 where it < 3 }
 
+type Count = Int where 1 <= it <= 4
+
+// The trim comes while the snapshot is running.
 data Round {
   before: [Write; 2],
   kind: Kind,
   batches: u8 where it < 4,
   during: Write,
+  trim_to: Count?,
   is_abandoned: Bool,
 }
 
@@ -39,11 +43,36 @@ fn Plain.write(edit self, write: Write) -> Bool {
   is_change
 }
 
+fn expect_stored(archive: Archive, kept: [Kept]) {
+  expect rows(archive) == kept.map(it => it.row) and archive.check() == []
+  for it in kept { expect restored(archive, it.row.0) == it.values }
+}
+
+fn is_needed(kept: [Kept], count: Int, number: Int) -> Bool {
+  kept.last_items(count).any(it => it.row.0 == number)
+    or kept.any(
+      it => it.row.1 is :changes and it.row.2 == number and is_needed(kept, count, it.row.0)
+    )
+}
+
+fn trim(count: Int, edit kept: List<Kept>) {
+  removed = kept.map(it => it.row.0).filter(number => not is_needed(kept, count, number))
+  archive = Archive.new("backups")
+  expect_stored(archive, kept)
+  expect archive.trim(count) == removed and archive.check() == []
+  for number in removed { expect archive.restore(number) fails :not_stored(number) }
+  kept.retain(it => not removed.has(it.row.0))
+}
+
+fn Plain.lacks_base(self, kind: Kind, kept: [Kept]) -> Bool {
+  kind is :changes and @base != 0 and not kept.any(it => it.row.0 == @base)
+}
+
 fn Plain.play(edit self, round: Round, edit kept: List<Kept>) {
   expect records() == @values
   for write in round.before { _ = @write(write) }
   @number += 1
-  if not @may_store {
+  if not @may_store or @lacks_base(round.kind, kept) {
     expect Snapshot.begin(round.kind) fails :not_delivered(_)
     return
   }
@@ -53,7 +82,12 @@ fn Plain.play(edit self, round: Round, edit kept: List<Kept>) {
   var snapshot = Snapshot.begin(round.kind)
   for _ in 0..round.batches { _ = snapshot.copy_some() }
   is_changed_later = @write(round.during)
+  if round.trim_to is some(newest) { trim(newest, edit kept) }
   if round.is_abandoned { return }
+  if @lacks_base(round.kind, kept) {
+    expect snapshot.finish() fails :not_delivered(_)
+    return
+  }
 
   _ = snapshot.finish()
   kept.push(at_line)
@@ -94,6 +128,5 @@ test "each finished snapshot is listed and restores exactly, whatever each run s
     Disk.restart(0)
   }
 
-  expect rows(archive) == kept.map(it => it.row) and archive.check() == []
-  for it in kept { expect restored(archive, it.row.0) == it.values }
+  expect_stored(archive, kept)
 }
