@@ -119,6 +119,10 @@ fn check_all(folder: io.Folder, catalog: Catalog) -> List<Unrestorable> {
 
 // Reads all of a snapshot, and its base's label.
 fn check_snapshot(folder: io.Folder, catalog: Catalog, stamp: Stamp) -> Label {
+  claim if succeeds {
+    result.stamp == stamp and check_entries(_, result) returned _
+  }
+
   label = catalog.label(folder, stamp)
   with_file(folder, stamp, file => check_entries(file, label))
   _ = catalog.base_label(folder, label)

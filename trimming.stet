@@ -15,16 +15,52 @@ BadCount is Shown {
 // It fails with a `:disk` error of `:busy` if a snapshot is finishing or another trim is running.
 pub fn Archive.trim(self, count: Int) -> List<Int> fails ArchiveError | BadCount
     uses Clock, Log, Random, Timer, files {
+  claim (fails BadCount(_)) == (count < 1)
+  claim before trim_folder(_, newest) { newest == count and count >= 1 }
+  claim never uses files except [io.Folder.open_to_edit, trim_folder]
+
   if count < 1 { fail BadCount { count } }
   as_archive_call(() => trim_folder(io.Folder.open_to_edit(@path), count))
 }
 
 fn trim_folder(folder: io.Folder, count: Int) -> List<Int> {
+  // It goes by what the folder had once it was locked.
+  claim before Catalog.read(_) { io.File.lock returned _ }
+  claim before find_kept(_, catalog, newest) {
+    Catalog.read returned catalog and newest == count and find_kept never called
+  }
+
+  // It removes nothing until those that stay have been checked and the folder synced. It then only
+  // removes other snapshots, and tombstones.
+  claim before io.Folder.remove(_, name, is_durable) {
+    is_durable and io.Folder.sync returned _ and any find_kept(_, catalog, _) returned kept {
+      (any stamp in catalog.stored { name == stored_name(stamp) and not kept.has(stamp) })
+        or any stamp in catalog.tombstones { name == tombstone_name(stamp) }
+    }
+  }
+
+  claim never uses files except [
+    files.read,
+    lock_folder,
+    io.Folder.create_new,
+    io.File.sync,
+    io.Folder.sync,
+    io.Folder.remove,
+  ]
+
+  // It only succeeds once all the others have gone.
+  claim if succeeds {
+    any find_kept(_, catalog, _) returned kept {
+      every stamp in catalog.stored { kept.has(stamp) or remove_snapshot(_, stamp) returned _ }
+    }
+  }
+
   // No snapshot can be stored meanwhile, so none can come to need one that's being removed.
   lock = lock_folder(folder)
   catalog = Catalog.read(folder)
   kept = find_kept(folder, catalog, count)
   unwanted = catalog.stored.filter(stamp => not kept.has(stamp))
+  prove every stamp in catalog.stored { kept.has(stamp) or unwanted.has(stamp) }
   tombstones = tombstones_for(catalog, kept)
 
   for stamp in tombstones {
@@ -34,7 +70,13 @@ fn trim_folder(folder: io.Folder, count: Int) -> List<Int> {
   // Those names have to outlast a power cut if any removal does. So does all that the catalog
   // shows, which may be the work of a program that was killed before it synced.
   folder.sync()
-  for stamp in reverse unwanted { folder.remove(stored_name(stamp)) }
+  for at, stamp in reverse unwanted {
+    invariant every done in unwanted[at..] { remove_snapshot(_, done) returned _ }
+
+    remove_snapshot(folder, stamp)
+  }
+
+  prove every stamp in catalog.stored { kept.has(stamp) or remove_snapshot(_, stamp) returned _ }
   for stamp in catalog.tombstones {
     if not tombstones.has(stamp) { folder.remove(tombstone_name(stamp)) }
   }
@@ -45,15 +87,39 @@ fn trim_folder(folder: io.Folder, count: Int) -> List<Int> {
   numbers
 }
 
+// Each removal is synced, or a power cut could bring back changes without their base.
+fn remove_snapshot(folder: io.Folder, stamp: Stamp) {
+  claim before io.Folder.remove(_, name, is_durable) { name == stored_name(stamp) and is_durable }
+  claim succeeds == (io.Folder.remove returned _)
+
+  folder.remove(stored_name(stamp))
+}
+
 // The snapshots that stay, each with the one that was stored before it.
 type Kept = Map<Stamp, Stamp?>
 
 // Fails if any of them is damaged.
 fn find_kept(folder: io.Folder, catalog: Catalog, count: Int) -> Kept {
+  claim if succeeds {
+    every at, stamp in catalog.stored {
+      if catalog.stored.size - at <= count { result.has(stamp) }
+    }
+  }
+
+  // Each has passed the check, and none is left without its base.
+  claim if succeeds {
+    every stamp, _ in result { is_whole(stamp, result, none) }
+  }
+
   var kept = Kept()
   for newest in catalog.stored.last_items(count) {
+    invariant every other, _ in kept { is_whole(other, kept, none) }
+
     var next: Stamp? = newest
     while next is some(stamp) and not kept.has(stamp) {
+      invariant kept.has(newest) or next == newest
+      invariant every other, _ in kept { is_whole(other, kept, next) }
+
       label = check_snapshot(folder, catalog, stamp)
       kept[stamp] = label.previous
       next = label.needed()
@@ -61,6 +127,13 @@ fn find_kept(folder: io.Folder, catalog: Catalog, count: Int) -> Kept {
   }
 
   kept
+}
+
+// The snapshot has passed the check, and any base that it needs is kept, or is the `next` to be.
+spec fn is_whole(stamp: Stamp, kept: Kept, next: Stamp?) -> Bool {
+  any check_snapshot(_, _, checked) returned label {
+    checked == stamp and if label.needed() is some(base) { kept.has(base) or next == base }
+  }
 }
 
 // The trimmed snapshots that a kept one would show as missing. One that was deleted by hand isn't
