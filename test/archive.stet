@@ -1,5 +1,6 @@
 // Stores six snapshots of a carrier's table while three threads move credit, and then checks and
-// restores them all. Credit is never made or lost, so each has to add up to the opening total.
+// restores them all. Credit is never made or lost, so each has to add up to the opening total. It
+// then stores six more, and trims the first six away.
 //
 // With FOLDER set, it takes just one of those steps, at full size. slow/archive.sh does that.
 
@@ -8,12 +9,14 @@ import io
 import random
 import settings
 import snaptable { Draft, Kind, Layout, Sink, Snapshot, Table, Writer }
+import tasks
 import snaptable/archive { Archive }
 
 const writers = 3
 const snapshots = 6
 const opening_cents = 5_000
 const record_size = 64
+const trim_memory = 64 << 20
 
 // The gate's scripts aren't optimized, so it only runs the small size.
 const small_size = 300_000
@@ -26,7 +29,9 @@ const id_at = 56
 data BadArguments {}
 
 BadArguments is Shown {
-  fn text(self) -> Text { "with FOLDER set, give store, check or restore" }
+  fn text(self) -> Text {
+    "with FOLDER set, give store, check, restore, store-more or trim"
+  }
 }
 
 locked port Run = Flag { stop, is_stopped }
@@ -69,16 +74,46 @@ fn back_up() {
   }
 }
 
-fn store(archive: Archive, records: Size) {
-  with Sink = archive, Table = Layout { records, record_size }, Run = Flag {} {
-    var writer = Writer.new()
-    for id in 0..records { writer.commit([id], sign_up(_, id)) }
+fn serve_and_back_up(records: Size) {
+  with Run = Flag {} {
     cores.each(writers + 1, core => {
       if core < writers { return serve_until_stopped(core, records) }
       back_up() catch e { panic("{e}") }
       Run.stop()
     })
   }
+}
+
+fn store(archive: Archive, records: Size) {
+  with Sink = archive, Table = Layout { records, record_size } {
+    var writer = Writer.new()
+    for id in 0..records { writer.commit([id], sign_up(_, id)) }
+    serve_and_back_up(records)
+  }
+}
+
+fn store_more(archive: Archive, records: Size) {
+  with Sink = archive, Table = archive.restore() { serve_and_back_up(records) }
+}
+
+fn trim_within_limit(archive: Archive, count: Int) -> List<Int> {
+  tasks.isolated(limits: tasks.Limits { memory: trim_memory }, () => archive.trim(count))
+}
+
+fn trim(archive: Archive) {
+  start = Clock.monotonic()
+  removed = trim_within_limit(archive, snapshots)
+  Console.print("trimmed {removed} in {Clock.monotonic() - start}")
+  if removed != List.filled_by(snapshots, index => index + 1) { panic("those aren't the oldest") }
+  check(archive)
+}
+
+fn trim_huge_record(archive: Archive) {
+  with Sink = archive, Table = Layout { records: 1, record_size: trim_memory + 1 } {
+    for _ in 0..2 { _ = Snapshot.begin(:full).finish() }
+  }
+
+  if trim_within_limit(archive, 1) != [1] { panic("the older snapshot wasn't trimmed") }
 }
 
 fn check(archive: Archive) {
@@ -115,6 +150,8 @@ fn main() {
       ["store"] => store(Archive.new(folder), full_size)
       ["check"] => check(Archive.new(folder))
       ["restore"] => restore(Archive.new(folder), full_size)
+      ["store-more"] => store_more(Archive.new(folder), full_size)
+      ["trim"] => trim(Archive.new(folder))
       else => fail BadArguments {}
     }
 
@@ -126,5 +163,10 @@ fn main() {
     store(archive, small_size)
     check(archive)
     restore(archive, small_size)
+    store_more(archive, small_size)
+    trim(archive)
+    with Sink = archive, Table = archive.restore() { check_total(small_size) }
   })
+
+  io.with_temp_folder(folder => trim_huge_record(Archive.new(folder)))
 }
