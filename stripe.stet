@@ -26,6 +26,10 @@ internal type Phase = rest | prepare | capture
 // - `saved_ids`, `saved_bytes`: old values that writers have set aside for the copier. There's room
 //   for `max_saved` of them.
 // - `at_line`: the records as they were at the line. Only the proofs have this copy.
+//
+// Stripes lie side by side, and in an optimized build each fills just six cache lines of 64 bytes.
+// The first four seldom change, so every core can keep them. If a field is added here or to Header,
+// line the last two up again, or commits will be slower during snapshots.
 internal type Stripe {
   pub readonly index: Size,
   table: Int = 0,
@@ -33,16 +37,21 @@ internal type Stripe {
   pub readonly slots: Size,
   pub readonly record_size: Size,
   pub readonly records: Records,
-  prefetcher: Frozen<Prefetcher>,
-  pub readonly phase: Phase = :rest,
-  pub readonly snapshot: Header,
-  pub readonly line: Int = 0,
   pub readonly marks: Marks,
-  cursor: Size = 0,
+  pub readonly phase: Phase = :rest,
   max_saved: Size,
+  prefetcher: Frozen<Prefetcher>,
+  pub readonly line: Int = 0,
+  pub readonly snapshot: Header,
+
+  // Writers change this cache line whenever they keep an old value.
   saved_ids: List<Int>,
   saved_bytes: List<u8>,
   pub readonly counts: Tally = Tally {},
+
+  // The copier changes this one with each batch.
+  cursor: Size = 0,
+  padding: [u8; 56] = [0; 56],
   pub readonly at_line: ProofOnly<List<u8>> = proof_only([]),
 }
   claim 0 <= @id_shift <= 56
