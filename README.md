@@ -49,7 +49,7 @@ demo/main.stet backs up a phone carrier's million subscribers. Build it with `st
 | `snapshot.abandon()` | Gives up, as dropping it does. |
 
 ## Backups on disk
-An `Archive` is a sink that keeps snapshots in a folder, and can start a table from any of them. This is demo/restart/main.stet, which restores, serves and backs up:
+An `Archive` is a sink that keeps snapshots in a folder, and can start a table from any of them. This is demo/restart/main.stet, which restores, serves, backs up and trims:
 
 ```stet
 import cores
@@ -61,7 +61,7 @@ fn add_one(edit draft: Draft) {
   draft.record(0).store_le64(0, draft.record(0).load_le64(0) + 1)
 }
 
-fn serve() {
+fn serve(archive: Archive) {
   cores.each(4, core => {
     if core == 0 {
       _ = Snapshot.begin(:full).finish()
@@ -74,6 +74,9 @@ fn serve() {
   number = Snapshot.begin(:changes).finish().header.number
   var reader = Writer.new()
   Console.print("Snapshot {number} has a count of {reader.read([7]).load_le64(0)}.")
+
+  // This keeps two runs' snapshots.
+  for removed in archive.trim(4) { Console.print("Trimmed snapshot {removed}.") }
 }
 
 fn main() {
@@ -82,11 +85,11 @@ fn main() {
 
   // Only an empty archive starts from zeros. Any other failure ends the program.
   restored = archive.restore() catch :empty {
-    with Sink = archive, Table = Layout { records: 1_000, record_size: 64 } { serve() }
+    with Sink = archive, Table = Layout { records: 1_000, record_size: 64 } { serve(archive) }
     return
   }
 
-  with Sink = archive, Table = take restored { serve() }
+  with Sink = archive, Table = take restored { serve(archive) }
 }
 ```
 
@@ -97,13 +100,17 @@ fn main() {
 | `archive.list()` | Gives each snapshot, oldest first, as `:stored` with its `number`, `kind`, `base`, count of `records` and the table's `layout`, or else as `:damaged`. It reads no records. |
 | `archive.check()` | Reads everything, and returns the snapshots that can't be restored, each with its `cause`. |
 | `archive.restore(number, stripes, spare_bytes, batch_bytes)` | Returns a table for one `with`. All of the arguments are optional, and the default is the newest snapshot in its own layout. It fails with `:empty` or `:not_stored(number)` if there's no such snapshot, and with `:damaged(damage)`, which names the one at fault, if that or one that it needs is missing, cut short, altered or swapped. |
+| `archive.trim(count)` | Keeps the newest `count` listed snapshots, **and any older ones that they need.** It removes the rest, damaged or not, and returns their numbers, oldest first. It fails with `BadCount` if `count` is below 1, and with `:damaged(damage)` if one that it would keep can't be restored. It has then removed nothing. |
 
-A restored table's base is the snapshot that it came from, and its numbers go on from the archive's highest. So going back to an older snapshot loses none of the later ones. An archive that holds snapshots takes more only from the table that stored its newest, or from one restored from it since then. It also refuses changes whose base it lacks. Listing, checking and restoring only read, and work while another program is storing.
+A restored table's base is the snapshot that it came from, and its numbers go on from the archive's highest. So going back to an older snapshot loses none of the later ones. An archive that holds snapshots takes more only from the table that stored its newest, or from one restored from it since then. It also refuses changes whose base it lacks. Listing, checking and restoring only read, and work while another program is storing or trimming.
+
+A trimmed snapshot is as if it had never been stored. Trimming needs no table, and works while another program is serving and storing. It holds the folder's lock while it reads all that it keeps, so a snapshot that finishes meanwhile fails with `:not_delivered`. A trim that finds the folder locked fails with a `:disk` error of `:busy`. After any disk error or a crash, trim again to finish the job.
 
 Each snapshot is one file, with 8 bytes for each record beyond its value. catalog.stet lists the folder's files. These are the limits:
 - **If the newest snapshot is removed whole, it looks as if it was never taken,** and the one before it is restored by default. An older one is reported as missing while the next one, or changes that are based on it, are still there.
 - Damage is found by 64-bit checksums and random ids. They catch accidents, but not someone who forges a file, or swaps the `.archive` marker along with it.
-- Storing changes checks their base's label and size, and reads no further back. So run `check` now and then, and take a full snapshot if it finds damage. Nothing removes old snapshots.
+- Storing changes checks their base's label and size, and reads no further back. So run `check` now and then, and take a full snapshot if it finds damage.
+- Changes need every base back to a full snapshot. So take a full one now and then, or a trim will have nothing that it can remove.
 
 ## Which sink gets a snapshot
 **A table's snapshots all go to the `Sink` that was provided before it,** as in `with Sink = …, Table = layout`. That's the nearest one when the table is made, and it gets every call, from the copier and from the writers. A `with Sink` inside the table's block gets none of them, and `stet check` warns of it as `unused-provider`.
@@ -155,7 +162,7 @@ The records are 610 MiB of that. A replica has as much again, and sets aside the
 
 bench/main.stet has three writers change two random records at a time, in a table of the same size. They make 7 to 8 million commits a second with no snapshot, about 6 million while snapshots run back to back, and 3 to 5 million when the copier has stalled.
 
-slow/archive.sh stores a full snapshot and five of changes from such a table, while three threads move credit as fast as they can. New processes then check the archive, and restore each snapshot. These are the medians of three runs, with the files still in the system's cache. In another run, storing took about six times as long.
+slow/archive.sh stores a full snapshot and five of changes from such a table, while three threads move credit as fast as they can. New processes then check the archive, restore each snapshot, store six more and trim. These are the medians of three runs, with the files still in the system's cache. In another run, storing took about six times as long.
 
 | | Time | The process's peak |
 |-|-:|-:|
@@ -164,6 +171,9 @@ slow/archive.sh stores a full snapshot and five of changes from such a table, wh
 | Checking all six (1.9 GiB) | 0.28 s | 14 MiB |
 | Restoring the full one | 0.56 s | 621 MiB |
 | Restoring the sixth | 0.82 s | 621 MiB |
+| Trimming twelve (4.7 GiB) to six | 0.79 s | 3 MiB |
+
+A trim's memory only grows with the count of files. With 100,000 snapshots, it peaked at 14 MiB.
 
 ## What's proved, and what's tested
 The proofs are about calls that return. They leave out what a sink does inside its own methods.
@@ -197,16 +207,19 @@ That proof has its own short copy of the writers' and the copier's steps, writte
 - Its image changes only when a snapshot finishes. Each record that the snapshot brought then has that value, provided that it came once, and every other record is as it was. Nothing is left of an abandoned snapshot.
 - It refuses any snapshot whose header gives another count or size of records. It also refuses changes if its image is older than their base or has another table's id, a batch that doesn't fit, and a snapshot that isn't the one that it last started, or that brought the wrong count of records.
 
-**The archive** (storing.stet, catalog.stet, archive.stet)
+**The archive** (storing.stet, trimming.stet, catalog.stet, archive.stet)
 - It reports a snapshot as finished just when a durable rename has stored it, and it syncs the file and the folder before that rename.
 - It decides whether to take a snapshot by what it finds in the folder after it has taken the lock. If it finds any snapshots, it refuses a table that stored none of them and wasn't restored. It refuses changes unless their base is the table of zeros, or it has read that base's label.
-- A restore tries one snapshot. It gives a table only after it has read, oldest first and with no fault found, that one and each that it needs, whose labels all have this archive's id.
+- A restore tries one snapshot, and only starts again if it finds that a snapshot has left the folder meanwhile. It gives a table only after it has read, oldest first and with no fault found, that one and each that it needs, whose labels all have this archive's id.
 - A restored table's base is that snapshot, and its numbers are above all that were found in the archive.
-- The compiler checks that listing, checking and restoring only read files.
+- A trim goes by the snapshots that it finds after it has taken the lock. It removes none of the last `count` of those, and none that they need. If it succeeds, it has removed all the others. It removes nothing until it has read each one that it keeps with no fault found, and synced the folder.
+- The compiler checks that listing, checking and restoring only read files, and that trimming can't reach a table.
 
 **Only tested**
 - That a restored table has the bytes that were stored, that damage is found and named, and what `list` and `check` report. The tests change each byte of a small snapshot, and cut it at each byte.
 - That an archive survives a kill, a power cut or a failing disk at each step, and that programs which share it never mix their snapshots. Those tests use a simulated disk.
+- That a trim finds all the snapshots, oldest first, and tells their files from each other's and from yours. Which numbers it returns, and that it stays within 64 MiB.
+- That a trim leaves a sound archive wherever it's stopped, and that a trimmed snapshot is told from a lost one, even by a program that's reading meanwhile.
 - Which restored tables an archive takes more from, and that leftovers are removed.
 - That a transaction holds its locks from its first read to its last write, so that nobody sees it half done. No claim can cover an `atomic` block, and proved.stet takes this for granted.
 - That a writer or a copier that's stopped partway fails or abandons its snapshot, and that a snapshot ever finishes.

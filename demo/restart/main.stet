@@ -9,7 +9,7 @@ fn add_one(edit draft: Draft) {
   draft.record(0).store_le64(0, draft.record(0).load_le64(0) + 1)
 }
 
-fn serve() {
+fn serve(archive: Archive) {
   cores.each(4, core => {
     if core == 0 {
       _ = Snapshot.begin(:full).finish()
@@ -22,6 +22,9 @@ fn serve() {
   number = Snapshot.begin(:changes).finish().header.number
   var reader = Writer.new()
   Console.print("Snapshot {number} has a count of {reader.read([7]).load_le64(0)}.")
+
+  // This keeps two runs' snapshots.
+  for removed in archive.trim(4) { Console.print("Trimmed snapshot {removed}.") }
 }
 
 fn main() {
@@ -30,9 +33,9 @@ fn main() {
 
   // Only an empty archive starts from zeros. Any other failure ends the program.
   restored = archive.restore() catch :empty {
-    with Sink = archive, Table = Layout { records: 1_000, record_size: 64 } { serve() }
+    with Sink = archive, Table = Layout { records: 1_000, record_size: 64 } { serve(archive) }
     return
   }
 
-  with Sink = archive, Table = take restored { serve() }
+  with Sink = archive, Table = take restored { serve(archive) }
 }
