@@ -17,6 +17,7 @@ pub fn Archive.trim(self, count: Int) -> List<Int> fails ArchiveError | BadCount
     uses Clock, Log, Random, Timer, files {
   claim (fails BadCount(_)) == (count < 1)
   claim before trim_folder(_, newest) { newest == count and count >= 1 }
+  claim succeeds == (trim_folder returned _)
   claim never uses files except [io.Folder.open_to_edit, trim_folder]
 
   if count < 1 { fail BadCount { count } }
