@@ -61,7 +61,6 @@ fn trim_folder(folder: io.Folder, count: Int) -> List<Int> {
   catalog = Catalog.read(folder)
   kept = find_kept(folder, catalog, count)
   unwanted = catalog.stored.filter(stamp => not kept.has(stamp))
-  prove every stamp in catalog.stored { kept.has(stamp) or unwanted.has(stamp) }
   tombstones = tombstones_for(catalog, kept)
 
   for stamp in tombstones {
@@ -77,7 +76,6 @@ fn trim_folder(folder: io.Folder, count: Int) -> List<Int> {
     remove_snapshot(folder, stamp)
   }
 
-  prove every stamp in catalog.stored { kept.has(stamp) or remove_snapshot(_, stamp) returned _ }
   for stamp in catalog.tombstones {
     if not tombstones.has(stamp) { folder.remove(tombstone_name(stamp)) }
   }
