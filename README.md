@@ -201,24 +201,31 @@ The proofs are about calls that return. They leave out what a sink does inside i
 - A transaction is wholly in a snapshot or wholly out, and one that's in has read nothing from one that's out. It's in if it commits before the line is drawn, and out if it begins afterward.
 - When a snapshot finishes, each record that it should have has reached the sink once, and no other has. None was lost, and none is still on its way. A snapshot of changes should have just the records that changed between the last finished snapshot's line and its own.
 
-That proof has its own short copy of the writers' and the copier's steps, written to match the claims above. **That they match isn't proved.** A test compares its transaction with both real ones on up to three stripes, in every phase. Another takes its copier and the real one through the same random steps, a whole call at a time.
+That proof has its own short copy of how a table is set up, and of the writers' and the copier's steps, written to match the real code. **That they match isn't proved.** A test compares its transaction with both real ones on up to three stripes, in every phase. Another takes its copier and the real one through the same random steps, a whole call at a time.
 
 **The replica** (replica.stet)
 - Its image changes only when a snapshot finishes. Each record that the snapshot brought then has that value, provided that it came once, and every other record is as it was. Nothing is left of an abandoned snapshot.
-- It refuses any snapshot whose header gives another count or size of records. It also refuses changes if its image is older than their base or has another table's id, a batch that doesn't fit, and a snapshot that isn't the one that it last started, or that brought the wrong count of records.
+- It refuses any snapshot whose header gives another count or size of records, and any batch that doesn't fit.
+- It refuses changes if its image is older than their base, or is another table's.
+- It finishes only the snapshot that it last started, and only if that brought the right count of records.
 
 **The archive** (storing.stet, trimming.stet, catalog.stet, archive.stet)
 - It reports a snapshot as finished just when a durable rename has stored it, and it syncs the file and the folder before that rename.
-- It decides whether to take a snapshot by what it finds in the folder after it has taken the lock. If it finds any snapshots, it refuses a table that stored none of them and wasn't restored. It refuses changes unless their base is the table of zeros, or it has read that base's label.
-- A restore tries one snapshot, and only starts again if it finds that a snapshot has left the folder meanwhile. It gives a table only after it has read, oldest first and with no fault found, that one and each that it needs, whose labels all have this archive's id.
-- A restored table's base is that snapshot, and its numbers are above all that were found in the archive.
-- A trim goes by the snapshots that it finds after it has taken the lock. It removes none of the last `count` of those, and none that they need. If it succeeds, it has removed all the others. It removes nothing until it has read each one that it keeps with no fault found, and synced the folder.
+- It decides whether to take a snapshot by what it finds in the folder after it has taken the lock. If it finds any snapshots, it refuses a table that stored none of them and wasn't restored. It refuses changes unless their base is the table of zeros, or it has found that base in the folder. It doesn't read the base's records.
+- A restore gives a table only after it has read the snapshot that it picked, and each one that this needs, oldest first and with no fault found. They all carry this archive's id. If it meets damage, it picks again only if it finds that a snapshot has left the folder meanwhile.
+- A trim lists the snapshots after it has taken the lock. It keeps the last `count` on that list, and any that those need. If it succeeds, it has removed the rest of the list.
+- A trim removes nothing until it has read each snapshot that it keeps with no fault found, and synced the folder.
 - The compiler checks that listing, checking and restoring only read files, and that trimming can't reach a table.
 
+Most of these rules start from the archive's list of its folder. **That the list is complete and oldest first isn't proved.** A reader's list can miss the newest snapshot while another program stores and trims (REVIEWS.md, bugs 1 and 2).
+
 **Only tested**
+- That a restore picks the snapshot that you asked for, or else the newest. That the table's base is then that snapshot, and that its numbers go on from the archive's highest.
+- That storing and trimming keep the folder locked until they're done.
 - That a restored table has the bytes that were stored, that damage is found and named, and what `list` and `check` report. The tests change each byte of a small snapshot, and cut it at each byte.
 - That an archive survives a kill, a power cut or a failing disk at each step, and that programs which share it never mix their snapshots. Those tests use a simulated disk.
-- That a trim finds all the snapshots, oldest first, and tells their files from each other's and from yours. Which numbers it returns, and that it stays within 64 MiB.
+- That an archive tells its snapshots' files from each other and from yours.
+- Which numbers a trim returns, and that it stays within 64 MiB. With 600,000 snapshots, it doesn't (REVIEWS.md, bug 4).
 - That a trim leaves a sound archive wherever it's stopped, and that a trimmed snapshot is told from a lost one, even by a program that's reading meanwhile.
 - Which restored tables an archive takes more from, and that leftovers are removed.
 - That a transaction holds its locks from its first read to its last write, so that nobody sees it half done. No claim can cover an `atomic` block, and proved.stet takes this for granted.
