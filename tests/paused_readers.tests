@@ -1,0 +1,95 @@
+// A reader is paused partway through listing the folder, while another program stores and trims.
+
+import sim
+import snaptable { Sink, Table }
+import system { At, FakeDisk }
+import tasks
+import snaptable/archive { Archive }
+import ./archive_helpers { empty_archive, layout, listed_numbers, restored, set, store }
+
+with Fs, Disk, FileInfo, FileControl = FakeDisk.new()
+
+// Storing a snapshot and trimming make fewer file operations than this.
+const max_operations = 150
+
+// A FakeDisk lists a folder in one step. A real disk takes many, and is only sure to give the names
+// that were there throughout. This takes a second, and gives just those.
+type PausedListing {}
+
+PausedListing is Fs {
+  forward begin, read, write, list_with_stat, stat_path, prefetch, mkdir, mkdir_above, rename
+  forward remove
+
+  fn list(self, at: At) -> Fs.list {
+    :ok(before) = Fs.list(at) else panic("the folder is there")
+    sim.sleep(1s)
+    :ok(after) = Fs.list(at) else panic("the folder is there")
+    :ok(Set.of(before).intersection(Set.of(after)).keys())
+  }
+}
+
+type Reader = restore | list | check
+
+// Stores a full snapshot with each of these values in record 0.
+fn archive_of(values: [u8]) -> Archive {
+  archive = empty_archive("backups")
+  with Sink = archive, Table = layout {
+    for value in values {
+      set([0], [value])
+      _ = store(:full)
+    }
+  }
+
+  archive
+}
+
+// Another program stores the same table again, and trims to 1.
+fn store_and_trim(archive: Archive) {
+  code = sim.process(() => {
+    with Sink = archive, Table = archive.restore() { _ = store(:full) } catch e { panic("{e}") }
+    _ = archive.trim(1) catch e { panic("{e}") }
+    0
+  })
+
+  expect code == 0
+}
+
+test "a snapshot that a trim has yet to reach isn't taken for the newest" {
+  archive = archive_of([1, 1, 1, 2])
+  operation = each(1..=max_operations)
+  (values, _) = tasks.all(
+    () => with Fs = PausedListing {} { restored(archive) },
+    () => {
+      sim.sleep(500ms)
+      (_, paused) = sim.pause_at_file_operation(
+        operation,
+        20s,
+        () => store_and_trim(archive),
+        _ => sim.sleep(10s),
+      )
+      if operation == max_operations { expect paused is none }
+    },
+  )
+
+  expect values == [2, 0, 0, 0]
+}
+
+test "a reader never finds the archive empty, however often it's paused" {
+  archive = archive_of([7])
+  for index in 0..500 { Disk.write_file("backups/mine-{index}", "") }
+  (reader, pauses) = (each(Reader.all), each(1, 2, 12))
+  _ = tasks.all(
+    () => with Fs = PausedListing {} {
+      match reader {
+        :restore => expect restored(archive) == [7, 0, 0, 0]
+        :list => expect listed_numbers(archive) != []
+        :check => expect archive.check() == []
+      }
+    },
+    () => for _ in 0..pauses {
+      sim.sleep(500ms)
+      store_and_trim(archive)
+      sim.sleep(500ms)
+    },
+  )
+}
