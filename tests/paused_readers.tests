@@ -1,11 +1,14 @@
 // A reader is paused partway through listing the folder, while another program stores and trims.
 
+import io
 import sim
-import snaptable { Sink, Table }
+import snaptable { Kind, Sink, Table }
 import system { At, FakeDisk }
 import tasks
 import snaptable/archive { Archive }
-import ./archive_helpers { empty_archive, layout, listed_numbers, restored, set, store }
+import ./archive_helpers {
+  empty_archive, file_of, layout, listed_numbers, records, restored, set, store,
+}
 
 with Fs, Disk, FileInfo, FileControl = FakeDisk.new()
 
@@ -43,11 +46,17 @@ fn archive_of(values: [u8]) -> Archive {
   archive
 }
 
-// Another program stores the same table again, and trims to 1.
-fn store_and_trim(archive: Archive) {
+// Another program adds to record 0, stores the table and trims.
+fn store_and_trim(archive: Archive, add: u8 = 0, kind: Kind = :full, keep: Int = 1) {
   code = sim.process(() => {
-    with Sink = archive, Table = archive.restore() { _ = store(:full) } catch e { panic("{e}") }
-    _ = archive.trim(1) catch e { panic("{e}") }
+    with Sink = archive, Table = archive.restore() {
+      set([0], [records()[0] + add])
+      _ = store(kind)
+      _ = archive.trim(keep)
+    } catch e {
+      panic("{e}")
+    }
+
     0
   })
 
@@ -92,4 +101,55 @@ test "a reader never finds the archive empty, however often it's paused" {
       sim.sleep(500ms)
     },
   )
+}
+
+data Round { wait_tenths: Int where 0 <= it <= 15, kind: Kind, keep: Int where 1 <= it <= 2 }
+type Operation = Int where 1 <= it <= 2 * max_operations
+
+// Record 0 has each snapshot's number.
+fn expect_newest(archive: Archive, reader: Reader) {
+  at_start = restored(archive)[0]
+  with Fs = PausedListing {} {
+    match reader {
+      :restore => expect restored(archive)[0] >= at_start
+      :list => expect listed_numbers(archive).any(number => number >= at_start)
+      :check => expect archive.check() == []
+    }
+  }
+}
+
+test "no reader misses a snapshot that had finished before it began" (
+  rounds: [Round; 4],
+  stalled_at: Operation,
+) {
+  archive = archive_of([1, 2, 3])
+  _ = simulate(
+    only: [],
+    () => tasks.all(
+      () => tasks.map(Reader.all, reader => for _ in 0..6 { expect_newest(archive, reader) }),
+      () => sim.pause_at_file_operation(
+        stalled_at,
+        20s,
+        () => for round in rounds {
+          sim.sleep(100ms * round.wait_tenths)
+          store_and_trim(archive, add: 1, kind: round.kind, keep: round.keep)
+        },
+        _ => sim.sleep(2500ms),
+      ),
+    ),
+  )
+}
+
+test "a check covers the snapshot that took the place of those that it listed" {
+  archive = archive_of([7])
+  (found, _) = tasks.all(
+    () => with Fs = PausedListing {} { archive.check() },
+    () => {
+      sim.sleep(500ms)
+      store_and_trim(archive)
+      io.save(file_of(2), "")
+    },
+  )
+
+  expect found.map(it => it.number) == [2]
 }
