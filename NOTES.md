@@ -20,6 +20,7 @@
 14. Listing, checking and restoring change nothing that's stored. The package reaches no files outside an archive's folder.
 15. Trimming never removes one of the newest snapshots that it was asked to keep, or one that they need.
 16. Trimming never changes a live table, or makes a commit fail.
+17. Unless files were harmed from outside, restoring the newest never misses a snapshot that had finished before it began. A list has that one or a later one, and a check covers one. No reader makes a snapshot or a trim fail.
 
 ## Other rules
 - One snapshot runs at a time. Another `begin` fails with `:busy`, and doesn't wait.
@@ -49,4 +50,5 @@
 - A trim checks the snapshots that it keeps even if it has nothing to remove.
 - A trim that's stopped partway leaves a sound archive, with some of the older snapshots still listed. The next one returns only those that it removes itself.
 - A snapshot that's trimmed while it's being listed, checked or restored isn't damage either. A restore of the newest starts again with the one that's newest then.
+- A reader lists the folder again each time that a trim begins meanwhile, with no limit. It can tell because each trim that removes something first replaces the empty file `snaptable.trimmed`.
 - If a trim's empty `trimmed-…` file is lost, its snapshot looks as if it was deleted by hand.

@@ -13,8 +13,8 @@ import clock
 import io
 import tasks
 import ./catalog {
-  Catalog, can_be_named, lock_name, marker_name, partial_name, stored_name, tombstone_name,
-  with_file,
+  Catalog, can_be_named, lock_name, marker_name, next_notice_name, notice_name, partial_name,
+  stored_name, tombstone_name, with_file,
 }
 import ./snapshot_file { FileWriter, Label, check_entries, read_entries }
 import ./snaptable {

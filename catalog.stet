@@ -7,6 +7,8 @@
 // - `trimmed-NUMBER-TABLE`: an empty *tombstone*, which shows that a snapshot was trimmed and not
 //   lost. It's only there while the next snapshot is, whose label still names that one.
 // - `snaptable.lock`: locked while a snapshot is being finished, or the archive trimmed.
+// - `snaptable.trimmed`: an empty *notice*, which each trim replaces before it removes anything.
+//   The next one is made as `snaptable.trimming`.
 
 import io
 import ./archive { ArchiveError, Damage, Problem }
@@ -14,6 +16,8 @@ import ./snapshot_file { Flaw, Label, read_label }
 import ./snaptable { Stamp }
 
 internal const lock_name = "snaptable.lock"
+internal const notice_name = "snaptable.trimmed"
+internal const next_notice_name = "snaptable.trimming"
 const tombstone_prefix = "trimmed-"
 
 internal fn stored_name(stamp: Stamp) -> Text { "{stem_of(stamp)}.snapshot" }
@@ -49,9 +53,30 @@ internal data Catalog {
   tombstones: Set<Stamp> = Set(),
 }
 
+// A notice that can't be opened mustn't put the backups out of reach.
+fn open_notice(folder: io.Folder) -> io.File? {
+  folder.open(notice_name) catch e {
+    if e.reason is :missing | :denied | :link | :is_folder | :not_file { return none }
+    fail e
+  }
+}
+
+// A listing is only sure to have the files that were there throughout. So one that spans a store
+// and a trim can miss both the new snapshot and those before it. A trim that was already under way
+// does no harm, since it keeps the snapshot that was newest when the listing began.
+fn list_between_trims(folder: io.Folder) -> List<Text> {
+  loop {
+    // While this is open, no later notice can be given its inode.
+    notice = open_notice(folder)
+    before = if notice is some(file) { some(file.stat()) } else { folder.stat(notice_name) }
+    names = folder.list_names()
+    if folder.stat(notice_name) == before { return names }
+  }
+}
+
 internal fn Catalog.read(folder: io.Folder) -> Catalog {
   var catalog = Catalog {}, ids = List<Int>()
-  for name in folder.list_names() {
+  for name in list_between_trims(folder) {
     (stem, extension) = name.cut('.')
     match extension else "" {
       "snapshot" => if parse_stamp(stem) is some(stamp) { catalog.stored.push(stamp) }

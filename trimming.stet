@@ -40,9 +40,13 @@ fn trim_folder(folder: io.Folder, count: Int) -> List<Int> {
     }
   }
 
+  // Readers can tell by then that it has begun.
+  claim before io.Folder.remove(_, _, _) { replace_notice returned _ }
+
   claim never uses files except [
     files.read,
     lock_folder,
+    replace_notice,
     io.Folder.create_new,
     io.File.sync,
     io.Folder.sync,
@@ -63,6 +67,7 @@ fn trim_folder(folder: io.Folder, count: Int) -> List<Int> {
   unwanted = catalog.stored.filter(stamp => not kept.has(stamp))
   tombstones = tombstones_for(catalog, kept)
 
+  if not unwanted.is_empty() or tombstones != catalog.tombstones { replace_notice(folder) }
   for stamp in tombstones {
     if not catalog.tombstones.has(stamp) { folder.create_new(tombstone_name(stamp), none).sync() }
   }
@@ -84,6 +89,17 @@ fn trim_folder(folder: io.Folder, count: Int) -> List<Int> {
   var numbers = unwanted.map(stamp => stamp.number)
   numbers.dedup()
   numbers
+}
+
+// Has any reader that's listing the folder start again. This takes no free bytes on the disk and,
+// unlike a save, no right to write the last notice, which may be another user's.
+fn replace_notice(folder: io.Folder) {
+  claim before io.Folder.rename(_, from, to) { from == next_notice_name and to == notice_name }
+  claim succeeds == (io.Folder.rename returned _)
+  claim never uses files except [io.Folder.open_to_write, io.Folder.rename]
+
+  _ = folder.open_to_write(next_notice_name, durable: false)
+  folder.rename(next_notice_name, notice_name)
 }
 
 // Each removal is synced, or a power cut could bring back changes without their base.

@@ -208,3 +208,19 @@ test "a link to nothing is damage, and isn't taken for a snapshot that has just 
   expect archive.restore() fails :damaged(Damage { number: 4, problem: :unreadable(_) })
   expect archive.check().map(it => it.number) == [4] and archive.list().size == 3
 }
+
+test "an archive still works if its trims' notice is lost, or can't be opened" {
+  archive = grown_archive()
+  _ = archive.trim(3)
+  notice: Path = "backups/snaptable.trimmed"
+  if each(false, true) {
+    file_details.chmod(notice, 0)
+  } else {
+    io.remove(notice)
+    if each(false, true) { file_details.make_symlink("nothing", notice) }
+  }
+
+  expect_sound(archive)
+  with Sink = archive, Table = archive.restore() { _ = store(:full) }
+  expect archive.trim(1) == [3, 5, 6]
+}

@@ -141,7 +141,7 @@ test "a folder that's trimmed after each backup doesn't grow" {
     for _ in 0..10 {
       _ = store(:full)
       _ = archive.trim(1)
-      expect tombstone_count() == 1 and io.list_names("backups").size == 4
+      expect tombstone_count() == 1 and io.list_names("backups").size == 5
     }
   }
 }
