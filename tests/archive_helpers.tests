@@ -117,3 +117,8 @@ pub fn file_of(number: Int, folder: Path = "backups") -> Path {
   name = names.first_where(it => it.starts_with(number.zero_pad(8))) else panic("it isn't stored")
   "{folder}/{name}"
 }
+
+pub fn copy_folder(from: Path, to: Path) {
+  io.make_folders(to)
+  for name in io.list_names(from) { io.copy_file("{from}/{name}", "{to}/{name}") }
+}

@@ -6,7 +6,8 @@ import snaptable { Sink, Table }
 import system { FakeDisk }
 import snaptable/archive { Archive, Damage, Problem, Unrestorable }
 import ./archive_helpers {
-  expect_sound, file_of, first_archive, grown_archive, names_ending, restored, set, store,
+  copy_folder, expect_sound, file_of, first_archive, grown_archive, names_ending, restored, set,
+  store,
 }
 
 with Fs, Disk, FileInfo, FileControl = FakeDisk.new()
@@ -103,8 +104,7 @@ test "one of the archive's own snapshots can't stand in for another" {
 
 test "changes never land on a base from a copy of the archive that has gone its own way" {
   archive = first_archive()
-  io.make_folders("copy")
-  for name in io.list_names("backups") { io.copy_file("backups/{name}", "copy/{name}") }
+  copy_folder("backups", "copy")
   for (place, value) in [(archive, u8(6)), (Archive.new("copy"), u8(7))] {
     with Sink = place, Table = place.restore() {
       set([0], [value])
