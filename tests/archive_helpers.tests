@@ -37,6 +37,11 @@ pub fn store(kind: Kind) -> Row {
   (summary.header.number, summary.header.kind, summary.header.base, summary.records)
 }
 
+pub fn try_to_finish(take snapshot: Snapshot) -> Bool {
+  _ = snapshot.finish() catch :not_delivered(_) { return false }
+  true
+}
+
 pub fn empty_archive(folder: Path) -> Archive {
   io.make_folders(folder)
   Archive.new(folder)

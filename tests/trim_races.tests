@@ -7,6 +7,7 @@ import tasks
 import snaptable/archive { Archive }
 import ./archive_helpers {
   expect_sound, grown_archive, grown_numbers, grown_values, listed_numbers, records, restored, set,
+  try_to_finish,
 }
 
 with Fs, Disk, FileInfo, FileControl = FakeDisk.new()
@@ -22,11 +23,6 @@ test "of two trims at once, one at least does its job, and no number is returned
   removed = results.flat_map(result => result else [])
   expect removed.has(1) and removed.sorted() + listed_numbers(archive) == grown_numbers
   expect_sound(archive)
-}
-
-fn try_to_finish(take snapshot: Snapshot) -> Bool {
-  _ = snapshot.finish() catch :not_delivered(_) { return false }
-  true
 }
 
 test "a trim fails no commit, and a snapshot that finishes beside it has its base" {
