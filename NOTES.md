@@ -21,6 +21,7 @@
 15. Trimming never removes one of the newest snapshots that it was asked to keep, or one that they need.
 16. Trimming never changes a live table, or makes a commit fail.
 17. Unless files were harmed from outside, restoring the newest never misses a snapshot that had finished before it began. A list has that one or a later one, and a check covers one. No reader makes a snapshot or a trim fail.
+18. A snapshot is reported as finished only if the archive holds all of it.
 
 ## Other rules
 - One snapshot runs at a time. Another `begin` fails with `:busy`, and doesn't wait.
@@ -39,6 +40,7 @@
 - If two tables' snapshots overlap in one `Replica`, or in one archive's folder, either or both may fail with `:not_delivered`. They never mix. Other sinks needn't notice.
 - A `Replica` holds a snapshot's records beside its image until that finishes, or the next one starts. It keeps that room for the next, unless it's over a quarter of the image's size. It refuses changes if it missed their base, or holds another table's records, until it has had a full snapshot. Each restored table counts as another table. It refuses any snapshot from a table with another count or size of records, but their stripes, spare space and batches may differ.
 - An archive refuses changes whose base it lacks, unless that's the table of zeros. A refusal or a disk error is `:not_delivered`.
+- A snapshot fails with `:not_delivered` if its unfinished file is removed, cut short or replaced by a copy, even one that has all of its records.
 - What an unfinished snapshot leaves in an archive is gone once the next one finishes.
 - A restore that meets damage names the damaged snapshot, and never steps back to an older one.
 - An archive's folder has to exist. A missing one is a `:disk` error and never `:empty`, so that a mistyped path doesn't start a table from zeros.

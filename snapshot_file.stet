@@ -93,6 +93,8 @@ fn FileWriter.flush(edit self) {
 }
 
 fn FileWriter.write(edit self, data: [u8]) {
+  // If the file was cut short from outside, writing on would hide the gap with zeros.
+  if @written > label_size and @file.size() != @written { fail @file.error(:changed) }
   @file.write_at(@written, data)
   @written += data.size
   @written_checksum = crc.crc64(@written_checksum, data)
@@ -108,6 +110,11 @@ internal fn FileWriter.finish(edit self, label: Label) {
   @flush()
   @file.write_at(0, label.encode())
   @file.sync()
+}
+
+// Whether that name is this very file's, and not a copy's.
+internal fn FileWriter.is_at(self, folder: io.Folder, name: Str) -> Bool {
+  folder.stat(name) is some(named) and named.is_same_file(@file.stat())
 }
 
 // How a file differs from the one that was written.

@@ -114,6 +114,8 @@ fn Archive.store(self, summary: Summary) {
     is_durable and FileWriter.finish returned _ and io.Folder.sync returned _
   }
 
+  // What it renames is the file that it wrote.
+  claim before io.Folder.rename_new(_, from) { FileWriter.is_at(_, _, from) returned true }
   claim succeeds == (io.Folder.rename_new returned _)
 
   (header, stamp) = (summary.header, stamp_of(summary.header))
@@ -153,6 +155,12 @@ fn Archive.store(self, summary: Summary) {
   // The names of the marker and the base have to outlast a power cut if this one's does. Whoever
   // made them may have been killed before it synced them.
   folder.sync()
+
+  // The path may lead to another folder than it did at `start`, such as a copy of that one.
+  if not writer.is_at(folder, partial_name(stamp)) {
+    fail SinkError { reason: "the snapshot's file is no longer in the archive's folder" }
+  }
+
   folder.rename_new(partial_name(stamp), stored_name(stamp))
   _ = take lock
 }
