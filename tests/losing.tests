@@ -1,0 +1,62 @@
+// An archive loses all of its snapshots.
+
+import io
+import snaptable { Sink, Table }
+import system { FakeDisk }
+import snaptable/archive { Archive }
+import ./archive_helpers { all_ids, file_of, grown_archive, layout, restored, set, store }
+
+with Fs, Disk, FileInfo, FileControl = FakeDisk.new()
+
+// Storing a snapshot makes fewer changes to the disk than this.
+const max_changes = 20
+
+fn expect_empty(archive: Archive) {
+  expect archive.check() == []
+  expect archive.restore() fails :empty
+}
+
+fn expect_lost(archive: Archive) {
+  expect archive.check() fails _
+  expect archive.restore() fails _
+  _ = archive.restore() catch e { expect e is not :empty }
+}
+
+test "an archive that lost its only snapshot says so, until it's given a full one" {
+  archive = grown_archive()
+  with Sink = archive, Table = archive.restore() {
+    _ = store(:full)
+    _ = archive.trim(1)
+    io.remove(file_of(7))
+
+    // Earlier versions of this package left only a tombstone.
+    if each(false, true) { io.remove("backups/snaptable.trimmed") }
+    expect_lost(archive)
+    expect archive.trim(1) fails _
+    expect_lost(archive)
+    expect store(:full) == (8, :full, 7, 4)
+  }
+
+  expect restored(archive) == [5, 6, 9, 7] and archive.check() == []
+}
+
+test "a folder that's emptied starts afresh, wherever its first snapshot is killed" {
+  archive = grown_archive()
+  _ = archive.trim(1)
+  for name in io.list_names("backups") { io.remove("backups/{name}") }
+  expect_empty(archive)
+
+  step = each(0..=max_changes)
+  with Sink = archive, Table = layout {
+    set(all_ids, [1, 2, 3, 4])
+    Disk.snapshot_at = step
+    _ = store(:full)
+  }
+
+  expect not Disk.has_snapshot() or step < max_changes
+  killed = Disk.at_snapshot()
+  with Fs, Disk, FileInfo, FileControl = take killed {
+    if archive.list() == [] { return expect_empty(archive) }
+    expect restored(archive) == [1, 2, 3, 4] and archive.check() == []
+  }
+}
