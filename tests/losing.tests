@@ -4,7 +4,9 @@ import io
 import snaptable { Sink, Table }
 import system { FakeDisk }
 import snaptable/archive { Archive }
-import ./archive_helpers { all_ids, file_of, grown_archive, layout, restored, set, store }
+import ./archive_helpers {
+  all_ids, empty_archive, file_of, grown_archive, layout, listed_numbers, restored, set, store,
+}
 
 with Fs, Disk, FileInfo, FileControl = FakeDisk.new()
 
@@ -58,5 +60,32 @@ test "a folder that's emptied starts afresh, wherever its first snapshot is kill
   with Fs, Disk, FileInfo, FileControl = take killed {
     if archive.list() == [] { return expect_empty(archive) }
     expect restored(archive) == [1, 2, 3, 4] and archive.check() == []
+  }
+}
+
+// It stores some snapshots, deletes one by hand, trims, and may then lose all that are left.
+data Round {
+  stores: Int where 0 <= it <= 3,
+  deleted: u8?,
+  keep: Int where 1 <= it <= 3,
+  loses_all: Bool,
+}
+
+test "an archive with no snapshots is empty only if none was ever trimmed" (rounds: [Round; 4]) {
+  archive = empty_archive("backups")
+  var has_trimmed = false
+  with Sink = archive, Table = layout {
+    for round in rounds {
+      for _ in 0..round.stores { _ = store(:full) }
+      if round.deleted is some(choice) and listed_numbers(archive).get(choice % 3) is some(number) {
+        io.remove(file_of(number))
+      }
+
+      if archive.list() != [] and archive.trim(round.keep) != [] { has_trimmed = true }
+      if not round.loses_all { continue }
+      for number in listed_numbers(archive) { io.remove(file_of(number)) }
+      Disk.restart(0)
+      if has_trimmed { expect_lost(archive) } else { expect_empty(archive) }
+    }
   }
 }
