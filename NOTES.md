@@ -44,6 +44,7 @@
 - What an unfinished snapshot leaves in an archive is gone once the next one finishes.
 - A restore that meets damage names the damaged snapshot, and never steps back to an older one.
 - An archive's folder has to exist. A missing one is a `:disk` error and never `:empty`, so that a mistyped path doesn't start a table from zeros.
+- An archive that's `:lost` lists nothing, and a restore by number fails with `:not_stored`. It takes a snapshot from any table, as an empty one does, and then no longer reports the loss.
 - An archive leaves other files in its folder alone, and follows no link there. Its files get the program's usual permissions.
 - An archive that has lost its marker file goes by the id in its snapshots, and the next snapshot puts the marker back. If they disagree, or there are two markers, reading fails with `:mixed` and snapshots are refused.
 - If two files have one snapshot's number, that snapshot counts as swapped.

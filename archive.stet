@@ -30,9 +30,10 @@ pub fn Archive.new(folder: Path) -> Archive { Archive { path: folder } }
 // - `empty`, `not_stored`: the archive has no snapshots, or none with that number. Neither is
 //   damage.
 // - `damaged`: the snapshot is, or one that it needs.
+// - `lost`: it has no snapshots, though it has been trimmed, and a trim always keeps one.
 // - `mixed`: the folder has several archives' files, and nothing shows which are its own.
 // - `disk`: the folder can't be read or trimmed, or the call was canceled or ran out of time.
-pub type ArchiveError = empty | not_stored(Int) | damaged(Damage) | mixed | disk(io.Error)
+pub type ArchiveError = empty | not_stored(Int) | damaged(Damage) | lost | mixed | disk(io.Error)
 
 ArchiveError is Shown {
   fn text(self) -> Text {
@@ -40,6 +41,7 @@ ArchiveError is Shown {
       :empty => "the archive has no snapshots"
       :not_stored(number) => "the archive has no snapshot {number}"
       :damaged(damage) => "{damage}"
+      :lost => "the archive has lost all of its snapshots"
       :mixed => "the folder has the files of more than one archive"
       :disk(error) => "{error}"
     }
@@ -100,6 +102,7 @@ pub fn Archive.check(self) -> List<Unrestorable> fails ArchiveError uses files.r
 }
 
 fn check_all(folder: io.Folder, catalog: Catalog) -> List<Unrestorable> {
+  if catalog.is_lost() { fail ArchiveError.lost }
   var causes = Map<Int, Damage>()
   for number in catalog.removed(folder) { causes[number] = Damage { number, problem: :missing } }
   for stamp in catalog.stored {

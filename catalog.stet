@@ -48,6 +48,7 @@ internal fn can_be_named(stamp: Stamp) -> Bool { parse_stamp(stem_of(stamp)) == 
 internal data Catalog {
   id: Int? = none,
   has_marker: Bool = false,
+  has_notice: Bool = false,
   stored: List<Stamp> = [],
   partial: List<Stamp> = [],
   tombstones: Set<Stamp> = Set(),
@@ -86,6 +87,8 @@ internal fn Catalog.read(folder: io.Folder) -> Catalog {
       } else if name.strip_prefix(tombstone_prefix) is some(rest)
           and parse_stamp(rest) is some(stamp) {
         catalog.tombstones.add(stamp)
+      } else if name == notice_name {
+        catalog.has_notice = true
       }
     }
   }
@@ -107,6 +110,11 @@ internal fn Catalog.read(folder: io.Folder) -> Catalog {
   catalog
 }
 
+// A trim always keeps a snapshot. One by an earlier version of this package left no notice.
+internal fn Catalog.is_lost(self) -> Bool {
+  @stored.is_empty() and (@has_notice or not @tombstones.is_empty())
+}
+
 // Whether any of its snapshots has since left the folder.
 internal fn Catalog.is_outdated(self, folder: io.Folder) -> Bool {
   latest = Catalog.read(folder)
@@ -121,6 +129,7 @@ internal fn Catalog.numbered(self, number: Int) -> [Stamp] {
 
 // Returns the snapshot with that number, or else the newest.
 internal fn Catalog.find(self, folder: io.Folder, number: Int?) -> Stamp {
+  if number is none and @is_lost() { fail ArchiveError.lost }
   wanted = number else return @stored.last() else fail ArchiveError.empty
   if @numbered(wanted).first() is some(stamp) { return stamp }
   if @removed(folder).has(wanted) { fail Damage { number: wanted, problem: :missing } }

@@ -63,6 +63,7 @@ fn trim_folder(folder: io.Folder, count: Int) -> List<Int> {
   // No snapshot can be stored meanwhile, so none can come to need one that's being removed.
   lock = lock_folder(folder)
   catalog = Catalog.read(folder)
+  if catalog.is_lost() { fail ArchiveError.lost }
   kept = find_kept(folder, catalog, count)
   unwanted = catalog.stored.filter(stamp => not kept.has(stamp))
   tombstones = tombstones_for(catalog, kept)

@@ -19,9 +19,8 @@ fn expect_empty(archive: Archive) {
 }
 
 fn expect_lost(archive: Archive) {
-  expect archive.check() fails _
-  expect archive.restore() fails _
-  _ = archive.restore() catch e { expect e is not :empty }
+  expect archive.check() fails :lost
+  expect archive.restore() fails :lost
 }
 
 test "an archive that lost its only snapshot says so, until it's given a full one" {
@@ -34,7 +33,7 @@ test "an archive that lost its only snapshot says so, until it's given a full on
     // Earlier versions of this package left only a tombstone.
     if each(false, true) { io.remove("backups/snaptable.trimmed") }
     expect_lost(archive)
-    expect archive.trim(1) fails _
+    expect archive.trim(1) fails :lost
     expect_lost(archive)
     expect store(:full) == (8, :full, 7, 4)
   }

@@ -15,6 +15,6 @@ test "the example fails and stores nothing, if the archive has lost its only sna
   }
 
   before = Fs.files
-  expect main() fails _
+  expect main() fails :lost
   expect Fs.files == before
 }
