@@ -1,0 +1,56 @@
+// A snapshot is swapped for one from a copy of the archive, which has gone its own way since.
+
+import io
+import snaptable { Kind, Sink, Table }
+import system { FakeDisk }
+import snaptable/archive { Archive, Damage, Unrestorable }
+import ./archive_helpers { copy_folder, file_of, grown_archive, names_ending, restored, set, store }
+
+with Fs, Disk, FileInfo, FileControl = FakeDisk.new()
+
+fn swap_in(number: Int) -> Damage {
+  name = names_ending(".snapshot", "copy").filter(it => it.starts_with(number.zero_pad(8)))[0]
+  io.remove(file_of(number))
+  io.copy_file("copy/{name}", "backups/{name}")
+  Damage { number, problem: :swapped }
+}
+
+// Stores a snapshot with each of these values in record 0.
+fn go_on(archive: Archive, values: [u8], kind: Kind, from: Int? = none) {
+  with Sink = archive, Table = archive.restore(from) {
+    for value in values {
+      set([0], [value])
+      _ = store(kind)
+    }
+  }
+}
+
+// The archive gets snapshots 7 and 8, and its copy gets a 7 of its own.
+fn forked_archive(kind: Kind) -> Archive {
+  archive = grown_archive()
+  copy_folder("backups", "copy")
+  go_on(archive, [8, 9], kind)
+  go_on(Archive.new("copy"), [99], kind)
+  archive
+}
+
+test "a copy's full snapshot is damage, and doesn't push good ones out" {
+  archive = forked_archive(:full)
+  cause = swap_in(7)
+  expect archive.check() == [Unrestorable { number: 7, cause }]
+  expect archive.restore(7) fails :damaged(cause)
+  expect restored(archive) == [9, 6, 9, 7] and restored(archive, 6) == [5, 6, 9, 7]
+
+  before = Fs.files
+  expect archive.trim(2) fails :damaged(cause)
+  expect Fs.files == before
+  expect archive.trim(1) == [1, 2, 3, 5, 6, 7] and archive.check() == []
+}
+
+test "a copy's changes are named for themselves, and for those that need them" {
+  archive = forked_archive(:changes)
+  cause = swap_in(7)
+  expect archive.check() == [Unrestorable { number: 7, cause }, Unrestorable { number: 8, cause }]
+  for number in [7, 8] { expect archive.restore(number) fails :damaged(cause) }
+  expect restored(archive, 6) == [5, 6, 9, 7]
+}
