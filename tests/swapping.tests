@@ -4,7 +4,9 @@ import io
 import snaptable { Kind, Sink, Table }
 import system { FakeDisk }
 import snaptable/archive { Archive, Damage, Unrestorable }
-import ./archive_helpers { copy_folder, file_of, grown_archive, names_ending, restored, set, store }
+import ./archive_helpers {
+  copy_folder, file_of, grown_archive, listed_numbers, names_ending, restored, set, store,
+}
 
 with Fs, Disk, FileInfo, FileControl = FakeDisk.new()
 
@@ -53,4 +55,38 @@ test "a copy's changes are named for themselves, and for those that need them" {
   expect archive.check() == [Unrestorable { number: 7, cause }, Unrestorable { number: 8, cause }]
   for number in [7, 8] { expect archive.restore(number) fails :damaged(cause) }
   expect restored(archive, 6) == [5, 6, 9, 7]
+}
+
+// A program restores the newest snapshot, or one that's `back` from that, and stores some more.
+data Run { back: Int where 0 <= it <= 2, stores: Int where 1 <= it <= 2, kind: Kind }
+
+fn play(archive: Archive, runs: [Run], value: u8) {
+  for run in runs {
+    from = listed_numbers(archive).reversed()[run.back]
+    go_on(archive, List.filled(run.stores, value), run.kind, from)
+  }
+}
+
+test "a swap of any snapshot but the newest is found, and never gives the copy's table" (
+  own_runs: [Run; 4],
+  copy_runs: [Run; 3],
+) {
+  archive = grown_archive()
+  copy_folder("backups", "copy")
+  play(archive, own_runs, 8)
+  play(Archive.new("copy"), copy_runs, 99)
+  numbers = listed_numbers(archive)
+  cause = swap_in(each(7..=9))
+
+  expect archive.check().has(Unrestorable { number: cause.number, cause })
+  expect archive.list().has(:damaged(cause))
+  expect archive.trim(numbers.count(number => number >= cause.number)) fails :damaged(_)
+  for number in numbers {
+    values = restored(archive, number) catch :damaged(damage) {
+      expect damage.problem is :swapped and 7 <= damage.number <= cause.number
+      continue
+    }
+
+    expect values[0] != 99
+  }
 }
