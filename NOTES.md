@@ -1,7 +1,7 @@
 # Notes
 
 ## Open questions
-- **Should a trim keep more than its count, when the newest snapshots need older ones?** It does for now, since removing a base would break rule 11. Those bases stay listed. So an archive that only gets snapshots of changes never shrinks, and needs a full one now and then. The other way is to rewrite the oldest kept changes as a full snapshot, which takes a table's worth of free disk and changes a stored file.
+- **Should a snapshot that counts as swapped still be believed about the one before it?** It is for now, since the later one is always believed. So a copy's 8 between your own 7 and 9 has both 7 and 8 reported, and your 7 only restores once that 8 is removed. The other way is to doubt only 8.
 
 ## Rules that must always hold
 1. A snapshot has every transaction from before its dividing line, and no part of any after it.
@@ -48,6 +48,7 @@
 - An archive leaves other files in its folder alone, and follows no link there. Its files get the program's usual permissions.
 - An archive that has lost its marker file goes by the id in its snapshots, and the next snapshot puts the marker back. If they disagree, or there are two markers, reading fails with `:mixed` and snapshots are refused.
 - If two files have one snapshot's number, that snapshot counts as swapped.
+- The next snapshot shows a swap by its label, which names its base and the one that was stored before it. Its records needn't be sound. It's passed over for the one after it if that label is damaged or another archive's, or if two files have its number.
 - A restored table lasts for one `with`. If it's lent to a second after it has been used, `Snapshot.begin` panics.
 - A trim's count includes snapshots that are listed as damaged, and leaves out those that were deleted by hand. One of those is reported for as long as the next snapshot, or changes that are based on it, are kept.
 - A trim checks the snapshots that it keeps even if it has nothing to remove.

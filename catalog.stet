@@ -12,7 +12,7 @@
 
 import io
 import ./archive { ArchiveError, Damage, Problem }
-import ./snapshot_file { Flaw, Label, read_label }
+import ./snapshot_file { Flaw, Label, read_label, read_label_alone }
 import ./snaptable { Stamp }
 
 internal const lock_name = "snaptable.lock"
@@ -161,13 +161,38 @@ internal fn Catalog.label(self, folder: io.Folder, stamp: Stamp) -> Label {
     result.stamp == stamp and result.archive == @id and result.is_possible()
   }
 
+  label = @own_label(folder, stamp, read_label)
+  if @is_disowned(folder, stamp) { fail Damage { number: stamp.number, problem: :swapped } }
+  label
+}
+
+// Fails unless the label is this archive's, fits its file's name, and has no rival for its number.
+fn Catalog.own_label(
+  self,
+  folder: io.Folder,
+  stamp: Stamp,
+  read: fn(io.File) -> Label fails Flaw | io.Error,
+) -> Label {
   swapped = Damage { number: stamp.number, problem: :swapped }
   if @numbered(stamp.number).any(other => other != stamp) { fail swapped }
 
   // A listing may miss a file that arrives during it, so only the open says that one is missing.
-  label = with_file(folder, stamp, file => read_label(file))
+  label = with_file(folder, stamp, read)
   if label.stamp != stamp or label.archive != @id { fail swapped }
   label
+}
+
+// Whether the next snapshot with a label to go by came after a different one of this number. A
+// copy of the archive has the same id, so nothing else shows up the copy's snapshots.
+fn Catalog.is_disowned(self, folder: io.Folder, stamp: Stamp) -> Bool {
+  for next in @stored[@stored.partition_point(it => it.number <= stamp.number)..] {
+    // A table never comes after another's snapshot with one of its own numbers.
+    if next.table == stamp.table { return false }
+    label = @own_label(folder, next, read_label_alone) catch Damage(_) { continue }
+    return [label.previous, label.base].any(it => it?.number == stamp.number and it != stamp)
+  }
+
+  false
 }
 
 // Returns the label of the snapshot that has to be restored before this one, if any does.

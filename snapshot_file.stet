@@ -120,9 +120,14 @@ internal fn FileWriter.is_at(self, folder: io.Folder, name: Str) -> Bool {
 // How a file differs from the one that was written.
 internal type Flaw = cut_short | altered
 
-internal fn read_label(file: io.File) -> Label {
+// This works even if the rest of the file is damaged.
+internal fn read_label_alone(file: io.File) -> Label {
   block = file.read_exact(0, label_size) else fail Flaw.cut_short
-  label = Label.decode(block) else fail Flaw.altered
+  Label.decode(block) else fail Flaw.altered
+}
+
+internal fn read_label(file: io.File) -> Label {
+  label = read_label_alone(file)
   size = file.size()
   if size < label.file_size() { fail Flaw.cut_short }
   if size > label.file_size() { fail Flaw.altered }

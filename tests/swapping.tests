@@ -57,6 +57,32 @@ test "a copy's changes are named for themselves, and for those that need them" {
   expect restored(archive, 6) == [5, 6, 9, 7]
 }
 
+test "the next snapshot shows a swap even if its records are cut short" {
+  archive = forked_archive(:full)
+  cause = swap_in(7)
+  io.save(file_of(8), io.read(file_of(8))[..260])
+  expect archive.restore(7) fails :damaged(cause)
+}
+
+test "it shows one of its base too, once those between them are gone or unreadable" {
+  archive = forked_archive(:full)
+  go_on(archive, [10], each(Kind.all), from: 7)
+  cause = swap_in(7)
+  if each(false, true) { io.remove(file_of(8)) } else { io.save(file_of(8), "") }
+  expect archive.restore(7) fails :damaged(cause)
+}
+
+test "the later snapshot is believed even if it's the copy's, until it's removed" {
+  archive = forked_archive(:full)
+  go_on(Archive.new("copy"), [99], :full)
+  has_ninth = each(false, true)
+  if has_ninth { go_on(archive, [10], :full) }
+  _ = swap_in(8)
+  expect archive.check().map(it => it.number) == if has_ninth { [7, 8] } else { [7] }
+  io.remove(file_of(8))
+  expect restored(archive, 7) == [8, 6, 9, 7]
+}
+
 // A program restores the newest snapshot, or one that's `back` from that, and stores some more.
 data Run { back: Int where 0 <= it <= 2, stores: Int where 1 <= it <= 2, kind: Kind }
 
