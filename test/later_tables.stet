@@ -1,7 +1,10 @@
-// Makes three tables, one after another. The later ones mustn't raise the process's peak by much.
+// Makes and restores tables of one layout, each after the last has gone. The later ones mustn't
+// raise the process's peak by much. slow/later_tables.sh gives it other layouts.
 
+import io
 import snaptable { Draft, Header, Layout, Sink, Snapshot, Summary, Table, Writer }
 import unix { Process }
+import snaptable/archive { Archive }
 
 const max_growth_mib = 16
 
@@ -27,18 +30,37 @@ fn use_new_table(layout: Layout) {
   with Sink = Discarder {}, Table = layout { fill_and_back_up(layout.records) }
 }
 
+fn mix_with_restored(archive: Archive, layout: Layout) {
+  with Sink = archive, Table = layout { fill_and_back_up(layout.records) }
+  for _ in 0..2 {
+    with Sink = Discarder {}, Table = archive.restore() { fill_and_back_up(layout.records) }
+  }
+
+  use_new_table(layout)
+}
+
 fn peak_mib() -> Int {
   :ok(_, _, bytes) = Process.resource_usage() else panic("the system doesn't give the peak")
   bytes >> 20
 }
 
+fn check_peak(tables: Str, first: Int) {
+  Console.print("  {tables} peaked at {peak_mib()} MiB, from {first}")
+  if peak_mib() > first + max_growth_mib { panic("that's too much more than the first table") }
+}
+
 fn main() {
-  layout = Layout { records: 4_200_000, record_size: 64 }
+  layout = match Env.args().map(word => word.to_int()) {
+    [] => Layout { records: 4_200_000, record_size: 64 }
+    [some(records), some(stripes)] => Layout { records, record_size: 64, stripes }
+    else => panic("give the numbers of records and stripes, or nothing")
+  }
+
+  Console.print("With {layout.records} records in {layout.stripes} stripes:")
   use_new_table(layout)
   first = peak_mib()
   for _ in 0..2 { use_new_table(layout) }
-  Console.print(
-    "{layout.records} records in {layout.stripes} stripes: {first}, then {peak_mib()} MiB"
-  )
-  if peak_mib() > first + max_growth_mib { panic("a later table took too much memory") }
+  check_peak("new tables", first)
+  io.with_temp_folder(folder => mix_with_restored(Archive.new(folder), layout))
+  check_peak("restored and new ones", first)
 }
