@@ -15,8 +15,7 @@ pub data Origin { archive: Int, snapshot: Stamp, stored: List<Stamp> }
 internal type Loader { layout: Layout, stripes: List<Records> }
 
 internal fn Loader.new(layout: Layout) -> Loader {
-  // Padding is only free in fresh memory. After an earlier table, the runtime has to clear it,
-  // which would take up to 2 MiB for each stripe.
+  make_room_for(layout)
   stripes = List.filled_by(
     layout.stripes,
     index => Records.padded(slot_count(layout, index), layout.record_size, padding: 0),

@@ -8,7 +8,7 @@ part restored, snapshot, stripes, transaction, writer
 import tasks
 import ./gate { Coordinator }
 import ./prefetcher { Prefetcher }
-import ./records { Records, is_record_of }
+import ./records { Records, is_record_of, release_freed_lists }
 import ./stripe { NotHere, Stripe, Tally, slot_count }
 
 // Each step of a snapshot is taken in one place, whose claims say when. Some of those list an
@@ -56,8 +56,19 @@ pub port Table {}
 
 pub Layout is Table {
   with Outlet = TableOutlet {}
-  with Stripes = List.filled_by(@stripes, index => LockedStripe { stripe: Stripe.new(self, index) })
+  with Stripes = new_stripes(self)
   with Gate = Coordinator.new(self)
+}
+
+// Keeps a table of this layout from taking more memory than it would as the program's first.
+fn make_room_for(layout: Layout) {
+  sizes = List.filled_by(layout.stripes, index => slot_count(layout, index) * layout.record_size)
+  release_freed_lists(sizes)
+}
+
+fn new_stripes(layout: Layout) -> List<LockedStripe> {
+  make_room_for(layout)
+  List.filled_by(layout.stripes, index => LockedStripe { stripe: Stripe.new(layout, index) })
 }
 
 // A Table's three parts are Stripes, Gate and Outlet. A caller only names them in a `uses` list.

@@ -1,7 +1,9 @@
 // Makes and restores tables of one layout, each after the last has gone. The later ones mustn't
 // raise the process's peak by much. slow/later_tables.sh gives it other layouts.
+//
+// With FOLDER set, a first run stores a table there, and a second begins by restoring that.
 
-import io
+import settings
 import snaptable { Draft, Header, Layout, Sink, Snapshot, Summary, Table, Writer }
 import unix { Process }
 import snaptable/archive { Archive }
@@ -30,13 +32,8 @@ fn use_new_table(layout: Layout) {
   with Sink = Discarder {}, Table = layout { fill_and_back_up(layout.records) }
 }
 
-fn mix_with_restored(archive: Archive, layout: Layout) {
-  with Sink = archive, Table = layout { fill_and_back_up(layout.records) }
-  for _ in 0..2 {
-    with Sink = Discarder {}, Table = archive.restore() { fill_and_back_up(layout.records) }
-  }
-
-  use_new_table(layout)
+fn use_restored_table(archive: Archive, records: Size) {
+  with Sink = Discarder {}, Table = archive.restore() { fill_and_back_up(records) }
 }
 
 fn peak_mib() -> Int {
@@ -49,6 +46,21 @@ fn check_peak(tables: Str, first: Int) {
   if peak_mib() > first + max_growth_mib { panic("that's too much more than the first table") }
 }
 
+fn start_with_new(layout: Layout) {
+  use_new_table(layout)
+  first = peak_mib()
+  for _ in 0..2 { use_new_table(layout) }
+  check_peak("new tables", first)
+}
+
+fn start_with_restored(archive: Archive, layout: Layout) {
+  use_restored_table(archive, layout.records)
+  first = peak_mib()
+  use_new_table(layout)
+  for _ in 0..2 { use_restored_table(archive, layout.records) }
+  check_peak("restored and new ones", first)
+}
+
 fn main() {
   layout = match Env.args().map(word => word.to_int()) {
     [] => Layout { records: 4_200_000, record_size: 64 }
@@ -57,10 +69,9 @@ fn main() {
   }
 
   Console.print("With {layout.records} records in {layout.stripes} stripes:")
-  use_new_table(layout)
-  first = peak_mib()
-  for _ in 0..2 { use_new_table(layout) }
-  check_peak("new tables", first)
-  io.with_temp_folder(folder => mix_with_restored(Archive.new(folder), layout))
-  check_peak("restored and new ones", first)
+  folder = settings.path("FOLDER") else return start_with_new(layout)
+  archive = Archive.new(folder)
+  if archive.list() != [] { return start_with_restored(archive, layout) }
+  start_with_new(layout)
+  with Sink = archive, Table = layout { fill_and_back_up(layout.records) }
 }
