@@ -96,21 +96,34 @@ fn main() {
 | Call | What it does |
 |-|-|
 | `Archive.new(folder)` | Names a folder, which has to exist. |
-| `with Sink = archive` | Stores each snapshot that finishes. `finish` only succeeds once the snapshot would survive a power cut. A disk error or a refusal is `:not_delivered`, and fails no commit. |
+| `with Sink = archive` | Stores each snapshot that finishes. `finish` only succeeds once all of the snapshot is in the folder, and would survive a power cut. A disk error or a refusal is `:not_delivered`, and fails no commit. |
 | `archive.list()` | Gives each snapshot, oldest first, as `:stored` with its `number`, `kind`, `base`, count of `records` and the table's `layout`, or else as `:damaged`. It reads no records. |
-| `archive.check()` | Reads everything, and returns the snapshots that can't be restored, each with its `cause`. |
-| `archive.restore(number, stripes, spare_bytes, batch_bytes)` | Returns a table for one `with`. All of the arguments are optional, and the default is the newest snapshot in its own layout. It fails with `:empty` or `:not_stored(number)` if there's no such snapshot, and with `:damaged(damage)`, which names the one at fault, if that or one that it needs is missing, cut short, altered or swapped. |
-| `archive.trim(count)` | Keeps the newest `count` listed snapshots, **and any older ones that they need.** It removes the rest, damaged or not, and returns their numbers, oldest first. It fails with `BadCount` if `count` is below 1, and with `:damaged(damage)` if one that it would keep can't be restored. It has then removed nothing. |
+| `archive.check()` | Reads everything, and returns the snapshots that can't be restored, each with its `cause`. It fails with `:lost` if a trimmed archive has no snapshots left. |
+| `archive.restore(number, stripes, spare_bytes, batch_bytes)` | Returns a table for one `with`. All of the arguments are optional, and the default is the newest snapshot in its own layout. It fails with `:empty` or `:not_stored(number)` if there's no such snapshot, and with `:damaged(damage)`, which names the one at fault, if that or one that it needs is missing, cut short, altered or swapped. If a trimmed archive has none left, asking for the newest fails with `:lost`. |
+| `archive.trim(count)` | Keeps the newest `count` listed snapshots, **and any older ones that they need.** It removes the rest, damaged or not, and returns their numbers, oldest first. It fails with `BadCount` if `count` is below 1, and with `:damaged(damage)` if one that it would keep can't be restored, or with `:lost` as the check does. It has then removed nothing. |
 
-A restored table's base is the snapshot that it came from, and its numbers go on from the archive's highest. So going back to an older snapshot loses none of the later ones. An archive that holds snapshots takes more only from the table that stored its newest, or from one restored from it since then. It also refuses changes whose base it lacks. Listing, checking and restoring only read, and work while another program is storing or trimming.
+A restored table's base is the snapshot that it came from, and its numbers go on from the archive's highest. So going back to an older snapshot loses none of the later ones. An archive that holds snapshots takes more only from the table that stored its newest, or from one restored from it since then. It also refuses changes whose base it lacks. Listing, checking and restoring only read, and work while another program is storing or trimming. However long it's paused, a restore of the newest gives the snapshot that was newest when it began, or a later one. A list has such a snapshot too, and a check covers one. For that, the program that trims needs this version of the package as well.
 
 A trimmed snapshot is as if it had never been stored. Trimming needs no table, and works while another program is serving and storing. It holds the folder's lock while it reads all that it keeps, so a snapshot that finishes meanwhile fails with `:not_delivered`. A trim that finds the folder locked fails with a `:disk` error of `:busy`. After any disk error or a crash, trim again to finish the job.
 
 Each snapshot is one file, with 8 bytes for each record beyond its value. catalog.stet lists the folder's files. These are the limits:
 - **If the newest snapshot is removed whole, it looks as if it was never taken,** and the one before it is restored by default. An older one is reported as missing while the next one, or changes that are based on it, are still there.
+- **An archive that was never trimmed looks empty once it has lost all of its snapshots.** So does one whose trims never removed any.
+- **A snapshot from a copy of the archive only counts as swapped if the next one shows that it came after a different one of that number.** So a swap of the newest may go unnoticed, as may all but the last of several in a row. The later snapshot is always the one believed, so a copy's can have your own reported as swapped. Yours restores again once the copy's is removed.
+- Storing doesn't read a snapshot back. If another program alters its bytes meanwhile, only a check, a restore or a trim finds that.
 - Damage is found by 64-bit checksums and random ids. They catch accidents, but not someone who forges a file, or swaps the `.archive` marker along with it.
 - Storing changes checks their base's label and size, and reads no further back. So run `check` now and then, and take a full snapshot if it finds damage.
 - Changes need every base back to a full snapshot. So take a full one now and then, or a trim will have nothing that it can remove.
+
+**To move an archive safely:**
+1. Let any running snapshot or trim end, and start no more. Tables can go on serving.
+2. Copy the folder with all that's in it, as by `cp -a old new && sync`.
+3. Have the archive's path lead to the copy, by changing a link or renaming the folders.
+4. Run `check`, and see that `list` ends with your newest snapshot, before you go on or remove the old folder.
+
+If the path is switched to a copy before you call `finish`, that snapshot fails with `:not_delivered`, and the next has its changes. One that finishes between the copy and the switch is only in the old folder.
+
+**To start afresh,** as after `:lost`, use a new folder, or stop the programs that use this one and delete every file in it. To keep the data instead, have a table that's still serving store a full snapshot there.
 
 ## Which sink gets a snapshot
 **A table's snapshots all go to the `Sink` that was provided before it,** as in `with Sink = …, Table = layout`. That's the nearest one when the table is made, and it gets every call, from the copier and from the writers. A `with Sink` inside the table's block gets none of them, and `stet check` warns of it as `unused-provider`.
@@ -143,6 +156,11 @@ Each stripe goes from *rest* to *prepare*, one at a time. The line is then drawn
 In *capture*, the first writer to change a record that the copier still needs saves the old value in the stripe's spare space. If that's full, the writer gives the value to the sink itself, after it has unlocked. Beyond the records, the table takes two bits for each, the spare space, and one batch.
 
 In a large table, most of a commit's time goes in waiting for memory. So writers and the copier prefetch their records before they lock a stripe, and a large stripe is padded so that most of it is in huge pages, unless it was restored. The prefetching uses `parallel.Settling`, which Stet marks as experimental.
+
+Padding takes no memory only while it's fresh. So making or restoring a large table first has the runtime give freed lists back to the system, which takes 20 to 50 ms for ten million records. A later table then peaks within 16 MiB of an earlier one like it, as slow/later_tables.sh measures in 40 layouts. These are the limits:
+- That relies on how this version of Stet's runtime treats freed lists. test/later_tables.stet fails if it changes.
+- The runtime may keep the memory of stripes under 2 MiB, and not use it for larger ones. Ten million records in 128 stripes peaked at 870 MiB after a table in 1,024, where alone they take 616.
+- A restored table can take more than a new one, even as a program's first. With ten million records in 64 stripes, it took 649 MiB to a new one's 615.
 
 ## Speed
 bench/carrier/main.stet fills ten million records of 64 bytes. Three threads then run 30 million transactions, while a fourth takes a snapshot for each million. These are the medians of seven runs on a virtual machine with four cores, whose speed drifts by up to two times:
@@ -210,17 +228,20 @@ That proof has its own short copy of how a table is set up, and of the writers' 
 - It finishes only the snapshot that it last started, and only if that brought the right count of records.
 
 **The archive** (storing.stet, trimming.stet, catalog.stet, archive.stet)
-- It reports a snapshot as finished just when a durable rename has stored it, and it syncs the file and the folder before that rename.
+- It reports a snapshot as finished just when a durable rename has stored it, and it syncs the file and the folder before that rename. It only renames a file that has passed its test of being the one that it wrote.
 - It decides whether to take a snapshot by what it finds in the folder after it has taken the lock. If it finds any snapshots, it refuses a table that stored none of them and wasn't restored. It refuses changes unless their base is the table of zeros, or it has found that base in the folder. It doesn't read the base's records.
 - A restore gives a table only after it has read the snapshot that it picked, and each one that this needs, oldest first and with no fault found. They all carry this archive's id. If it meets damage, it picks again only if it finds that a snapshot has left the folder meanwhile.
 - A trim lists the snapshots after it has taken the lock. It keeps the last `count` on that list, and any that those need. If it succeeds, it has removed the rest of the list.
-- A trim removes nothing until it has read each snapshot that it keeps with no fault found, and synced the folder.
+- A trim removes nothing until it has read each snapshot that it keeps with no fault found, replaced the file by which readers notice it, and synced the folder.
 - The compiler checks that listing, checking and restoring only read files, and that trimming can't reach a table.
 
-Most of these rules start from the archive's list of its folder. **That the list is complete and oldest first isn't proved.** A reader's list can miss the newest snapshot while another program stores and trims (REVIEWS.md, bugs 1 and 2).
+Most of these rules start from the archive's list of its folder. **That the list is complete and oldest first isn't proved.**
 
 **Only tested**
 - That a restore picks the snapshot that you asked for, or else the newest. That the table's base is then that snapshot, and that its numbers go on from the archive's highest.
+- That no reader misses the newest snapshot while another program stores and trims. slow/readers.py also tries that on a real disk.
+- That storing tells its own file from a copy, and notices if that's cut short.
+- That a lost archive is told from an empty one, and a copy's snapshot from the archive's own.
 - That storing and trimming keep the folder locked until they're done.
 - That a restored table has the bytes that were stored, that damage is found and named, and what `list` and `check` report. The tests change each byte of a small snapshot, and cut it at each byte.
 - That an archive survives a kill, a power cut or a failing disk at each step, and that programs which share it never mix their snapshots. Those tests use a simulated disk.
