@@ -1,27 +1,21 @@
 # Notes
 
-## Open questions
-- **Should a snapshot that counts as swapped still be believed about the one before it?** It is for now, since the later one is always believed. So a copy's 8 between your own 7 and 9 has both 7 and 8 reported, and your 7 only restores once that 8 is removed. The other way is to doubt only 8.
-
 ## Rules that must always hold
 1. A snapshot has every transaction from before its dividing line, and no part of any after it.
 2. A transaction changes all of its records or none, and nobody sees it half done.
 3. An old value is saved at most once, and only if the copier still needs it.
-4. Taking or abandoning a snapshot never changes the live table, and never makes a commit fail.
+4. Taking a snapshot, abandoning one or trimming an archive never changes a live table, and never makes a commit fail.
 5. Saved values never take more than the spare space, and no writer waits for the copier to make room.
 6. A snapshot of changes misses no change since its base, across restarts too, and has no record that didn't change.
-7. A snapshot that lost a record is never reported as finished. Whatever sinks a program provides, `finish` succeeds only if the one that was started got each record once, and is the one that's told to finish.
+7. A snapshot is reported as finished only if the sink that was started got each record once, and is the one that's told to finish, whatever sinks a program provides. An archive by then holds all of it, and it would survive a power cut. Any other snapshot is absent from the archive, or whole.
 8. A writer never reads or changes a table other than its own.
 9. A replica's image is always a whole table as it was at one line.
 10. A restored table is exactly the table at that snapshot's line, or there's no table.
-11. Every snapshot that an archive lists can be restored, unless its files were harmed from outside.
-12. An archive reports a snapshot as finished only once it would survive a power cut. Any other is absent or whole.
-13. An archive that holds snapshots takes more only from the table that stored its newest, or from one restored from it since then.
-14. Listing, checking and restoring change nothing that's stored. The package reaches no files outside an archive's folder.
-15. Trimming never removes one of the newest snapshots that it was asked to keep, or one that they need.
-16. Trimming never changes a live table, or makes a commit fail.
-17. Unless files were harmed from outside, restoring the newest never misses a snapshot that had finished before it began. A list has that one or a later one, and a check covers one. No reader makes a snapshot or a trim fail.
-18. A snapshot is reported as finished only if the archive holds all of it.
+11. Every snapshot that an archive lists can be restored, unless its files were harmed from outside. A trim never removes one of the newest that it was asked to keep, or one that they need.
+12. An archive that holds snapshots takes more only from the table that stored its newest, or from one restored from it since then.
+13. Listing, checking and restoring change nothing that's stored, and never make a snapshot or a trim fail.
+14. Unless files were harmed from outside, restoring the newest never misses a snapshot that had finished before it began. A list has that one or a later one, and a check covers one.
+15. The package reaches no files outside an archive's folder.
 
 ## Other rules
 - One snapshot runs at a time. Another `begin` fails with `:busy`, and doesn't wait.
@@ -48,7 +42,7 @@
 - An archive leaves other files in its folder alone, and follows no link there. Its files get the program's usual permissions.
 - An archive that has lost its marker file goes by the id in its snapshots, and the next snapshot puts the marker back. If they disagree, or there are two markers, reading fails with `:mixed` and snapshots are refused.
 - If two files have one snapshot's number, that snapshot counts as swapped.
-- The next snapshot shows a swap by its label, which names its base and the one that was stored before it. Its records needn't be sound. It's passed over for the one after it if that label is damaged or another archive's, or if two files have its number.
+- The next snapshot shows a swap by its label, which names its base and the one that was stored before it. It's believed even if its records aren't sound, or it counts as swapped itself. So a copy's 8 between your own 7 and 9 has both 7 and 8 reported. It's passed over for the one after it if that label is damaged or another archive's, or if two files have its number.
 - A restored table lasts for one `with`. If it's lent to a second after it has been used, `Snapshot.begin` panics.
 - A trim's count includes snapshots that are listed as damaged, and leaves out those that were deleted by hand. One of those is reported for as long as the next snapshot, or changes that are based on it, are kept.
 - A trim checks the snapshots that it keeps even if it has nothing to remove.
