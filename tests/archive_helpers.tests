@@ -98,8 +98,8 @@ pub fn expect_sound(archive: Archive) {
 
 pub fn listed_numbers(archive: Archive) -> List<Int> { rows(archive).map(row => row.0) }
 
-pub fn tombstone_count() -> Int {
-  io.list_names("backups").count(name => name.starts_with("trimmed-"))
+pub fn tombstone_names() -> List<Text> {
+  io.list_names("backups").filter(name => name.starts_with("trimmed-"))
 }
 
 pub fn rows(archive: Archive) -> List<Row> {

@@ -89,6 +89,22 @@ test "a removed snapshot is missed even if none needs it" {
   expect_unrestorable(archive, [4], Damage { number: 4, problem: harm(4, :remove) })
 }
 
+test "changes still finish once their base's base is deleted, and a full snapshot mends that" {
+  archive = grown_archive()
+  cause = Damage { number: 5, problem: :missing }
+  with Sink = archive, Table = archive.restore() {
+    io.remove(file_of(5))
+    set([0], [8])
+    expect store(:changes) == (7, :changes, 6, 1)
+    expect archive.restore() fails :damaged(cause)
+    expect_unrestorable(archive, [5, 6, 7], cause)
+    expect store(:full) == (8, :full, 7, 4)
+  }
+
+  expect restored(archive, 8) == [8, 6, 9, 7]
+  expect archive.trim(1) == [1, 2, 3, 6, 7] and archive.check() == []
+}
+
 test "a listing shows a snapshot whose label is damaged, among the others" {
   archive = first_archive()
   io.save(file_of(3), "")
@@ -132,6 +148,25 @@ test "an archive that has lost its marker still works, and gets it back" {
   io.remove("backups/{markers[0]}")
   with Sink = archive, Table = archive.restore() { _ = store(:changes) }
   expect names_ending(".archive") == markers and restored(archive) == [0, 2, 9, 4]
+}
+
+fn error_of_listing(archive: Archive) -> io.Error {
+  _ = archive.list() catch :disk(error) { return error }
+  panic("it was listed")
+}
+
+test "with the marker lost, a link or a folder in a snapshot's place fails each call, and is named" {
+  archive = grown_archive()
+  path = file_of(2)
+  io.remove(path)
+  if each(false, true) { io.make_folders(path) } else { file_details.make_symlink("nothing", path) }
+  io.remove("backups/{names_ending(".archive")[0]}")
+
+  error = error_of_listing(archive)
+  expect error.path.contains("00000002-")
+  expect archive.check() fails :disk(error)
+  expect archive.restore() fails :disk(error)
+  expect archive.trim(3) fails :disk(error)
 }
 
 test "nothing is restored if it isn't clear which archive the folder has" {

@@ -4,7 +4,8 @@ import io
 import snaptable { Kind, Sink, Snapshot, Table }
 import system { FakeDisk }
 import ./archive_helpers {
-  empty_archive, file_of, first_archive, first_rows, layout, restored, rows, set, store,
+  empty_archive, file_of, first_archive, first_rows, grown_archive, layout, restored, rows, set,
+  store,
 }
 
 with Fs, Disk, FileInfo, FileControl = FakeDisk.new()
@@ -19,6 +20,17 @@ test "a restored table's changes go on from the newest snapshot" {
 
   expect rows(archive) == first_rows + [(5, :changes, 4, 0), (6, :changes, 5, 1)]
   expect restored(archive, 6) == [0, 2, 9, 0]
+}
+
+test "a record that's changed back to its restored value is among the next changes" {
+  archive = grown_archive()
+  with Sink = archive, Table = archive.restore() {
+    set([0], [8])
+    set([0], [5])
+    expect store(:changes) == (7, :changes, 6, 1)
+  }
+
+  expect restored(archive, 7) == [5, 6, 9, 7]
 }
 
 test "going back to an older snapshot loses none of the later ones" {

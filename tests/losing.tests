@@ -41,6 +41,18 @@ test "an archive that lost its only snapshot says so, until it's given a full on
   expect restored(archive) == [5, 6, 9, 7] and archive.check() == []
 }
 
+test "a lost archive lists nothing, and takes a new table's first snapshot" {
+  archive = grown_archive()
+  _ = archive.trim(2)
+  for number in [5, 6] { io.remove(file_of(number)) }
+  expect archive.list() == []
+  expect archive.restore(6) fails :not_stored(6)
+  expect_lost(archive)
+
+  with Sink = archive, Table = layout { expect store(:full) == (1, :full, 0, 4) }
+  expect restored(archive) == [0, 0, 0, 0] and archive.check() == []
+}
+
 test "a folder that's emptied starts afresh, wherever its first snapshot is killed" {
   archive = grown_archive()
   _ = archive.trim(1)

@@ -4,7 +4,7 @@ import tasks
 import snaptable/archive { Archive }
 import snaptable/replica { Backup, Replica }
 import ./archive_helpers {
-  all_ids, empty_archive, first_archive, layout, records, restored, set, store,
+  all_ids, empty_archive, first_archive, grown_archive, layout, records, restored, set, store,
 }
 
 with Fs, Disk, FileInfo, FileControl = FakeDisk.new()
@@ -44,6 +44,13 @@ test "a restored table has the archive's layout, apart from what's chosen" {
   table = archive.restore(stripes: stripes, spare_bytes: 0, batch_bytes: 1)
   expect table.layout == Layout { ..layout, stripes, spare_bytes: 0, batch_bytes: 1 }
   with Sink = archive, Table = take table { expect records() == [0, 2, 9, 4] }
+}
+
+test "a restored table names an id that's out of range before one that's repeated" {
+  archive = grown_archive()
+  with Sink = archive, Table = archive.restore() {
+    expect set([0, 0, 9], [1, 1, 1]) fails :out_of_range(9)
+  }
 }
 
 test "a restore that's canceled blames no snapshot" {

@@ -3,7 +3,8 @@ import snaptable { Kind, Sink, Snapshot, Table }
 import system { FakeDisk }
 import snaptable/archive { Archive }
 import ./archive_helpers {
-  empty_archive, file_of, first_archive, first_rows, layout, names_ending, rows, set, store,
+  empty_archive, file_of, first_archive, first_rows, grown_archive, layout, names_ending, restored,
+  rows, set, store,
 }
 
 with Fs, Disk, FileInfo, FileControl = FakeDisk.new()
@@ -55,6 +56,20 @@ test "the next snapshot removes what an abandoned one left, and no other file" {
   expect rows(archive) == [(2, :full, 0, 4)]
   expect names_ending(".partial") == ["1-1.partial", "notes.partial"]
   for name in others { expect io.read_text("backups/{name}") == "mine" }
+}
+
+test "a snapshot whose unfinished file is deleted isn't delivered, and the next has its changes" {
+  archive = grown_archive()
+  with Sink = archive, Table = archive.restore() {
+    set([0], [8])
+    snapshot = Snapshot.begin(:full)
+    for name in names_ending(".partial") { io.remove("backups/{name}") }
+    expect snapshot.finish() fails :not_delivered(_)
+    expect restored(archive) == [5, 6, 9, 7]
+    expect store(:changes) == (8, :changes, 6, 1)
+  }
+
+  expect restored(archive, 8) == [8, 6, 9, 7] and archive.check() == []
 }
 
 test "a folder that's missing isn't taken for an empty archive" {

@@ -4,7 +4,7 @@ import snaptable { Sink, Table }
 import system { FakeDisk }
 import snaptable/archive { Archive, Damage }
 import ./archive_helpers {
-  expect_sound, grown_archive, listed_numbers, names_ending, restored, store, tombstone_count,
+  expect_sound, grown_archive, listed_numbers, restored, store, tombstone_names,
 }
 
 with Fs, Disk, FileInfo, FileControl = FakeDisk.new()
@@ -37,7 +37,7 @@ fn expect_next_to_finish(archive: Archive, is_finished: Bool) {
   expect archive.trim(2) == left
 
   Disk.restart(0)
-  expect listed_numbers(archive) == [5, 6] and tombstone_count() == 1
+  expect listed_numbers(archive) == [5, 6] and tombstone_names().size == 1
   expect_sound(archive)
 }
 

@@ -3,8 +3,8 @@ import snaptable { Kind, Sink, Snapshot, Table }
 import system { FakeDisk }
 import snaptable/archive { Archive, BadCount, Damage, Unrestorable }
 import ./archive_helpers {
-  empty_archive, file_of, grown_archive, grown_numbers, expect_sound, layout, listed_numbers,
-  names_ending, records, restored, set, store, tombstone_count,
+  empty_archive, expect_sound, file_of, grown_archive, grown_numbers, layout, listed_numbers,
+  names_ending, records, restored, set, store, tombstone_names,
 }
 
 with Fs, Disk, FileInfo, FileControl = FakeDisk.new()
@@ -95,6 +95,23 @@ test "one that was deleted by hand is reported until the next is trimmed" {
   expect archive.trim(2) == [3] and archive.check() == []
 }
 
+test "a trim's count leaves out a snapshot that was deleted by hand" {
+  archive = grown_archive()
+  io.remove(file_of(3))
+  expect archive.trim(3) == [] and archive.check() == [missing(3)]
+  expect archive.trim(2) == [1, 2] and archive.check() == [missing(3)]
+}
+
+test "a trimmed snapshot whose tombstone is deleted counts as missing, and no older one does" {
+  archive = grown_archive()
+  expect archive.trim(2) == [1, 2, 3]
+  for name in tombstone_names() { io.remove("backups/{name}") }
+  expect archive.check() == [missing(3)]
+  expect archive.restore(3) fails :damaged(Damage { number: 3, problem: :missing })
+  expect archive.restore(2) fails :not_stored(2)
+  expect restored(archive) == [5, 6, 9, 7]
+}
+
 test "the base of a kept snapshot is kept too" {
   archive = grown_archive()
   expect archive.trim(4) == []
@@ -141,7 +158,7 @@ test "a folder that's trimmed after each backup doesn't grow" {
     for _ in 0..10 {
       _ = store(:full)
       _ = archive.trim(1)
-      expect tombstone_count() == 1 and io.list_names("backups").size == 5
+      expect tombstone_names().size == 1 and io.list_names("backups").size == 5
     }
   }
 }
