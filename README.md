@@ -106,7 +106,7 @@ A restored table's base is the snapshot that it came from, and its numbers go on
 
 A trimmed snapshot is as if it had never been stored. Trimming needs no table, and works while another program is serving and storing. It holds the folder's lock while it reads all that it keeps, so a snapshot that finishes meanwhile fails with `:not_delivered`. A trim that finds the folder locked fails with a `:disk` error of `:busy`. After any disk error or a crash, trim again to finish the job.
 
-Each snapshot is one file, with 8 bytes for each record beyond its value. catalog.stet lists the folder's files. These are the limits:
+Each snapshot is one file, with 8 bytes for each record beyond its value. file_names.stet lists the folder's files. These are the limits:
 - **If the newest snapshot is removed whole, it looks as if it was never taken,** and the one before it is restored by default. An older one is reported as missing while the next one, or changes that are based on it, are still there.
 - **An archive that was never trimmed looks empty once it has lost all of its snapshots.** So does one whose trims never removed any.
 - **A snapshot from a copy of the archive only counts as swapped if the next one shows that it came after a different one of that number.** So a swap of the newest may go unnoticed, as may all but the last of several in a row. The later snapshot is always the one believed, so a copy's can have your own reported as swapped. Yours restores again once the copy's is removed.

@@ -12,9 +12,10 @@ part storing, trimming
 import clock
 import io
 import tasks
-import ./catalog {
-  Catalog, can_be_named, lock_name, marker_name, next_notice_name, notice_name, partial_name,
-  stored_name, tombstone_name, with_file,
+import ./catalog { Catalog, with_file }
+import ./file_names {
+  can_be_named, lock_name, marker_name, next_notice_name, notice_name, partial_name, stored_name,
+  tombstone_name,
 }
 import ./snapshot_file { FileWriter, Label, check_entries, read_entries }
 import ./snaptable {

@@ -1,47 +1,10 @@
-// What's in an archive's folder. It has these files, and any others are left alone:
-// - `NUMBER-TABLE.snapshot`: a stored snapshot. It's whole when it gets this name, and never
-//   changes after that, so readers need no lock.
-// - `NUMBER-TABLE.partial`: one that's being stored, or that never finished.
-// - `ID.archive`: an empty *marker*, whose name has the archive's random id. Each snapshot's label
-//   has that too, which shows up another archive's.
-// - `trimmed-NUMBER-TABLE`: an empty *tombstone*, which shows that a snapshot was trimmed and not
-//   lost. It's only there while the next snapshot is, whose label still names that one.
-// - `snaptable.lock`: locked while a snapshot is being finished, or the archive trimmed.
-// - `snaptable.trimmed`: an empty *notice*, which each trim replaces before it removes anything.
-//   The next one is made as `snaptable.trimming`.
+// What one listing of an archive's folder shows.
 
 import io
 import ./archive { ArchiveError, Damage, Problem }
+import ./file_names { notice_name, parse_name, stored_name, tombstone_name }
 import ./snapshot_file { Flaw, Label, read_label, read_label_alone }
 import ./snaptable { Stamp }
-
-internal const lock_name = "snaptable.lock"
-internal const notice_name = "snaptable.trimmed"
-internal const next_notice_name = "snaptable.trimming"
-const tombstone_prefix = "trimmed-"
-
-internal fn stored_name(stamp: Stamp) -> Text { "{stem_of(stamp)}.snapshot" }
-
-internal fn partial_name(stamp: Stamp) -> Text { "{stem_of(stamp)}.partial" }
-
-internal fn tombstone_name(stamp: Stamp) -> Text { "{tombstone_prefix}{stem_of(stamp)}" }
-
-internal fn marker_name(archive: Int) -> Text { "{archive.hex(16)}.archive" }
-
-fn stem_of(stamp: Stamp) -> Text { "{stamp.number.zero_pad(8)}-{stamp.table.hex(16)}" }
-
-fn parse_stamp(stem: Str) -> Stamp? {
-  (number, table) = stem.cut('-')
-  stamp = Stamp {
-    number: try Size.of(try number.bytes.parse_digits(10)),
-    table: try (try table).bytes.parse_digits(16),
-  }
-
-  if stamp.number >= 1 and stem_of(stamp) == stem { stamp } else { none }
-}
-
-// A table's own stamps always can. One from a header that was built by hand might not.
-internal fn can_be_named(stamp: Stamp) -> Bool { parse_stamp(stem_of(stamp)) == stamp }
 
 // - `id`: the archive's, or none if nothing in the folder gives it.
 // - `stored`: oldest first.
@@ -76,38 +39,36 @@ fn list_between_trims(folder: io.Folder) -> List<Text> {
 }
 
 internal fn Catalog.read(folder: io.Folder) -> Catalog {
-  var catalog = Catalog {}, ids = List<Int>()
+  var catalog = Catalog {}, markers = List<Int>()
   for name in list_between_trims(folder) {
-    (stem, extension) = name.cut('.')
-    match extension else "" {
-      "snapshot" => if parse_stamp(stem) is some(stamp) { catalog.stored.push(stamp) }
-      "partial" => if parse_stamp(stem) is some(stamp) { catalog.partial.push(stamp) }
-      else => if stem.bytes.parse_digits(16) is some(id) and name == marker_name(id) {
-        ids.push(id)
-      } else if name.strip_prefix(tombstone_prefix) is some(rest)
-          and parse_stamp(rest) is some(stamp) {
-        catalog.tombstones.add(stamp)
-      } else if name == notice_name {
-        catalog.has_notice = true
-      }
+    file = parse_name(name) else continue
+    match file {
+      :stored(stamp) => catalog.stored.push(stamp)
+      :partial(stamp) => catalog.partial.push(stamp)
+      :tombstone(stamp) => catalog.tombstones.add(stamp)
+      :marker(id) => markers.push(id)
+      :notice => catalog.has_notice = true
     }
   }
 
   catalog.stored.sort_by_int(stamp => stamp.number)
-  catalog.has_marker = not ids.is_empty()
-
-  // Losing the marker mustn't lose the backups, so the snapshots can vouch for each other.
-  if not catalog.has_marker {
-    for stamp in catalog.stored {
-      file = folder.open(stored_name(stamp)) catch io.Error { reason: :missing, .. } { continue }
-      label = read_label(file) catch Flaw(_) { continue }
-      ids.push_unique(label.archive)
-    }
-  }
-
+  catalog.has_marker = not markers.is_empty()
+  ids = if catalog.has_marker { markers } else { read_archive_ids(folder, catalog.stored) }
   if ids.size > 1 { fail ArchiveError.mixed }
   catalog.id = ids.first()
   catalog
+}
+
+// Losing the marker mustn't lose the backups, so the snapshots can vouch for each other.
+fn read_archive_ids(folder: io.Folder, stored: [Stamp]) -> List<Int> {
+  var ids = List<Int>()
+  for stamp in stored {
+    file = folder.open(stored_name(stamp)) catch io.Error { reason: :missing, .. } { continue }
+    label = read_label(file) catch Flaw(_) { continue }
+    ids.push_unique(label.archive)
+  }
+
+  ids
 }
 
 // A trim always keeps a snapshot. One by an earlier version of this package left no notice.
