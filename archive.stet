@@ -7,7 +7,7 @@
 
 pub module
 
-part storing, trimming
+part reading, storing, trimming
 
 import clock
 import io
@@ -73,7 +73,7 @@ pub type Listed = stored(Stored) | damaged(Damage)
 
 // Returns the stored snapshots, oldest first.
 pub fn Archive.list(self) -> List<Listed> fails ArchiveError uses files.read {
-  @read(
+  @read_despite_trims(
     (folder, catalog) => catalog.stored.map(stamp => describe(folder, catalog, stamp)),
     shows_damage: snapshots => snapshots.any(listed => listed is :damaged(_)),
   )
@@ -99,7 +99,7 @@ Unrestorable is Shown {
 
 // Reads every snapshot, and returns those that can't be restored, oldest first.
 pub fn Archive.check(self) -> List<Unrestorable> fails ArchiveError uses files.read {
-  @read(check_all, shows_damage: found => not found.is_empty())
+  @read_despite_trims(check_all, shows_damage: found => not found.is_empty())
 }
 
 fn check_all(folder: io.Folder, catalog: Catalog) -> List<Unrestorable> {
@@ -146,12 +146,12 @@ pub fn Archive.restore(
 
   // It only starts again if a snapshot has left the folder meanwhile, and never asks for another.
   claim before restore_from(number: asked) {
-    asked == number and (restore_from never called or last Catalog.is_outdated returned true)
+    asked == number and (restore_from never called or last has_any_gone returned true)
   }
 
   claim succeeds == (restore_from returned _)
 
-  @read(
+  @read_despite_trims(
     (folder, catalog) => restore_from(folder, catalog, number, stripes, spare_bytes, batch_bytes),
     shows_damage: _ => false,
   )
@@ -210,26 +210,6 @@ fn load(folder: io.Folder, catalog: Catalog, chain: [Label], layout: Layout) -> 
 
 fn read_records(folder: io.Folder, label: Label, visit: fn(Int, [u8])) {
   with_file(folder, label.stamp, file => read_entries(file, label, visit))
-}
-
-// Readers take no lock, so another program's trim can look like damage. They then start again.
-fn Archive.read<R: Owned>(
-  self,
-  work: fn(io.Folder, Catalog) -> R fails ArchiveError | Damage | io.Error,
-  shows_damage: fn(R) -> Bool,
-) -> R fails ArchiveError {
-  as_archive_call(() => {
-    folder = io.Folder.open_to_read(@path)
-    loop {
-      catalog = Catalog.read(folder)
-      outcome = work(folder, catalog) catch Damage(damage) {
-        if catalog.is_outdated(folder) { continue }
-        fail damage
-      }
-
-      if not (shows_damage(outcome) and catalog.is_outdated(folder)) { return outcome }
-    }
-  })
 }
 
 fn as_archive_call<R: Owned>(work: fn() -> R fails ArchiveError | Damage | io.Error) -> R

@@ -1,8 +1,8 @@
 // What one listing of an archive's folder shows.
 
 import io
-import ./archive { ArchiveError, Damage, Problem }
-import ./file_names { notice_name, parse_name, stored_name, tombstone_name }
+import ./archive { ArchiveError, Damage, Problem, list_between_trims }
+import ./file_names { parse_name, stored_name, tombstone_name }
 import ./snapshot_file { Flaw, Label, read_label, read_label_alone }
 import ./snaptable { Stamp }
 
@@ -15,27 +15,6 @@ internal data Catalog {
   stored: List<Stamp> = [],
   partial: List<Stamp> = [],
   tombstones: Set<Stamp> = Set(),
-}
-
-// A notice that can't be opened mustn't put the backups out of reach.
-fn open_notice(folder: io.Folder) -> io.File? {
-  folder.open(notice_name) catch e {
-    if e.reason is :missing | :denied | :link | :is_folder | :not_file { return none }
-    fail e
-  }
-}
-
-// A listing is only sure to have the files that were there throughout. So one that spans a store
-// and a trim can miss both the new snapshot and those before it. A trim that was already under way
-// does no harm, since it keeps the snapshot that was newest when the listing began.
-fn list_between_trims(folder: io.Folder) -> List<Text> {
-  loop {
-    // While this is open, no later notice can be given its inode.
-    notice = open_notice(folder)
-    before = if notice is some(file) { some(file.stat()) } else { folder.stat(notice_name) }
-    names = folder.list_names()
-    if folder.stat(notice_name) == before { return names }
-  }
 }
 
 internal fn Catalog.read(folder: io.Folder) -> Catalog {
@@ -74,12 +53,6 @@ fn read_archive_ids(folder: io.Folder, stored: [Stamp]) -> List<Int> {
 // A trim always keeps a snapshot. One by an earlier version of this package left no notice.
 internal fn Catalog.is_lost(self) -> Bool {
   @stored.is_empty() and (@has_notice or not @tombstones.is_empty())
-}
-
-// Whether any of its snapshots has since left the folder.
-internal fn Catalog.is_outdated(self, folder: io.Folder) -> Bool {
-  latest = Catalog.read(folder)
-  @stored.any(stamp => not latest.numbered(stamp.number).has(stamp))
 }
 
 // There's one at most, unless a file was put here from outside.
