@@ -12,11 +12,13 @@ part reading, storing, trimming
 import clock
 import io
 import tasks
-import ./catalog { Catalog, with_file }
+import ./catalog { Catalog }
+import ./chains { base_label, find_missing, read_chain }
 import ./file_names {
   can_be_named, lock_name, marker_name, next_notice_name, notice_name, partial_name, stored_name,
   tombstone_name,
 }
+import ./labels { unswapped_label, with_file }
 import ./snapshot_file { FileWriter, Label, check_entries, read_entries }
 import ./snaptable {
   Header, Kind, Layout, Loader, Origin, Restored, Sink, SinkError, Stamp, Summary,
@@ -80,7 +82,7 @@ pub fn Archive.list(self) -> List<Listed> fails ArchiveError uses files.read {
 }
 
 fn describe(folder: io.Folder, catalog: Catalog, stamp: Stamp) -> Listed {
-  label = catalog.label(folder, stamp) catch Damage(damage) { return :damaged(damage) }
+  label = unswapped_label(folder, catalog, stamp) catch Damage(damage) { return :damaged(damage) }
   :stored(Stored {
     number: stamp.number,
     kind: label.kind,
@@ -105,7 +107,10 @@ pub fn Archive.check(self) -> List<Unrestorable> fails ArchiveError uses files.r
 fn check_all(folder: io.Folder, catalog: Catalog) -> List<Unrestorable> {
   if catalog.is_lost() { fail ArchiveError.lost }
   var causes = Map<Int, Damage>()
-  for number in catalog.removed(folder) { causes[number] = Damage { number, problem: :missing } }
+  for number in find_missing(folder, catalog) {
+    causes[number] = Damage { number, problem: :missing }
+  }
+
   for stamp in catalog.stored {
     label = check_snapshot(folder, catalog, stamp) catch Damage(cause) {
       causes[stamp.number] = cause
@@ -127,9 +132,9 @@ fn check_snapshot(folder: io.Folder, catalog: Catalog, stamp: Stamp) -> Label {
     result.stamp == stamp and check_entries(_, result) returned _
   }
 
-  label = catalog.label(folder, stamp)
+  label = unswapped_label(folder, catalog, stamp)
   with_file(folder, stamp, file => check_entries(file, label))
-  _ = catalog.base_label(folder, label)
+  _ = base_label(folder, catalog, label)
   label
 }
 
@@ -166,11 +171,11 @@ fn restore_from(
   batch_bytes: Size?,
 ) -> Restored {
   // It tries one chain, so it never steps back to an older snapshot.
-  claim Catalog.chain.calls.size <= 1 and succeeds == (load returned _)
-  claim before Catalog.chain(_, _, stamp) { Catalog.find(number: number) returned stamp }
-  claim before load(_, _, chain, _) { Catalog.chain returned chain }
+  claim read_chain.calls.size <= 1 and succeeds == (load returned _)
+  claim before read_chain(_, _, stamp) { find_snapshot(number: number) returned stamp }
+  claim before load(_, _, chain, _) { read_chain returned chain }
 
-  chain = catalog.chain(folder, catalog.find(folder, number))
+  chain = read_chain(folder, catalog, find_snapshot(folder, catalog, number))
   wanted = chain[0]
   layout = Layout {
     ..wanted.layout,
@@ -180,6 +185,15 @@ fn restore_from(
   }
 
   load(folder, catalog, chain, layout)
+}
+
+// Returns the snapshot with that number, or else the newest.
+fn find_snapshot(folder: io.Folder, catalog: Catalog, number: Int?) -> Stamp {
+  if number is none and catalog.is_lost() { fail ArchiveError.lost }
+  wanted = number else return catalog.stored.last() else fail ArchiveError.empty
+  if catalog.numbered(wanted).first() is some(stamp) { return stamp }
+  if find_missing(folder, catalog).has(wanted) { fail Damage { number: wanted, problem: :missing } }
+  fail ArchiveError.not_stored(wanted)
 }
 
 fn load(folder: io.Folder, catalog: Catalog, chain: [Label], layout: Layout) -> Restored {

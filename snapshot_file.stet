@@ -121,13 +121,14 @@ internal fn FileWriter.is_at(self, folder: io.Folder, name: Str) -> Bool {
 internal type Flaw = cut_short | altered
 
 // This works even if the rest of the file is damaged.
-internal fn read_label_alone(file: io.File) -> Label {
+internal fn read_label_ignoring_size(file: io.File) -> Label {
   block = file.read_exact(0, label_size) else fail Flaw.cut_short
   Label.decode(block) else fail Flaw.altered
 }
 
-internal fn read_label(file: io.File) -> Label {
-  label = read_label_alone(file)
+// This also fails unless the file is just as long as its label says.
+internal fn read_label_checking_size(file: io.File) -> Label {
+  label = read_label_ignoring_size(file)
   size = file.size()
   if size < label.file_size() { fail Flaw.cut_short }
   if size > label.file_size() { fail Flaw.altered }

@@ -28,7 +28,7 @@ fn write_file(layout: Layout) -> Label {
 
 fn read_file() -> (Label, Entries) {
   file = io.open("file")
-  label = read_label(file)
+  label = read_label_checking_size(file)
   var entries = Entries()
   read_entries(file, label, (id, value) => entries.push((id, copy value)))
   (label, entries)

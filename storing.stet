@@ -58,10 +58,9 @@ fn admit(folder: io.Folder, catalog: Catalog, header: Header) {
   spec needs_base = header.kind is :changes and header.base != 0
   claim succeeds
     == (may_follow(catalog, header)
-      and (not needs_base
-        or any Catalog.label returned base {
-          base.stamp.number == header.base and base.archive == catalog.id
-        }))
+      and (not needs_base or any unswapped_label returned base {
+        base.stamp.number == header.base and base.archive == catalog.id
+      }))
 
   if not may_follow(catalog, header) {
     fail SinkError {
@@ -70,7 +69,7 @@ fn admit(folder: io.Folder, catalog: Catalog, header: Header) {
   }
 
   if header.kind is :changes and header.base != 0 {
-    _ = catalog.label(folder, base_of(header)) catch Damage(damage) {
+    _ = unswapped_label(folder, catalog, base_of(header)) catch Damage(damage) {
       fail SinkError { reason: "the archive lacks the base of these changes, since {damage}" }
     }
   }

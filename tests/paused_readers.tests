@@ -153,3 +153,23 @@ test "a check covers the snapshot that took the place of those that it listed" {
 
   expect found.map(it => it.number) == [2]
 }
+
+test "a trimmed snapshot isn't missing, even if a listing has neither it nor its tombstone" {
+  archive = archive_of([1, 2])
+  operation = each(1..=max_operations)
+  (found, (_, paused)) = tasks.all(
+    () => {
+      sim.sleep(500ms)
+      with Fs = PausedListing {} { archive.check() }
+    },
+    () => sim.pause_at_file_operation(
+      operation,
+      20s,
+      () => store_and_trim(archive),
+      _ => sim.sleep(1s),
+    ),
+  )
+
+  expect found == []
+  if operation == max_operations { expect paused is none }
+}
