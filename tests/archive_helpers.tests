@@ -1,4 +1,5 @@
-// The archive's tests use four records of one byte.
+// The archive's tests use four records of one byte. A *chain* is a full snapshot and the changes
+// that need it.
 
 import io
 import snaptable { Kind, Layout, Sink, Snapshot, Table, Writer }
@@ -10,11 +11,11 @@ pub const all_ids = [0, 1, 2, 3]
 // A snapshot's number, kind, base and count of records.
 pub type Row = (Int, Kind, Int, Int)
 
-pub const first_rows: List<Row> = [(1, :full, 0, 4), (3, :changes, 1, 1), (4, :changes, 3, 1)]
+pub const one_chain_rows: List<Row> = [(1, :full, 0, 4), (3, :changes, 1, 1), (4, :changes, 3, 1)]
 
-pub const grown_numbers: List<Int> = [1, 2, 3, 5, 6]
+pub const three_chain_numbers: List<Int> = [1, 2, 3, 5, 6]
 
-pub const grown_values: List<List<u8>> = [
+pub const three_chain_values: List<List<u8>> = [
   [1, 2, 3, 4],
   [1, 2, 9, 4],
   [5, 2, 9, 4],
@@ -47,8 +48,8 @@ pub fn empty_archive(folder: Path) -> Archive {
   Archive.new(folder)
 }
 
-// Makes an archive with `first_rows`. Snapshot 3 has `third` in record 2.
-pub fn first_archive(folder: Path = "backups", third: u8 = 9) -> Archive {
+// Makes an archive whose one chain is 1, 3 and 4. Snapshot 3 has `third` in record 2.
+pub fn one_chain_archive(folder: Path = "backups", third: u8 = 9) -> Archive {
   archive = empty_archive(folder)
   with Sink = archive, Table = layout {
     set(all_ids, [1, 2, 3, 4])
@@ -64,8 +65,8 @@ pub fn first_archive(folder: Path = "backups", third: u8 = 9) -> Archive {
   archive
 }
 
-// Makes an archive with `grown_numbers`. Snapshots 2 and 6 have changes, and the others are full.
-pub fn grown_archive() -> Archive {
+// Makes an archive whose chains are 1 and 2, then 3 alone, and then 5 and 6.
+pub fn three_chain_archive() -> Archive {
   archive = empty_archive("backups")
   with Sink = archive, Table = layout {
     set(all_ids, [1, 2, 3, 4])
@@ -84,12 +85,12 @@ pub fn grown_archive() -> Archive {
   archive
 }
 
-// Whatever is left of `grown_archive` restores exactly, and the check finds nothing wrong.
+// Whatever is left of `three_chain_archive` restores exactly, and the check finds nothing wrong.
 pub fn expect_sound(archive: Archive) {
   expect archive.check() == []
-  for index, number in grown_numbers {
+  for index, number in three_chain_numbers {
     if listed_numbers(archive).has(number) {
-      expect restored(archive, number) == grown_values[index]
+      expect restored(archive, number) == three_chain_values[index]
     } else {
       expect archive.restore(number) fails :not_stored(number)
     }

@@ -1,4 +1,4 @@
-// Compares an archive with a plain account of the ticket's rules, over several runs of a program.
+// Compares an archive with a plain account of what it should hold, over several runs of a program.
 
 import snaptable { Kind, Sink, Snapshot, Table }
 import system { FakeDisk }

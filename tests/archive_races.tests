@@ -5,8 +5,8 @@ import system { FakeDisk }
 import tasks
 import snaptable/archive { Archive }
 import ./archive_helpers {
-  all_ids, empty_archive, first_archive, first_rows, layout, names_ending, restored, rows, set,
-  store,
+  all_ids, empty_archive, layout, names_ending, one_chain_archive, one_chain_rows, restored, rows,
+  set, store,
 }
 
 with Fs, Disk, FileInfo, FileControl = FakeDisk.new()
@@ -24,7 +24,7 @@ test "overlapping snapshots never mix, from two programs or through one sink" (
   kinds: [Kind; 3],
   shares_sink: Bool,
 ) {
-  archive = first_archive()
+  archive = one_chain_archive()
   numbers = with Sink = archive {
     simulate(only: [], () => tasks.map_index(3, index => {
       if shares_sink { return try_to_fill(archive, u8(10 + index), kinds[index]) }
@@ -33,7 +33,7 @@ test "overlapping snapshots never mix, from two programs or through one sink" (
   }
 
   expect archive.check() == []
-  expect rows(archive).size == first_rows.size + numbers.count(number => number is not none)
+  expect rows(archive).size == one_chain_rows.size + numbers.count(number => number is not none)
   for index, number in numbers {
     if number is not none { expect restored(archive, number) == [u8(10 + index); 4] }
   }
@@ -43,18 +43,18 @@ test "overlapping snapshots never mix, from two programs or through one sink" (
 }
 
 test "a snapshot is refused if another table has sent it records" {
-  archive = first_archive()
+  archive = one_chain_archive()
   with Sink = archive, Table = archive.restore() {
     snapshot = Snapshot.begin(:changes)
     Sink.put([1], [7])
     expect snapshot.finish() fails :not_delivered(_)
   }
 
-  expect rows(archive) == first_rows
+  expect rows(archive) == one_chain_rows
 }
 
 test "a snapshot is refused if another program has stored one since it began" {
-  archive = first_archive()
+  archive = one_chain_archive()
   with Sink = archive, Table = archive.restore() {
     snapshot = Snapshot.begin(each(Kind.all))
     with Sink = archive { expect try_to_fill(archive, 7, :full) == 5 }

@@ -6,8 +6,8 @@ import system { FakeDisk }
 import tasks
 import snaptable/archive { Archive, Damage }
 import ./archive_helpers {
-  all_ids, empty_archive, first_archive, first_rows, layout, names_ending, records, restored, rows,
-  set, store,
+  all_ids, empty_archive, layout, names_ending, one_chain_archive, one_chain_rows, records,
+  restored, rows, set, store,
 }
 
 with Fs, Disk, FileInfo, FileControl = FakeDisk.new()
@@ -35,8 +35,8 @@ fn expect_fifth_absent_or_whole(archive: Archive, is_finished: Bool) {
   expect restored(archive, 1) == [1, 2, 3, 4]
   expect restored(archive, 3) == [1, 2, 9, 4]
   expect restored(archive, 4) == [0, 2, 9, 4]
-  if is_finished or rows(archive) != first_rows {
-    expect rows(archive) == first_rows + [(5, :changes, 4, 1)]
+  if is_finished or rows(archive) != one_chain_rows {
+    expect rows(archive) == one_chain_rows + [(5, :changes, 4, 1)]
     expect restored(archive, 5) == [6, 2, 9, 4]
   }
 }
@@ -50,7 +50,7 @@ fn expect_next_to_finish(archive: Archive) {
 }
 
 test "a kill leaves a snapshot absent or whole" {
-  archive = first_archive()
+  archive = one_chain_archive()
   step = each(0..=max_changes)
   _ = try_fifth(archive, () => { Disk.snapshot_at = step })
   is_finished = not Disk.has_snapshot()
@@ -64,7 +64,7 @@ test "a kill leaves a snapshot absent or whole" {
 }
 
 test "a power cut leaves a snapshot absent or whole" {
-  archive = first_archive()
+  archive = one_chain_archive()
   step = each(0..=max_changes)
   Disk.garbles_torn_writes = true
   is_finished = try_fifth(archive, () => { Disk.power_loss_after = step })
@@ -76,7 +76,7 @@ test "a power cut leaves a snapshot absent or whole" {
 }
 
 test "a power cut after a kill doesn't leave changes without their base" {
-  archive = first_archive()
+  archive = one_chain_archive()
   _ = try_fifth(archive, () => { Disk.snapshot_at = each(0..max_changes) })
   killed = Disk.at_snapshot()
   with Fs, Disk, FileInfo, FileControl = take killed {
@@ -116,7 +116,7 @@ fn expect_recovery(attempt: fn() -> Bool) {
 }
 
 test "a full disk fails the snapshot and no commit, and the next has its changes" {
-  archive = first_archive()
+  archive = one_chain_archive()
   with Sink = archive, Table = archive.restore() {
     expect_recovery(() => {
       room = each(0..=300)
@@ -132,7 +132,7 @@ test "a full disk fails the snapshot and no commit, and the next has its changes
 }
 
 test "a table goes on after any one call to the disk has failed" {
-  archive = first_archive()
+  archive = one_chain_archive()
   with Sink = archive, Table = archive.restore() {
     expect_recovery(() => {
       step = each(0..=max_calls)
@@ -146,14 +146,14 @@ test "a table goes on after any one call to the disk has failed" {
 }
 
 test "a table goes on after any simulated fault" {
-  archive = first_archive()
+  archive = one_chain_archive()
   with Sink = archive, Table = archive.restore() {
     expect_recovery(() => simulate(() => try_to_store(:changes) catch :canceled { false }))
   }
 }
 
 test "a snapshot that runs out of time on a slow disk is canceled, and the table goes on" {
-  archive = first_archive()
+  archive = one_chain_archive()
   with Sink = archive, Table = archive.restore() {
     expect_recovery(() => simulate(replay: "slow(Disk.sync_yielding, 1, 1m)", () => {
       expect tasks.limit_waits(1s, () => store(:changes)) fails :canceled
@@ -188,7 +188,7 @@ test "leftovers don't take the room that the next snapshot needs" {
 }
 
 test "a restore on a failing disk gives the newest snapshot, or an error that isn't absence" {
-  archive = first_archive()
+  archive = one_chain_archive()
   Disk.failing_calls = [each(0..max_calls)]
   table = archive.restore() catch e {
     expect e is :disk(_) | :damaged(Damage { problem: :unreadable(_), .. })

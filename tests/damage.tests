@@ -6,8 +6,8 @@ import snaptable { Sink, Table }
 import system { FakeDisk }
 import snaptable/archive { Archive, Damage, Problem, Unrestorable }
 import ./archive_helpers {
-  copy_folder, expect_sound, file_of, first_archive, grown_archive, names_ending, restored, set,
-  store,
+  copy_folder, expect_sound, file_of, names_ending, one_chain_archive, restored, set, store,
+  three_chain_archive,
 }
 
 with Fs, Disk, FileInfo, FileControl = FakeDisk.new()
@@ -34,7 +34,7 @@ fn harm(number: Int, how: Harm) -> Problem {
       :missing
     }
     :overwrite | :replace => {
-      _ = first_archive("other", 8)
+      _ = one_chain_archive("other", 8)
       name = names_ending(".snapshot", "other").filter(it => it.starts_with(number.zero_pad(8)))[0]
       io.remove(path)
       io.rename(file_of(number, "other"), if how is :overwrite { path } else { "backups/{name}" })
@@ -49,7 +49,7 @@ fn expect_unrestorable(archive: Archive, numbers: [Int], cause: Damage) {
 }
 
 test "reading a sound archive finds nothing wrong, and changes nothing" {
-  archive = first_archive()
+  archive = one_chain_archive()
   before = Disk.changes_tried
   expect archive.check() == [] and archive.list().size == 3
   _ = archive.restore()
@@ -57,7 +57,7 @@ test "reading a sound archive finds nothing wrong, and changes nothing" {
 }
 
 test "damage to a base is named, and the table can go on from an earlier snapshot" {
-  archive = first_archive()
+  archive = one_chain_archive()
   cause = Damage { number: 3, problem: harm(3, each(Harm.all)) }
   expect archive.restore() fails :damaged(cause)
   expect_unrestorable(archive, [3, 4], cause)
@@ -68,14 +68,14 @@ test "damage to a base is named, and the table can go on from an earlier snapsho
 }
 
 test "damage to a full snapshot is named for all that need it, and spares the rest" {
-  archive = first_archive()
+  archive = one_chain_archive()
   with Sink = archive, Table = archive.restore() { _ = store(:full) }
   expect_unrestorable(archive, [1, 3, 4], Damage { number: 1, problem: harm(1, each(Harm.all)) })
   expect restored(archive) == [0, 2, 9, 4]
 }
 
 test "a damaged newest snapshot is never passed over, and keeps its number" {
-  archive = first_archive()
+  archive = one_chain_archive()
   cause = Damage { number: 4, problem: harm(4, each(:change_byte, :cut, :overwrite, :replace)) }
   expect archive.restore() fails :damaged(cause)
   expect_unrestorable(archive, [4], cause)
@@ -84,13 +84,13 @@ test "a damaged newest snapshot is never passed over, and keeps its number" {
 }
 
 test "a removed snapshot is missed even if none needs it" {
-  archive = first_archive()
+  archive = one_chain_archive()
   with Sink = archive, Table = archive.restore(1) { _ = store(:changes) }
   expect_unrestorable(archive, [4], Damage { number: 4, problem: harm(4, :remove) })
 }
 
 test "changes still finish once their base's base is deleted, and a full snapshot mends that" {
-  archive = grown_archive()
+  archive = three_chain_archive()
   cause = Damage { number: 5, problem: :missing }
   with Sink = archive, Table = archive.restore() {
     io.remove(file_of(5))
@@ -106,20 +106,20 @@ test "changes still finish once their base's base is deleted, and a full snapsho
 }
 
 test "a listing shows a snapshot whose label is damaged, among the others" {
-  archive = first_archive()
+  archive = one_chain_archive()
   io.save(file_of(3), "")
   expect archive.list()
     is [:stored(_), :damaged(Damage { number: 3, problem: :cut_short }), :stored(_)]
 }
 
 test "one of the archive's own snapshots can't stand in for another" {
-  archive = first_archive()
+  archive = one_chain_archive()
   io.save(file_of(4), io.read(file_of(each(1, 3))))
   expect_unrestorable(archive, [4], Damage { number: 4, problem: :swapped })
 }
 
 test "changes never land on a base from a copy of the archive that has gone its own way" {
-  archive = first_archive()
+  archive = one_chain_archive()
   copy_folder("backups", "copy")
   for (place, value) in [(archive, u8(6)), (Archive.new("copy"), u8(7))] {
     with Sink = place, Table = place.restore() {
@@ -134,7 +134,7 @@ test "changes never land on a base from a copy of the archive that has gone its 
 }
 
 test "a link out of the folder isn't followed" {
-  archive = first_archive()
+  archive = one_chain_archive()
   path = file_of(3)
   io.rename(path, "outside")
   file_details.make_symlink("../outside", path)
@@ -143,7 +143,7 @@ test "a link out of the folder isn't followed" {
 }
 
 test "an archive that has lost its marker still works, and gets it back" {
-  archive = first_archive()
+  archive = one_chain_archive()
   markers = names_ending(".archive")
   io.remove("backups/{markers[0]}")
   with Sink = archive, Table = archive.restore() { _ = store(:changes) }
@@ -156,7 +156,7 @@ fn error_of_listing(archive: Archive) -> io.Error {
 }
 
 test "with the marker lost, a link or a folder in a snapshot's place fails each call, and is named" {
-  archive = grown_archive()
+  archive = three_chain_archive()
   path = file_of(2)
   io.remove(path)
   if each(false, true) { io.make_folders(path) } else { file_details.make_symlink("nothing", path) }
@@ -170,7 +170,7 @@ test "with the marker lost, a link or a folder in a snapshot's place fails each 
 }
 
 test "nothing is restored if it isn't clear which archive the folder has" {
-  archive = first_archive()
+  archive = one_chain_archive()
   _ = harm(1, :replace)
   if each(true, false) {
     io.remove("backups/{names_ending(".archive")[0]}")
@@ -182,7 +182,7 @@ test "nothing is restored if it isn't clear which archive the folder has" {
 }
 
 test "a bad backup doesn't push good ones out" {
-  archive = grown_archive()
+  archive = three_chain_archive()
   var contents = io.read(file_of(6))
   expect contents.pop() == 7
   io.save(file_of(6), contents + [8])
@@ -193,7 +193,7 @@ test "a bad backup doesn't push good ones out" {
 }
 
 test "a trim names damage to any snapshot that a kept one needs, and removes nothing" {
-  archive = first_archive()
+  archive = one_chain_archive()
   with Sink = archive, Table = archive.restore(3) { _ = store(:changes) }
   number = each(1, 3)
   cause = Damage { number, problem: harm(number, each(Harm.all)) }
@@ -204,22 +204,22 @@ test "a trim names damage to any snapshot that a kept one needs, and removes not
 }
 
 test "an older snapshot that's cut short is trimmed like any other" {
-  archive = grown_archive()
+  archive = three_chain_archive()
   io.save(file_of(2), io.read(file_of(2))[..each(0, 100, 260)])
   expect archive.trim(3) == [1, 2]
   expect_sound(archive)
 }
 
-test "so is one that's altered or swapped" {
-  archive = grown_archive()
+test "an older snapshot that's altered or swapped is trimmed like any other" {
+  archive = three_chain_archive()
   _ = harm(3, each(:change_byte, :overwrite, :replace))
   expect archive.trim(2) == [1, 2, 3]
   expect_sound(archive)
 }
 
 test "two files with one number are damage if they're among the newest, and otherwise both go" {
-  archive = grown_archive()
-  _ = first_archive("other")
+  archive = three_chain_archive()
+  _ = one_chain_archive("other")
   io.rename(file_of(3, "other"), "backups/{names_ending(".snapshot", "other")[1]}")
   expect archive.trim(3) fails :damaged(Damage { number: 3, problem: :swapped })
   expect archive.trim(2) == [1, 2, 3]
@@ -227,7 +227,7 @@ test "two files with one number are damage if they're among the newest, and othe
 }
 
 test "a trim removes a link, and not what it leads to" {
-  archive = grown_archive()
+  archive = three_chain_archive()
   path = file_of(3)
   io.rename(path, "outside")
   file_details.make_symlink("../outside", path)
@@ -236,7 +236,7 @@ test "a trim removes a link, and not what it leads to" {
 }
 
 test "a link to nothing is damage, and isn't taken for a snapshot that has just been trimmed" {
-  archive = first_archive()
+  archive = one_chain_archive()
   path = file_of(4)
   io.remove(path)
   file_details.make_symlink("nothing", path)
@@ -245,7 +245,7 @@ test "a link to nothing is damage, and isn't taken for a snapshot that has just 
 }
 
 test "an archive still works if its trims' notice is lost, or can't be opened" {
-  archive = grown_archive()
+  archive = three_chain_archive()
   _ = archive.trim(3)
   notice: Path = "backups/snaptable.trimmed"
   if each(false, true) {

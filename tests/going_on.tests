@@ -4,26 +4,26 @@ import io
 import snaptable { Kind, Sink, Snapshot, Table }
 import system { FakeDisk }
 import ./archive_helpers {
-  empty_archive, file_of, first_archive, first_rows, grown_archive, layout, restored, rows, set,
-  store,
+  empty_archive, file_of, layout, one_chain_archive, one_chain_rows, restored, rows, set, store,
+  three_chain_archive,
 }
 
 with Fs, Disk, FileInfo, FileControl = FakeDisk.new()
 
 test "a restored table's changes go on from the newest snapshot" {
-  archive = first_archive()
+  archive = one_chain_archive()
   with Sink = archive, Table = archive.restore(stripes: 4, spare_bytes: 0) {
     expect store(:changes) == (5, :changes, 4, 0)
     set([1, 3], [2, 0])
     expect store(:changes) == (6, :changes, 5, 1)
   }
 
-  expect rows(archive) == first_rows + [(5, :changes, 4, 0), (6, :changes, 5, 1)]
+  expect rows(archive) == one_chain_rows + [(5, :changes, 4, 0), (6, :changes, 5, 1)]
   expect restored(archive, 6) == [0, 2, 9, 0]
 }
 
 test "a record that's changed back to its restored value is among the next changes" {
-  archive = grown_archive()
+  archive = three_chain_archive()
   with Sink = archive, Table = archive.restore() {
     set([0], [8])
     set([0], [5])
@@ -34,7 +34,7 @@ test "a record that's changed back to its restored value is among the next chang
 }
 
 test "going back to an older snapshot loses none of the later ones" {
-  archive = first_archive()
+  archive = one_chain_archive()
   with Sink = archive, Table = archive.restore(1) {
     set([1], [7])
     expect store(:changes) == (5, :changes, 1, 1)
@@ -44,7 +44,7 @@ test "going back to an older snapshot loses none of the later ones" {
 }
 
 test "of two restored tables, only the first to store a snapshot can store more" {
-  archive = first_archive()
+  archive = one_chain_archive()
   first = archive.restore()
   second = archive.restore()
   with Sink = archive {
@@ -75,7 +75,7 @@ test "a table can't store more once one that was restored after it has" {
 }
 
 test "a table that's refused doesn't spoil another's snapshot" {
-  archive = first_archive()
+  archive = one_chain_archive()
   with Sink = archive, Table = archive.restore() {
     snapshot = Snapshot.begin(:full)
     with Table = layout { expect store(:full) fails :not_delivered(_) }
@@ -85,7 +85,7 @@ test "a table that's refused doesn't spoil another's snapshot" {
 
 test "an empty archive refuses a restored table's changes until it has had a full snapshot" {
   second = empty_archive("second")
-  with Sink = second, Table = first_archive().restore() {
+  with Sink = second, Table = one_chain_archive().restore() {
     expect store(:changes) fails :not_delivered(_)
     _ = store(:full)
     set([1], [7])
@@ -97,13 +97,13 @@ test "an empty archive refuses a restored table's changes until it has had a ful
 }
 
 test "an archive refuses a table that was restored from another" {
-  with Sink = first_archive(), Table = first_archive("other").restore() {
+  with Sink = one_chain_archive(), Table = one_chain_archive("other").restore() {
     expect store(each(Kind.all)) fails :not_delivered(_)
   }
 }
 
 test "a restored table goes on if the newest is removed, unless another takes its number" {
-  archive = first_archive()
+  archive = one_chain_archive()
   early = archive.restore(3)
   io.remove(file_of(4))
   is_replaced = each(false, true)

@@ -5,7 +5,8 @@ import snaptable { Sink, Table }
 import system { FakeDisk }
 import snaptable/archive { Archive }
 import ./archive_helpers {
-  all_ids, empty_archive, file_of, grown_archive, layout, listed_numbers, restored, set, store,
+  all_ids, empty_archive, file_of, layout, listed_numbers, restored, set, store,
+  three_chain_archive,
 }
 
 with Fs, Disk, FileInfo, FileControl = FakeDisk.new()
@@ -24,7 +25,7 @@ fn expect_lost(archive: Archive) {
 }
 
 test "an archive that lost its only snapshot says so, until it's given a full one" {
-  archive = grown_archive()
+  archive = three_chain_archive()
   with Sink = archive, Table = archive.restore() {
     _ = store(:full)
     _ = archive.trim(1)
@@ -42,7 +43,7 @@ test "an archive that lost its only snapshot says so, until it's given a full on
 }
 
 test "a lost archive lists nothing, and takes a new table's first snapshot" {
-  archive = grown_archive()
+  archive = three_chain_archive()
   _ = archive.trim(2)
   for number in [5, 6] { io.remove(file_of(number)) }
   expect archive.list() == []
@@ -54,7 +55,7 @@ test "a lost archive lists nothing, and takes a new table's first snapshot" {
 }
 
 test "a folder that's emptied starts afresh, wherever its first snapshot is killed" {
-  archive = grown_archive()
+  archive = three_chain_archive()
   _ = archive.trim(1)
   for name in io.list_names("backups") { io.remove("backups/{name}") }
   expect_empty(archive)

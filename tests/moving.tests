@@ -6,7 +6,8 @@ import snaptable { Kind, Layout, Sink, Snapshot, Table }
 import system { FakeDisk }
 import snaptable/archive { Archive }
 import ./archive_helpers {
-  all_ids, copy_folder, empty_archive, grown_archive, restored, rows, set, store, try_to_finish,
+  all_ids, copy_folder, empty_archive, restored, rows, set, store, three_chain_archive,
+  try_to_finish,
 }
 
 with Fs, Disk, FileInfo, FileControl = FakeDisk.new()
@@ -17,7 +18,7 @@ fn point_link_at(folder: Path) {
 }
 
 test "a snapshot isn't delivered if the archive's link is pointed at a copy" {
-  original = grown_archive()
+  original = three_chain_archive()
   point_link_at("backups")
   archive = Archive.new("link")
   with Sink = archive, Table = archive.restore() {
@@ -35,7 +36,7 @@ test "a snapshot isn't delivered if the archive's link is pointed at a copy" {
   expect restored(archive) == [8, 6, 9, 7]
 }
 
-test "nor is one that's partly written when a copy is renamed into the folder's place" {
+test "a partly written snapshot isn't delivered if a copy is renamed into the folder's place" {
   archive = empty_archive("backups")
   with Sink = archive, Table = Layout { records: 100_000, record_size: 64 } {
     set([0], [8; 64])
@@ -107,7 +108,7 @@ test "a snapshot finishes only if the archive has all of it, however it's moved 
   expect_absent_or_whole(steps, kind)
 }
 
-test "that's so if an older copy is written back over the folder" {
+test "a snapshot is absent or whole if an older copy is written back over the folder" {
   between = List.filled(each(1, 4), Step.copy_batch)
   expect_absent_or_whole([Step.copy_from(:first)] + between + [:copy_from(:second)], :full)
 }

@@ -102,7 +102,7 @@ type Id = Int where 0 <= it < records
 data Transaction { first: Id, second: Id, is_write: Bool }
 data Attempt { kind: Kind, is_abandoned: Bool }
 
-test "any transactions and snapshots" (
+test "any transactions and snapshots that race give the answers of some single order" (
   writers: [[Transaction; 4]; 3],
   attempts: [Attempt; 3],
   has_spare: Bool,

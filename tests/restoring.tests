@@ -4,13 +4,14 @@ import tasks
 import snaptable/archive { Archive }
 import snaptable/replica { Backup, Replica }
 import ./archive_helpers {
-  all_ids, empty_archive, first_archive, grown_archive, layout, records, restored, set, store,
+  all_ids, empty_archive, layout, one_chain_archive, records, restored, set, store,
+  three_chain_archive,
 }
 
 with Fs, Disk, FileInfo, FileControl = FakeDisk.new()
 
 test "each snapshot restores as the table was at its line, and the newest is the default" {
-  _ = first_archive()
+  _ = one_chain_archive()
   Disk.kill_process()
   archive = Archive.new("backups")
   expect restored(archive, 1) == [1, 2, 3, 4]
@@ -21,7 +22,7 @@ test "each snapshot restores as the table was at its line, and the newest is the
 
 test "a snapshot that was never stored isn't called damaged" {
   number = each(Int.min_value(), 0, 2, 5, Int.max_value())
-  expect first_archive().restore(number) fails :not_stored(number)
+  expect one_chain_archive().restore(number) fails :not_stored(number)
   expect empty_archive("empty").restore() fails :empty
 }
 
@@ -37,7 +38,7 @@ test "changes from the table of zeros restore without a full snapshot" {
 }
 
 test "a restored table has the archive's layout, apart from what's chosen" {
-  archive = first_archive()
+  archive = one_chain_archive()
   expect archive.restore().layout == layout
 
   stripes = each(1, 16)
@@ -47,14 +48,14 @@ test "a restored table has the archive's layout, apart from what's chosen" {
 }
 
 test "a restored table names an id that's out of range before one that's repeated" {
-  archive = grown_archive()
+  archive = three_chain_archive()
   with Sink = archive, Table = archive.restore() {
     expect set([0, 0, 9], [1, 1, 1]) fails :out_of_range(9)
   }
 }
 
 test "a restore that's canceled blames no snapshot" {
-  archive = first_archive()
+  archive = one_chain_archive()
   _ = tasks.within(1ms, () => {
     _ = tasks.sleep(1s)
     expect archive.restore() fails :disk(_)
@@ -64,7 +65,7 @@ test "a restore that's canceled blames no snapshot" {
 fn image() -> List<u8> { all_ids.list().map(id => Backup.latest().record(id)[0]) }
 
 test "a replica refuses a restored table's changes until it has had a full snapshot of that table" {
-  archive = first_archive()
+  archive = one_chain_archive()
   with Sink, Backup = Replica.new(layout) {
     with Table = archive.restore() { _ = store(:full) }
     with Table = archive.restore(1) {

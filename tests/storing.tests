@@ -3,22 +3,22 @@ import snaptable { Kind, Sink, Snapshot, Table }
 import system { FakeDisk }
 import snaptable/archive { Archive }
 import ./archive_helpers {
-  empty_archive, file_of, first_archive, first_rows, grown_archive, layout, names_ending, restored,
-  rows, set, store,
+  empty_archive, file_of, layout, names_ending, one_chain_archive, one_chain_rows, restored, rows,
+  set, store, three_chain_archive,
 }
 
 with Fs, Disk, FileInfo, FileControl = FakeDisk.new()
 
 test "an archive lists the snapshots that finished, even after a power cut" {
-  _ = first_archive()
+  _ = one_chain_archive()
   Disk.restart(each(0..10))
   archive = Archive.new("backups")
-  expect rows(archive) == first_rows
+  expect rows(archive) == one_chain_rows
   expect archive.list().all(listed => listed is :stored(it) and it.layout == layout)
 }
 
 test "a new table can't add to an archive that has snapshots" {
-  archive = first_archive()
+  archive = one_chain_archive()
   before = Fs.files
   with Sink = archive, Table = layout {
     for kind in Kind.all {
@@ -26,7 +26,7 @@ test "a new table can't add to an archive that has snapshots" {
     }
   }
 
-  expect rows(archive) == first_rows and Fs.files == before
+  expect rows(archive) == one_chain_rows and Fs.files == before
 }
 
 test "an archive refuses changes whose base it has lost, until it has had a full snapshot" {
@@ -59,7 +59,7 @@ test "the next snapshot removes what an abandoned one left, and no other file" {
 }
 
 test "a snapshot whose unfinished file is deleted isn't delivered, and the next has its changes" {
-  archive = grown_archive()
+  archive = three_chain_archive()
   with Sink = archive, Table = archive.restore() {
     set([0], [8])
     snapshot = Snapshot.begin(:full)

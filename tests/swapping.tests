@@ -5,7 +5,7 @@ import snaptable { Kind, Sink, Table }
 import system { FakeDisk }
 import snaptable/archive { Archive, Damage, Unrestorable }
 import ./archive_helpers {
-  copy_folder, file_of, grown_archive, listed_numbers, names_ending, restored, set, store,
+  copy_folder, file_of, listed_numbers, names_ending, restored, set, store, three_chain_archive,
 }
 
 with Fs, Disk, FileInfo, FileControl = FakeDisk.new()
@@ -29,7 +29,7 @@ fn go_on(archive: Archive, values: [u8], kind: Kind, from: Int? = none) {
 
 // The archive gets snapshots 7 and 8, and its copy gets a 7 of its own.
 fn forked_archive(kind: Kind) -> Archive {
-  archive = grown_archive()
+  archive = three_chain_archive()
   copy_folder("backups", "copy")
   go_on(archive, [8, 9], kind)
   go_on(Archive.new("copy"), [99], kind)
@@ -64,7 +64,7 @@ test "the next snapshot shows a swap even if its records are cut short" {
   expect archive.restore(7) fails :damaged(cause)
 }
 
-test "it shows one of its base too, once those between them are gone or unreadable" {
+test "a snapshot shows a swap of its base, once those between them are gone or unreadable" {
   archive = forked_archive(:full)
   go_on(archive, [10], each(Kind.all), from: 7)
   cause = swap_in(7)
@@ -97,7 +97,7 @@ test "a swap of any snapshot but the newest is found, and never gives the copy's
   own_runs: [Run; 4],
   copy_runs: [Run; 3],
 ) {
-  archive = grown_archive()
+  archive = three_chain_archive()
   copy_folder("backups", "copy")
   play(archive, own_runs, 8)
   play(Archive.new("copy"), copy_runs, 99)

@@ -4,7 +4,7 @@ import snaptable { Sink, Table }
 import system { FakeDisk }
 import snaptable/archive { Archive, Damage }
 import ./archive_helpers {
-  expect_sound, grown_archive, listed_numbers, restored, store, tombstone_names,
+  expect_sound, listed_numbers, restored, store, three_chain_archive, tombstone_names,
 }
 
 with Fs, Disk, FileInfo, FileControl = FakeDisk.new()
@@ -15,7 +15,7 @@ const max_calls = 100
 
 // An archive that has been trimmed before has a tombstone to clear away.
 fn each_archive() -> Archive {
-  archive = grown_archive()
+  archive = three_chain_archive()
   if each(false, true) { _ = archive.trim(3) }
   archive
 }
@@ -41,7 +41,7 @@ fn expect_next_to_finish(archive: Archive, is_finished: Bool) {
   expect_sound(archive)
 }
 
-test "after a kill, the archive is sound, and trimming again finishes the job" {
+test "a kill in a trim leaves a sound archive, and the next trim finishes the job" {
   archive = each_archive()
   step = each(0..=max_changes)
   Disk.snapshot_at = step
@@ -53,7 +53,7 @@ test "after a kill, the archive is sound, and trimming again finishes the job" {
   with Fs, Disk, FileInfo, FileControl = take killed { expect_next_to_finish(archive, is_finished) }
 }
 
-test "so it does after a power cut" {
+test "a power cut in a trim leaves a sound archive, and the next trim finishes the job" {
   archive = each_archive()
   step = each(0..=max_changes)
   Disk.power_loss_after = step
@@ -64,8 +64,8 @@ test "so it does after a power cut" {
   expect_next_to_finish(archive, is_finished)
 }
 
-test "and after a kill, and then a power cut in the next trim" {
-  archive = grown_archive()
+test "a kill in one trim and a power cut in the next leave a sound archive for a third to finish" {
+  archive = three_chain_archive()
   Disk.snapshot_at = each(0..max_changes)
   _ = try_to_trim(archive)
   killed = Disk.at_snapshot()
@@ -77,7 +77,7 @@ test "and after a kill, and then a power cut in the next trim" {
   }
 }
 
-test "and after any one call to the disk has failed" {
+test "a failed disk call in a trim leaves a sound archive, and the next trim finishes the job" {
   archive = each_archive()
   step = each(0..=max_calls)
   Disk.failing_calls = [step]
@@ -89,19 +89,19 @@ test "and after any one call to the disk has failed" {
   expect_next_to_finish(archive, is_finished)
 }
 
-test "and after any simulated fault" {
-  archive = grown_archive()
+test "any simulated fault in a trim leaves a sound archive, and the next trim finishes the job" {
+  archive = three_chain_archive()
   expect_next_to_finish(archive, simulate(() => try_to_trim(archive)))
 }
 
 test "a trim needs no free bytes on the disk" {
-  archive = grown_archive()
+  archive = three_chain_archive()
   Disk.free_bytes = 0
   expect archive.trim(2) == [1, 2, 3]
 }
 
 test "a power cut never takes both a new snapshot and those that were trimmed for it" {
-  archive = grown_archive()
+  archive = three_chain_archive()
   with Sink = archive, Table = archive.restore() {
     Disk.snapshot_at = each(0..max_changes)
     _ = store(:full)

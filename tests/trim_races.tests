@@ -6,8 +6,8 @@ import system { FakeDisk }
 import tasks
 import snaptable/archive { Archive }
 import ./archive_helpers {
-  expect_sound, grown_archive, grown_numbers, grown_values, listed_numbers, records, restored, set,
-  try_to_finish,
+  expect_sound, listed_numbers, records, restored, set, three_chain_archive, three_chain_numbers,
+  three_chain_values, try_to_finish,
 }
 
 with Fs, Disk, FileInfo, FileControl = FakeDisk.new()
@@ -18,18 +18,18 @@ fn try_to_trim(archive: Archive, count: Int) -> List<Int>? {
 }
 
 test "of two trims at once, one at least does its job, and no number is returned twice" {
-  archive = grown_archive()
+  archive = three_chain_archive()
   results = simulate(only: [], () => tasks.map_index(2, index => try_to_trim(archive, 2 + index)))
   removed = results.flat_map(result => result else [])
-  expect removed.has(1) and removed.sorted() + listed_numbers(archive) == grown_numbers
+  expect removed.has(1) and removed.sorted() + listed_numbers(archive) == three_chain_numbers
   expect_sound(archive)
 }
 
 test "a trim fails no commit, and a snapshot that finishes beside it has its base" {
-  archive = grown_archive()
+  archive = three_chain_archive()
   index = each(1, 4)
   kind = each(Kind.all)
-  with Sink = archive, Table = archive.restore(grown_numbers[index], spare_bytes: 0) {
+  with Sink = archive, Table = archive.restore(three_chain_numbers[index], spare_bytes: 0) {
     var snapshot: Snapshot? = Snapshot.begin(kind)
     (is_stored, removed, _) = simulate(
       only: [],
@@ -44,7 +44,7 @@ test "a trim fails no commit, and a snapshot that finishes beside it has its bas
     )
 
     expect is_stored or removed is not none
-    expect restored(archive) == grown_values[if is_stored { index } else { 4 }]
+    expect restored(archive) == three_chain_values[if is_stored { index } else { 4 }]
     expect records() == [8, 8, 8, 8] and archive.check() == []
   }
 }

@@ -5,14 +5,14 @@ import sim
 import snaptable { Sink, Table }
 import server/scenarios { run_command }
 import snaptable/archive { Archive }
-import ./archive_helpers { grown_archive, listed_numbers, names_ending, restored, store }
+import ./archive_helpers { listed_numbers, names_ending, restored, store, three_chain_archive }
 
 // A reader makes fewer file operations than this.
 const max_operations = 150
 
 fn take_step(archive: Archive, step: Str) {
   match step {
-    "grow" => _ = grown_archive()
+    "make" => _ = three_chain_archive()
     "lose-marker" => io.remove("backups/{names_ending(".archive")[0]}")
     "trim-to-3" => expect archive.trim(3) == [1, 2]
     "store" => with Sink = archive, Table = archive.restore() { _ = store(:full) }
@@ -37,7 +37,7 @@ fn run(steps: Str) { expect run_command(steps).exit_code == 0 }
 
 test "a snapshot that's trimmed while it's being read isn't damage" with scenarios {
   scenarios.run(program, autostart: false, () => {
-    run(each("grow", "grow lose-marker"))
+    run(each("make", "make lose-marker"))
     reader = each("list", "check", "restore-2", "restore")
     trimmer = each("trim-to-3", "trim-to-3 store trim-to-1")
     operation = each(1..=max_operations)

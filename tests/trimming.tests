@@ -3,8 +3,8 @@ import snaptable { Kind, Sink, Snapshot, Table }
 import system { FakeDisk }
 import snaptable/archive { Archive, BadCount, Damage, Unrestorable }
 import ./archive_helpers {
-  empty_archive, expect_sound, file_of, grown_archive, grown_numbers, layout, listed_numbers,
-  names_ending, records, restored, set, store, tombstone_names,
+  empty_archive, expect_sound, file_of, layout, listed_numbers, names_ending, records, restored,
+  set, store, three_chain_archive, three_chain_numbers, tombstone_names,
 }
 
 with Fs, Disk, FileInfo, FileControl = FakeDisk.new()
@@ -14,7 +14,7 @@ fn missing(number: Int) -> Unrestorable {
 }
 
 test "a trim keeps the newest snapshots, and the others are as if they were never stored" {
-  _ = grown_archive()
+  _ = three_chain_archive()
   archive = Archive.new("backups")
   expect archive.trim(3) == [1, 2]
   if each(false, true) { Disk.restart(each(0..4)) }
@@ -29,11 +29,11 @@ test "a trim keeps the newest snapshots, and the others are as if they were neve
 }
 
 test "a large count removes nothing, and one below 1 is refused" {
-  archive = grown_archive()
+  archive = three_chain_archive()
   before = Fs.files
   for count in [5, 100, Int.max_value()] { expect archive.trim(count) == [] }
   for count in [0, -1, Int.min_value()] { expect archive.trim(count) fails BadCount { count } }
-  expect listed_numbers(archive) == grown_numbers and Fs.files == before
+  expect listed_numbers(archive) == three_chain_numbers and Fs.files == before
 }
 
 test "an empty archive has nothing to trim, and a missing folder is a disk error" {
@@ -44,7 +44,7 @@ test "an empty archive has nothing to trim, and a missing folder is a disk error
 }
 
 test "a trim leaves other files alone" {
-  archive = grown_archive()
+  archive = three_chain_archive()
   others = ["notes", "1-1.snapshot", "trimmed-1-1", "{names_ending(".snapshot")[0]}.copy"]
   for name in others { io.save("backups/{name}", "mine") }
   expect archive.trim(2) == [1, 2, 3]
@@ -52,7 +52,7 @@ test "a trim leaves other files alone" {
 }
 
 test "after a trim, numbers go on, and the same tables may add to the archive" {
-  archive = grown_archive()
+  archive = three_chain_archive()
   early = archive.restore()
   expect archive.trim(2) == [1, 2, 3]
   with Sink = archive, Table = layout { expect store(each(Kind.all)) fails :not_delivered(_) }
@@ -67,7 +67,7 @@ test "after a trim, numbers go on, and the same tables may add to the archive" {
 }
 
 test "a running snapshot outlasts a trim, and a serving program can trim" {
-  archive = grown_archive()
+  archive = three_chain_archive()
   with Sink = archive, Table = archive.restore() {
     snapshot = Snapshot.begin(:full)
     set([0], [8])
@@ -82,28 +82,28 @@ test "a running snapshot outlasts a trim, and a serving program can trim" {
 }
 
 test "a snapshot that's deleted by hand after a trim is reported, and no trimmed one is" {
-  archive = grown_archive()
+  archive = three_chain_archive()
   _ = archive.trim(3)
   io.remove(file_of(3))
   expect archive.check() == [missing(3)]
 }
 
-test "one that was deleted by hand is reported until the next is trimmed" {
-  archive = grown_archive()
+test "a snapshot that was deleted by hand is reported until the next one is trimmed" {
+  archive = three_chain_archive()
   io.remove(file_of(2))
   expect archive.trim(3) == [1] and archive.check() == [missing(2)]
   expect archive.trim(2) == [3] and archive.check() == []
 }
 
 test "a trim's count leaves out a snapshot that was deleted by hand" {
-  archive = grown_archive()
+  archive = three_chain_archive()
   io.remove(file_of(3))
   expect archive.trim(3) == [] and archive.check() == [missing(3)]
   expect archive.trim(2) == [1, 2] and archive.check() == [missing(3)]
 }
 
 test "a trimmed snapshot whose tombstone is deleted counts as missing, and no older one does" {
-  archive = grown_archive()
+  archive = three_chain_archive()
   expect archive.trim(2) == [1, 2, 3]
   for name in tombstone_names() { io.remove("backups/{name}") }
   expect archive.check() == [missing(3)]
@@ -113,14 +113,14 @@ test "a trimmed snapshot whose tombstone is deleted counts as missing, and no ol
 }
 
 test "the base of a kept snapshot is kept too" {
-  archive = grown_archive()
+  archive = three_chain_archive()
   expect archive.trim(4) == []
   expect archive.trim(1) == [1, 2, 3] and listed_numbers(archive) == [5, 6]
   expect_sound(archive)
 }
 
 test "snapshots between a kept one and its bases go" {
-  archive = grown_archive()
+  archive = three_chain_archive()
   with Sink = archive, Table = archive.restore(2) { _ = store(:changes) }
   expect archive.trim(1) == [3, 5, 6] and listed_numbers(archive) == [1, 2, 7]
   expect restored(archive) == [1, 2, 9, 4] and archive.check() == []
@@ -130,7 +130,7 @@ test "snapshots between a kept one and its bases go" {
 }
 
 test "a table whose base was trimmed needs a full snapshot" {
-  archive = grown_archive()
+  archive = three_chain_archive()
   with Sink = archive, Table = archive.restore(1) {
     snapshot = Snapshot.begin(:changes)
     expect archive.trim(2) == [1, 2, 3]
@@ -142,7 +142,7 @@ test "a table whose base was trimmed needs a full snapshot" {
 }
 
 test "a trimmed snapshot that's put back is like any other" {
-  archive = grown_archive()
+  archive = three_chain_archive()
   path = file_of(3)
   contents = io.read(path)
   _ = archive.trim(2)
@@ -153,7 +153,7 @@ test "a trimmed snapshot that's put back is like any other" {
 }
 
 test "a folder that's trimmed after each backup doesn't grow" {
-  archive = grown_archive()
+  archive = three_chain_archive()
   with Sink = archive, Table = archive.restore() {
     for _ in 0..10 {
       _ = store(:full)
