@@ -8,6 +8,12 @@ import snaptable/archive { Archive }
 pub const layout = Layout { records: 4, record_size: 1, stripes: 2 }
 pub const all_ids = [0, 1, 2, 3]
 
+// Tests put a fault or a pause at each step up to these, and check that the work ends sooner. They
+// count changes to the disk, calls to it, and the file operations that `sim` can pause at.
+pub const max_changes = 20
+pub const max_calls = 100
+pub const max_operations = 150
+
 // A snapshot's number, kind, base and count of records.
 pub type Row = (Int, Kind, Int, Int)
 
@@ -38,9 +44,23 @@ pub fn store(kind: Kind) -> Row {
   (summary.header.number, summary.header.kind, summary.header.base, summary.records)
 }
 
+// Stores a snapshot with each of these values in record 0.
+pub fn store_each(values: [u8], kind: Kind) {
+  for value in values {
+    set([0], [value])
+    _ = store(kind)
+  }
+}
+
+// Returns whether the snapshot was reported as finished.
 pub fn try_to_finish(take snapshot: Snapshot) -> Bool {
   _ = snapshot.finish() catch :not_delivered(_) { return false }
   true
+}
+
+// The archive may also refuse to start it.
+pub fn try_to_store(kind: Kind) -> Bool {
+  try_to_finish(Snapshot.begin(kind) catch :not_delivered(_) { return false })
 }
 
 pub fn empty_archive(folder: Path) -> Archive {
@@ -118,10 +138,18 @@ pub fn names_ending(ending: Str, folder: Path = "backups") -> List<Text> {
   io.list_names(folder).filter(name => name.ends_with(ending))
 }
 
-pub fn file_of(number: Int, folder: Path = "backups") -> Path {
+pub fn name_of(number: Int, folder: Path = "backups") -> Text {
   names = names_ending(".snapshot", folder)
-  name = names.first_where(it => it.starts_with(number.zero_pad(8))) else panic("it isn't stored")
-  "{folder}/{name}"
+  names.first_where(it => it.starts_with(number.zero_pad(8))) else panic("it isn't stored")
+}
+
+pub fn file_of(number: Int, folder: Path = "backups") -> Path {
+  "{folder}/{name_of(number, folder)}"
+}
+
+// Puts another folder's snapshot among the backups, under its own name.
+pub fn copy_in(number: Int, from: Path) {
+  io.copy_file(file_of(number, from), "backups/{name_of(number, from)}")
 }
 
 pub fn copy_folder(from: Path, to: Path) {

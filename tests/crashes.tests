@@ -6,21 +6,11 @@ import system { FakeDisk }
 import tasks
 import snaptable/archive { Archive, Damage }
 import ./archive_helpers {
-  all_ids, empty_archive, layout, names_ending, one_chain_archive, one_chain_rows, records,
-  restored, rows, set, store,
+  all_ids, empty_archive, layout, max_calls, max_changes, names_ending, one_chain_archive,
+  one_chain_rows, records, restored, rows, set, store, try_to_store,
 }
 
 with Fs, Disk, FileInfo, FileControl = FakeDisk.new()
-
-// Storing a snapshot makes fewer changes to the disk than this, and fewer calls.
-const max_changes = 20
-const max_calls = 100
-
-// Returns whether the snapshot was reported as finished.
-fn try_to_store(kind: Kind) -> Bool {
-  _ = store(kind) catch :not_delivered(_) { return false }
-  true
-}
 
 fn try_fifth(archive: Archive, set_fault: fn()) -> Bool {
   with Sink = archive, Table = archive.restore() {

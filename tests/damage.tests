@@ -6,8 +6,8 @@ import snaptable { Sink, Table }
 import system { FakeDisk }
 import snaptable/archive { Archive, Damage, Problem, Unrestorable }
 import ./archive_helpers {
-  copy_folder, expect_sound, file_of, names_ending, one_chain_archive, restored, set, store,
-  three_chain_archive,
+  copy_folder, copy_in, expect_sound, file_of, names_ending, one_chain_archive, restored, set,
+  store, three_chain_archive,
 }
 
 with Fs, Disk, FileInfo, FileControl = FakeDisk.new()
@@ -35,9 +35,13 @@ fn harm(number: Int, how: Harm) -> Problem {
     }
     :overwrite | :replace => {
       _ = one_chain_archive("other", 8)
-      name = names_ending(".snapshot", "other").filter(it => it.starts_with(number.zero_pad(8)))[0]
       io.remove(path)
-      io.rename(file_of(number, "other"), if how is :overwrite { path } else { "backups/{name}" })
+      if how is :overwrite {
+        io.rename(file_of(number, "other"), path)
+      } else {
+        copy_in(number, "other")
+      }
+
       :swapped
     }
   }
@@ -129,7 +133,7 @@ test "changes never land on a base from a copy of the archive that has gone its 
   }
 
   io.remove(file_of(5))
-  io.rename(file_of(5, "copy"), "backups/{names_ending(".snapshot", "copy")[3]}")
+  copy_in(5, "copy")
   expect archive.restore() fails :damaged(Damage { number: 5, problem: :swapped })
 }
 
@@ -220,7 +224,7 @@ test "an older snapshot that's altered or swapped is trimmed like any other" {
 test "two files with one number are damage if they're among the newest, and otherwise both go" {
   archive = three_chain_archive()
   _ = one_chain_archive("other")
-  io.rename(file_of(3, "other"), "backups/{names_ending(".snapshot", "other")[1]}")
+  copy_in(3, "other")
   expect archive.trim(3) fails :damaged(Damage { number: 3, problem: :swapped })
   expect archive.trim(2) == [1, 2, 3]
   expect_sound(archive)

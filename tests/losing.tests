@@ -5,14 +5,11 @@ import snaptable { Sink, Table }
 import system { FakeDisk }
 import snaptable/archive { Archive }
 import ./archive_helpers {
-  all_ids, empty_archive, file_of, layout, listed_numbers, restored, set, store,
+  all_ids, empty_archive, file_of, layout, listed_numbers, max_changes, restored, set, store,
   three_chain_archive,
 }
 
 with Fs, Disk, FileInfo, FileControl = FakeDisk.new()
-
-// Storing a snapshot makes fewer changes to the disk than this.
-const max_changes = 20
 
 fn expect_empty(archive: Archive) {
   expect archive.check() == []

@@ -7,13 +7,11 @@ import system { At, FakeDisk }
 import tasks
 import snaptable/archive { Archive }
 import ./archive_helpers {
-  empty_archive, file_of, layout, listed_numbers, records, restored, set, store,
+  empty_archive, file_of, layout, listed_numbers, max_operations, records, restored, set, store,
+  store_each,
 }
 
 with Fs, Disk, FileInfo, FileControl = FakeDisk.new()
-
-// Storing a snapshot and trimming make fewer file operations than this.
-const max_operations = 150
 
 // A FakeDisk lists a folder in one step. A real disk takes many, and is only sure to give the names
 // that were there throughout. This takes a second, and gives just those.
@@ -33,16 +31,9 @@ PausedListing is Fs {
 
 type Reader = restore | list | check
 
-// Stores a full snapshot with each of these values in record 0.
 fn archive_of(values: [u8]) -> Archive {
   archive = empty_archive("backups")
-  with Sink = archive, Table = layout {
-    for value in values {
-      set([0], [value])
-      _ = store(:full)
-    }
-  }
-
+  with Sink = archive, Table = layout { store_each(values, :full) }
   archive
 }
 

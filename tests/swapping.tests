@@ -5,26 +5,19 @@ import snaptable { Kind, Sink, Table }
 import system { FakeDisk }
 import snaptable/archive { Archive, Damage, Unrestorable }
 import ./archive_helpers {
-  copy_folder, file_of, listed_numbers, names_ending, restored, set, store, three_chain_archive,
+  copy_folder, copy_in, file_of, listed_numbers, restored, store_each, three_chain_archive,
 }
 
 with Fs, Disk, FileInfo, FileControl = FakeDisk.new()
 
 fn swap_in(number: Int) -> Damage {
-  name = names_ending(".snapshot", "copy").filter(it => it.starts_with(number.zero_pad(8)))[0]
   io.remove(file_of(number))
-  io.copy_file("copy/{name}", "backups/{name}")
+  copy_in(number, "copy")
   Damage { number, problem: :swapped }
 }
 
-// Stores a snapshot with each of these values in record 0.
 fn go_on(archive: Archive, values: [u8], kind: Kind, from: Int? = none) {
-  with Sink = archive, Table = archive.restore(from) {
-    for value in values {
-      set([0], [value])
-      _ = store(kind)
-    }
-  }
+  with Sink = archive, Table = archive.restore(from) { store_each(values, kind) }
 }
 
 // The archive gets snapshots 7 and 8, and its copy gets a 7 of its own.

@@ -12,14 +12,14 @@ import ./archive_helpers {
 
 with Fs, Disk, FileInfo, FileControl = FakeDisk.new()
 
-// Returns none if the folder was locked.
-fn try_to_trim(archive: Archive, count: Int) -> List<Int>? {
+fn trim_unless_locked(archive: Archive, count: Int) -> List<Int>? {
   archive.trim(count) catch :disk(io.Error { reason: :busy, .. }) { return none }
 }
 
 test "of two trims at once, one at least does its job, and no number is returned twice" {
   archive = three_chain_archive()
-  results = simulate(only: [], () => tasks.map_index(2, index => try_to_trim(archive, 2 + index)))
+  results =
+    simulate(only: [], () => tasks.map_index(2, index => trim_unless_locked(archive, 2 + index)))
   removed = results.flat_map(result => result else [])
   expect removed.has(1) and removed.sorted() + listed_numbers(archive) == three_chain_numbers
   expect_sound(archive)
@@ -35,7 +35,7 @@ test "a trim fails no commit, and a snapshot that finishes beside it has its bas
       only: [],
       () => tasks.all(
         () => try_to_finish(snapshot.take() else panic("it was begun")),
-        () => try_to_trim(archive, 1),
+        () => trim_unless_locked(archive, 1),
         () => for id in 0..4 {
           set([id], [8])
           _ = tasks.yield_now()

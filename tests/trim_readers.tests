@@ -5,10 +5,9 @@ import sim
 import snaptable { Sink, Table }
 import server/scenarios { run_command }
 import snaptable/archive { Archive }
-import ./archive_helpers { listed_numbers, names_ending, restored, store, three_chain_archive }
-
-// A reader makes fewer file operations than this.
-const max_operations = 150
+import ./archive_helpers {
+  listed_numbers, max_operations, names_ending, restored, store, three_chain_archive,
+}
 
 fn take_step(archive: Archive, step: Str) {
   match step {

@@ -3,8 +3,8 @@ import snaptable { Kind, Sink, Snapshot, Table }
 import system { FakeDisk }
 import snaptable/archive { Archive, BadCount, Damage, Unrestorable }
 import ./archive_helpers {
-  empty_archive, expect_sound, file_of, layout, listed_numbers, names_ending, records, restored,
-  set, store, three_chain_archive, three_chain_numbers, tombstone_names,
+  empty_archive, expect_sound, file_of, layout, listed_numbers, name_of, names_ending, records,
+  restored, set, store, three_chain_archive, three_chain_numbers, tombstone_names,
 }
 
 with Fs, Disk, FileInfo, FileControl = FakeDisk.new()
@@ -45,7 +45,7 @@ test "an empty archive has nothing to trim, and a missing folder is a disk error
 
 test "a trim leaves other files alone" {
   archive = three_chain_archive()
-  others = ["notes", "1-1.snapshot", "trimmed-1-1", "{names_ending(".snapshot")[0]}.copy"]
+  others = ["notes", "1-1.snapshot", "trimmed-1-1", "{name_of(1)}.copy"]
   for name in others { io.save("backups/{name}", "mine") }
   expect archive.trim(2) == [1, 2, 3]
   for name in others { expect io.read_text("backups/{name}") == "mine" }
