@@ -11,6 +11,7 @@ import settings
 import snaptable { Draft, Kind, Layout, Sink, Snapshot, Table, Writer }
 import tasks
 import snaptable/archive { Archive }
+import ./stop_flag { Flag, Run }
 
 const writers = 3
 const snapshots = 6
@@ -33,13 +34,6 @@ BadArguments is Shown {
     "with FOLDER set, give store, check, restore, store-more or trim"
   }
 }
-
-locked port Run = Flag { stop, is_stopped }
-type Flag { is_set: Bool = false }
-
-fn Flag.stop(edit self) { @is_set = true }
-
-fn Flag.is_stopped(self) -> Bool { @is_set }
 
 fn sign_up(edit draft: Draft, id: Int) {
   draft.record(0).store_le64(cents_at, opening_cents)

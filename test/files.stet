@@ -4,6 +4,7 @@
 import cores
 import io
 import snaptable { Draft, Header, Layout, Sink, SinkError, Snapshot, Summary, Table, Writer }
+import ./stop_flag { Flag, Run }
 
 const writers = 3
 const backups = 100
@@ -52,13 +53,6 @@ Stray is Sink {
 
   fn finish(self, _summary: Summary) -> Sink.finish { panic("a stray sink was finished") }
 }
-
-locked port Run = Flag { stop, is_stopped }
-type Flag { is_set: Bool = false }
-
-fn Flag.stop(edit self) { @is_set = true }
-
-fn Flag.is_stopped(self) -> Bool { @is_set }
 
 fn add_one(edit draft: Draft) {
   for index in 0..draft.size { draft.record(index)[0] +%= 1 }

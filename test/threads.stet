@@ -8,6 +8,7 @@ import cores
 import random { Rng }
 import snaptable { Draft, Kind, Layout, Sink, Snapshot, Table, Writer }
 import snaptable/replica { Backup, Image, Replica }
+import ./stop_flag { Flag, Run }
 
 const writers = 3
 const words = 3  // Each of a record's words has the same number, so that a torn one shows.
@@ -15,13 +16,6 @@ const words = 3  // Each of a record's words has the same number, so that a torn
 // The table has the writers' counters, then an echo of each, and then the accounts.
 const counters = [0, 1, 2]
 const first_account = 2 * writers
-
-locked port Run = Flag { stop, is_stopped }
-type Flag { is_set: Bool = false }
-
-fn Flag.stop(edit self) { @is_set = true }
-
-fn Flag.is_stopped(self) -> Bool { @is_set }
 
 fn check(is_true: Bool, what: Str) {
   if not is_true { panic("wrong: {what}") }
