@@ -226,6 +226,13 @@ fn read_records(folder: io.Folder, label: Label, visit: fn(Int, [u8])) {
   with_file(folder, label.stamp, file => read_entries(file, label, visit))
 }
 
+// Keeps every other program from finishing a snapshot or trimming, until the result is dropped.
+fn lock_folder(folder: io.Folder) -> io.File {
+  file = folder.open_to_write(lock_name, durable: false)
+  file.lock(wait: 0s)
+  file
+}
+
 fn as_archive_call<R: Owned>(work: fn() -> R fails ArchiveError | Damage | io.Error) -> R
     fails ArchiveError {
   work() catch e {

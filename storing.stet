@@ -82,15 +82,8 @@ fn start_file(folder: io.Folder, header: Header) {
 
   // The disk may not have room for both the leftovers and this.
   Spool.discard()
-  for stamp in catalog.partial { folder.remove(partial_name(stamp), durable: false) }
+  remove_leftovers(folder, catalog, own: none)
   Spool.open(header, FileWriter.new(folder.create_new(partial_name(stamp_of(header)), none)))
-}
-
-// The folder stays locked until the result is dropped.
-fn lock_folder(folder: io.Folder) -> io.File {
-  file = folder.open_to_write(lock_name, durable: false)
-  file.lock(wait: 0s)
-  file
 }
 
 fn Archive.store(self, summary: Summary) {
@@ -117,18 +110,31 @@ fn Archive.store(self, summary: Summary) {
   claim before io.Folder.rename_new(_, from) { FileWriter.is_at(_, _, from) returned true }
   claim succeeds == (io.Folder.rename_new returned _)
 
-  (header, stamp) = (summary.header, stamp_of(summary.header))
   var writer = Spool.close(summary)
   folder = io.Folder.open_to_edit(@path)
 
-  // Another program may have stored a snapshot since `start`. None can from here on.
+  // 1. Decide under the lock, since another program may have stored or trimmed since `start`.
   lock = lock_folder(folder)
   catalog = Catalog.read(folder)
-  admit(folder, catalog, header)
+  admit(folder, catalog, summary.header)
+  label = new_label(catalog, summary.header, writer)
 
+  // 2. Make all that the snapshot needs outlast a power cut. That includes the names of the marker
+  //    and the base, since whoever made them may have been killed before it synced them.
+  writer.finish(label)
+  if not catalog.has_marker { @make_marker(folder, label.archive) }
+  remove_leftovers(folder, catalog, own: label.stamp)
+  folder.sync()
+
+  // 3. Only then give it its name.
+  rename_as_stored(folder, writer, label.stamp)
+  _ = take lock
+}
+
+fn new_label(catalog: Catalog, header: Header, writer: FileWriter) -> Label {
   label = Label {
     archive: catalog.id else clock.random_id(Int.max_value()),
-    stamp,
+    stamp: stamp_of(header),
     kind: header.kind,
     base: base_of(header),
     previous: catalog.stored.last(),
@@ -137,29 +143,30 @@ fn Archive.store(self, summary: Summary) {
     checksum: writer.checksum(),
   }
 
-  if not (label.is_possible() and can_be_named(stamp)) {
+  if not (label.is_possible() and can_be_named(label.stamp)) {
     fail SinkError { reason: "no table could have taken this snapshot" }
   }
 
-  writer.finish(label)
-  if not catalog.has_marker {
-    io.make_folders(@path)  // It's there already, but its name may not be durable.
-    folder.create_new(marker_name(label.archive), none).sync()
+  label
+}
+
+fn Archive.make_marker(self, folder: io.Folder, id: Int) {
+  io.make_folders(@path)  // It's there already, but its name may not be durable.
+  folder.create_new(marker_name(id), none).sync()
+}
+
+// Removes the partial files, apart from this snapshot's `own` if it has one yet.
+fn remove_leftovers(folder: io.Folder, catalog: Catalog, own: Stamp?) {
+  for stamp in catalog.partial {
+    if stamp != own { folder.remove(partial_name(stamp), durable: false) }
   }
+}
 
-  for other in catalog.partial {
-    if other != stamp { folder.remove(partial_name(other), durable: false) }
-  }
-
-  // The names of the marker and the base have to outlast a power cut if this one's does. Whoever
-  // made them may have been killed before it synced them.
-  folder.sync()
-
+fn rename_as_stored(folder: io.Folder, writer: FileWriter, stamp: Stamp) {
   // The path may lead to another folder than it did at `start`, such as a copy of that one.
   if not writer.is_at(folder, partial_name(stamp)) {
     fail SinkError { reason: "the snapshot's file is no longer in the archive's folder" }
   }
 
   folder.rename_new(partial_name(stamp), stored_name(stamp))
-  _ = take lock
 }
