@@ -60,7 +60,7 @@ fn trim_folder(folder: io.Folder, count: Int) -> List<Int> {
     }
   }
 
-  // No snapshot can be stored meanwhile, so none can come to need one that's being removed.
+  // 1. Decide under the lock, so that no new snapshot can come to need one that's being removed.
   lock = lock_folder(folder)
   catalog = Catalog.read(folder)
   if catalog.is_lost() { fail ArchiveError.lost }
@@ -68,32 +68,22 @@ fn trim_folder(folder: io.Folder, count: Int) -> List<Int> {
   unwanted = catalog.stored.filter(stamp => not kept.has(stamp))
   tombstones = tombstones_for(catalog, kept)
 
+  // 2. Tell readers, and sync that before any removal can outlast a power cut. That also syncs all
+  //    that the catalog shows, which may be the work of a program that was killed before it could.
   if not unwanted.is_empty() or tombstones != catalog.tombstones { replace_notice(folder) }
-  for stamp in tombstones {
-    if not catalog.tombstones.has(stamp) { folder.create_new(tombstone_name(stamp), none).sync() }
-  }
-
-  // Those names have to outlast a power cut if any removal does. So does all that the catalog
-  // shows, which may be the work of a program that was killed before it synced.
+  add_tombstones(folder, catalog, tombstones)
   folder.sync()
-  for at, stamp in reverse unwanted {
-    invariant every done in unwanted[at..] { remove_snapshot(_, done) returned _ }
 
-    remove_snapshot(folder, stamp)
-  }
-
-  for stamp in catalog.tombstones {
-    if not tombstones.has(stamp) { folder.remove(tombstone_name(stamp)) }
-  }
-
+  // 3. Remove the snapshots, and only then the tombstones that their labels needed.
+  remove_newest_first(folder, unwanted)
+  remove_other_tombstones(folder, catalog, tombstones)
   _ = take lock
-  var numbers = unwanted.map(stamp => stamp.number)
-  numbers.dedup()
-  numbers
+
+  distinct_numbers(unwanted)
 }
 
-// Has any reader that's listing the folder start again. This takes no free bytes on the disk and,
-// unlike a save, no right to write the last notice, which may be another user's.
+// Has any reader that's in `list_between_trims` list again. This takes no free bytes on the disk
+// and, unlike a save, no right to write the last notice, which may be another user's.
 fn replace_notice(folder: io.Folder) {
   claim before io.Folder.rename(_, from, to) { from == next_notice_name and to == notice_name }
   claim succeeds == (io.Folder.rename returned _)
@@ -103,12 +93,31 @@ fn replace_notice(folder: io.Folder) {
   folder.rename(next_notice_name, notice_name)
 }
 
+fn remove_newest_first(folder: io.Folder, unwanted: [Stamp]) {
+  claim if succeeds {
+    every stamp in unwanted { remove_snapshot(_, stamp) returned _ }
+  }
+
+  for at, stamp in reverse unwanted {
+    invariant every done in unwanted[at..] { remove_snapshot(_, done) returned _ }
+
+    remove_snapshot(folder, stamp)
+  }
+}
+
 // Each removal is synced, or a power cut could bring back changes without their base.
 fn remove_snapshot(folder: io.Folder, stamp: Stamp) {
   claim before io.Folder.remove(_, name, is_durable) { name == stored_name(stamp) and is_durable }
   claim succeeds == (io.Folder.remove returned _)
 
   folder.remove(stored_name(stamp))
+}
+
+// Two files have one number if one was put here from outside.
+fn distinct_numbers(stamps: [Stamp]) -> List<Int> {
+  var numbers = stamps.map(stamp => stamp.number)
+  numbers.dedup()
+  numbers
 }
 
 // The snapshots that stay, each with the one that was stored before it.
@@ -167,4 +176,16 @@ fn tombstones_for(catalog: Catalog, kept: Kept) -> Set<Stamp> {
   }
 
   stamps
+}
+
+fn add_tombstones(folder: io.Folder, catalog: Catalog, wanted: Set<Stamp>) {
+  for stamp in wanted {
+    if not catalog.tombstones.has(stamp) { folder.create_new(tombstone_name(stamp), none).sync() }
+  }
+}
+
+fn remove_other_tombstones(folder: io.Folder, catalog: Catalog, wanted: Set<Stamp>) {
+  for stamp in catalog.tombstones {
+    if not wanted.has(stamp) { folder.remove(tombstone_name(stamp)) }
+  }
 }
