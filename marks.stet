@@ -158,4 +158,4 @@ internal fn Marks.find_unchanged(
 }
 
 // Returns an empty list that starts where the words do, for a Prefetcher.
-internal fn Marks.origin(edit self) -> Settling<u64> { @words.settle(0) }
+internal fn Marks.prefetch_base(edit self) -> Settling<u64> { @words.settle(0) }

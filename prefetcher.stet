@@ -24,8 +24,8 @@ internal fn Prefetcher.new(edit records: Records, edit marks: Marks) -> Prefetch
   Prefetcher {
     record_size: records.record_size,
     padding: records.padding,
-    records: records.origin(),
-    marks: marks.origin(),
+    records: records.prefetch_base(),
+    marks: marks.prefetch_base(),
   }
 }
 

@@ -41,8 +41,12 @@ test "a snapshot finishes once its handover is settled, unless a record was lost
 
 test "a restored table's first changes have a record just if it was written" {
   origin = Origin { archive: 1, snapshot: snaptable.Stamp { number: 2, table: 7 }, stored: [] }
-  var system =
-    System.restored(layout, watched_id, [Records.new(2, 1), Records.new(2, 1)], Frozen.of(origin))
+  var system = System.restored(
+    layout,
+    watched_id,
+    [Records.new(2, 1, padding: 0), Records.new(2, 1, padding: 0)],
+    Frozen.of(origin),
+  )
   is_written = each(false, true)
   if is_written { write_watched(edit system, 7) }
   begin(edit system, :changes)

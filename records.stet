@@ -3,15 +3,7 @@
 
 import parallel { Settling }
 
-const huge_page = 2 << 20
-
-// The runtime starts a large list a little over this far before a huge page's boundary.
-const lead = 60 << 10
-
-// The runtime keeps a freed list for reuse unless it's over 32 MiB, as one of this size is.
-const too_large_to_keep = (32 << 20) + (256 << 10)
-
-// The records follow `padding` bytes that are never touched, and so take no memory if it's fresh.
+// The records follow `padding` bytes that are never touched. memory.stet says why.
 internal type Records {
   pub readonly record_size: Size,
   pub readonly padding: Size,
@@ -19,37 +11,8 @@ internal type Records {
 }
   claim @padding <= @memory.items().size
 
-// The runtime gives a list huge pages, except for the first one and any part of one at its end.
-// The padding moves that part into the first one.
-fn padding_for(size: Size) -> Size {
-  if size < huge_page { 0 } else { lead + huge_page - size % huge_page }
-}
-
-// Has the runtime give an earlier table's lists back to the system, before lists of these sizes
-// are made. It would otherwise reuse them, and clear them, so that their padding took memory too.
-//
-// Stet has no call for that. So this takes them up a piece at a time, and grows each piece until
-// it's too large to keep. None of that room is touched.
-internal fn release_freed_lists(sizes: [Int]) {
-  // A memory limit that fits a smaller table mightn't allow it.
-  total = sizes.sum(size => padding_for(size) + size)
-  if total < too_large_to_keep { return }
-
-  // A piece is as large as the smallest padded list, and takes up a whole freed one. There are some
-  // to spare, since the program may have freed other lists too.
-  for _ in 0..min(2 * sizes.size, total / huge_page) {
-    var piece = List<u8>()
-    piece.reserve_exact(padding_for(huge_page) + huge_page)
-    piece.reserve_exact(too_large_to_keep)
-  }
-}
-
 // Returns a list of zeros.
-internal fn Records.new(count: Size, record_size: Size) -> Records {
-  Records.padded(count, record_size, padding_for(count * record_size))
-}
-
-internal fn Records.padded(count: Size, record_size: Size, padding: Size) -> Records {
+internal fn Records.new(count: Size, record_size: Size, padding: Size) -> Records {
   memory = Settling.of(List.filled(padding + count * record_size, u8(0)))
   Records { record_size, padding, memory }
 }
@@ -108,4 +71,4 @@ internal fn Records.gather(self, slots: [Int], edit values: [u8]) {
 }
 
 // Returns an empty list that starts where the padding does, for a Prefetcher.
-internal fn Records.origin(edit self) -> Settling<u8> { @memory.settle(0) }
+internal fn Records.prefetch_base(edit self) -> Settling<u8> { @memory.settle(0) }

@@ -15,13 +15,11 @@ pub data Origin { archive: Int, snapshot: Stamp, stored: List<Stamp> }
 internal type Loader { layout: Layout, stripes: List<Records> }
 
 internal fn Loader.new(layout: Layout) -> Loader {
-  make_room_for(layout)
-  stripes = List.filled_by(
-    layout.stripes,
-    index => Records.padded(slot_count(layout, index), layout.record_size, padding: 0),
-  )
-
-  Loader { layout, stripes }
+  release_freed_lists(layout)
+  Loader {
+    layout,
+    stripes: List.filled_by(layout.stripes, index => unpadded_records(layout, index)),
+  }
 }
 
 internal inline fn Loader.set(edit self, id: Int, value: [u8]) {

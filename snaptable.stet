@@ -7,8 +7,9 @@ part restored, snapshot, stripes, transaction, writer
 
 import tasks
 import ./gate { Coordinator }
+import ./memory { release_freed_lists, unpadded_records }
 import ./prefetcher { Prefetcher }
-import ./records { Records, is_record_of, release_freed_lists }
+import ./records { Records, is_record_of }
 import ./stripe { NotHere, Stripe, Tally, slot_count }
 
 // Each step of a snapshot is taken in one place, whose claims say when. Some of those list an
@@ -60,14 +61,8 @@ pub Layout is Table {
   with Gate = Coordinator.new(self)
 }
 
-// Keeps a table of this layout from taking more memory than it would as the program's first.
-fn make_room_for(layout: Layout) {
-  sizes = List.filled_by(layout.stripes, index => slot_count(layout, index) * layout.record_size)
-  release_freed_lists(sizes)
-}
-
 fn new_stripes(layout: Layout) -> List<LockedStripe> {
-  make_room_for(layout)
+  release_freed_lists(layout)
   List.filled_by(layout.stripes, index => LockedStripe { stripe: Stripe.new(layout, index) })
 }
 

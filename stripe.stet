@@ -4,6 +4,7 @@
 // record's id has that index in its low bits, and the record's *slot* in the rest.
 
 import ./marks { Marks }
+import ./memory { padded_records }
 import ./prefetcher { Prefetcher }
 import ./records { Records, is_record_of }
 import ./snaptable { Header, Layout }
@@ -51,7 +52,7 @@ internal type Stripe {
 
   // The copier changes this one with each batch.
   cursor: Size = 0,
-  padding: [u8; 56] = [0; 56],
+  rest_of_cache_line: [u8; 56] = [0; 56],
   pub readonly at_line: ProofOnly<List<u8>> = proof_only([]),
 }
   claim 0 <= @id_shift <= 56
@@ -152,12 +153,9 @@ internal fn Stripe.new(layout: Layout, index: Size) -> Stripe {
   claim result.line == 0 and every byte in result.records.bytes() { byte == 0 }
 
   // So all that `of` claims is true of it too.
-  claim identical(
-    result,
-    Stripe.of(layout, index, Records.new(slot_count(layout, index), layout.record_size), 0),
-  )
+  claim identical(result, Stripe.of(layout, index, padded_records(layout, index), 0))
 
-  Stripe.of(layout, index, Records.new(slot_count(layout, index), layout.record_size), 0)
+  Stripe.of(layout, index, padded_records(layout, index), 0)
 }
 
 // Returns a stripe whose records are those of snapshot `line`.
