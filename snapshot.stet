@@ -12,8 +12,6 @@ part of snaptable
 // instead would add to every handover's cost.
 const settle_interval = 50us
 
-const no_answer = "the sink gave no answer"
-
 // - `full`: every record.
 // - `changes`: only the records that have changed since the line of the snapshot's base.
 pub type Kind = full | changes
@@ -225,14 +223,7 @@ pub fn Snapshot.begin(kind: Kind) -> Snapshot fails SnapshotError
 
   // Values from an abandoned snapshot may still be on their way to the sink.
   tally_at_start = wait_for_handovers(layout.stripes)
-
-  // Without `as_cleanup`, a canceled task couldn't call even a sink that has no need to wait.
-  match as_cleanup(() => Outlet.start(header)) {
-    :done => {}
-    :refused(reason) => fail :not_delivered(reason)
-    :malformed => fail :not_delivered(no_answer)
-    :canceled | :timed_out => fail :canceled
-  }
+  start_sink(header)
 
   for stripe in 0..layout.stripes {
     invariant every done in 0..stripe { Stripes.prepare(done) returned _ }
@@ -355,13 +346,7 @@ pub fn Snapshot.finish(take self) -> Summary fails SnapshotError uses Stripes, G
   saved = @tally_at_end.saved - @tally_at_start.saved
   handed_over = @tally_at_end.handed_over - @tally_at_start.handed_over
   summary = Summary { header: @header, records: @copied + handed_over, saved, handed_over }
-  match as_cleanup(() => Outlet.finish(summary)) {
-    :done => {}
-    :refused(reason) => fail :not_delivered(reason)
-    :malformed => fail :not_delivered(no_answer)
-    :canceled | :timed_out => fail :canceled
-  }
-
+  finish_sink(summary)
   Gate.mark_finished()
   summary
 }

@@ -3,7 +3,7 @@
 
 pub module
 
-part restored, snapshot, stripes, transaction, writer
+part outlet, restored, snapshot, stripes, transaction, writer
 
 import tasks
 import ./gate { Coordinator }
@@ -68,44 +68,3 @@ fn new_stripes(layout: Layout) -> List<LockedStripe> {
 
 // A Table's three parts are Stripes, Gate and Outlet. A caller only names them in a `uses` list.
 locked port Gate = Coordinator
-
-// The way to the table's sink. No public function's `uses` list has Sink, so none can call another.
-port Outlet {
-  start(header: Header) within forever -> done | refused(Text)
-  put(ids: [Int], bytes: [u8]) fails SinkError
-  finish(summary: Summary) within forever -> done | refused(Text)
-}
-
-// A provider's own calls start outside its `with`. So these all reach the one sink that was
-// provided before the table, whichever is nearest to the writer or the copier that makes them.
-type TableOutlet {}
-
-TableOutlet is Outlet {
-  fn start(self, header: Header) -> Outlet.start {
-    claim Sink.start.calls.size == 1 and (result is :done) == (Sink.start(header) returned :done)
-
-    match Sink.start(header) {
-      :done => :done
-      :refused(reason) => :refused(reason)
-      :malformed => :malformed
-      :canceled | :timed_out => :canceled
-    }
-  }
-
-  fn put(self, ids: [Int], bytes: [u8]) fails SinkError {
-    claim Sink.put.calls.size == 1 and succeeds == (Sink.put(ids, bytes) returned _)
-
-    Sink.put(ids, bytes)
-  }
-
-  fn finish(self, summary: Summary) -> Outlet.finish {
-    claim Sink.finish.calls.size == 1 and (result is :done) == (Sink.finish(summary) returned :done)
-
-    match Sink.finish(summary) {
-      :done => :done
-      :refused(reason) => :refused(reason)
-      :malformed => :malformed
-      :canceled | :timed_out => :canceled
-    }
-  }
-}
