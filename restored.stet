@@ -52,11 +52,3 @@ pub Restored is Table {
   with Stripes = edit @stripes
   with Gate = Coordinator.restored(@layout, @origin)
 }
-
-// A Restored that's lent to a second `with` gets a new gate. That would start from the old base
-// again, though the stripes have forgotten the changes since then.
-fn check_stripes(stripes: Size) {
-  if identify_stripes(stripes) != Gate.table_id() {
-    panic("this restored table was used in an earlier `with`")
-  }
-}

@@ -111,11 +111,6 @@ spec fn is_delivered(stripes: Int) -> Bool {
 unique type Lease { table: Int, number: Int, stripes: Size }
   cleanup end_snapshot(table, number, stripes)
 
-// A snapshot's calls go to the nearest table, which may have a snapshot with the same number.
-fn check_table(table: Int) {
-  if Gate.table_id() != table { panic("this Snapshot was begun in another table") }
-}
-
 fn end_snapshot(table: Int, number: Int, stripes: Size) {
   claim before Stripes.release(_, _) { Gate.table_id returned table }
 
@@ -127,7 +122,7 @@ fn end_snapshot(table: Int, number: Int, stripes: Size) {
 
   claim Gate.close(number) returned _
 
-  check_table(table)
+  check_snapshot_in_own_table(table)
   for stripe in 0..stripes { Stripes.release(stripe, number) }
   Gate.close(number)
 }
@@ -217,7 +212,8 @@ pub fn Snapshot.begin(kind: Kind) -> Snapshot fails SnapshotError
   }
 
   layout = Gate.layout()
-  check_stripes(layout.stripes)
+  id_in_stripes = ensure_stripes_have_id(layout.stripes)
+  check_not_reused(id_in_stripes)
   header = Gate.open(kind) else fail :busy
   lease = Lease { table: header.table, number: header.number, stripes: layout.stripes }
 
@@ -261,7 +257,7 @@ pub fn Snapshot.copy_some(edit self) -> Bool fails SnapshotError uses Stripes, G
   claim if succeeds and not result { is_delivered(@lease.stripes) }
   claim (fails :not_delivered(_)) == (Gate.first_loss returned some(_))
 
-  check_table(@header.table)
+  check_snapshot_in_own_table(@header.table)
   next = @unfinished_stripes.pop_front()
   if next is some(stripe) {
     @copy_batch(stripe)

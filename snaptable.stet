@@ -3,7 +3,7 @@
 
 pub module
 
-part outlet, restored, snapshot, stripes, transaction, writer
+part outlet, restored, snapshot, stripes, table_id, transaction, writer
 
 import tasks
 import ./gate { Coordinator }
@@ -24,7 +24,7 @@ claim never uses Stripes.release except [end_snapshot]
 claim never uses Gate.close except [end_snapshot]
 
 // So is each step of a transaction.
-claim never uses Stripes.set_table_id except [identify_stripes]
+claim never uses Stripes.set_table_id except [ensure_stripes_have_id]
 claim never uses Stripes.load except [Transaction.attempt, Transaction.attempt_one]
 claim never uses Stripes.store except [Transaction.attempt, Transaction.attempt_one]
 claim never uses Stripes.cross except [take_side, Snapshot.begin]

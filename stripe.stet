@@ -19,7 +19,7 @@ internal data Tally { saved: Int = 0, handed_over: Int = 0 }
 // - `capture`: the stripe has crossed the line, so whoever changes it now comes after the snapshot.
 internal type Phase = rest | prepare | capture
 
-// - `table`: the table's id, or 0 until the table's first writer has told the stripe.
+// - `table`: the table's id, or 0 until the table's first writer or snapshot has told the stripe.
 // - `snapshot`: the latest snapshot that the stripe has been told of.
 // - `line`: the number of the latest line that it has crossed.
 // - `marks`: which slots have changed since that line, and which before it.

@@ -148,7 +148,7 @@ fn Transaction.attempt<R: Owned>(
   } else {
     atomic Stripes { @run_locked(ids, stripes, drawn, change) }
   }) catch NotHere(_) {
-    refuse_other_table()
+    refuse_writer_of_other_table()
   }
 }
 
@@ -201,12 +201,9 @@ fn Transaction.attempt_one<R: Owned>(edit self, id: Int, change: fn(edit Draft) 
 
     some(outcome)
   }) catch NotHere(_) {
-    refuse_other_table()
+    refuse_writer_of_other_table()
   }
 }
-
-// This is called with the stripes unlocked, so that the panic needn't end the whole process.
-fn refuse_other_table() -> never { panic("this Writer was made in another table") }
 
 // Puts all of a transaction's stripes on the same side of the line. It's after the line if the gate
 // said that the line was drawn, or if one of its stripes has crossed since. Otherwise it began

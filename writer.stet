@@ -56,7 +56,7 @@ pub type Writer {
 }
 
 pub fn Writer.new() -> Writer uses Stripes, Gate {
-  claim identify_stripes returned result.transaction.table
+  claim ensure_stripes_have_id returned result.transaction.table
   claim any Gate.layout returned layout {
     result.records == layout.records and result.transaction.stripe_mask == layout.stripes - 1
   }
@@ -64,29 +64,9 @@ pub fn Writer.new() -> Writer uses Stripes, Gate {
   layout = Gate.layout()
   Writer {
     records: layout.records,
-    transaction: Transaction.new(layout, identify_stripes(layout.stripes)),
+    transaction: Transaction.new(layout, ensure_stripes_have_id(layout.stripes)),
     id_shift: layout.stripes.trailing_zeros(),
   }
-}
-
-// Returns the table's id, once every stripe has it. A transaction can then check it under the locks
-// that it takes anyway. The stripes are told in order, so if the last one knows, they all do.
-fn identify_stripes(stripes: Size) -> Int {
-  claim before Stripes.set_table_id(key, table) {
-    Gate.identify returned table
-      and every earlier in 0..key { Stripes.set_table_id(earlier) returned _ }
-  }
-
-  claim (result != 0 and Stripes.table_id(stripes - 1) returned result)
-    or (Gate.identify returned result
-      and every stripe in 0..stripes { Stripes.set_table_id(stripe) returned _ })
-
-  known = Stripes.table_id(stripes - 1)
-  if known != 0 { return known }
-
-  table = Gate.identify()
-  for stripe in 0..stripes { Stripes.set_table_id(stripe, table) }
-  table
 }
 
 // Lets `change` edit the records `ids` as one transaction, and returns its result. Pass a named
