@@ -1,5 +1,6 @@
-// What the whole table agrees on: which snapshot is running, and whether its line has been drawn.
-// All threads share its one lock, so a transaction stays away from it whenever it can.
+// The gate has what the whole table agrees on: which snapshot is running, and whether its line has
+// been drawn. Code reaches it by the port `Gate`. All threads share its one lock, so a transaction
+// stays away from it whenever it can.
 
 import clock
 import ./snaptable { Header, Kind, Layout, Origin }
@@ -9,7 +10,7 @@ import ./snaptable { Header, Kind, Layout, Origin }
 //   can't.
 // - `settled`: how many handed-over values writers have finished with, since the table began.
 // - `loss`: why the running snapshot can't be whole, if a record didn't reach the sink.
-internal port type Coordinator {
+internal port type GateState {
   shape: Layout,
   origin: Frozen<Origin>? = none,
   table: Int = 0,
@@ -34,13 +35,13 @@ internal port type Coordinator {
     if old @loss is not none { @loss == old @loss }
   }
 
-internal fn Coordinator.new(shape: Layout) -> Coordinator {
+internal fn GateState.new(shape: Layout) -> GateState {
   claim result.layout() == shape
 
-  Coordinator { shape }
+  GateState { shape }
 }
 
-internal fn Coordinator.restored(shape: Layout, origin: Frozen<Origin>) -> Coordinator {
+internal fn GateState.restored(shape: Layout, origin: Frozen<Origin>) -> GateState {
   claim result.layout() == shape and result.origin == origin
   claim not result.is_open and result.settled == 0
 
@@ -52,15 +53,15 @@ internal fn Coordinator.restored(shape: Layout, origin: Frozen<Origin>) -> Coord
   base = origin.snapshot.number
   var newest = base
   for stamp in origin.stored { newest = max(newest, stamp.number) }
-  Coordinator { shape, origin, newest, drawn: base, finished: base }
+  GateState { shape, origin, newest, drawn: base, finished: base }
 }
 
-internal fn Coordinator.layout(self) -> Layout { @shape }
+internal fn GateState.layout(self) -> Layout { @shape }
 
-internal fn Coordinator.table_id(self) -> Int { @table }
+internal fn GateState.table_id(self) -> Int { @table }
 
 // Returns the table's id, which is random, and is drawn at the first call.
-internal fn Coordinator.identify(edit self) -> Int {
+internal fn GateState.identify(edit self) -> Int {
   claim result == @table and result != 0
 
   if @table == 0 { @table = 1 + clock.random_id(Int.max_value()) }
@@ -68,7 +69,7 @@ internal fn Coordinator.identify(edit self) -> Int {
 }
 
 // Returns a new snapshot's header, or none if one is running.
-internal fn Coordinator.open(edit self, kind: Kind) -> Header? {
+internal fn GateState.open(edit self, kind: Kind) -> Header? {
   claim @is_open and (result is none) == old @is_open
 
   // Its number is new, and its base is the last snapshot that finished.
@@ -95,7 +96,7 @@ internal fn Coordinator.open(edit self, kind: Kind) -> Header? {
 }
 
 // This is the moment that the running snapshot is a copy of.
-internal fn Coordinator.draw_line(edit self) {
+internal fn GateState.draw_line(edit self) {
   // What an earlier snapshot lost doesn't fail this one.
   claim @first_loss() is none
 
@@ -103,26 +104,26 @@ internal fn Coordinator.draw_line(edit self) {
   @loss = none
 }
 
-internal fn Coordinator.latest_line(self) -> Int { @drawn }
+internal fn GateState.latest_line(self) -> Int { @drawn }
 
-internal fn Coordinator.settle(edit self, count: Size) { @settled += count }
+internal fn GateState.settle(edit self, count: Size) { @settled += count }
 
-internal fn Coordinator.settled_count(self) -> Int { @settled }
+internal fn GateState.settled_count(self) -> Int { @settled }
 
 // Keeps the first reason, since later ones tend to follow from it.
-internal fn Coordinator.report_loss(edit self, reason: Str) {
+internal fn GateState.report_loss(edit self, reason: Str) {
   claim @first_loss() is not none
 
   if @loss is none { @loss = Text(reason) }
 }
 
-internal fn Coordinator.first_loss(self) -> Text? { @loss }
+internal fn GateState.first_loss(self) -> Text? { @loss }
 
 // Makes the running snapshot the base of later ones.
-internal fn Coordinator.mark_finished(edit self) { @finished = @newest }
+internal fn GateState.mark_finished(edit self) { @finished = @newest }
 
 // A late or repeated call leaves a newer snapshot alone.
-internal fn Coordinator.close(edit self, number: Int) {
+internal fn GateState.close(edit self, number: Int) {
   claim @is_open == (old @is_open and number != @newest)
 
   if number == @newest { @is_open = false }

@@ -8,7 +8,7 @@
 // makes these calls at these times. No proof compares the two, so change them together. Tests in
 // snaptable.tests compare them.
 
-import ./gate { Coordinator }
+import ./gate { GateState }
 import ./records { Records }
 import ./snaptable { Header, Kind, Layout, Origin }
 import ./stripe { Stripe }
@@ -38,7 +38,7 @@ internal data Watched {
 // - `drained`: the stripes that have given the copier a short batch.
 // - `unsettled`: how many handed-over values writers have yet to report to the gate.
 internal type System {
-  gate: Coordinator,
+  gate: GateState,
   stripes: List<Stripe>,
   stage: Stage = :idle,
   header: Header,
@@ -164,7 +164,7 @@ internal fn System.new(layout: Layout, watched_id: Int) -> System {
 
   System {
     watched: Watched { key: watched_id % layout.stripes, slot: watched_id / layout.stripes },
-    gate: Coordinator.new(layout),
+    gate: GateState.new(layout),
     stripes: List.filled_by(layout.stripes, index => Stripe.new(layout, index)),
     header: Header { number: 0, kind: :full, base: 0, layout },
   }
@@ -180,7 +180,7 @@ internal fn System.restored(
 ) -> System {
   require 0 <= watched_id < layout.records, records.size == layout.stripes
 
-  (gate, base) = (Coordinator.restored(layout, origin), origin.snapshot.number)
+  (gate, base) = (GateState.restored(layout, origin), origin.snapshot.number)
   System {
     watched: Watched { key: watched_id % layout.stripes, slot: watched_id / layout.stripes },
     header: Header { number: gate.newest, kind: :full, base, layout },
@@ -329,7 +329,7 @@ internal fn System.hand_over(edit self, is_accepted: Bool) {
   send(edit @watched, edit @gate, is_accepted)
 }
 
-fn send(edit watched: Watched, edit gate: Coordinator, is_accepted: Bool) {
+fn send(edit watched: Watched, edit gate: GateState, is_accepted: Bool) {
   if is_accepted {
     watched.arrivals += 1
   } else {

@@ -50,5 +50,5 @@ pub unique type Restored {
 pub Restored is Table {
   with Outlet = TableOutlet {}
   with Stripes = edit @stripes
-  with Gate = Coordinator.restored(@layout, @origin)
+  with Gate = GateState.restored(@layout, @origin)
 }

@@ -6,7 +6,7 @@ pub module
 part outlet, restored, snapshot, stripes, table_id, transaction, writer
 
 import tasks
-import ./gate { Coordinator }
+import ./gate { GateState }
 import ./memory { release_freed_lists, unpadded_records }
 import ./prefetcher { Prefetcher }
 import ./records { Records, is_record_of }
@@ -58,7 +58,7 @@ pub port Table {}
 pub Layout is Table {
   with Outlet = TableOutlet {}
   with Stripes = new_stripes(self)
-  with Gate = Coordinator.new(self)
+  with Gate = GateState.new(self)
 }
 
 fn new_stripes(layout: Layout) -> List<LockedStripe> {
@@ -67,4 +67,4 @@ fn new_stripes(layout: Layout) -> List<LockedStripe> {
 }
 
 // A Table's three parts are Stripes, Gate and Outlet. A caller only names them in a `uses` list.
-locked port Gate = Coordinator
+locked port Gate = GateState
