@@ -453,4 +453,8 @@ pub proof fn ids_are_kept(layout: Layout, id: Int) {
     slot = id >> stripe.id_shift
     0 <= slot < stripe.slots and (slot << stripe.id_shift) + stripe.index == id
   }
+
+  // An id is its slot's bits followed by its stripe's.
+  shift = layout.stripes.trailing_zeros()
+  prove ((id >> shift) << shift) + (id & (layout.stripes - 1)) == id
 }
