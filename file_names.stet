@@ -33,13 +33,12 @@ internal type ArchiveFile = stored(Stamp) | partial(Stamp) | tombstone(Stamp) | 
 
 // A name only counts if it's spelled just as the archive would spell it.
 internal fn parse_name(name: Str) -> ArchiveFile? {
-  if name == notice_name { return :notice }
   (stem, extension) = name.cut('.')
   match extension {
     some("snapshot") => :stored(try parse_stamp(stem))
     some("partial") => :partial(try parse_stamp(stem))
     some("archive") => :marker(try parse_id(stem))
-    some(_) => none
+    some(_) => if name == notice_name { :notice } else { none }
     none => :tombstone(try parse_stamp(try stem.strip_prefix(tombstone_prefix)))
   }
 }
