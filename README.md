@@ -1,61 +1,20 @@
 # snaptable
-A striped table of fixed-size records, which gives an exact point-in-time copy while threads keep committing changes to several records at once.
+This package is for a program that keeps many fixed-size records in memory, and has to back them up without pausing its updates. Threads commit transactions on several records at once, while another takes a *snapshot*. A snapshot has every transaction from before its *dividing line*, and no part of any after it.
 
-Add it with `stet add DIR you/snaptable`, and write `trusted` at the end of its line in your package.stet. Stet asks that of any package that uses `atomic`, as transactions here do. It reaches no network or settings, and no files outside a folder that you give an `Archive`.
+A *full* snapshot has every record. A snapshot of *changes* has only those that changed since its *base*, which is the last snapshot that finished. Snapshots go to a *sink*: an `Archive` keeps them in a folder, and a `Replica` keeps a copy of the table in memory.
 
-```stet
-import cores
-import you/snaptable { Draft, Layout, Sink, Snapshot, Table, Writer }
-import you/snaptable/replica { Backup, Replica }
-
-// A transaction is a named function. This one adds to both of its records.
-fn add_to_both(edit draft: Draft, amount: u64) {
-  for index in 0..2 {
-    edit record = draft.record(index)
-    record.store_le64(0, record.load_le64(0) + amount)
-  }
-}
-
-fn main() {
-  layout = Layout { records: 1_000, record_size: 64 }
-  with Sink, Backup = Replica.new(layout), Table = layout {
-    cores.each(4, core => {
-      if core == 0 {
-        _ = Snapshot.begin(:full).finish()
-        _ = Snapshot.begin(:changes).finish()
-      } else {
-        var writer = Writer.new()
-        for _ in 0..100_000 { writer.commit([7, 900], add_to_both(_, 5)) }
-      }
-    })
-
-    image = Backup.latest()
-    Console.print("{image.record(7) == image.record(900)}")  // Always true.
-  }
-}
-```
-
-demo/main.stet backs up a phone carrier's million subscribers. Build it with `stet build demo/main.stet -o tmp/demo`.
-
-| Call | What it does |
-|-|-|
-| `with Table = Layout { records, record_size }` | Makes a table of zeros for the block. `spare_bytes` (4 MiB) limits saved values, `batch_bytes` (16 KiB) is what the copier reads under one lock, and `stripes` (128) is a power of two. |
-| `Writer.new()` | Makes one thread's way into the nearest table. In any other table, it panics. |
-| `writer.commit(ids, change(_, …))` | Runs `change` on a draft of those records as one transaction, and returns its result. `draft.roll_back()` has it change nothing. It runs with locks held, so **a panic in it ends the process.** |
-| `writer.read(ids)`, `writer.write(ids, bytes)` | Read or replace records, as one transaction. |
-| `Snapshot.begin(kind)` | Draws the dividing line. `:full` has every record, and `:changes` has those that changed since the last finished snapshot. |
-| `snapshot.copy_some()` | Copies one batch, for a copier that sets its own pace. It returns false once the sink has everything. |
-| `snapshot.finish()` | Copies the rest, and returns a summary. |
-| `snapshot.abandon()` | Gives up, as dropping it does. |
-
-## Backups on disk
-An `Archive` is a sink that keeps snapshots in a folder, and can start a table from any of them. This is demo/restart/main.stet, which restores, serves, backs up and trims:
+## Restore, serve, back up and trim
+1. Make a project with `stet new DIR tool empty`, or use one that you have.
+2. In it, run `stet add PATH you/snaptable`, where PATH is this package's folder.
+3. In its package.stet, write `trusted` at the end of the package's line. Stet asks that of any package that uses `atomic`. This one reaches no network or settings, and no files outside an archive's folder.
+4. In the same file, add the line `may edit backups`, indented under `limits src/main.stet`.
+5. Put this in src/main.stet, and run `stet run`.
 
 ```stet
 import cores
 import io
-import snaptable { Draft, Layout, Sink, Snapshot, Table, Writer }
-import snaptable/archive { Archive }
+import you/snaptable { Draft, Layout, Sink, Snapshot, Table, Writer }
+import you/snaptable/archive { Archive }
 
 fn add_one(edit draft: Draft) {
   draft.record(0).store_le64(0, draft.record(0).load_le64(0) + 1)
@@ -93,167 +52,154 @@ fn main() {
 }
 ```
 
+Each run goes on from the last one's backup. The third prints:
+
+```text
+Snapshot 6 has a count of 900000.
+Trimmed snapshot 1.
+Trimmed snapshot 2.
+```
+
+To try it without a project, run `stet run demo/restart/main.stet` here. demo/main.stet backs up a phone carrier's million subscribers to a `Replica`.
+
+## The calls
 | Call | What it does |
 |-|-|
-| `Archive.new(folder)` | Names a folder, which has to exist. |
-| `with Sink = archive` | Stores each snapshot that finishes. `finish` only succeeds once all of the snapshot is in the folder, and would survive a power cut. A disk error or a refusal is `:not_delivered`, and fails no commit. |
-| `archive.list()` | Gives each snapshot, oldest first, as `:stored` with its `number`, `kind`, `base`, count of `records` and the table's `layout`, or else as `:damaged`. It reads no records. |
-| `archive.check()` | Reads everything, and returns the snapshots that can't be restored, each with its `cause`. It fails with `:lost` if a trimmed archive has no snapshots left. |
-| `archive.restore(number, stripes, spare_bytes, batch_bytes)` | Returns a table for one `with`. All of the arguments are optional, and the default is the newest snapshot in its own layout. It fails with `:empty` or `:not_stored(number)` if there's no such snapshot, and with `:damaged(damage)`, which names the one at fault, if that or one that it needs is missing, cut short, altered or swapped. If a trimmed archive has none left, asking for the newest fails with `:lost`. |
-| `archive.trim(count)` | Keeps the newest `count` listed snapshots, **and any older ones that they need.** It removes the rest, damaged or not, and returns their numbers, oldest first. It fails with `BadCount` if `count` is below 1, and with `:damaged(damage)` if one that it would keep can't be restored, or with `:lost` as the check does. It has then removed nothing. |
+| `with Sink = …, Table = Layout { records, record_size }` | Makes a table of zeros for the block. |
+| `Writer.new()` | Makes one thread's way into the nearest table. |
+| `writer.commit(ids, change(_, …))` | Runs the named function `change` on a draft of those records as one transaction, and returns its result. `draft.roll_back()` has it change nothing. |
+| `writer.read(ids)`, `writer.write(ids, bytes)` | Read or replace records, as one transaction. |
+| `Snapshot.begin(kind)` | Draws the dividing line. The kind is `:full` or `:changes`. |
+| `snapshot.copy_some()` | Copies one batch, so that you can set the pace. It returns false once the sink has everything. |
+| `snapshot.finish()` | Copies the rest, and returns a summary. It fails with `:not_delivered` if the sink fails or refuses. |
+| `snapshot.abandon()` | Gives up, as dropping the snapshot does. |
+| `Archive.new(folder)` | Names a folder, which has to exist. Each snapshot is one file there, with 8 bytes for each record beyond its value. |
+| `archive.list()` | Describes each snapshot, oldest first, as `:stored` or `:damaged`. It reads no records. |
+| `archive.check()` | Reads everything, and returns the snapshots that can't be restored, each with its `cause`. |
+| `archive.restore(number, stripes, spare_bytes, batch_bytes)` | Returns a table. The arguments are optional, and the default is the newest snapshot in its own layout. |
+| `archive.trim(count)` | Keeps the newest `count` listed snapshots, **and any older ones that they need.** It removes the rest, damaged or not, and returns their numbers, oldest first. |
 
-A restored table's base is the snapshot that it came from, and its numbers go on from the archive's highest. So going back to an older snapshot loses none of the later ones. An archive that holds snapshots takes more only from the table that stored its newest, or from one restored from it since then. It also refuses changes whose base it lacks. Listing, checking and restoring only read, and work while another program is storing or trimming. However long it's paused, a restore of the newest gives the snapshot that was newest when it began, or a later one. A list has such a snapshot too, and a check covers one. For that, the program that trims needs this version of the package as well.
+A restored table's base is the snapshot that it came from, and its numbers go on from the archive's highest. So going back to an older snapshot loses none of the later ones. Other programs can list, check, restore and trim an archive while one is storing to it.
 
-A trimmed snapshot is as if it had never been stored. Trimming needs no table, and works while another program is serving and storing. It holds the folder's lock while it reads all that it keeps, so a snapshot that finishes meanwhile fails with `:not_delivered`. A trim that finds the folder locked fails with a `:disk` error of `:busy`. After any disk error or a crash, trim again to finish the job.
+### When an archive's call fails
+| Failure | What it means |
+|-|-|
+| `:empty`, `:not_stored(number)` | There's no such snapshot to restore. |
+| `:damaged(damage)` | The snapshot that it names is missing, cut short, altered, swapped or unreadable, and the call needs it. A trim has then removed nothing. |
+| `:lost` | A trimmed archive has no snapshots left. Checking, trimming and restoring the newest all report that. |
+| `:mixed` | The folder has the files of several archives. |
+| `:disk(error)` | The folder couldn't be read or changed. A trim that finds it locked gives `:busy`. After a disk error or a crash, trim again to finish the job. |
+| `BadCount` | A trim's count was below 1. |
 
-Each snapshot is one file, with 8 bytes for each record beyond its value. file_names.stet lists the folder's files. These are the limits:
-- **If the newest snapshot is removed whole, it looks as if it was never taken,** and the one before it is restored by default. An older one is reported as missing while the next one, or changes that are based on it, are still there.
-- **An archive that was never trimmed looks empty once it has lost all of its snapshots.** So does one whose trims never removed any.
-- **A snapshot from a copy of the archive only counts as swapped if the next one shows that it came after a different one of that number.** So a swap of the newest may go unnoticed, as may all but the last of several in a row. The later snapshot is always the one believed, so a copy's can have your own reported as swapped. Yours restores again once the copy's is removed.
-- Storing doesn't read a snapshot back. If another program alters its bytes meanwhile, only a check, a restore or a trim finds that.
-- Damage is found by 64-bit checksums and random ids. They catch accidents, but not someone who forges a file, or swaps the `.archive` marker along with it.
-- Storing changes checks their base's label and size, and reads no further back. So run `check` now and then, and take a full snapshot if it finds damage.
-- Changes need every base back to a full snapshot. So take a full one now and then, or a trim will have nothing that it can remove.
+To start afresh after `:lost`, use a new folder, or stop the programs that use this one and delete every file in it. To keep the data instead, have a table that's still serving store a full snapshot there.
 
-**To move an archive safely:**
+### Moving an archive
 1. Let any running snapshot or trim end, and start no more. Tables can go on serving.
-2. Copy the folder with all that's in it, as by `cp -a old new && sync`.
+2. Copy the whole folder, as by `cp -a old new && sync`.
 3. Have the archive's path lead to the copy, by changing a link or renaming the folders.
 4. Run `check`, and see that `list` ends with your newest snapshot, before you go on or remove the old folder.
 
-If the path is switched to a copy before you call `finish`, that snapshot fails with `:not_delivered`, and the next has its changes. One that finishes between the copy and the switch is only in the old folder.
+### Writing your own sink
+Give a `locked type` the `start`, `put` and `finish` of the port `Sink`, which snapshot.stet describes. test/files.stet has a whole one. To send each backup to a different place, choose the place in `start`, since an abandoned snapshot's records can arrive until then. If `start` or `finish` has to wait, make the sink a plain type that keeps its state in a locked port. If it may outlive its table, have it refuse changes whose `header.table` or `header.layout` doesn't fit what it holds.
 
-**To start afresh,** as after `:lost`, use a new folder, or stop the programs that use this one and delete every file in it. To keep the data instead, have a table that's still serving store a full snapshot there.
+## How it works, and how fast
+The table is split into `stripes` (128 by default, and always a power of two), each with a lock. The *copier*, which is the thread that takes the snapshot, tells each stripe in turn to prepare, and then draws the line by a single write. It copies `batch_bytes` (16 KiB) under each lock, so nothing stops all the writers at once. The first writer to change a record that the copier still needs saves the old value in the table's `spare_bytes` (4 MiB). If there's no room, it *hands the value over* to the sink itself.
 
-## Which sink gets a snapshot
-**A table's snapshots all go to the `Sink` that was provided before it,** as in `with Sink = …, Table = layout`. That's the nearest one when the table is made, and it gets every call, from the copier and from the writers. A `with Sink` inside the table's block gets none of them, and `stet check` warns of it as `unused-provider`.
+Beyond the records, a table takes two bits for each, the spare space, and one batch. These medians are for ten million records of 64 bytes (610 MiB) and three busy writers, on a virtual machine with four cores whose speed drifts by up to two times:
 
-`Replica` keeps snapshots in memory, and `Archive` on disk. For anything else, give a `locked type` the port's `start`, `put` and `finish`. Writers call `put` too, so keep it quick. `start` and `finish` answer `:done` or `:refused(reason)`. They may wait, as for a sync, if the sink is a plain type that keeps its state in a locked port. If it may outlive its table, as a file does, have it refuse changes whose `header.table` isn't the one that it holds, or whose `header.layout` doesn't fit it, as `Replica` does.
+| | A sink that checksums | `Replica` | `Archive` |
+|-|-:|-:|-:|
+| A full snapshot | 150 ms | 300 ms | 560 ms |
+| A snapshot of changes | 28 ms for 800,000 | 57 ms for 800,000 | 240 ms for 3 million |
+| A commit's median | 0.4 µs | 0.4 µs | |
+| 99.999% of commits | 41 µs | 52 µs | |
+| The process's peak | 644 MiB | 1,372 MiB | 618 MiB |
 
-**To send each backup to a different place, have that one sink choose the place in `start`.** Don't switch any earlier, since an abandoned snapshot's records can arrive until then. This one writes a file for each, and test/files.stet has it in full:
+With the files in the system's cache, checking six such snapshots took 0.3 s, and restoring the sixth or trimming twelve to six took 0.8 s. In one run, storing took about six times as long. bench/carrier/main.stet and slow/archive.sh measure all of these.
 
-```stet
-locked type Files { folder: Path, file: io.File? = none }
+## Limits
+**Tables and sinks**
+- **A panic in a transaction's function ends the process,** since it runs with locks held.
+- A transaction whose records are in more than 128 stripes locks the whole table.
+- Code sees one table at a time. A `Writer` or a `Snapshot` panics in any table but its own. Tables are told apart by random ids, which match about once in 2^63.
+- A restored table lasts for one `with`.
+- A table's snapshots all go to the sink that was provided before it. A `with Sink` inside the table's block gets none, and `stet check` warns of that.
+- If two tables under one sink take snapshots at once, it gets both, mixed. `Replica` and `Archive` notice, and may fail either or both. Give each table its own sink, or have `finish` refuse unless it has the header that was last started and just `summary.records` records.
 
-Files is Sink {
-  fn start(edit self, header: Header) -> Sink.start {
-    @file = io.create_new("{@folder}/{header.table}-{header.number}", none) catch e {
-      return :refused("{e}")
-    }
+**Storing and trimming**
+- An archive that holds snapshots takes more only from the table that stored its newest, or from one restored from it since then.
+- Changes need every base back to a full snapshot. So take a full one now and then, or a trim will have nothing that it can remove.
+- A trim can remove the base of a table that was restored from an older snapshot. Its changes then fail until it takes a full one.
+- A trim holds the folder's lock while it reads all that it keeps, so a snapshot that finishes meanwhile fails with `:not_delivered`.
+- A trim holds up other tasks on its thread. One waited 466 ms while it removed a snapshot of ten million records.
+- A reader can miss the newest snapshot if the program that trims has an older version of this package, which doesn't write `snaptable.trimmed`.
+- If an archive's path is switched to a copy during a snapshot, that one fails with `:not_delivered`, and the next has its changes. One that finishes between the copy and the switch is only in the old folder.
 
-    :done
-  }
+**Finding damage**
+- **If the newest snapshot is removed whole, it looks as if it was never taken,** and the one before it is restored by default. An older one is reported as missing only while the next one, or changes that are based on it, are still there.
+- **An archive that was never trimmed looks empty once it has lost all of its snapshots.** So does one whose trims never removed any.
+- A snapshot from a copy of the archive only counts as swapped if the next one shows that it came after a different one of that number. So a swap of the newest may go unnoticed, as may all but the last of several in a row. The later snapshot is always believed, so a copy's can have your own reported as swapped, until you remove the copy's.
+- Storing doesn't read a snapshot back, and checks only the label and size of its base. So run `check` now and then, and take a full snapshot if it finds damage.
+- Damage is found by 64-bit checksums and random ids. They catch accidents, but not someone who forges a file, or swaps the archive's *marker*, its `.archive` file, along with it.
+- With the marker lost, a link, a folder or a pipe in one snapshot's place fails listing, checking, restoring and trimming. The error names the file.
 
-  // `put` adds to @file, and `finish` closes it.
-}
-```
+**Memory**
+- A task that commits or copies needs a memory limit of at least 16 KiB, if it has one. At a few KiB its cleanup is stopped too, and the table can then take no more snapshots.
+- A trim's memory grows only with the count of files. A trim of 100,000 snapshots peaks at 14 MiB, and one of 600,000 at about 66 MiB.
+- A program's later table peaks within 16 MiB of an earlier one like it, but that relies on how this version of Stet's runtime treats freed lists. It adds 20 to 50 ms to making or restoring ten million records.
+- A table that's unlike an earlier one can take more, since the runtime may keep the memory of stripes under 2 MiB. Ten million records in 128 stripes peaked at 870 MiB after a table in 1,024, where alone they take 616.
+- A restored table can take more than a new one, even as a program's first. With ten million records in 64 stripes, it took 649 MiB to a new one's 615. Its stripes also lack the padding that puts most of a new one's in huge pages.
+- Records are prefetched by `parallel.Settling`, which Stet marks as experimental.
 
-**Two tables under one sink both call it,** as does a table that's made in another's block with no sink of its own. If their snapshots overlap, the sink gets all of both, mixed. So give each its own, or have `finish` refuse unless it has the header that was last started and just `summary.records` records, as `Replica`, `Archive` and test/files.stet do.
+## What's proved, and what's only tested
+The proofs are about calls that return, and leave out what your own sink does.
 
-## How it works
-Each stripe goes from *rest* to *prepare*, one at a time. The line is then drawn by a single write, and each stripe moves on to *capture*. Only a transaction that meets a stripe in *prepare* has to ask which side of the line it's on. Nothing stops all the writers at once.
+**These are proved of the table's code:**
+- A transaction fails just when an id is out of range or repeated, and has then done nothing. Otherwise its function runs once, on the records that it named. They're then all written as it left them, or none is if it rolled back.
+- A stripe gives no record to a writer that has another table's id.
+- Each value that a stripe gives a snapshot is the one that the record had when that stripe crossed the line.
+- An old value is kept at most once, and only if the copier still needs it. Saved values stay within the spare space.
+- No step of a snapshot, abandoning it included, changes a live record.
+- Only the table's own sink is called. It's told to finish only after every stripe has given all that it owes, every handover has ended, and no loss has been reported. The snapshot becomes the base just when the sink accepts that.
 
-In *capture*, the first writer to change a record that the copier still needs saves the old value in the stripe's spare space. If that's full, the writer gives the value to the sink itself, after it has unlocked. Beyond the records, the table takes two bits for each, the spare space, and one batch.
-
-In a large table, most of a commit's time goes in waiting for memory. So writers and the copier prefetch their records before they lock a stripe, and a large stripe is padded so that most of it is in huge pages, unless it was restored. The prefetching uses `parallel.Settling`, which Stet marks as experimental.
-
-Padding takes no memory only while it's fresh. So making or restoring a large table first has the runtime give freed lists back to the system, which takes 20 to 50 ms for ten million records. A later table then peaks within 16 MiB of an earlier one like it, as slow/later_tables.sh measures in 40 layouts. These are the limits:
-- That relies on how this version of Stet's runtime treats freed lists. test/later_tables.stet fails if it changes.
-- The runtime may keep the memory of stripes under 2 MiB, and not use it for larger ones. Ten million records in 128 stripes peaked at 870 MiB after a table in 1,024, where alone they take 616.
-- A restored table can take more than a new one, even as a program's first. With ten million records in 64 stripes, it took 649 MiB to a new one's 615.
-
-## Speed
-bench/carrier/main.stet fills ten million records of 64 bytes. Three threads then run 30 million transactions, while a fourth takes a snapshot for each million. These are the medians of seven runs on a virtual machine with four cores, whose speed drifts by up to two times:
-
-| | A sink that checksums | `Replica` |
-|-|-:|-:|
-| The whole run | 5.5 s | 5.3 s |
-| A full snapshot | 150 ms | 300 ms |
-| A snapshot of about 800,000 changes | 28 ms | 57 ms |
-| A commit's median | 0.4 µs | 0.4 µs |
-| 99% of commits | 2 µs | 2 µs |
-| 99.9% | 7 µs | 6 µs |
-| 99.999% | 41 µs | 52 µs |
-| The process's peak | 644 MiB | 1,372 MiB |
-
-The records are 610 MiB of that. A replica has as much again, and sets aside the records that a running snapshot will change.
-
-bench/main.stet has three writers change two random records at a time, in a table of the same size. They make 7 to 8 million commits a second with no snapshot, about 6 million while snapshots run back to back, and 3 to 5 million when the copier has stalled.
-
-slow/archive.sh stores a full snapshot and five of changes from such a table, while three threads move credit as fast as they can. New processes then check the archive, restore each snapshot, store six more and trim. These are the medians of three runs, with the files still in the system's cache. In another run, storing took about six times as long.
-
-| | Time | The process's peak |
-|-|-:|-:|
-| Storing a full snapshot (687 MiB) | 0.56 s | 618 MiB |
-| Storing about three million changes | 0.24 s | 618 MiB |
-| Checking all six (1.9 GiB) | 0.28 s | 14 MiB |
-| Restoring the full one | 0.56 s | 621 MiB |
-| Restoring the sixth | 0.82 s | 621 MiB |
-| Trimming twelve (4.7 GiB) to six | 0.79 s | 3 MiB |
-
-A trim's memory only grows with the count of files. With 100,000 snapshots, it peaked at 14 MiB.
-
-## What's proved, and what's tested
-The proofs are about calls that return. They leave out what a sink does inside its own methods.
-
-**Each stripe** (stripe.stet)
-- Every value that it gives the copier, or gives a writer to hand over, is the one that the record had when the stripe crossed the line. It gives out only the records that it owes, none of them twice, and doesn't tell the copier that it's done while it still owes one.
-- A write keeps the old value exactly when it changes a record that the copier still needs, so that's saved at most once. Saved values stay within the stripe's share of the spare space.
-- It gives a transaction only the record that has the id asked for, and none if the transaction has another table's id.
-- A write stores its value, whatever a snapshot is doing. No step of a snapshot, abandoning it included, changes a live record.
-
-**Each transaction,** of one record or many (writer.stet, transaction.stet)
-- It fails just when an id is out of range or repeated, and has then done nothing. Otherwise its function runs once, on what the stripes gave it. Every record is then written as that function left it, or none if it rolled back.
-- It asks for each record by the table id that its writer was made with, and runs its function only once it has them all.
-- If it meets a stripe that's preparing, it takes a side of the line for all of its stripes before it writes to any.
-- It gives the sink just the old values that its stripes had no room for. It counts them as settled once, after the sink has taken them or their loss has been reported.
-
-**The copier** (snapshot.stet)
-- It starts the sink after earlier handovers have ended, draws the line once every stripe is preparing, and passes each batch on as it was collected.
-- It tells the sink to finish only after every stripe is drained, as many values are settled as the stripes counted, and no loss has been reported. The snapshot becomes the base just when the sink accepts that.
-
-**The way to the sink** (snaptable.stet)
-- Each call for the sink is passed to the table's own, once and unchanged, and succeeds just when that does. The compiler checks that writers and the copier can reach no other.
-
-**All of them together** (proved.stet). This is proved of the real stripes and gate, with any number of threads taking those steps in any order, and any snapshots abandoned. It holds for a new table and for a restored one, whose first changes are those since it was restored:
+**These are proved of all threads together,** in any order, for new and restored tables:
 - A transaction is wholly in a snapshot or wholly out, and one that's in has read nothing from one that's out. It's in if it commits before the line is drawn, and out if it begins afterward.
-- When a snapshot finishes, each record that it should have has reached the sink once, and no other has. None was lost, and none is still on its way. A snapshot of changes should have just the records that changed between the last finished snapshot's line and its own.
+- When a snapshot finishes, each record that it should have has reached the sink once, and no other has. For a snapshot of changes, those are just the records that changed between its base's line and its own.
 
-That proof has its own short copy of how a table is set up, and of the writers' and the copier's steps, written to match the real code. **That they match isn't proved.** A test compares its transaction with both real ones on up to three stripes, in every phase. Another takes its copier and the real one through the same random steps, a whole call at a time.
+That proof, in proved.stet, uses the real stripes and gate, but has its own short copy of how a table is set up and of the writers' and the copier's steps. **That the copy matches the real code is only tested.**
 
-**The replica** (replica.stet)
-- Its image changes only when a snapshot finishes. Each record that the snapshot brought then has that value, provided that it came once, and every other record is as it was. Nothing is left of an abandoned snapshot.
-- It refuses any snapshot whose header gives another count or size of records, and any batch that doesn't fit.
-- It refuses changes if its image is older than their base, or is another table's.
+**These are proved of a replica:**
+- Its image changes only when a snapshot finishes. Each record that the snapshot brought once then has that value, and any that it didn't bring is as it was.
+- It refuses a snapshot with another count or size of records. It refuses changes if its image is older than their base, or is another table's.
 - It finishes only the snapshot that it last started, and only if that brought the right count of records.
 
-**The archive** (storing.stet, trimming.stet, catalog.stet, archive.stet)
-- It reports a snapshot as finished just when a durable rename has stored it, and it syncs the file and the folder before that rename. It only renames a file that has passed its test of being the one that it wrote.
-- It decides whether to take a snapshot by what it finds in the folder after it has taken the lock. If it finds any snapshots, it refuses a table that stored none of them and wasn't restored. It refuses changes unless their base is the table of zeros, or it has found that base in the folder. It doesn't read the base's records.
-- A restore gives a table only after it has read the snapshot that it picked, and each one that this needs, oldest first and with no fault found. They all carry this archive's id. If it meets damage, it picks again only if it finds that a snapshot has left the folder meanwhile.
-- A trim lists the snapshots after it has taken the lock. It keeps the last `count` on that list, and any that those need. If it succeeds, it has removed the rest of the list.
-- A trim removes nothing until it has read each snapshot that it keeps with no fault found, replaced the file by which readers notice it, and synced the folder.
+**These are proved of an archive.** Most start from its list of its folder, and it's only tested that this is complete and oldest first.
+- It reports a snapshot as finished just when a durable rename has stored it, and it syncs the file and the folder before that.
+- It decides whether to take a snapshot after it has locked the folder. If it finds any snapshots, it refuses a table that stored none of them and wasn't restored. It refuses changes unless it has found their base, or that's the table of zeros.
+- A restore gives a table only after it has read the snapshot that it picked, and each one that this needs, oldest first and with no fault found. They all carry this archive's id.
+- A trim keeps the last `count` snapshots on the list, and any that those need. It removes nothing until it has read all of them with no fault found. If it succeeds, it has removed the rest.
 - The compiler checks that listing, checking and restoring only read files, and that trimming can't reach a table.
 
-Most of these rules start from the archive's list of its folder. **That the list is complete and oldest first isn't proved.**
-
-**Only tested**
-- That a restore picks the snapshot that you asked for, or else the newest. That the table's base is then that snapshot, and that its numbers go on from the archive's highest.
-- That no reader misses the newest snapshot while another program stores and trims. slow/readers.py also tries that on a real disk.
-- That storing tells its own file from a copy, and notices if that's cut short.
-- That a lost archive is told from an empty one, and a copy's snapshot from the archive's own.
-- That storing and trimming keep the folder locked until they're done.
-- That a restored table has the bytes that were stored, that damage is found and named, and what `list` and `check` report. The tests change each byte of a small snapshot, and cut it at each byte.
-- That an archive survives a kill, a power cut or a failing disk at each step, and that programs which share it never mix their snapshots. Those tests use a simulated disk.
-- That an archive tells its snapshots' files from each other and from yours.
-- Which numbers a trim returns, and that it stays within 64 MiB. With 600,000 snapshots, it doesn't (REVIEWS.md, bug 4).
-- That a trim leaves a sound archive wherever it's stopped, and that a trimmed snapshot is told from a lost one, even by a program that's reading meanwhile.
-- Which restored tables an archive takes more from, and that leftovers are removed.
-- That a transaction holds its locks from its first read to its last write, so that nobody sees it half done. No claim can cover an `atomic` block, and proved.stet takes this for granted.
-- That a writer or a copier that's stopped partway fails or abandons its snapshot, and that a snapshot ever finishes.
-- That writers and stripes agree on their table's id, when several threads make its first writers. Ids are random, so two tables share one about once in 2^63.
-- How `read` and `write` copy bytes out of and into a draft, how `Table` lines its stripes up and passes calls to them, and the counts in a `Summary`.
-
-The tests compare the package with a plain version, race threads in simulation, and check every byte of thousands of snapshots against real threads. Speed and total memory are only measured.
+**These are only tested:**
+- A transaction holds its locks from its first read to its last write, so nobody sees it half done. proved.stet takes this for granted.
+- A snapshot does finish, and one whose writer or copier is stopped partway fails or is abandoned.
+- Calls reach the right stripe, writers and stripes agree on their table's id, `read` and `write` copy the right bytes, and a summary's counts are right.
+- A restore picks the snapshot that you asked for, or else the newest, even while another program stores and trims. The table has the bytes that were stored, and the right base and numbers.
+- Damage is found and named, and `list`, `check` and `trim` return the right snapshots. A lost archive is told from an empty one, a trimmed snapshot from a missing one, and an archive's files from a copy's and from yours.
+- An archive survives a kill, a power cut or a failing disk at each step of storing and trimming. Those tests use a simulated disk.
+- The folder stays locked while a snapshot finishes or a trim runs, programs that share it never mix their snapshots, only the right restored tables can add to it, and leftovers are removed.
+- A trim of large snapshots stays within 64 MiB, and a later table within 16 MiB of an earlier one like it. Other figures for speed and memory are only measured.
 
 Indexes, sizes, the order of a stripe's phases, that a snapshot stays in its own table, and that a transaction only touches stripes that it has locked are checked at run time, and panic if they're wrong.
+
+## Running the tests
+Run these from this folder. A change has to pass both, which takes a few minutes. A plain `stet test` is quicker.
+
+```sh
+stet prove --thorough
+stet test --thorough --scripts
+```
+
+- **tests/** tests the package as a caller sees it, with simulated threads and disks, and compares it with plain models. The .tests files beside the modules test their insides.
+- **test/** has the scripts that `--scripts` runs. They use real threads, real files and large tables, and one follows the steps at the top of this page.
+- **slow/** has the scripts that take too long for that. Run `slow/archive.sh` (which needs 9 GB of disk), `slow/later_tables.sh` and `slow/readers.py` by hand.
