@@ -18,35 +18,39 @@
 15. The package reaches no files outside an archive's folder.
 
 ## Other rules
+### Tables and snapshots
 - One snapshot runs at a time. Another `begin` fails with `:busy`, and doesn't wait.
-- Writing the bytes that a record already has isn't a change. A record that changes and then changes back has changed.
-- A table's base is its last finished snapshot. Before it has one, that's the snapshot that it was restored from, or else a table of zeros. Restoring isn't a change.
-- A restored table's numbers go on from the highest that was in the archive, even if that snapshot is damaged.
-- A snapshot's records come in no particular order. An abandoned snapshot uses up its number.
-- A sink that fails, or a writer that's stopped partway through a handover, fails the snapshot with `:not_delivered`. The commit stands.
+- Writing the bytes that a record already has isn't a change, and neither is restoring. A record that changes and then changes back has changed.
+- Until a new table has finished a snapshot, its base is a table of zeros.
+- A snapshot's records come in no particular order. An abandoned snapshot uses up its number, and a restored table doesn't reuse a damaged one's.
+- A writer that's stopped partway through a handover fails the snapshot with `:not_delivered`. The commit stands.
 - A cancel or a deadline fails `finish` with `:canceled` if it has anything left to copy or to wait for, which abandons the snapshot. It fails `begin` too, if that's waiting for an earlier snapshot's handovers. A sink has until 5 s after the cancel to start or to finish, and then either call fails.
-- A task that commits or copies needs a memory limit of at least 16 KiB, if it has one. At a few KiB the runtime stops its cleanup too, and the table can then take no more snapshots.
-- A writer gives a value that it hands over to the sink itself, so it never waits for the copier, but a slow sink does slow it.
+- Each stripe has an equal share of the spare space, so a busy one hands values over even while others have room. If a share is smaller than one record, every needed value is handed over. A slow sink slows the writer that does that.
+- A `Snapshot` panics even if it's only dropped in another table. A `Writer` panics there before its change runs, unless the call has no ids or bad ones, and that stops only its task.
+- If a restored table is lent to a second `with` after it has been used, `Snapshot.begin` panics.
+
+### Sinks
 - A sink may call another sink, or write to another table. It sees those that were provided before it. `start` and `finish` may wait, so neither a `put` nor a locked type's method can call them.
-- Each stripe has an equal share of the spare space, so a busy one hands values over even while others have room. If a share is smaller than one record, every needed value is handed over.
-- A transaction whose records are in more than 128 stripes locks the whole table.
-- Code sees one table at a time, the one in the nearest `with`. A `Writer` or a `Snapshot` is only for the table that it was made in. A `Snapshot` that's used or dropped in another panics. So does a `Writer`, before its change runs, unless the call has no ids or bad ones. That stops only its task.
-- If two tables' snapshots overlap in one `Replica`, or in one archive's folder, either or both may fail with `:not_delivered`. They never mix. Other sinks needn't notice.
-- A `Replica` holds a snapshot's records beside its image until that finishes, or the next one starts. It keeps that room for the next, unless it's over a quarter of the image's size. It refuses changes if it missed their base, or holds another table's records, until it has had a full snapshot. Each restored table counts as another table. It refuses any snapshot from a table with another count or size of records, but their stripes, spare space and batches may differ.
-- An archive refuses changes whose base it lacks, unless that's the table of zeros. A refusal or a disk error is `:not_delivered`.
-- A snapshot fails with `:not_delivered` if its unfinished file is removed, cut short or replaced by a copy, even one that has all of its records.
+- A `Replica` holds a snapshot's records beside its image until that finishes, or the next one starts. It keeps that room for the next, unless it's over a quarter of the image's size.
+- A `Replica` that refuses a table's changes takes them again after a full snapshot. Each restored table counts as another table. Its tables' stripes, spare space and batches may differ.
+
+### Storing in an archive
+- If two programs' snapshots overlap in one folder, either or both may fail with `:not_delivered`.
+- A snapshot fails with `:not_delivered` after a disk error, or if its unfinished file is removed, cut short or replaced by a copy, even one that has all of its records.
 - What an unfinished snapshot leaves in an archive is gone once the next one finishes.
-- A restore that meets damage names the damaged snapshot, and never steps back to an older one.
-- An archive's folder has to exist. A missing one is a `:disk` error and never `:empty`, so that a mistyped path doesn't start a table from zeros.
-- An archive that's `:lost` lists nothing, and a restore by number fails with `:not_stored`. It takes a snapshot from any table, as an empty one does, and then no longer reports the loss.
 - An archive leaves other files in its folder alone, and follows no link there. Its files get the program's usual permissions.
-- An archive that has lost its marker file goes by the id in its snapshots, and the next snapshot puts the marker back. If they disagree, or there are two markers, reading fails with `:mixed` and snapshots are refused.
+
+### Damage and loss
+- A restore that meets damage never steps back to an older snapshot.
+- A missing folder is a `:disk` error and never `:empty`, so that a mistyped path doesn't start a table from zeros.
+- An archive that's `:lost` lists nothing, and a restore by number fails with `:not_stored`. It takes a snapshot from any table, as an empty one does, and then no longer reports the loss.
+- An archive that has lost its marker goes by the id in its snapshots, and the next snapshot puts the marker back. If they disagree, or there are two markers, reading fails with `:mixed` and snapshots are refused.
 - If two files have one snapshot's number, that snapshot counts as swapped.
 - The next snapshot shows a swap by its label, which names its base and the one that was stored before it. It's believed even if its records aren't sound, or it counts as swapped itself. So a copy's 8 between your own 7 and 9 has both 7 and 8 reported. It's passed over for the one after it if that label is damaged or another archive's, or if two files have its number.
-- A restored table lasts for one `with`. If it's lent to a second after it has been used, `Snapshot.begin` panics.
-- A trim's count includes snapshots that are listed as damaged, and leaves out those that were deleted by hand. One of those is reported for as long as the next snapshot, or changes that are based on it, are kept.
+
+### Trimming
+- A trim's count includes snapshots that are listed as damaged, and leaves out those that were deleted by hand.
 - A trim checks the snapshots that it keeps even if it has nothing to remove.
-- A trim that's stopped partway leaves a sound archive, with some of the older snapshots still listed. The next one returns only those that it removes itself.
-- A snapshot that's trimmed while it's being listed, checked or restored isn't damage either. A restore of the newest starts again with the one that's newest then.
+- A trim that's stopped partway leaves some of the older snapshots still listed. The next one returns only those that it removes itself. The numbers come oldest first.
+- A trimmed snapshot is as if it had never been stored, even to a list, a check or a restore that's under way. A restore of the newest starts again with the one that's newest then. But if a trim's empty `trimmed-…` file is lost, its snapshot looks as if it was deleted by hand.
 - A reader lists the folder again each time that a trim begins meanwhile, with no limit. It can tell because each trim that removes something first replaces the empty file `snaptable.trimmed`.
-- If a trim's empty `trimmed-…` file is lost, its snapshot looks as if it was deleted by hand.
