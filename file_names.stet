@@ -32,7 +32,7 @@ fn stem_of(stamp: Stamp) -> Text { "{stamp.number.zero_pad(8)}-{stamp.table.hex(
 internal type ArchiveFile = stored(Stamp) | partial(Stamp) | tombstone(Stamp) | marker(Int) | notice
 
 // A name only counts if it's spelled just as the archive would spell it.
-internal fn parse_name(name: Str) -> ArchiveFile? {
+internal inline fn parse_name(name: Str) -> ArchiveFile? {
   (stem, extension) = name.cut('.')
   match extension {
     some("snapshot") => :stored(try parse_stamp(stem))
