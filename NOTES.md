@@ -51,6 +51,6 @@
 ### Trimming
 - A trim's count includes snapshots that are listed as damaged, and leaves out those that were deleted by hand.
 - A trim checks the snapshots that it keeps even if it has nothing to remove.
-- A trim that's stopped partway leaves some of the older snapshots still listed. The next one returns only those that it removes itself. The numbers come oldest first.
+- A trim that's stopped partway leaves some of the older snapshots still listed. The next one returns only those that it removes itself.
 - A trimmed snapshot is as if it had never been stored, even to a list, a check or a restore that's under way. A restore of the newest starts again with the one that's newest then. But if a trim's empty `trimmed-…` file is lost, its snapshot looks as if it was deleted by hand.
 - A reader lists the folder again each time that a trim begins meanwhile, with no limit. It can tell because each trim that removes something first replaces the empty file `snaptable.trimmed`.

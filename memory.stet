@@ -27,8 +27,9 @@ internal fn padded_records(layout: Layout, index: Size) -> Records {
   )
 }
 
-// Returns them for a restored one. It goes without padding, which took a program's second restore
-// of ten million records from 621 to 784 MiB when the runtime reused its lists.
+// Returns the records for a stripe of a restored table. It goes without padding to save memory:
+// before there was the second trick, a program's second restore of ten million records peaked at
+// 784 MiB with padding, and at 621 without.
 internal fn unpadded_records(layout: Layout, index: Size) -> Records {
   Records.new(slot_count(layout, index), layout.record_size, padding: 0)
 }

@@ -10,7 +10,7 @@ import ./gate { GateState }
 import ./memory { release_freed_lists, unpadded_records }
 import ./prefetcher { Prefetcher }
 import ./records { Records, is_record_of }
-import ./stripe { NotHere, Stripe, Tally, slot_count }
+import ./stripe { NotHere, Stripe, Tally }
 
 // Each step of a snapshot is taken in one place, whose claims say when. Some of those list an
 // outlet operation after `except`, since a sink may itself call another sink, or write to another
