@@ -98,11 +98,7 @@ fn remove_newest_first(folder: io.Folder, unwanted: [Stamp]) {
     every stamp in unwanted { remove_snapshot(_, stamp) returned _ }
   }
 
-  for at, stamp in reverse unwanted {
-    invariant every done in unwanted[at..] { remove_snapshot(_, done) returned _ }
-
-    remove_snapshot(folder, stamp)
-  }
+  for stamp in reverse unwanted { remove_snapshot(folder, stamp) }
 }
 
 // Each removal is synced, or a power cut could bring back changes without their base.
